@@ -1,0 +1,30 @@
+// Shapes for the tests to share.
+import ./geometry { Square }
+
+// Reads a drawing that's on one line, with a slash after each row, such as "##/#.".
+pub fn drawn(drawing: Str) -> List<Square> {
+  var squares = List<Square>()
+  for row, line in drawing.split('/').list() {
+    for column, symbol in line.bytes {
+      if symbol == '#' { squares.push(Square { row, column }) }
+    }
+  }
+
+  squares
+}
+
+// Each pentomino's usual name, its drawing and its published number of orientations.
+pub const pentominoes: List<(Text, Text, Int)> = [
+  ("F", ".##/##./.#.", 8),
+  ("I", "#####", 2),
+  ("L", "####/#...", 8),
+  ("N", "##../.###", 8),
+  ("P", "###/##.", 8),
+  ("T", "###/.#./.#.", 4),
+  ("U", "#.#/###", 4),
+  ("V", "#../#../###", 4),
+  ("W", "#../##./.##", 4),
+  ("X", ".#./###/.#.", 1),
+  ("Y", "####/.#..", 8),
+  ("Z", "##./.#./.##", 4),
+]
