@@ -1,0 +1,110 @@
+// A puzzle, and how it's read from text.
+import ./geometry { Square }
+
+// One drawing from the bag, which holds `count` copies of it.
+pub data Piece { name: Text, count: Count, squares: List<Square> }
+
+pub type Count = Int where it >= 1
+
+pub data Puzzle { board: List<Square>, pieces: List<Piece> }
+
+pub type ParseError = no_board | no_pieces | on_line(Int, Mistake)
+
+pub table Mistake | message: LogLine {
+  unknown_line    | "expected `board`, `piece NAME` or a row of #, . and spaces"
+  bad_heading     | "expected `piece NAME`, or with a count, as in `piece NAME x3`"
+  bad_name        | "a name can only have ASCII letters, digits, - and _"
+  bad_count       | "expected a count from x1 to x9223372036854775807"
+  stray_row       | "this row needs `board` or `piece NAME` above it, with no blank line between"
+  second_board    | "there's a board already"
+  repeated_name   | "another piece has this name"
+  no_squares      | "the drawing below this line has no squares"
+  not_joined      | "this piece's squares aren't all joined edge to edge"
+}
+
+type Heading = board | piece(name: Text, count: Count)
+
+// A heading, and the rows that are drawn below it.
+type Section { line_number: Int, heading: Heading, rows: List<Text> = [] }
+
+const drawing_symbols = ascii_set("#. ")
+const name_symbols = ascii_set_where(c => c.is_letter() or c.is_digit() or c == '-' or c == '_')
+
+// The board and the pieces come back in the corner, with their squares in reading order.
+pub fn parse(text: Str) -> Puzzle {
+  var board: List<Square>? = none, pieces = List<Piece>(), names = Set<Text>()
+  for section in split_sections(text) {
+    at = section.line_number
+    squares = drawn_squares(section.rows)
+    if squares.is_empty() { fail ParseError.on_line(at, :no_squares) }
+
+    match section.heading {
+      :board => {
+        if board is not none { fail ParseError.on_line(at, :second_board) }
+        board = squares
+      }
+      :piece(name, count) => {
+        if not names.add(name) { fail ParseError.on_line(at, :repeated_name) }
+        if not geometry.is_joined(squares) { fail ParseError.on_line(at, :not_joined) }
+        pieces.push(Piece { name, count, squares })
+      }
+    }
+  }
+
+  squares = board else fail ParseError.no_board
+  if pieces.is_empty() { fail ParseError.no_pieces }
+  Puzzle { board: squares, pieces }
+}
+
+fn split_sections(text: Str) -> List<Section> {
+  // A blank line ends a drawing, so that a piece with no heading can't join the drawing above it.
+  var sections = List<Section>(), is_in_drawing = false
+  for index, whole_line in text.lines() {
+    (before_comment, comment) = whole_line.cut_text("//")
+    line = before_comment.trim_end()
+    if line.is_empty() {
+      if comment is none { is_in_drawing = false }
+    } else if line.bytes.all(symbol => drawing_symbols.has(symbol)) {
+      if not is_in_drawing { fail ParseError.on_line(index + 1, :stray_row) }
+      sections[sections.size - 1].rows.push(line)
+    } else {
+      heading = parse_heading(line) catch mistake { fail ParseError.on_line(index + 1, mistake) }
+      sections.push(Section { line_number: index + 1, heading })
+      is_in_drawing = true
+    }
+  }
+
+  sections
+}
+
+fn parse_heading(line: Str) -> Heading {
+  match line.words().list() {
+    ["board"] => :board
+    ["piece", name] => :piece(parse_name(name), 1)
+    ["piece", name, count] => :piece(parse_name(name), parse_count(count))
+    ["piece", ..] => fail Mistake.bad_heading
+    else => fail Mistake.unknown_line
+  }
+}
+
+fn parse_name(word: Str) -> Text {
+  if not word.bytes.all(symbol => name_symbols.has(symbol)) { fail Mistake.bad_name }
+  word
+}
+
+fn parse_count(word: Str) -> Count {
+  digits = word.strip_prefix("x") else fail Mistake.bad_heading
+  number = digits.parse_digits(10) else fail Mistake.bad_count
+  Count.of(number) else fail Mistake.bad_count
+}
+
+fn drawn_squares(rows: [Text]) -> List<Square> {
+  var squares = List<Square>()
+  for row, line in rows {
+    for column, symbol in line.bytes {
+      if symbol == '#' { squares.push(Square { row, column }) }
+    }
+  }
+
+  geometry.in_corner(squares)
+}

@@ -1,0 +1,64 @@
+import ./drawings { drawn }
+
+test "a board and its pieces are read in any order, however they're indented" {
+  text = """
+    // A comment.
+    piece bar x2  // Another.
+      ##
+
+    board
+    ....
+    .# #
+    // This doesn't end the drawing.
+    .###
+    piece dot-1
+    #
+    """
+
+  expect parse(text) == Puzzle {
+    board: drawn("#.#/###"),
+    pieces: [
+      Piece { name: "bar", count: 2, squares: drawn("##") },
+      Piece { name: "dot-1", count: 1, squares: drawn("#") },
+    ],
+  }
+}
+
+test "a board may be in several parts" {
+  expect parse("board\n#\n.\n#.#\npiece a x3\n#").board == drawn("#//#.#")
+}
+
+test "Windows line ends and a byte order mark are ignored" {
+  expect parse("\u{feff}board\r\n##\r\n\r\npiece a\r\n##\r\n") == parse("board\n##\npiece a\n##")
+}
+
+test "a puzzle needs a board and a piece" {
+  expect parse("") fails :no_board
+  expect parse("piece a\n#") fails :no_board
+  expect parse("board\n#") fails :no_pieces
+}
+
+test "each mistake is reported with its line" {
+  expect parse("board\n#x#") fails :on_line(2, :unknown_line)
+  expect parse("board\n\t##") fails :on_line(2, :unknown_line)
+  expect parse("board 2\n#") fails :on_line(1, :unknown_line)
+  expect parse(each("piece", "piece a 2", "piece a x2 b")) fails :on_line(1, :bad_heading)
+  expect parse("piece .\n#") fails :on_line(1, :bad_name)
+  expect parse("##\nboard") fails :on_line(1, :stray_row)
+  expect parse("board\n##\n\n##") fails :on_line(4, :stray_row)
+  expect parse("board\n#\nboard\n#") fails :on_line(3, :second_board)
+  expect parse("piece a\n#\npiece a\n##") fails :on_line(3, :repeated_name)
+  expect parse("board\n..\npiece a\n#") fails :on_line(1, :no_squares)
+  expect parse("board\n#\npiece a") fails :on_line(3, :no_squares)
+  expect parse("board\n##\npiece a\n#.\n.#") fails :on_line(3, :not_joined)
+}
+
+test "a count is a positive number that fits in an Int" {
+  count = each("x", "x0", "x-1", "x+1", "x1.5", "x9223372036854775808")
+  expect parse("piece a {count}\n#") fails :on_line(1, :bad_count)
+  expect parse("board\n#\npiece a x9223372036854775807\n#").pieces[0].count == Int.max_value()
+}
+
+test "any text is read or refused without a panic" (lines: List<Text>) {
+  _ = parse("board\n#\npiece a\n" + lines.join("\n")) catch _ { return }
+}
