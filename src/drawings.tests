@@ -1,5 +1,6 @@
 // Shapes for the tests to share.
 import ./geometry { Square }
+import ./puzzle { Count, Piece, Puzzle }
 
 // Reads a drawing that's on one line, with a slash after each row, such as "##/#.".
 pub fn drawn(drawing: Str) -> List<Square> {
@@ -28,3 +29,13 @@ pub const pentominoes: List<(Text, Text, Int)> = [
   ("Y", "####/.#..", 8),
   ("Z", "##./.#./.##", 4),
 ]
+
+// Makes a puzzle from a board, and each piece's drawing and count. The pieces are named A, B, C…
+pub fn puzzle_of(board: Str, bag: [(Str, Count)]) -> Puzzle {
+  var pieces = List<Piece>()
+  for at, (drawing, count) in bag {
+    pieces.push(Piece { name: "{Char(u8('A' + at))}", count, squares: drawn(drawing) })
+  }
+
+  Puzzle { board: drawn(board), pieces }
+}

@@ -1,0 +1,42 @@
+// What it means to solve a puzzle, in terms of the drawings alone. Only claims use this module, and
+// it calls none of the solver's code.
+import ./geometry { Square, Turn }
+import ./puzzle { Piece, Puzzle }
+
+// Where one piece lies: it's turned or flipped, and then slid by some rows and columns.
+pub spec data Pose { turn: Turn, rows: Int, columns: Int }
+
+pub spec data Spot { row: Int, column: Int }
+
+// Says whether the pieces cover each board square exactly once and nothing else, when the copies of
+// `puzzle.pieces[i]` lie in `poses[i]`.
+pub spec fn is_tiling(puzzle: Puzzle, poses: [List<Pose>]) -> Bool {
+  has_pose_for_each_copy(puzzle.pieces, poses)
+    and is_permutation(under_bag(puzzle.pieces, poses), puzzle.board.map(square => spot_of(square)))
+}
+
+pub spec fn has_pose_for_each_copy(pieces: [Piece], poses: [List<Pose>]) -> Bool {
+  poses.size == pieces.size and every i, piece in pieces { poses[i].size == piece.count }
+}
+
+pub spec fn under_bag(pieces: [Piece], poses: [List<Pose>]) -> [Spot] {
+  piece = pieces.last() else return []
+  its_poses = poses.last() else return []
+  under_bag(pieces[..pieces.size - 1], poses[..poses.size - 1]) + under_copies(piece, its_poses)
+}
+
+pub spec fn under_copies(piece: Piece, poses: [Pose]) -> [Spot] {
+  pose = poses.last() else return []
+  under_copies(piece, poses[..poses.size - 1]) + piece.squares.map(square => landing(square, pose))
+}
+
+pub spec fn landing(square: Square, pose: Pose) -> Spot {
+  down = if pose.turn.swaps_axes { square.column } else { square.row }
+  across = if pose.turn.swaps_axes { square.row } else { square.column }
+  Spot {
+    row: pose.rows + (if pose.turn.flips_rows { -down } else { down }),
+    column: pose.columns + (if pose.turn.flips_columns { -across } else { across }),
+  }
+}
+
+pub spec fn spot_of(square: Square) -> Spot { Spot { row: square.row, column: square.column } }
