@@ -39,3 +39,9 @@ pub fn puzzle_of(board: Str, bag: [(Str, Count)]) -> Puzzle {
 
   Puzzle { board: drawn(board), pieces }
 }
+
+pub fn pentomino_puzzle(board: Str) -> Puzzle {
+  pieces =
+    pentominoes.map(((name, drawing, _)) => Piece { name, count: 1, squares: drawn(drawing) })
+  Puzzle { board: drawn(board), pieces }
+}

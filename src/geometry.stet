@@ -48,6 +48,13 @@ pub fn orientations(squares: [Square]) -> List<List<Square>> {
   shapes
 }
 
+// Maps each square to its position in the list.
+pub fn indexes(squares: [Square]) -> Map<Square, Size> {
+  var positions = Map<Square, Size>()
+  for at, square in squares { positions[square] = at }
+  positions
+}
+
 // Says whether the squares hold together edge to edge. Touching at a corner isn't enough.
 pub fn is_joined(squares: [Square]) -> Bool {
   first = squares.first() else return true
