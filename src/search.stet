@@ -1,0 +1,150 @@
+// Finds every solution of an exact cover problem by backtracking. It always fills whichever square,
+// or places whichever piece, has the fewest options left. A step is laying one piece on the board.
+import ./cover { Placement, Problem }
+
+pub type StepLimit = Int where it >= 0
+
+// If the search isn't finished, it was stopped by the step limit and may have missed solutions.
+pub data Progress { steps: Int, is_finished: Bool }
+
+// Something that exactly one placement of each solution takes care of, so that no two of its
+// options lead to the same solution. That's why a kind only counts when it has one copy left.
+type Need = square(Size) | last_copy(kind: Size)
+
+// The options for one Need are `candidates[first..end]`, and those before `next` have been tried.
+// The other placements that still fit are `candidates[..first]`, which deeper choices only reorder.
+type Choice { first: Size, next: Size, end: Size }
+
+// The board as it's being filled.
+type Position {
+  problem: read Problem,
+  laid: List<Size>,
+  is_covered: List<Bool>,
+  open_squares: Int,
+  copies_left: List<Int>,
+  // These count the options for each square and kind. They're only kept to save allocating them.
+  square_options: List<Int>,
+  kind_options: List<Int>,
+}
+
+// Passes each solution to `visit` once. The pieces must have the same area as the board.
+pub fn each_solution(problem: Problem, step_limit: StepLimit, visit: fn([Size])) -> Progress {
+  require problem.square_count > 0
+  claim 0 <= result.steps <= step_limit
+  claim result.is_finished or result.steps == step_limit
+  claim Position.lay.calls.size == result.steps
+
+  var position = Position(problem), steps = 0
+  var candidates = List.filled_by(problem.placements.size, index => Size(index))
+
+  // A list takes the place of recursion, since there's a level for each piece in the bag.
+  var choices: List<Choice> = [position.choose(edit candidates)]
+  while choices.pop() is some(choice) {
+    if choice.next == choice.end {
+      if not choices.is_empty() { position.lift() }
+      continue
+    }
+
+    if steps == step_limit { return Progress { steps, is_finished: false } }
+    steps += 1
+    position.lay(candidates[choice.next])
+    choices.push(Choice { ..choice, next: choice.next + 1 })
+
+    if position.open_squares == 0 {
+      visit(position.laid)
+      position.lift()
+    } else {
+      choices.push(position.choose(edit candidates[..choice.first]))
+    }
+  }
+
+  Progress { steps, is_finished: true }
+}
+
+fn Position.new(problem: Problem) -> Position {
+  Position {
+    problem,
+    laid: [],
+    is_covered: List.filled(problem.square_count, false),
+    open_squares: problem.square_count,
+    copies_left: problem.kinds.map(kind => Int(kind.names.size)),
+    square_options: List.filled(problem.square_count, 0),
+    kind_options: List.filled(problem.kinds.size, 0),
+  }
+}
+
+fn Position.lay(edit self, index: Size) {
+  placement = @problem.placements[index]
+  for square in placement.squares { @is_covered[square] = true }
+  @open_squares -= placement.squares.size
+  @copies_left[placement.kind] -= 1
+  @laid.push(index)
+}
+
+// Takes back the piece that was laid last.
+fn Position.lift(edit self) {
+  placement = @problem.placements[@laid.pop() else panic("there's no piece to lift")]
+  for square in placement.squares { @is_covered[square] = false }
+  @open_squares += placement.squares.size
+  @copies_left[placement.kind] += 1
+}
+
+fn Position.fits(self, placement: Placement) -> Bool {
+  @copies_left[placement.kind] > 0 and not placement.squares.any(square => @is_covered[square])
+}
+
+// Reorders the candidates to suit the Choice that it returns. At a dead end, that has no options.
+fn Position.choose(edit self, edit candidates: [Size]) -> Choice {
+  placements = @problem.placements[..]
+  end = move_to_front(edit candidates, index => @fits(placements[index]))
+  need = @tightest_need(candidates[..end]) else return Choice { first: end, next: end, end }
+  first = move_to_front(edit candidates[..end], index => not meets(placements[index], need))
+  Choice { first, next: first, end }
+}
+
+// Returns the Need that has the fewest options, or none if some pieces have too few places to go.
+fn Position.tightest_need(edit self, fitting: [Size]) -> Need? {
+  @square_options.fill(0)
+  @kind_options.fill(0)
+  for index in fitting {
+    placement = @problem.placements[index]
+    @kind_options[placement.kind] += 1
+    for square in placement.squares { @square_options[square] += 1 }
+  }
+
+  var tightest: Need? = none, fewest = Int.max_value()
+  for square, options in @square_options {
+    if options < fewest and not @is_covered[square] {
+      (tightest, fewest) = (:square(square), options)
+    }
+  }
+
+  for kind, options in @kind_options {
+    if options < @copies_left[kind] { return none }
+    if options < fewest and @copies_left[kind] == 1 {
+      (tightest, fewest) = (:last_copy(kind), options)
+    }
+  }
+
+  tightest
+}
+
+fn meets(placement: Placement, need: Need) -> Bool {
+  match need {
+    :square(square) => placement.squares.has(square)
+    :last_copy(kind) => placement.kind == kind
+  }
+}
+
+// Moves the items that pass a test to the front, and returns how many there are.
+fn move_to_front(edit items: [Size], passes: fn(Size) -> Bool) -> Size {
+  var count: Size = 0
+  for at in 0..items.size {
+    if passes(items[at]) {
+      items.swap(count, at)
+      count += 1
+    }
+  }
+
+  count
+}
