@@ -1,0 +1,77 @@
+// Tries the simple arguments, and then the search, and decides what may be said of the puzzle.
+import ./area
+import ./coloring
+import ./common { Common }
+import ./cover { Problem }
+import ./puzzle { Puzzle }
+import ./search { Progress, StepLimit }
+import ./symmetry { Symmetries }
+import ./tally { Tally }
+import ./tilings { Pose, is_tiling }
+
+pub type Answer = ruled_out(Reason) | searched(Findings)
+
+// Why a puzzle is impossible, found without a search.
+pub type Reason = area(area.Mismatch) | coloring(coloring.Mismatch)
+
+// If the search didn't finish, these only cover the solutions that it found.
+pub data Findings {
+  problem: Problem,
+  progress: Progress,
+  total: Int,                  // This counts turned and flipped solutions separately.
+  distinct: Int,               // This doesn't. It's a lower bound if the search didn't finish.
+  examples: List<List<Size>>,  // Some distinct solutions.
+  common: List<Size>,
+}
+
+pub type Verdict = impossible | unique | several | incomplete
+
+pub fn Answer.verdict(self) -> Verdict {
+  :searched(findings) = self else return :impossible
+  if not findings.progress.is_finished { return :incomplete }
+  if findings.total == 0 {
+    :impossible
+  } else if findings.distinct == 1 {
+    :unique
+  } else {
+    :several
+  }
+}
+
+pub fn solve(puzzle: Puzzle, step_limit: StepLimit, max_examples: Int) -> Answer {
+  // A puzzle that has a solution is never ruled out by area or coloring.
+  claim every poses: List<List<Pose>> {
+    if is_tiling(puzzle, poses) { result is not :ruled_out(:area(_) | :coloring(_)) }
+  }
+
+  // Any other answer is incomplete unless the search finished.
+  claim result is :ruled_out(_)
+    or result.verdict() == :incomplete
+    or search.each_solution returned Progress { is_finished: true, .. }
+
+  // The search keeps to the limit, and only gives up once it has reached it.
+  claim if result is :searched(findings) {
+    findings.progress.steps <= step_limit
+      and (result.verdict() != :incomplete or findings.progress.steps == step_limit)
+  }
+
+  if area.mismatch(puzzle) is some(mismatch) { return :ruled_out(:area(mismatch)) }
+  if coloring.mismatch(puzzle) is some(mismatch) { return :ruled_out(:coloring(mismatch)) }
+
+  problem = Problem.of(puzzle)
+  var tally = Tally(Symmetries.of(puzzle.board, problem), max_examples), common = Common()
+  progress = search.each_solution(problem, step_limit, laid => {
+    // allow(slow-guard): every solution is meant to be checked before it's counted.
+    tally.add(problem, laid)
+    common.add(laid)
+  })
+
+  :searched(Findings {
+    problem,
+    progress,
+    total: tally.total,
+    distinct: tally.distinct(),
+    examples: tally.examples(),
+    common: common.placements else [],
+  })
+}
