@@ -1,20 +1,32 @@
-// squarefit [FILE]
+// squarefit [--steps N] [--show N] [FILE]
 //
 // Reads a puzzle, and prints what can be said about its solutions.
 import cli
 import io
 import ./puzzle
 import ./report
+import ./search { StepLimit }
+import ./solver { Verdict }
 
 // Fits pieces made of joined squares into a board. Draw the board below a line that says `board`,
 // and each piece below `piece NAME` or `piece NAME xCOUNT`, with # for a square and . for a gap.
 data Options {
-  file: cli.FileOrDash?,  // the puzzle, if it isn't on standard input
+  file: cli.FileOrDash?,          // the puzzle, if it isn't on standard input
+  steps: StepLimit = 10_000_000,  // give up after laying N pieces
+  show: ShownCount = 3,           // print up to N different solutions
 }
 
 Options is cli.Cli { file as "FILE" }
 
+type ShownCount = Int where it >= 0
+
 const bad_input: u8 = 2
+
+table exit_code(verdict: Verdict) -> u8 {
+  :unique or :several => 0
+  :impossible         => 1
+  :incomplete         => 3
+}
 
 fn main() -> u8 {
   options = cli.read<Options>("squarefit") catch e { return cli.report(e) }
@@ -31,6 +43,7 @@ fn main() -> u8 {
     })
   }
 
-  Console.print(report.summary(parsed).trim_end())
-  0
+  answer = solver.solve(parsed, options.steps, options.show)
+  Console.print(report.describe(parsed, answer).trim_end())
+  exit_code(answer.verdict())
 }

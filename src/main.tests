@@ -15,6 +15,25 @@ test "the whole report is the same from a file or from standard input" with scen
     piece  copies  squares  orientations
     D           3        2             2
 
+    Solution 1:
+    ┌───────┬───┐
+    │ D   D │ D │
+    ├───────┤   │
+    │ D   D │ D │
+    └───────┴───┘
+
+    Solution 2:
+    ┌───┬───┬───┐
+    │ D │ D │ D │
+    │   │   │   │
+    │ D │ D │ D │
+    └───┴───┴───┘
+
+    Solved: 2 solutions apart from turning or flipping the board, and 3 in all.
+    The search finished in 8 steps.
+
+    No placement is common to all solutions, counting turned and flipped ones.
+
     """
 
   with_tool(() => {
@@ -38,5 +57,30 @@ test "bad input gets one line on standard error, and exit code 2" with scenarios
 
     expect run_command("missing")
       == CommandResult { exit_code: 2, stderr: "squarefit: \"missing\": no such file or folder\n" }
+  })
+}
+
+test "the exit code tells solved, impossible and incomplete apart" with scenarios {
+  with_tool(() => {
+    expect run_command("", input: "board\n##\npiece A\n##").exit_code == 0
+    expect run_command("", input: "board\n##\npiece A\n#").exit_code == 1
+    expect run_command("dominoes --steps 7").exit_code == 3
+    expect run_command("dominoes --steps 8").exit_code == 0
+  })
+}
+
+test "--show limits the pictures and not the count" with scenarios {
+  with_tool(() => {
+    shown = each(0, 1, 2)
+    stdout = run_command("dominoes --show {shown}").stdout
+    expect stdout.count("Solution ") == shown
+    expect stdout.contains("Solved: 2 solutions")
+    expect stdout.contains("raise --show") == (shown == 1)
+  })
+}
+
+test "a negative option is refused" with scenarios {
+  with_tool(() => {
+    expect run_command(each("dominoes --steps -1", "dominoes --show -1")).exit_code == 2
   })
 }

@@ -1,16 +1,128 @@
 // The words that the command prints.
+import bitset { BitSet }
 import unicode
-import ./geometry
+import ./coloring
+import ./geometry { Square }
+import ./picture
 import ./puzzle { Puzzle }
+import ./solver { Answer, Findings, Reason, Verdict }
+
+pub fn describe(puzzle: Puzzle, answer: Answer) -> Text {
+  var sections: List<Text> = [summary(puzzle)]
+  if answer is :searched(findings) { sections.append(solutions(puzzle.board, findings)) }
+  sections.push("{verdict_word(answer.verdict())}: {explanation(answer)}\n")
+  if answer is :searched(findings) and findings.total > 0 {
+    sections.push(common_placements(puzzle.board, findings))
+  }
+
+  sections.join("\n")
+}
 
 // Describes the puzzle as it was read, so that a slip in a drawing is easy to see.
-pub fn summary(puzzle: Puzzle) -> Text {
+fn summary(puzzle: Puzzle) -> Text {
   var rows: List<List<Text>> = [["piece", "copies", "squares", "orientations"]]
   for piece in puzzle.pieces {
     orientations = geometry.orientations(piece.squares).size
     rows.push([piece.name, "{piece.count}", "{piece.squares.size}", "{orientations}"])
   }
 
-  "The board has {puzzle.board.size.with_noun("square", "squares")}.\n\n"
+  "The board has {squares(puzzle.board.size)}.\n\n"
     + unicode.format_table(rows, [:left, :right, :right, :right])
 }
+
+fn solutions(board: [Square], findings: Findings) -> List<Text> {
+  var sections = List<Text>()
+  common = BitSet.of(findings.common)
+  for at, laid in findings.examples {
+    // Common placements come first, so that they get the same names in every picture.
+    ordered = laid.sorted_by(index => (not common.has(index), index))
+    sections.push("Solution {at + 1}:\n{picture.draw(board, findings.problem, ordered)}")
+  }
+
+  if 0 < findings.examples.size < findings.distinct {
+    sections.push("There are more solutions than these. To see more, raise --show.\n")
+  }
+
+  sections
+}
+
+table verdict_word(verdict: Verdict) -> Str {
+  :impossible => "Impossible"
+  :unique     => "Unique"
+  :several    => "Solved"
+  :incomplete => "Incomplete"
+}
+
+fn explanation(answer: Answer) -> Text {
+  match answer {
+    :ruled_out(reason) => reason_text(reason)
+    :searched(findings) if findings.progress.is_finished => finished_search(findings)
+    :searched(findings) => stopped_search(findings)
+  }
+}
+
+fn reason_text(reason: Reason) -> Text {
+  match reason {
+    :area(mismatch) =>
+      "the board has {squares(mismatch.board)}, but the pieces have {mismatch.pieces}."
+    :coloring(mismatch) => coloring_text(mismatch)
+  }
+}
+
+fn coloring_text(mismatch: coloring.Mismatch) -> Text {
+  var bounds = List<Text>()
+  if mismatch.coverable.last_where(total => total < mismatch.dark) is some(total) {
+    bounds.push("at most {total}")
+  }
+
+  if mismatch.coverable.first_where(total => total > mismatch.dark) is some(total) {
+    bounds.push("at least {total}")
+  }
+
+  "colored like a checkerboard, the board's squares are {mismatch.dark} dark and "
+    + "{mismatch.light} light.\nHowever the pieces lie, the dark squares under them come to "
+    + "{bounds.join(" or ")}."
+}
+
+fn finished_search(findings: Findings) -> Text {
+  ending = "The search finished in {steps(findings)}."
+  if findings.total == 0 {
+    return "no arrangement of the pieces fills the board.\n{ending}"
+  }
+
+  "{solution_count(findings.distinct)} apart from turning or flipping the board, and "
+    + "{findings.total.with_commas()} in all.\n{ending}"
+}
+
+fn stopped_search(findings: Findings) -> Text {
+  found = if findings.total == 0 {
+    "It found no solution, but there may be some."
+  } else {
+    "There {if findings.distinct == 1 { "is" } else { "are" }} at least "
+      + "{solution_count(findings.distinct)} apart from turning or flipping the board, and at "
+      + "least {findings.total.with_commas()} in all."
+  }
+
+  "the search stopped at its limit of {steps(findings)}. To go further, raise --steps.\n{found}"
+}
+
+fn common_placements(board: [Square], findings: Findings) -> Text {
+  // More solutions could only take common placements away, so this holds for a stopped search too.
+  if findings.common.is_empty() {
+    return "No placement is common to all solutions, counting turned and flipped ones.\n"
+  }
+
+  heading = if findings.progress.is_finished {
+    "Placements common to all solutions:"
+  } else {
+    "Placements common to the solutions found so far (incomplete):"
+  }
+
+  "{heading}\n{picture.draw(board, findings.problem, findings.common)}"
+}
+
+fn squares(count: Int) -> Text { count.with_noun("square", "squares") }
+
+fn solution_count(count: Int) -> Text { count.with_noun("solution", "solutions") }
+
+fn steps(findings: Findings) -> Text { findings.progress.steps.with_noun("step", "steps") }
