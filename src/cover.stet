@@ -49,6 +49,23 @@ fn squares_under(shape: [Square], anchor: Square, indexes: Map<Square, Size>) ->
   squares.sorted()
 }
 
+// Finds a kind of piece that fits nowhere, even on the empty board.
+pub fn Problem.unplaceable_kind(self) -> Size? {
+  var has_place = List.filled(@kinds.size, false)
+  for placement in @placements { has_place[placement.kind] = true }
+  has_place.find(false)
+}
+
+// Finds a square that no piece can cover, even on the empty board.
+pub fn Problem.unreachable_square(self) -> Size? {
+  var is_reached = List.filled(@square_count, false)
+  for placement in @placements {
+    for square in placement.squares { is_reached[square] = true }
+  }
+
+  is_reached.find(false)
+}
+
 pub fn Problem.is_solution(self, laid: [Size]) -> Bool {
   claim result == (@covers_each_square_once(laid) and @uses_each_piece_once(laid))
 

@@ -66,6 +66,9 @@ fn reason_text(reason: Reason) -> Text {
     :area(mismatch) =>
       "the board has {squares(mismatch.board)}, but the pieces have {mismatch.pieces}."
     :coloring(mismatch) => coloring_text(mismatch)
+    :unplaceable_piece(name) => "piece {name} doesn't fit anywhere on the board."
+    :unreachable_square(square) =>
+      "no piece can cover the square in row {square.row + 1}, column {square.column + 1}."
   }
 }
 

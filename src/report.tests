@@ -20,6 +20,16 @@ test "the coloring argument gives the nearest totals that the pieces can cover" 
   expect report_of(puzzle_of(".#./###", [("##", 2)])).ends_with("come to at least 2.")
 }
 
+test "a piece that fits nowhere is named" {
+  expect report_of(puzzle_of("###/###", [("##", 1), ("####", 1)]))
+    == "Impossible: piece B doesn't fit anywhere on the board."
+}
+
+test "a square that nothing can cover is pointed out" {
+  expect report_of(puzzle_of("##.###/##.#", [("##/##", 2)]))
+    == "Impossible: no piece can cover the square in row 1, column 4."
+}
+
 test "a finished search can show that a puzzle is impossible" {
   expect report_of(puzzle_of("###/###/###", [("##/#", 3)])).starts_with(
     "Impossible: no arrangement of the pieces fills the board.\nThe search finished in "

@@ -3,6 +3,7 @@ import ./area
 import ./coloring
 import ./common { Common }
 import ./cover { Problem }
+import ./geometry { Square }
 import ./puzzle { Puzzle }
 import ./search { Progress, StepLimit }
 import ./symmetry { Symmetries }
@@ -12,7 +13,11 @@ import ./tilings { Pose, is_tiling }
 pub type Answer = ruled_out(Reason) | searched(Findings)
 
 // Why a puzzle is impossible, found without a search.
-pub type Reason = area(area.Mismatch) | coloring(coloring.Mismatch)
+pub type Reason =
+  | area(area.Mismatch)
+  | coloring(coloring.Mismatch)
+  | unplaceable_piece(name: Text)
+  | unreachable_square(Square)
 
 // If the search didn't finish, these only cover the solutions that it found.
 pub data Findings {
@@ -59,6 +64,14 @@ pub fn solve(puzzle: Puzzle, step_limit: StepLimit, max_examples: Int) -> Answer
   if coloring.mismatch(puzzle) is some(mismatch) { return :ruled_out(:coloring(mismatch)) }
 
   problem = Problem.of(puzzle)
+  if problem.unplaceable_kind() is some(kind) {
+    return :ruled_out(:unplaceable_piece(problem.kinds[kind].names[0]))
+  }
+
+  if problem.unreachable_square() is some(square) {
+    return :ruled_out(:unreachable_square(puzzle.board[square]))
+  }
+
   var tally = Tally(Symmetries.of(puzzle.board, problem), max_examples), common = Common()
   progress = search.each_solution(problem, step_limit, laid => {
     // allow(slow-guard): every solution is meant to be checked before it's counted.
