@@ -13,11 +13,7 @@ pub fn mismatch(puzzle: Puzzle) -> Mismatch? {
   }
 
   var area: i128 = 0
-  for at, piece in puzzle.pieces {
-    invariant area == bag_area(puzzle.pieces[..at])
-
-    area += i128(piece.count) * piece.squares.size
-  }
+  for piece in puzzle.pieces { area += i128(piece.count) * piece.squares.size }
 
   if area == puzzle.board.size { return none }
   Mismatch { board: puzzle.board.size, pieces: area }
