@@ -17,3 +17,20 @@
    is marked incomplete.
 6. A placement that's called common to all solutions is in every one, and none such is left out.
 7. The search never takes more steps than I allowed.
+
+## Other rules
+- "Unique" means one solution apart from turning or flipping the board.
+- A board may have holes, or be in several parts. Only turning or flipping the whole drawing counts
+  as a symmetry, so moving one part's pieces to another part can make a different solution.
+- Rows and columns are counted from 1, starting at the board's topmost and leftmost squares. The
+  coloring argument calls row 1, column 1 dark, even if the board has a gap there.
+- Only the first reason that applies is given. The order is area, coloring, a piece that fits
+  nowhere, and a square that nothing can cover. They take no steps, so `--steps 0` tries them too.
+- A search that needs exactly the limit's number of steps is finished.
+- A stopped search gives lower bounds for its counts. The one apart from symmetry may be less than
+  the number of different solutions that it passed, since it only keeps those that it prints.
+- No two printed solutions are the same one turned or flipped.
+- Pieces that have one shape but different names share their places. In pictures, their names go to
+  the common placements first.
+- A puzzle with no board, no pieces, an empty drawing, a repeated name or a piece that isn't joined
+  edge to edge is bad input, and isn't called impossible.
