@@ -40,3 +40,13 @@ pub spec fn landing(square: Square, pose: Pose) -> Spot {
 }
 
 pub spec fn spot_of(square: Square) -> Spot { Spot { row: square.row, column: square.column } }
+
+// If nothing were a tiling, any argument that a puzzle has none would be proved, right or wrong.
+pub proof fn turned_domino_is_tiling(puzzle: Puzzle, pose: Pose) {
+  require puzzle.board == [Square { row: 3, column: 5 }, Square { row: 2, column: 5 }]
+  require puzzle.pieces.size == 1, puzzle.pieces[0].count == 1
+  require puzzle.pieces[0].squares == [Square { row: 0, column: 0 }, Square { row: 0, column: 1 }]
+  require pose.turn == Turn { swaps_axes: true, flips_rows: true, flips_columns: false }
+  require pose.rows == 3, pose.columns == 5
+  claim is_tiling(puzzle, [[pose]])
+}
