@@ -1,17 +1,22 @@
 // A slow, plain solver that's written from the spec and calls none of the real one. It treats every
 // copy of a piece as different, tries each everywhere, and only then merges equal results.
+import ./geometry { Square }
 import ./puzzle { Puzzle }
 
 pub type Cell = (Int, Int)
 pub type Region = List<Cell>    // These are sorted.
 pub type Tiling = List<Region>  // So are these.
 
+pub fn cells(squares: [Square]) -> List<Cell> { squares.map(square => (square.row, square.column)) }
+
+pub fn are_neighbors(a: Cell, b: Cell) -> Bool { (a.0 - b.0).abs() + (a.1 - b.1).abs() == 1 }
+
 pub fn all_tilings(puzzle: Puzzle) -> Set<Tiling> {
-  board = Set.of(puzzle.board.map(square => (square.row, square.column)))
+  board = Set.of(cells(puzzle.board))
   var partial = Set<Tiling>()
   partial.add([])
   for piece in puzzle.pieces {
-    regions = regions_for(piece.squares.map(square => (square.row, square.column)), board)
+    regions = regions_for(cells(piece.squares), board)
     for _ in 0..piece.count {
       var longer = Set<Tiling>()
       for tiling in partial {
@@ -28,6 +33,48 @@ pub fn all_tilings(puzzle: Puzzle) -> Set<Tiling> {
   partial.retain(tiling => tiling.sum(region => region.size) == board.size)
   partial
 }
+
+// Finds the same tilings, on boards that are too large for `all_tilings`. It always fills the first
+// open square, with any shape that the bag still has.
+pub fn tilings_in_order(puzzle: Puzzle) -> List<Tiling> {
+  board = cells(puzzle.board)
+  var bag = Map<Region, Int>()
+  for piece in puzzle.pieces {
+    bag.get_or_insert(shape_of(cells(piece.squares)), 0) += piece.count
+  }
+
+  var starting_at = Map<Cell, List<(Size, Region)>>()
+  for at, shape in bag.keys() {
+    for region in regions_for(shape, Set.of(board)) {
+      starting_at.get_or_insert(region[0], []).push((at, region))
+    }
+  }
+
+  ways_to_fill(board.sorted(), bag.values(), starting_at)
+}
+
+fn ways_to_fill(
+  open: Region,
+  copies: [Int],
+  starting_at: Map<Cell, List<(Size, Region)>>,
+) -> List<Tiling> {
+  first = open.first() else return if copies.sum() == 0 { [[]] } else { [] }
+  options = starting_at.get(first) else return []
+  var tilings = List<Tiling>()
+  for (shape, region) in options {
+    if copies[shape] == 0 or not region.all(cell => open.has(cell)) { continue }
+    var left = copy copies
+    left[shape] -= 1
+    for rest in ways_to_fill(open.filter(cell => not region.has(cell)), left, starting_at) {
+      tilings.push([region] + rest)
+    }
+  }
+
+  tilings
+}
+
+// This is the same for a region however it's turned, flipped or slid.
+pub fn shape_of(region: Region) -> Region { views([region]).sorted()[0][0] }
 
 fn regions_for(piece: Region, board: Set<Cell>) -> Set<Region> {
   var regions = Set<Region>()

@@ -1,8 +1,7 @@
 import random
-import ./drawings { drawn, pentomino_puzzle, puzzle_of }
-import ./geometry
+import ./drawings { pentomino_puzzle, puzzle_of }
 import ./model
-import ./puzzle { Count }
+import ./samples
 
 const no_limit = Int.max_value()
 
@@ -33,45 +32,23 @@ test "counts apart from symmetry agree with the published ones" {
   expect findings_of(pentomino_puzzle("###/".repeat(20))).distinct == 2
 }
 
-// Some shapes are here twice, turned or flipped, so that identical pieces get different names.
-const shapes: List<Text> = [
-  "#", "##", "#/#", "###", "##/#", ".#/##", "##/##", "###/.#.", "###/#", "###/..#", ".##/##",
-  "#.#/###", "###/##",
-]
-
-// The board is a small rectangle that may have gaps, and the bag nearly always has the same area.
-fn random_puzzle(edit rng: random.Rng) -> Puzzle {
-  (rows, columns) = [(1, 6), (2, 4), (5, 2), (3, 3), (3, 4), (4, 3)][rng.below(6)]
-  gap_chance = [0.0, 0.1, 0.3][rng.below(3)]
-  var board = ""
-  for _ in 0..rows {
-    for _ in 0..columns {
-      board.add(if rng.chance(gap_chance) { "." } else { "#" })
-    }
-
-    board.add("/")
-  }
-
-  if not board.has('#') { board = "#" }
-  var bag = List<(Str, Count)>(), room = board.count("#") + Int(rng.chance(0.05))
-  while room > 0 {
-    shape = shapes[rng.below(shapes.size)][..]
-    count = 1 + rng.below(3)
-    if shape.count("#") * count > room { continue }
-    bag.push((shape, count))
-    room -= shape.count("#") * count
-  }
-
-  Puzzle { ..puzzle_of(board, bag), board: geometry.in_corner(drawn(board)) }
-}
-
 fn as_tiling(puzzle: Puzzle, problem: Problem, laid: [Size]) -> model.Tiling {
   cells = puzzle.board.map(square => (square.row, square.column))
   laid.map(index => problem.placements[index].squares.map(square => cells[square])).sorted()
 }
 
 fn expect_model_answer(puzzle: Puzzle, step_limit: StepLimit, max_examples: Int) -> Verdict {
-  tilings = model.all_tilings(puzzle).keys()
+  tilings = model.all_tilings(puzzle)
+  expect Set.of(model.tilings_in_order(puzzle)) == tilings
+  expect_answer(puzzle, tilings.keys(), step_limit, max_examples)
+}
+
+fn expect_answer(
+  puzzle: Puzzle,
+  tilings: [model.Tiling],
+  step_limit: StepLimit,
+  max_examples: Int,
+) -> Verdict {
   distinct = model.count_distinct(tilings)
   answer = solve(puzzle, step_limit, max_examples)
   match answer.verdict() {
@@ -103,7 +80,7 @@ test "answers agree with a plain model, on puzzles of every verdict" {
   var rng = random.new(1), verdicts = Map<Verdict, Int>()
   for round in 0..600 {
     step_limit = if round % 3 == 0 { rng.below(30) } else { no_limit }
-    puzzle = random_puzzle(edit rng)
+    puzzle = samples.small_puzzle(edit rng)
     verdicts.increment(expect_model_answer(puzzle, step_limit, [0, 2, no_limit][rng.below(3)]))
   }
 
@@ -112,5 +89,40 @@ test "answers agree with a plain model, on puzzles of every verdict" {
 
 test "answers agree with a plain model, on new puzzles" (seed: u64, step_limit: u8?) {
   var rng = random.new(seed)
-  _ = expect_model_answer(random_puzzle(edit rng), step_limit.map(n => Int(n)) else no_limit, 3)
+  _ = expect_model_answer(
+    samples.small_puzzle(edit rng),
+    step_limit.map(n => Int(n)) else no_limit,
+    3,
+  )
+}
+
+test "answers agree with a plain model, on larger boards of every kind of symmetry" {
+  set_time_limit(120s)
+  var rng = random.new(2), symmetries = Set<List<Bool>>(), verdicts = Map<Verdict, Int>()
+  var symmetric_solutions = 0
+  for round in 0..200 {
+    step_limit = if round % 4 == 0 { rng.below(100) } else { no_limit }
+    puzzle = samples.large_puzzle(edit rng)
+    tilings = model.tilings_in_order(puzzle)
+    verdicts.increment(expect_answer(puzzle, tilings, step_limit, [0, 2, no_limit][rng.below(3)]))
+
+    if step_limit == no_limit and tilings.size > 0 {
+      board = model.cells(puzzle.board)
+      symmetries.add(model.views([board]).map(view => view == [board]))
+      symmetric_solutions += Int(tilings.any(tiling => Set.of(model.views(tiling)).size < 8))
+    }
+  }
+
+  // These are all the ways for a drawing to be symmetric, counting none at all.
+  expect symmetries.size == 10
+  expect symmetric_solutions >= 20
+  expect Verdict.all.all(verdict => (verdicts.get(verdict) else 0) >= 10)
+}
+
+test "answers agree with a plain model, on new larger boards" (seed: u64, step_limit: u8?) {
+  set_time_limit(120s)
+  var rng = random.new(seed)
+  puzzle = samples.large_puzzle(edit rng)
+  limit = step_limit.map(n => Int(n)) else no_limit
+  _ = expect_answer(puzzle, model.tilings_in_order(puzzle), limit, 3)
 }

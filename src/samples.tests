@@ -1,0 +1,111 @@
+// Draws random puzzles for the tests.
+import random
+import ./drawings { drawn, puzzle_of }
+import ./geometry { Square }
+import ./model { Cell, Region }
+import ./puzzle { Count, Piece, Puzzle }
+
+// Some shapes are here twice, turned or flipped, so that identical pieces get different names.
+const shapes: List<Text> = [
+  "#", "##", "#/#", "###", "##/#", ".#/##", "##/##", "###/.#.", "###/#", "###/..#", ".##/##",
+  "#.#/###", "###/##",
+]
+
+// The board is a small rectangle that may have gaps, and the bag nearly always has the same area.
+pub fn small_puzzle(edit rng: random.Rng) -> Puzzle {
+  (rows, columns) = [(1, 6), (2, 4), (5, 2), (3, 3), (3, 4), (4, 3)][rng.below(6)]
+  gap_chance = [0.0, 0.1, 0.3][rng.below(3)]
+  var board = ""
+  for _ in 0..rows {
+    for _ in 0..columns {
+      board.add(if rng.chance(gap_chance) { "." } else { "#" })
+    }
+
+    board.add("/")
+  }
+
+  if not board.has('#') { board = "#" }
+  var bag = List<(Str, Count)>(), room = board.count("#") + Int(rng.chance(0.05))
+  while room > 0 {
+    shape = shapes[rng.below(shapes.size)][..]
+    count = 1 + rng.below(3)
+    if shape.count("#") * count > room { continue }
+    bag.push((shape, count))
+    room -= shape.count("#") * count
+  }
+
+  Puzzle { ..puzzle_of(board, bag), board: geometry.in_corner(drawn(board)) }
+}
+
+// The board is up to 6 by 6, and is often symmetric. The bag is made by cutting it up, so there's a
+// solution, unless one piece is then changed for another of its size.
+pub fn large_puzzle(edit rng: random.Rng) -> Puzzle {
+  board = symmetric_board(edit rng)
+  var regions = cut_up(board, edit rng)
+  if rng.chance(0.3) {
+    size = regions[0].size
+    others = shapes.filter(shape => shape.count("#") == size)
+    regions[0] = model.cells(drawn(others[rng.below(others.size)]))
+  }
+
+  // Identical pieces sometimes share a heading, and are sometimes drawn apart, each its own way.
+  var pieces = List<Piece>()
+  for region in regions {
+    views = model.views([region]).map(view => squares_of(view[0]))
+    if pieces.find_where(piece => views.has(piece.squares)) is some(at) and rng.chance(0.5) {
+      pieces[at].count += 1
+    } else {
+      name = "{Char(u8('A' + pieces.size))}".repeat(if rng.chance(0.1) { 3 } else { 1 })
+      pieces.push(Piece { name, count: 1, squares: views[rng.below(8)] })
+    }
+  }
+
+  Puzzle { board: squares_of(model.views([board])[rng.below(8)][0]), pieces }
+}
+
+// Makes holes in a rectangle, in a pattern that's kept by up to two of its turns and flips.
+fn symmetric_board(edit rng: random.Rng) -> Region {
+  (rows, columns, most) = [(4, 4, 16), (4, 4, 14), (5, 5, 21), (6, 6, 24), (4, 5, 18)][rng.below(5)]
+  turns = [rng.below(8), if rng.chance(0.5) { rng.below(8) } else { 0 }]
+  var board = model.cells(drawn("{"#".repeat(columns)}/".repeat(rows)))
+  while board.size > most {
+    var holes: List<Cell> = [board[rng.below(board.size)]]
+    while holes.pop() is some((row, column)) {
+      at = board.find((row, column)) else continue
+      board.remove(at)
+      for turn in turns {
+        (down, across) = if turn >= 4 and rows == columns { (column, row) } else { (row, column) }
+        holes.push(
+          (
+            if turn % 4 >= 2 { rows - 1 - down } else { down },
+            if turn % 2 == 1 { columns - 1 - across } else { across },
+          )
+        )
+      }
+    }
+  }
+
+  board
+}
+
+fn cut_up(board: Region, edit rng: random.Rng) -> List<Region> {
+  (least, most) = [(3, 3), (4, 4), (4, 4), (3, 5), (5, 5)][rng.below(5)]
+  var left = copy board, regions = List<Region>()
+  while left.pop() is some(start) {
+    var region: Region = [start]
+    for _ in 1..least + rng.below(most - least + 1) {
+      beside = left.filter(cell => region.any(other => model.are_neighbors(cell, other)))
+      next = rng.choice(beside) else break
+      region.push(next)
+      left.retain(cell => cell != next)
+    }
+
+    regions.push(region)
+  }
+
+  regions
+}
+
+fn squares_of(region: Region) -> List<Square> {
+  region.map(((row, column)) => Square { row, column })
+}
