@@ -1,5 +1,8 @@
 // These tests run the real main on a simulated machine.
+import random
 import server/scenarios { CommandResult, run_command }
+import ./output
+import ./samples
 
 const three_dominoes = "board\n###\n###\n\npiece D x3\n##\n"
 
@@ -82,5 +85,56 @@ test "--show limits the pictures and not the count" with scenarios {
 test "a negative option is refused" with scenarios {
   with_tool(() => {
     expect run_command(each("dominoes --steps -1", "dominoes --show -1")).exit_code == 2
+  })
+}
+
+// Runs the command on a random puzzle, and returns what it printed.
+fn expect_model_output(edit rng: random.Rng) -> Text {
+  sample = match rng.below(3) {
+    0 => samples.small_puzzle(edit rng)
+    1 => samples.large_puzzle(edit rng)
+    else => samples.ragged_puzzle(edit rng)
+  }
+
+  steps = if rng.chance(0.3) { rng.below(30) } else { 1_000_000 }
+  show = [0, 1, 3, 20][rng.below(4)]
+  run = run_command("--steps {steps} --show {show}", input: samples.text_of(sample, edit rng))
+  expect run.stderr == ""
+  expect run.exit_code == output.expect_report(sample, run.stdout, steps, show)
+  run.stdout
+}
+
+test "all that's printed agrees with a plain model, for every kind of answer" with scenarios {
+  set_time_limit(120s)
+  with_tool(() => {
+    var rng = random.new(3), outputs = List<Text>()
+    for _ in 0..600 { outputs.push(expect_model_output(edit rng)) }
+
+    for phrase in [
+      "but the pieces have",
+      "like a checkerboard",
+      "doesn't fit anywhere",
+      "no piece can cover",
+      "no arrangement",
+      "Unique:",
+      "Solved:",
+      "It found no solution",
+      "There is at least",
+      "There are at least",
+      "raise --show",
+      "No placement is common",
+      "Placements common to all",
+      "found so far",
+    ] {
+      expect outputs.count(stdout => stdout.contains(phrase)) >= 5
+    }
+  })
+}
+
+test "all that's printed agrees with a plain model, on new puzzles" (seed: u64) with scenarios {
+  set_time_limit(120s)
+  with_tool(() => {
+    var rng = random.new(seed)
+    _ = expect_model_output(edit rng)
   })
 }

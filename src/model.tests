@@ -123,3 +123,55 @@ pub fn common_regions(tilings: [Tiling]) -> List<Region> {
   first = tilings.first() else return []
   first.filter(region => tilings.all(tiling => tiling.has(region)))
 }
+
+// The first simple argument that rules a puzzle out, in the words that the command uses.
+pub fn simple_reason(puzzle: Puzzle) -> Text? {
+  board = cells(puzzle.board)
+  area = puzzle.pieces.sum(piece => piece.count * piece.squares.size)
+  if area != board.size {
+    return "the board has {board.size.with_noun("square", "squares")}, but the pieces have {area}."
+  }
+
+  if coloring_reason(puzzle) is some(reason) { return reason }
+
+  var reached = Set<Cell>()
+  for piece in puzzle.pieces {
+    regions = regions_for(cells(piece.squares), Set.of(board))
+    if regions.is_empty() {
+      return "piece {piece.name} doesn't fit anywhere on the board."
+    }
+
+    for region in regions { reached.extend(region) }
+  }
+
+  (row, column) = try board.first_where(cell => not reached.has(cell))
+  "no piece can cover the square in row {row + 1}, column {column + 1}."
+}
+
+fn coloring_reason(puzzle: Puzzle) -> Text? {
+  var totals = Set.of([0])
+  for piece in puzzle.pieces {
+    on_dark = dark_cells(cells(piece.squares))
+    on_light = piece.squares.size - on_dark
+    for _ in 0..piece.count {
+      totals = Set.of(totals.map(total => total + on_dark) + totals.map(total => total + on_light))
+    }
+  }
+
+  dark = dark_cells(cells(puzzle.board))
+  if totals.has(dark) { return none }
+
+  var bounds = List<Text>()
+  if totals.keys().filter(total => total < dark).max() is some(most) {
+    bounds.push("at most {most}")
+  }
+
+  if totals.keys().filter(total => total > dark).min() is some(least) {
+    bounds.push("at least {least}")
+  }
+
+  "colored like a checkerboard, the board's squares are {dark} dark and {puzzle.board.size - dark} "
+    + "light.\nHowever the pieces lie, the dark squares under them come to {bounds.join(" or ")}."
+}
+
+fn dark_cells(region: Region) -> Int { region.count(((row, column)) => (row + column) % 2 == 0) }

@@ -63,6 +63,47 @@ pub fn large_puzzle(edit rng: random.Rng) -> Puzzle {
   Puzzle { board: squares_of(model.views([board])[rng.below(8)][0]), pieces }
 }
 
+// The board is a ragged one, and the bag has a few larger pieces of the same area. So it's common
+// for a piece to fit nowhere, or for a square to be out of reach.
+pub fn ragged_puzzle(edit rng: random.Rng) -> Puzzle {
+  larger = shapes.filter(shape => shape.count("#") >= 3)
+  var bag = List<(Str, Count)>()
+  for _ in 0..=rng.below(2) {
+    bag.push((larger[rng.below(larger.size)][..], 1 + rng.below(2)))
+  }
+
+  var board = drawn("#####/".repeat(5))
+  rng.shuffle(edit board)
+  board.truncate(bag.sum(((shape, count)) => shape.count("#") * count))
+  Puzzle { ..puzzle_of("", bag), board: geometry.in_corner(board.sorted()) }
+}
+
+// Writes a puzzle as a person would, with the board among the pieces and each drawing indented.
+pub fn text_of(puzzle: Puzzle, edit rng: random.Rng) -> Text {
+  var sections = List<Text>()
+  for piece in puzzle.pieces {
+    count = if piece.count == 1 and rng.chance(0.5) { "" } else { " x{piece.count}" }
+    sections.push("piece {piece.name}{count}\n{drawing_of(piece.squares, rng.below(3))}")
+  }
+
+  sections.insert(rng.below(sections.size + 1), "board\n{drawing_of(puzzle.board, rng.below(3))}")
+  sections.join(if rng.chance(0.5) { "\n" } else { "" })
+}
+
+fn drawing_of(squares: [Square], indent: Int) -> Text {
+  var drawing = ""
+  for row in 0..=(squares.map(square => square.row).max() else 0) {
+    drawing.add(" ".repeat(indent))
+    for column in 0..=(squares.map(square => square.column).max() else 0) {
+      drawing.add(if squares.has(Square { row, column }) { "#" } else { "." })
+    }
+
+    drawing.add("\n")
+  }
+
+  drawing
+}
+
 // Makes holes in a rectangle, in a pattern that's kept by up to two of its turns and flips.
 fn symmetric_board(edit rng: random.Rng) -> Region {
   (rows, columns, most) = [(4, 4, 16), (4, 4, 14), (5, 5, 21), (6, 6, 24), (4, 5, 18)][rng.below(5)]

@@ -1,0 +1,173 @@
+// Says what the command has to print for a puzzle, going by the model and not by the solver.
+import ./model { Region, Tiling }
+import ./printed { Patch }
+import ./puzzle { Puzzle }
+
+// What's left to read of the output.
+type Output { puzzle: Puzzle, sections: Deque<Text> }
+
+// Expects the whole of `stdout`, and returns the exit code that goes with it.
+pub fn expect_report(puzzle: Puzzle, stdout: Str, steps: Int, show: Int) -> Int {
+  var output = Output { puzzle, sections: sections_of(stdout) }
+  output.expect_summary()
+  tilings = model.tilings_in_order(puzzle)
+  if model.simple_reason(puzzle) is some(reason) {
+    expect tilings.is_empty()
+    expect output.next() == "Impossible: {reason}" and output.sections.is_empty()
+    return 1
+  }
+
+  solutions = output.read_solutions(tilings)
+  has_more =
+    output.sections.first() == "There are more solutions than these. To see more, raise --show."
+  if has_more { _ = output.next() }
+
+  verdict = output.next()
+  is_finished = not verdict.starts_with("Incomplete")
+  (distinct, total) = if is_finished {
+    expect_finished(verdict, tilings, steps)
+  } else {
+    expect_stopped(verdict, tilings, steps)
+  }
+
+  expect solutions.size == min(show, distinct)
+  expect has_more == (0 < solutions.size < distinct)
+
+  if total > 0 { output.expect_common(tilings, solutions, is_finished) }
+  expect output.sections.is_empty()
+  if not is_finished { 3 } else if total == 0 { 1 } else { 0 }
+}
+
+// A section begins with a word, after an empty line. A picture may have empty lines of its own.
+fn sections_of(stdout: Str) -> Deque<Text> {
+  var sections = Deque<Text>()
+  for part in stdout.trim_end().split_text("\n\n") {
+    if part.get(0) is some(first) and first.is_letter() {
+      sections.push_back(part)
+    } else {
+      sections[sections.size - 1].add("\n\n{part}")
+    }
+  }
+
+  sections
+}
+
+fn Output.next(edit self) -> Text { @sections.pop_front() else panic("the output ends too soon") }
+
+fn Output.expect_summary(edit self) {
+  expect @next() == "The board has {@puzzle.board.size.with_noun("square", "squares")}."
+
+  rows = @puzzle.pieces.map(piece => {
+    orientations = Set.of(model.views([model.cells(piece.squares)])).size
+    "{piece.name} {piece.count} {piece.squares.size} {orientations}"
+  })
+
+  summary = @next()
+  expect summary.lines().map(line => line.words().list().join(" "))
+    == ["piece copies squares orientations"] + rows
+}
+
+// Each picture is a different tiling, and has every copy of every piece.
+fn Output.read_solutions(edit self, tilings: [Tiling]) -> List<List<Patch>> {
+  var solutions = List<List<Patch>>()
+  while @sections.first() is some(section) and section.starts_with("Solution") {
+    patches = @picture_in(@next(), "Solution {solutions.size + 1}:")
+    expect tilings.has(regions_of(patches))
+    for piece in @puzzle.pieces {
+      expect patches.count(patch => patch.label == piece.name) == piece.count
+    }
+
+    solutions.push(patches)
+  }
+
+  expect model.count_distinct(solutions.map(patches => regions_of(patches))) == solutions.size
+  solutions
+}
+
+// Returns the named patches. With the dots they make up the board, and each has its piece's shape.
+fn Output.picture_in(self, section: Str, heading: Str) -> List<Patch> {
+  (first_line, picture) = section.cut('\n')
+  expect first_line == heading
+
+  board = model.cells(@puzzle.board)
+  patches = printed.patches(picture else "", board.map(cell => cell.1 + 1).max() else 0)
+  expect regions_of(patches).flatten().sorted() == board
+
+  named = patches.filter(patch => patch.label != ".")
+  for patch in named {
+    piece =
+      @puzzle.pieces.first_where(piece => piece.name == patch.label) else panic("no such piece")
+    expect model.shape_of(patch.region) == model.shape_of(model.cells(piece.squares))
+    expect named.count(other => other.label == piece.name) <= piece.count
+  }
+
+  named
+}
+
+const apart = "apart from turning or flipping the board"
+
+// This and the next return the counts apart from symmetry and in all.
+fn expect_finished(verdict: Str, tilings: [Tiling], step_limit: Int) -> (Int, Int) {
+  distinct = model.count_distinct(tilings)
+  counts = "{apart}, and {tilings.size.with_commas()} in all."
+  answer = match distinct {
+    0 => "Impossible: no arrangement of the pieces fills the board."
+    1 => "Unique: 1 solution {counts}"
+    else => "Solved: {distinct.with_commas()} solutions {counts}"
+  }
+
+  steps = numbers_in(verdict).last() else panic("there's no number of steps")
+  expect verdict == "{answer}\nThe search finished in {steps.with_noun("step", "steps")}."
+  expect tilings.size <= steps <= step_limit
+  (distinct, tilings.size)
+}
+
+fn expect_stopped(verdict: Str, tilings: [Tiling], step_limit: Int) -> (Int, Int) {
+  stop = "Incomplete: the search stopped at its limit of {step_limit.with_noun("step", "steps")}. "
+    + "To go further, raise --steps."
+  [_, distinct, total] = numbers_in(verdict) else {
+    expect verdict == "{stop}\nIt found no solution, but there may be some."
+    return (0, 0)
+  }
+
+  some_of = if distinct == 1 {
+    "is at least 1 solution"
+  } else {
+    "are at least {distinct.with_commas()} solutions"
+  }
+
+  expect verdict == "{stop}\nThere {some_of} {apart}, and at least {total.with_commas()} in all."
+  expect 1 <= distinct <= model.count_distinct(tilings) and distinct <= total <= tilings.size
+  (distinct, total)
+}
+
+fn Output.expect_common(edit self, tilings: [Tiling], solutions: [List<Patch>], is_finished: Bool) {
+  common = model.common_regions(tilings)
+  section = @next()
+  if section == "No placement is common to all solutions, counting turned and flipped ones." {
+    expect common.is_empty()
+    return
+  }
+
+  patches = @picture_in(
+    section,
+    if is_finished {
+      "Placements common to all solutions:"
+    } else {
+      "Placements common to the solutions found so far (incomplete):"
+    },
+  )
+
+  expect not patches.is_empty()
+  expect common.all(region => regions_of(patches).has(region))
+  expect not is_finished or regions_of(patches) == common
+
+  // Each has the same name in every picture.
+  for solution in solutions { expect patches.all(patch => solution.has(patch)) }
+}
+
+fn regions_of(patches: [Patch]) -> List<Region> { patches.map(patch => patch.region).sorted() }
+
+fn numbers_in(text: Str) -> List<Int> {
+  text.replace(",", "").words().filter_map(word => word.to_int())
+}
