@@ -1,6 +1,7 @@
 // The area argument: the pieces need as many squares as the board has.
 import ./puzzle { Piece, Puzzle }
-import ./tilings { Pose, has_pose_for_each_copy, is_tiling, under_bag, under_copies }
+import ./regions { Pose }
+import ./tilings { has_pose_for_each_copy, is_tiling, under_bag, under_copies }
 
 pub data Mismatch { board: Int, pieces: i128 }
 

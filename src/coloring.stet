@@ -2,7 +2,8 @@
 // so the bag can only cover certain totals. The board's dark squares have to be one of them.
 import ./geometry { Square }
 import ./puzzle { Piece, Puzzle }
-import ./tilings { Pose, is_tiling }
+import ./regions { Pose }
+import ./tilings { is_tiling }
 
 part proofs/coloring
 

@@ -1,4 +1,7 @@
 // Squares on a grid, and the ways to turn and flip a set of them.
+import ./regions { Pose, Region, no_turn, region_of }
+
+part proofs/geometry
 
 // Rows count down from the top, and columns from the left. Squares sort in reading order.
 pub data Square { row: Int, column: Int }
@@ -29,30 +32,86 @@ fn Square.turned(self, turn: Turn) -> Square {
 
 // Slides the squares until the topmost is in row 0 and the leftmost is in column 0.
 pub fn in_corner(squares: [Square]) -> List<Square> {
+  spec region = region_of(squares)
+  claim region_of(result) == region.moved(region.corner_pose(no_turn))
+
   top = squares.map(square => square.row).min() else return []
   left = squares.map(square => square.column).min() else return []
-  squares.map(square => square.shifted(-top, -left))
+  slid = squares.map(square => square.shifted(-top, -left))
+  proof is_corner_pose(region, Pose { turn: no_turn, rows: -top, columns: -left }, region_of(slid))
+  slid
 }
 
 // Returns where each square ends up when the drawing is turned and then slid into the corner.
 pub fn turned(squares: [Square], turn: Turn) -> List<Square> {
-  in_corner(squares.map(square => square.turned(turn)))
+  spec region = region_of(squares)
+  claim region_of(result) == region.moved(region.corner_pose(turn))
+
+  in_place = squares.map(square => square.turned(turn))
+  proof turning_then_sliding(region, turn, region_of(in_place))
+  in_corner(in_place)
 }
 
 // Returns the distinct ways that a piece can lie, each in the corner and in reading order. They're
 // sorted, so two pieces have the same shape exactly when they get equal lists.
 pub fn orientations(squares: [Square]) -> List<List<Square>> {
-  var shapes = all_turns.map(turn => turned(squares, turn).sorted())
+  claim if squares.size > 0 { are_orientations(result, region_of(squares)) }
+
+  shapes = all_turns.map(turn => turned(squares, turn).sorted())
+  spec views = shapes
+  prove every at, turn in all_turns { is_view(views[at], region_of(squares), turn) } by {
+    sorting_gives_view(region_of(squares), turn, turned(squares, turn), views[at])
+  }
+
+  distinct = sorted_without_repeats(shapes)
+  proof if squares.size > 0 { views_are_orientations(region_of(squares), views, distinct) }
+  distinct
+}
+
+fn sorted_without_repeats(take shapes: List<List<Square>>) -> List<List<Square>> {
+  claim result.strictly_sorted((a, b) => a < b)
+  claim (every shape in result { shapes.has(shape) })
+    and every shape in shapes { result.has(shape) }
+
   shapes.sort()
+  spec in_order = shapes
+  prove in_order.sorted((a, b) => a < b)
   shapes.dedup()
+  proof dedup_leaves_no_repeats(in_order, shapes)
   shapes
+}
+
+// The shapes are sorted, and they're the piece's eight views without any repeats.
+pub spec fn are_orientations(shapes: [List<Square>], piece: Region) -> Bool {
+  opaque
+  piece.spots.size > 0
+    and shapes.strictly_sorted((a, b) => a < b)
+    and (every shape in shapes {
+      any turn: Turn { is_view(shape, piece, turn) }
+    })
+    and every turn: Turn {
+      any shape in shapes { is_view(shape, piece, turn) }
+    }
+}
+
+// The shape is the piece after this turn, in the corner and in reading order.
+pub spec fn is_view(shape: [Square], piece: Region, turn: Turn) -> Bool {
+  opaque
+  shape.sorted((a, b) => a < b) and piece.moved(piece.corner_pose(turn)).is_same(region_of(shape))
 }
 
 // Maps each square to its position in the list.
 pub fn indexes(squares: [Square]) -> Map<Square, Size> {
+  claim are_indexes(result, squares)
+
   var positions = Map<Square, Size>()
   for at, square in squares { positions[square] = at }
   positions
+}
+
+pub spec fn are_indexes(positions: Map<Square, Size>, squares: [Square]) -> Bool {
+  (every square in squares { positions.has(square) })
+    and every square, at in positions { squares.get(at) == square }
 }
 
 // Says whether the squares hold together edge to edge. Touching at a corner isn't enough.

@@ -8,7 +8,8 @@ import ./puzzle { Puzzle }
 import ./search { Progress, StepLimit }
 import ./symmetry { Symmetries }
 import ./tally { Tally }
-import ./tilings { Pose, is_tiling }
+import ./regions { Pose }
+import ./tilings { is_tiling }
 
 pub type Answer = ruled_out(Reason) | searched(Findings)
 

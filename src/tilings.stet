@@ -2,11 +2,7 @@
 // it calls none of the solver's code.
 import ./geometry { Square, Turn }
 import ./puzzle { Piece, Puzzle }
-
-// Where one piece lies: it's turned or flipped, and then slid by some rows and columns.
-pub spec data Pose { turn: Turn, rows: Int, columns: Int }
-
-pub spec data Spot { row: Int, column: Int }
+import ./regions { Pose, Spot, landing, spot_of }
 
 // Says whether the pieces cover each board square exactly once and nothing else, when the copies of
 // `puzzle.pieces[i]` lie in `poses[i]`.
@@ -29,17 +25,6 @@ pub spec fn under_copies(piece: Piece, poses: [Pose]) -> [Spot] {
   pose = poses.last() else return []
   under_copies(piece, poses[..poses.size - 1]) + piece.squares.map(square => landing(square, pose))
 }
-
-pub spec fn landing(square: Square, pose: Pose) -> Spot {
-  down = if pose.turn.swaps_axes { square.column } else { square.row }
-  across = if pose.turn.swaps_axes { square.row } else { square.column }
-  Spot {
-    row: pose.rows + (if pose.turn.flips_rows { -down } else { down }),
-    column: pose.columns + (if pose.turn.flips_columns { -across } else { across }),
-  }
-}
-
-pub spec fn spot_of(square: Square) -> Spot { Spot { row: square.row, column: square.column } }
 
 // If nothing were a tiling, any argument that a puzzle has none would be proved, right or wrong.
 pub proof fn turned_domino_is_tiling(puzzle: Puzzle, pose: Pose) {

@@ -1,7 +1,8 @@
 // Why the checkerboard argument holds, from one piece up to the whole bag.
 part of coloring
 
-import ../tilings { Spot, has_pose_for_each_copy, landing, spot_of, under_bag, under_copies }
+import ../regions { Spot, landing, spot_of }
+import ../tilings { has_pose_for_each_copy, under_bag, under_copies }
 
 spec fn is_dark(spot: Spot) -> Bool { (spot.row + spot.column).floor_mod(2) == 0 }
 
