@@ -1,11 +1,16 @@
 // A puzzle as an exact cover problem. From here on a square is its index in the puzzle's board, and
 // a solution is a list of indexes into the problem's placements.
-import ./geometry { Square }
-import ./puzzle { Piece, Puzzle }
+import ./geometry { Square, are_indexes, are_orientations }
+import ./lists { has_no_repeats }
+import ./puzzle { Piece, Puzzle, is_drawing }
+import ./regions { Pose, Region, no_turn, region_of }
+import ./tilings { copies_of }
+
+part proofs/cover
 
 // All the pieces that have one shape, with a name for each copy. A solution only says where each
 // kind goes, so swapping identical pieces can't make another.
-pub data Kind { names: List<Text> }
+pub data Kind { names: List<Text>, shape: ProofOnly<Region> }
 
 // Some board squares, in rising order, that a piece of this kind can cover.
 pub data Placement { kind: Size, squares: List<Size> }
@@ -13,40 +18,251 @@ pub data Placement { kind: Size, squares: List<Size> }
 // No two placements have the same squares.
 pub data Problem { square_count: Size, kinds: List<Kind>, placements: List<Placement> }
 
+// There's one kind for each shape in the bag, and one placement for each way to put it on the
+// board.
+pub spec fn Problem.models(self, puzzle: Puzzle) -> Bool {
+  opaque
+  puzzle.is_well_drawn()
+    and @square_count == puzzle.board.size
+    and are_kinds_of(@kinds, puzzle.pieces)
+    and (every placement in @placements {
+      @kinds.get(placement.kind) is some(kind) and placement.lies_as(kind.shape, puzzle.board)
+    })
+    and every region: Region {
+      times_listed(region, @placements, puzzle.board)
+        == if region.is_inside(region_of(puzzle.board)) {
+          kinds_shaped_like(region, @kinds)
+        } else {
+          0
+        }
+    }
+}
+
+spec fn are_kinds_of(kinds: [Kind], pieces: [Piece]) -> Bool {
+  (every kind in kinds { kind.is_from(pieces) })
+    and (every piece in pieces {
+      any kind in kinds { region_of(piece.squares).has_shape_of(kind.shape) }
+    })
+    and every at, kind in kinds {
+      every other_at, other in kinds { kind.shape.has_shape_of(other.shape) == (at == other_at) }
+    }
+}
+
+spec fn Kind.is_from(self, pieces: [Piece]) -> Bool {
+  opaque
+  @names.size > 0 and @names.size == copies_of(@shape, pieces) and every name in @names {
+    any piece in pieces {
+      piece.name == name and region_of(piece.squares).has_shape_of(@shape)
+    }
+  }
+}
+
+pub spec fn Placement.lies_as(self, shape: Region, board: [Square]) -> Bool {
+  (every square in @squares { square < board.size })
+    and region_at(@squares, board).has_shape_of(shape)
+}
+
+pub spec fn region_at(squares: [Size], board: [Square]) -> Region {
+  region_of(squares.map(square => board.get(square) else Square { row: 0, column: 0 }))
+}
+
+spec fn times_listed(region: Region, placements: [Placement], board: [Square]) -> Int {
+  placements.count(placement => region_at(placement.squares, board).is_same(region))
+}
+
+spec fn kinds_shaped_like(region: Region, kinds: [Kind]) -> Int {
+  kinds.count(kind => region.has_shape_of(kind.shape))
+}
+
 // This takes memory for each copy of a piece, so compare the areas first.
 pub fn Problem.of(puzzle: Puzzle) -> Problem {
+  proved require puzzle.is_well_drawn()
+  claim result.models(puzzle)
+
   indexes = geometry.indexes(puzzle.board)
-  var kinds = List<Kind>(), placements = List<Placement>()
-  for orientations, kind in kinds_by_orientations(puzzle.pieces) {
-    for shape in orientations {
-      for anchor in puzzle.board {
-        squares = squares_under(shape, anchor, indexes) else continue
-        placements.push(Placement { kind: kinds.size, squares })
-      }
+  groups = kinds_by_orientations(puzzle.pieces)
+  entries = groups.entry_list()
+  kinds = entries.map(entry => entry.value)
+  proof groups_are_kinds(groups, kinds, puzzle.pieces)
+
+  var placements = List<Placement>()
+  for at, entry in entries {
+    invariant every placement in placements {
+      kinds.get(placement.kind) is some(kind) and placement.lies_as(kind.shape, puzzle.board)
     }
 
-    kinds.push(kind)
+    invariant every region: Region {
+      times_listed(region, placements, puzzle.board)
+        == if region.is_inside(region_of(puzzle.board)) {
+          kinds_shaped_like(region, kinds[..at])
+        } else {
+          0
+        }
+    }
+
+    placements.append(placements_of(at, entry.key, entry.value.shape, puzzle.board, indexes))
   }
 
   Problem { square_count: puzzle.board.size, kinds, placements }
 }
 
 fn kinds_by_orientations(pieces: [Piece]) -> Map<List<List<Square>>, Kind> {
+  proved require every piece in pieces { is_drawing(piece.squares) }
+  claim are_groups_of(result, pieces)
+
   var kinds = Map<List<List<Square>>, Kind>()
-  for piece in pieces {
-    edit kind = kinds.get_or_insert(geometry.orientations(piece.squares), Kind { names: [] })
+  for at, piece in pieces {
+    invariant are_groups_of(kinds, pieces[..at])
+
+    spec before = kinds
+    orientations = geometry.orientations(piece.squares)
+    edit kind = kinds.get_or_insert(orientations, Kind {
+      names: [],
+      shape: proof_only(region_of(piece.squares)),
+    })
+
     kind.names.grow_by(piece.count, piece.name)
+    proof piece_joins_its_group(before, kinds, pieces[..at], piece, orientations)
+    prove pieces[..at] + [piece] == pieces[..at + 1]
   }
 
   kinds
 }
 
+fn placements_of(
+  kind: Size,
+  orientations: [List<Square>],
+  piece: ProofOnly<Region>,
+  board: [Square],
+  indexes: Map<Square, Size>,
+) -> List<Placement> {
+  proved require are_orientations(orientations, piece),
+    has_no_repeats(board),
+    are_indexes(indexes, board)
+  claim every placement in result { placement.kind == kind and placement.lies_as(piece, board) }
+  claim every region: Region {
+    times_listed(region, result, board)
+      == Int(region.is_inside(region_of(board)) and region.has_shape_of(piece))
+  } by {
+    geometry.one_orientation_slides(orientations, piece, region)
+  }
+
+  proof geometry.orientations_have_its_shape(orientations, piece)
+  var placements = List<Placement>()
+  for at, shape in orientations {
+    invariant every placement in placements {
+      placement.kind == kind and placement.lies_as(piece, board)
+    }
+
+    invariant every region: Region {
+      times_listed(region, placements, board)
+        == if region.is_inside(region_of(board)) {
+          orientations[..at].count(other => region.is_slid_from(region_of(other)))
+        } else {
+          0
+        }
+    }
+
+    slides = slides_of(kind, shape, board, indexes)
+    prove every placement in slides { placement.lies_as(piece, board) } by {
+      regions.shapes_agree(region_of(shape), piece, region_at(placement.squares, board))
+    }
+
+    placements.append(slides)
+  }
+
+  placements
+}
+
+fn slides_of(
+  kind: Size,
+  shape: [Square],
+  board: [Square],
+  indexes: Map<Square, Size>,
+) -> List<Placement> {
+  proved require shape.size > 0, has_no_repeats(board), are_indexes(indexes, board)
+  claim every placement in result {
+    placement.kind == kind and placement.lies_as(region_of(shape), board)
+  }
+
+  claim every region: Region {
+    times_listed(region, result, board)
+      == Int(region.is_inside(region_of(board)) and region.is_slid_from(region_of(shape)))
+  } by {
+    one_anchor_fits(shape, board, region)
+  }
+
+  var placements = List<Placement>()
+  for at, anchor in board {
+    invariant every placement in placements {
+      placement.kind == kind and placement.lies_as(region_of(shape), board)
+    }
+
+    invariant every region: Region {
+      times_listed(region, placements, board)
+        == board[..at].count(other => is_anchored(region, shape, other, board))
+    }
+
+    under = squares_under(shape, anchor, proof_only(board), indexes)
+    prove every region: Region {
+      is_anchored(region, shape, anchor, board)
+        == (under is some(squares) and region_at(squares, board).is_same(region))
+    } by {
+      if anchored(shape, anchor).is_same(region) {
+        regions.same_regions_agree(anchored(shape, anchor), region, region_of(board))
+      }
+
+      if under is some(squares) {
+        regions.same_regions_agree(anchored(shape, anchor), region_at(squares, board), region)
+      }
+    }
+
+    squares = under else continue
+    proof regions.landing_keeps_shape(
+      region_of(shape),
+      slide_to(shape, anchor),
+      region_at(squares, board),
+    )
+    placements.push(Placement { kind, squares })
+  }
+
+  placements
+}
+
 // Lays a shape's first square on `anchor`. Returns none if part of it is then off the board.
-fn squares_under(shape: [Square], anchor: Square, indexes: Map<Square, Size>) -> List<Size>? {
+fn squares_under(
+  shape: [Square],
+  anchor: Square,
+  board: ProofOnly<List<Square>>,
+  indexes: Map<Square, Size>,
+) -> List<Size>? {
+  proved require shape.size > 0, are_indexes(indexes, board)
+  claim (result is not none) == anchored(shape, anchor).is_inside(region_of(board))
+  claim if result is some(squares) {
+    (every square in squares { square < board.size })
+      and anchored(shape, anchor).is_same(region_at(squares, board))
+  }
+
   (rows, columns) = (anchor.row - shape[0].row, anchor.column - shape[0].column)
+  spec spots = anchored(shape, anchor).spots
   var squares = List<Size>()
-  for square in shape { squares.push(try indexes.get(square.shifted(rows, columns))) }
-  squares.sorted()
+  for at, square in shape {
+    invariant squares.size == at
+    invariant every done, index in squares {
+      index < board.size and regions.spot_of(board[index]) == spots[done]
+    }
+
+    slid = square.shifted(rows, columns)
+    prove spots[at] == regions.spot_of(slid)
+    prove region_of(board).spots.has(spots[at]) == board.has(slid)
+    squares.push(try indexes.get(slid))
+  }
+
+  prove region_at(squares, board) == anchored(shape, anchor)
+  spec unsorted = squares
+  in_order = squares.sorted()
+  proof order_keeps_region(unsorted, in_order, board)
+  in_order
 }
 
 // Finds a kind of piece that fits nowhere, even on the empty board.

@@ -12,7 +12,7 @@ test "the pentominoes have their published 2,056 placements on a 6 by 10 board" 
 
 test "pieces of one shape are one kind, however they're named and drawn" {
   problem = Problem.of(puzzle_of("#####/".repeat(3), [("###/#", 2), ("###", 1), (".#/.#/##", 1)]))
-  expect problem.kinds == [Kind { names: ["A", "A", "C"] }, Kind { names: ["B"] }]
+  expect problem.kinds.map(kind => kind.names) == [["A", "A", "C"], ["B"]]
 }
 
 test "the check refuses a gap, an overlap and the wrong pieces" {

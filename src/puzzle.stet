@@ -1,5 +1,7 @@
 // A puzzle, and how it's read from text.
 import ./geometry { Square }
+import ./lists { has_no_repeats }
+import ./regions
 
 // One drawing from the bag, which holds `count` copies of it.
 pub data Piece { name: Text, count: Count, squares: List<Square> }
@@ -7,6 +9,12 @@ pub data Piece { name: Text, count: Count, squares: List<Square> }
 pub type Count = Int where it >= 1
 
 pub data Puzzle { board: List<Square>, pieces: List<Piece> }
+
+pub spec fn Puzzle.is_well_drawn(self) -> Bool {
+  is_drawing(@board) and every piece in @pieces { is_drawing(piece.squares) }
+}
+
+pub spec fn is_drawing(squares: [Square]) -> Bool { squares.size > 0 and has_no_repeats(squares) }
 
 pub type ParseError = no_board | no_pieces | on_line(Int, Mistake)
 
@@ -32,8 +40,13 @@ const name_symbols = ascii_set_where(c => c.is_letter() or c.is_digit() or c == 
 
 // The board and the pieces come back in the corner, with their squares in reading order.
 pub fn parse(text: Str) -> Puzzle {
+  claim if succeeds { result.is_well_drawn() }
+
   var board: List<Square>? = none, pieces = List<Piece>(), names = Set<Text>()
   for section in split_sections(text) {
+    invariant if board is some(drawn) { is_drawing(drawn) }
+    invariant every piece in pieces { is_drawing(piece.squares) }
+
     at = section.line_number
     squares = drawn_squares(section.rows)
     if squares.is_empty() { fail ParseError.on_line(at, :no_squares) }
@@ -99,12 +112,27 @@ fn parse_count(word: Str) -> Count {
 }
 
 fn drawn_squares(rows: [Text]) -> List<Square> {
+  claim has_no_repeats(result)
+
   var squares = List<Square>()
   for row, line in rows {
+    invariant has_no_repeats(squares) and every square in squares { square.row < row }
+
     for column, symbol in line.bytes {
+      invariant has_no_repeats(squares)
+      invariant every square in squares {
+        square.row < row or (square.row == row and square.column < column)
+      }
+
       if symbol == '#' { squares.push(Square { row, column }) }
     }
   }
 
-  geometry.in_corner(squares)
+  cornered = geometry.in_corner(squares)
+  proof geometry.moving_adds_no_repeats(
+    squares,
+    regions.region_of(squares).corner_pose(regions.no_turn),
+    cornered,
+  )
+  cornered
 }

@@ -45,6 +45,8 @@ pub fn Answer.verdict(self) -> Verdict {
 }
 
 pub fn solve(puzzle: Puzzle, step_limit: StepLimit, max_examples: Int) -> Answer {
+  proved require puzzle.is_well_drawn()
+
   // A puzzle that has a solution is never ruled out by area or coloring.
   claim every poses: List<List<Pose>> {
     if is_tiling(puzzle, poses) { result is not :ruled_out(:area(_) | :coloring(_)) }

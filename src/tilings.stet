@@ -2,7 +2,7 @@
 // it calls none of the solver's code.
 import ./geometry { Square, Turn }
 import ./puzzle { Piece, Puzzle }
-import ./regions { Pose, Spot, landing, spot_of }
+import ./regions { Pose, Spot, Region, landing, region_of, spot_of }
 
 // Says whether the pieces cover each board square exactly once and nothing else, when the copies of
 // `puzzle.pieces[i]` lie in `poses[i]`.
@@ -24,6 +24,11 @@ pub spec fn under_bag(pieces: [Piece], poses: [List<Pose>]) -> [Spot] {
 pub spec fn under_copies(piece: Piece, poses: [Pose]) -> [Spot] {
   pose = poses.last() else return []
   under_copies(piece, poses[..poses.size - 1]) + piece.squares.map(square => landing(square, pose))
+}
+
+// How many pieces in the bag have this shape.
+pub spec fn copies_of(shape: Region, pieces: [Piece]) -> Int {
+  pieces.sum(piece => if region_of(piece.squares).has_shape_of(shape) { piece.count } else { 0 })
 }
 
 // If nothing were a tiling, any argument that a puzzle has none would be proved, right or wrong.

@@ -1,6 +1,7 @@
 // Why a piece's orientations have each way that it can lie just once, and tell shapes apart.
 part of geometry
 
+import ../lists { has_no_repeats }
 import ../regions { Spot, spot_of }
 
 pub proof fn each_turn_is_listed(turn: Turn) { claim all_turns.size == 8 and all_turns.has(turn) }
@@ -20,6 +21,22 @@ pub proof fn same_squares_are_same_region(a: [Square], b: [Square]) {
 
 proof fn spots_count_alike(squares: [Square], square: Square) {
   claim squares.count_of(square) == region_of(squares).spots.count_of(spot_of(square))
+}
+
+pub proof fn spots_repeat_alike(squares: [Square]) {
+  claim has_no_repeats(region_of(squares).spots) == has_no_repeats(squares)
+
+  lists.no_repeats_by_position(squares)
+  lists.no_repeats_by_position(region_of(squares).spots)
+}
+
+pub proof fn moving_adds_no_repeats(squares: [Square], pose: Pose, moved: [Square]) {
+  require has_no_repeats(squares), region_of(moved) == region_of(squares).moved(pose)
+  claim has_no_repeats(moved)
+
+  spots_repeat_alike(squares)
+  spots_repeat_alike(moved)
+  regions.moves_keep_repeats(region_of(squares), pose)
 }
 
 proof fn is_corner_pose(region: Region, pose: Pose, moved: Region) {
@@ -113,7 +130,7 @@ proof fn tidy_slides_are_equal(a: [Square], b: [Square]) {
 pub proof fn orientations_have_its_shape(shapes: [List<Square>], piece: Region) {
   require are_orientations(shapes, piece)
   claim shapes.size > 0 and piece.spots.size > 0
-  claim every shape in shapes { region_of(shape).has_shape_of(piece) }
+  claim every shape in shapes { shape.size > 0 and region_of(shape).has_shape_of(piece) }
 
   orientations_are_tidy(shapes, piece)
   prove any shape in shapes { is_view(shape, piece, no_turn) }

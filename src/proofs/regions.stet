@@ -1,6 +1,8 @@
 // Poses can be chained and undone, so having one shape is an equivalence.
 part of regions
 
+import ../lists { has_no_repeats }
+
 pub spec fn unmoved() -> Pose { Pose { turn: no_turn, rows: 0, columns: 0 } }
 
 pub spec fn turn_then(first: Turn, next: Turn) -> Turn {
@@ -235,4 +237,31 @@ pub proof fn slides_agree(region: Region, a: Region, b: Region) {
       landing_keeps_shape(a, of_a.then(of_b.undone()), b)
     }
   }
+}
+
+pub proof fn moves_keep_repeats(region: Region, pose: Pose) {
+  claim has_no_repeats(region.moved(pose).spots) == has_no_repeats(region.spots)
+
+  lists.no_repeats_by_position(region.spots)
+  lists.no_repeats_by_position(region.moved(pose).spots)
+}
+
+pub proof fn shape_decides_size(a: Region, b: Region) {
+  require a.has_shape_of(b), has_no_repeats(b.spots)
+  claim a.spots.size == b.spots.size and has_no_repeats(a.spots)
+
+  prove every pose: Pose {
+    if b.moved(pose).is_same(a) { a.spots.size == b.spots.size and has_no_repeats(a.spots) }
+  } by {
+    moves_keep_repeats(b, pose)
+    permutation_size(b.moved(pose).spots, a.spots)
+  }
+}
+
+pub proof fn same_regions_agree(a: Region, b: Region, other: Region) {
+  require a.is_same(b)
+  claim a.is_same(other) == b.is_same(other) and other.is_same(a) == other.is_same(b)
+  claim a.is_inside(other) == b.is_inside(other)
+
+  permutation_has_same_items(a.spots, b.spots)
 }
