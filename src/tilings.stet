@@ -1,8 +1,21 @@
 // What it means to solve a puzzle, in terms of the drawings alone. Only claims use this module, and
 // it calls none of the solver's code.
+import ./cuts { Cut }
 import ./geometry { Square, Turn }
 import ./puzzle { Piece, Puzzle }
 import ./regions { Pose, Spot, Region, landing, region_of, spot_of }
+
+part proofs/tilings
+
+pub spec data Layout { poses: List<List<Pose>> }
+
+// Says whether the pieces can be laid so that they solve the puzzle, and cut the board this way.
+pub spec fn is_tiled_by(puzzle: Puzzle, cut: Cut) -> Bool {
+  opaque
+  any layout: Layout {
+    is_tiling(puzzle, layout.poses) and cut_of(puzzle.pieces, layout.poses).is_same(cut)
+  }
+}
 
 // Says whether the pieces cover each board square exactly once and nothing else, when the copies of
 // `puzzle.pieces[i]` lie in `poses[i]`.
@@ -24,6 +37,13 @@ pub spec fn under_bag(pieces: [Piece], poses: [List<Pose>]) -> [Spot] {
 pub spec fn under_copies(piece: Piece, poses: [Pose]) -> [Spot] {
   pose = poses.last() else return []
   under_copies(piece, poses[..poses.size - 1]) + piece.squares.map(square => landing(square, pose))
+}
+
+pub spec fn cut_of(pieces: [Piece], poses: [List<Pose>]) -> Cut {
+  piece = pieces.last() else return Cut { regions: [] }
+  its_poses = poses.last() else return Cut { regions: [] }
+  earlier = cut_of(pieces[..pieces.size - 1], poses[..poses.size - 1])
+  Cut { regions: earlier.regions + its_poses.map(pose => region_of(piece.squares).moved(pose)) }
 }
 
 // How many pieces in the bag have this shape.
