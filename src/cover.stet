@@ -1,12 +1,13 @@
 // A puzzle as an exact cover problem. From here on a square is its index in the puzzle's board, and
 // a solution is a list of indexes into the problem's placements.
+import ./cuts { Cut }
 import ./geometry { Square, are_indexes, are_orientations }
 import ./lists { has_no_repeats }
 import ./puzzle { Piece, Puzzle, is_drawing }
 import ./regions { Pose, Region, no_turn, region_of }
-import ./tilings { copies_of }
+import ./tilings { copies_of, is_tiled_by }
 
-part proofs/cover
+part proofs/cover, proofs/solutions
 
 // All the pieces that have one shape, with a name for each copy. A solution only says where each
 // kind goes, so swapping identical pieces can't make another.
@@ -36,6 +37,25 @@ pub spec fn Problem.models(self, puzzle: Puzzle) -> Bool {
           0
         }
     }
+}
+
+// All that the search needs of a problem.
+pub spec fn Problem.is_well_formed(self) -> Bool {
+  every placement in @placements {
+    placement.kind < @kinds.size
+      and placement.squares.size > 0
+      and has_no_repeats(placement.squares)
+      and every square in placement.squares { square < @square_count }
+  }
+}
+
+// How these placements cut up the board.
+pub spec fn Problem.cut_by(self, laid: [Size], board: [Square]) -> Cut {
+  Cut { regions: laid.map(index => @region_under(index, board)) }
+}
+
+pub spec fn Problem.region_under(self, index: Int, board: [Square]) -> Region {
+  region_at(@placements.get(index)?.squares else [], board)
 }
 
 spec fn are_kinds_of(kinds: [Kind], pieces: [Piece]) -> Bool {
@@ -283,10 +303,11 @@ pub fn Problem.unreachable_square(self) -> Size? {
 }
 
 pub fn Problem.is_solution(self, laid: [Size]) -> Bool {
-  claim result == (@covers_each_square_once(laid) and @uses_each_piece_once(laid))
+  claim result == @is_solved_by(laid)
 
   var covers = List.filled(@square_count, 0), used = List.filled(@kinds.size, 0)
   for at, index in laid {
+    invariant @has_placements(laid[..at])
     invariant every square in 0..@square_count {
       covers[square] == @times_covered(laid[..at], square)
     }
@@ -299,6 +320,14 @@ pub fn Problem.is_solution(self, laid: [Size]) -> Bool {
 
   (every square in 0..@square_count { covers[square] == 1 })
     and every kind in 0..@kinds.size { used[kind] == @kinds[kind].names.size }
+}
+
+pub spec fn Problem.is_solved_by(self, laid: [Size]) -> Bool {
+  @has_placements(laid) and @covers_each_square_once(laid) and @uses_each_piece_once(laid)
+}
+
+pub spec fn Problem.has_placements(self, laid: [Size]) -> Bool {
+  every index in laid { index < @placements.size }
 }
 
 pub spec fn Problem.covers_each_square_once(self, laid: [Size]) -> Bool {

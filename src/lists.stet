@@ -19,3 +19,10 @@ pub proof fn only_one_passes<T: Exact>(items: [T], found: Int, passes: fn(T) -> 
 
   count_differs_at(items, found, passes, _ => false)
 }
+
+pub proof fn two_that_pass<T: Exact>(items: [T], a: Int, b: Int, passes: fn(T) -> Bool) {
+  require 0 <= a < items.size, 0 <= b < items.size
+  claim if a != b and passes(items[a]) and passes(items[b]) { items.count(passes) >= 2 }
+
+  prove items.count(passes) == items[..max(a, b)].count(passes) + items[max(a, b)..].count(passes)
+}

@@ -73,3 +73,17 @@ pub proof fn same_cuts_have_same_shapes(a: Cut, b: Cut, shape: Region) {
 
   same_cuts_sum_alike(a, b, region => Int(region.has_shape_of(shape)))
 }
+
+pub proof fn matching_regions_make_same_cut(a: Cut, b: Cut) {
+  require a.regions.size == b.regions.size
+  require every at, region in a.regions { region.is_same(b.regions[at]) }
+  decreases a.regions.size
+  claim a.is_same(b)
+
+  last = a.regions.size - 1
+  if last >= 0 {
+    matching_regions_make_same_cut(a.without(last), b.without(last))
+    region_is_taken_out(a, last, b.regions[last])
+    region_is_taken_out(b, last, b.regions[last])
+  }
+}

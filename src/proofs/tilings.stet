@@ -193,3 +193,14 @@ proof fn one_more_is_laid(pieces: [Piece], rest: [List<Pose>], pose: Pose, cut: 
 
   is_laid_out(pieces, Layout { poses }, cut)
 }
+
+pub proof fn same_cuts_tile_alike(puzzle: Puzzle, a: Cut, b: Cut) {
+  require a.is_same(b)
+  claim is_tiled_by(puzzle, a) == is_tiled_by(puzzle, b)
+
+  prove every layout: Layout {
+    cut_of(puzzle.pieces, layout.poses).is_same(a) == cut_of(puzzle.pieces, layout.poses).is_same(b)
+  } by {
+    cuts.same_cuts_agree(a, b, cut_of(puzzle.pieces, layout.poses))
+  }
+}

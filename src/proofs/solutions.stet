@@ -1,0 +1,340 @@
+// Why a problem's solutions are exactly its puzzle's tilings.
+part of cover
+
+import ../regions { Spot }
+import ../tilings { has_shapes_of, is_exact_cover }
+
+pub proof fn model_is_well_formed(problem: Problem, puzzle: Puzzle) {
+  require problem.models(puzzle)
+  claim problem.is_well_formed() and problem.square_count == puzzle.board.size
+  claim puzzle.is_well_drawn()
+
+  unfold problem.models(puzzle)
+  prove every placement in problem.placements {
+    placement.squares.size > 0 and has_no_repeats(placement.squares)
+  } by {
+    region = region_at(placement.squares, puzzle.board)
+    piece = piece_of(problem.kinds[placement.kind], puzzle.pieces)
+    kind_has_a_piece(problem.kinds[placement.kind], puzzle.pieces)
+    regions.shapes_agree(region_of(piece.squares), problem.kinds[placement.kind].shape, region)
+    geometry.spots_repeat_alike(piece.squares)
+    regions.shape_decides_size(region, region_of(piece.squares))
+    lists.no_repeats_by_position(region.spots)
+    lists.no_repeats_by_position(placement.squares)
+  }
+}
+
+spec fn piece_of(kind: Kind, pieces: [Piece]) -> Piece {
+  pieces.first_where(
+    piece => kind.names.first() == piece.name and region_of(piece.squares).has_shape_of(kind.shape)
+  ) else Piece { name: "", count: 1, squares: [] }
+}
+
+proof fn kind_has_a_piece(kind: Kind, pieces: [Piece]) {
+  require kind.is_from(pieces)
+  claim pieces.has(piece_of(kind, pieces)) and kind.names.first() == piece_of(kind, pieces).name
+  claim region_of(piece_of(kind, pieces).squares).has_shape_of(kind.shape)
+
+  unfold kind.is_from(pieces)
+  prove any piece in pieces {
+    piece.name == kind.names[0] and region_of(piece.squares).has_shape_of(kind.shape)
+  }
+}
+
+proof fn one_kind_has_the_shape(kinds: [Kind], pieces: [Piece], at: Int, region: Region) {
+  require are_kinds_of(kinds, pieces), 0 <= at < kinds.size, region.has_shape_of(kinds[at].shape)
+  claim every other_at, other in kinds { region.has_shape_of(other.shape) == (other_at == at) }
+  claim kinds_shaped_like(region, kinds) == 1
+
+  prove every other_at, other in kinds { region.has_shape_of(other.shape) == (other_at == at) } by {
+    regions.shapes_agree(region, kinds[at].shape, other.shape)
+  }
+
+  lists.only_one_passes(kinds, at, kind => region.has_shape_of(kind.shape))
+}
+
+pub proof fn placements_differ(problem: Problem, puzzle: Puzzle, a: Int, b: Int) {
+  require problem.models(puzzle), 0 <= a < problem.placements.size, 0 <= b < problem.placements.size
+  claim problem.region_under(a, puzzle.board).is_same(problem.region_under(b, puzzle.board))
+    == (a == b)
+
+  unfold problem.models(puzzle)
+  region = problem.region_under(b, puzzle.board)
+  one_kind_has_the_shape(problem.kinds, puzzle.pieces, problem.placements[b].kind, region)
+  prove times_listed(region, problem.placements, puzzle.board) <= 1
+  lists.two_that_pass(
+    problem.placements,
+    a,
+    b,
+    placement => region_at(placement.squares, puzzle.board).is_same(region),
+  )
+}
+
+// The placement that has this region.
+pub spec fn Problem.index_of(self, region: Region, board: [Square]) -> Size {
+  opaque
+  Size(
+    @placements.find_where(placement => region_at(placement.squares, board).is_same(region)) else 0
+  )
+}
+
+proof fn fitting_region_is_listed(problem: Problem, puzzle: Puzzle, region: Region, piece: Piece) {
+  require problem.models(puzzle), puzzle.pieces.has(piece)
+  require region.is_inside(region_of(puzzle.board)), region.has_shape_of(region_of(piece.squares))
+
+  spec index = problem.index_of(region, puzzle.board)
+  claim index < problem.placements.size
+    and problem.region_under(index, puzzle.board).is_same(region)
+
+  unfold problem.models(puzzle)
+  unfold problem.index_of(region, puzzle.board)
+  if problem.kinds.find_where(kind => region_of(piece.squares).has_shape_of(kind.shape))
+      is some(at) {
+    regions.shapes_agree(region, region_of(piece.squares), problem.kinds[at].shape)
+    one_kind_has_the_shape(problem.kinds, puzzle.pieces, at, region)
+  }
+
+  prove times_listed(region, problem.placements, puzzle.board) == 1
+}
+
+pub proof fn cut_has_what_is_laid(problem: Problem, puzzle: Puzzle, laid: [Size], index: Size) {
+  require problem.models(puzzle), problem.has_placements(laid), index < problem.placements.size
+  claim problem.cut_by(laid, puzzle.board).times_has(problem.region_under(index, puzzle.board))
+    == laid.count_of(index)
+
+  if laid.last() is some(last) {
+    cut_has_what_is_laid(problem, puzzle, laid[..laid.size - 1], index)
+    placements_differ(problem, puzzle, last, index)
+  }
+}
+
+// Two lists of placements cut the board in the same way only if one is the other in another order.
+pub proof fn cut_decides_placements(problem: Problem, puzzle: Puzzle, a: [Size], b: [Size]) {
+  require problem.models(puzzle), problem.has_placements(a), problem.has_placements(b)
+  claim problem.cut_by(a, puzzle.board).is_same(problem.cut_by(b, puzzle.board))
+    == is_permutation(a, b)
+
+  (cut_a, cut_b) = (problem.cut_by(a, puzzle.board), problem.cut_by(b, puzzle.board))
+  if cut_a.is_same(cut_b) {
+    prove every index in a + b { a.count_of(index) == b.count_of(index) } by {
+      cut_has_what_is_laid(problem, puzzle, a, index)
+      cut_has_what_is_laid(problem, puzzle, b, index)
+    }
+  }
+
+  if is_permutation(a, b) {
+    permutation_map(a, b, index => problem.region_under(index, puzzle.board))
+    prove every region: Region { cut_a.times_has(region) == cut_b.times_has(region) }
+  }
+}
+
+proof fn region_covers_its_squares(squares: [Size], board: [Square], square: Int) {
+  require has_no_repeats(board),
+    0 <= square < board.size,
+    every each in squares { each < board.size }
+  claim region_at(squares, board).spots.count_of(spot_of(board[square]))
+    == squares.count(covered => covered == square)
+
+  lists.no_repeats_by_position(board)
+  if squares.last() is some(last) {
+    region_covers_its_squares(squares[..squares.size - 1], board, square)
+    prove (spot_of(board[last]) == spot_of(board[square])) == (last == square)
+    prove region_at(squares, board).spots
+      == region_at(squares[..squares.size - 1], board).spots + [spot_of(board[last])]
+  }
+}
+
+proof fn cut_covers_its_squares(problem: Problem, board: [Square], laid: [Size], square: Int) {
+  require problem.is_well_formed(), problem.square_count == board.size, problem.has_placements(laid)
+  require has_no_repeats(board), 0 <= square < board.size
+  claim problem.cut_by(laid, board).times_covering(spot_of(board[square]))
+    == problem.times_covered(laid, square)
+
+  if laid.last() is some(last) {
+    cut_covers_its_squares(problem, board, laid[..laid.size - 1], square)
+    region_covers_its_squares(problem.placements[last].squares, board, square)
+  }
+}
+
+proof fn cut_stays_on_board(problem: Problem, board: [Square], laid: [Size], spot: Spot) {
+  require problem.is_well_formed(), problem.square_count == board.size, problem.has_placements(laid)
+  require not region_of(board).spots.has(spot)
+  claim problem.cut_by(laid, board).times_covering(spot) == 0
+
+  if laid.last() is some(last) {
+    cut_stays_on_board(problem, board, laid[..laid.size - 1], spot)
+    prove every square in problem.placements[last].squares {
+      region_of(board).spots[square] != spot
+    }
+
+    prove not problem.region_under(last, board).spots.has(spot)
+  }
+}
+
+proof fn covers_agree(problem: Problem, board: [Square], laid: [Size]) {
+  require problem.is_well_formed(), problem.square_count == board.size, problem.has_placements(laid)
+  require has_no_repeats(board)
+  claim problem.covers_each_square_once(laid) == every spot: Spot {
+    problem.cut_by(laid, board).times_covering(spot) == region_of(board).spots.count_of(spot)
+  }
+
+  (cut, spots) = (problem.cut_by(laid, board), region_of(board).spots)
+  geometry.spots_repeat_alike(board)
+  prove every square, spot in spots {
+    cut.times_covering(spot) == problem.times_covered(laid, square) and spots.count_of(spot) == 1
+  } by {
+    cut_covers_its_squares(problem, board, laid, square)
+  }
+
+  if problem.covers_each_square_once(laid) {
+    prove every spot: Spot { cut.times_covering(spot) == spots.count_of(spot) } by {
+      if not spots.has(spot) { cut_stays_on_board(problem, board, laid, spot) }
+    }
+  } else if every spot: Spot { cut.times_covering(spot) == spots.count_of(spot) } {
+    prove every square in 0..board.size { problem.times_covered(laid, square) == 1 } by {
+      prove cut.times_covering(spots[square]) == 1
+    }
+  }
+}
+
+// The regions of a shape are the placements of its kind, if it has one.
+proof fn cut_uses_its_kinds(
+  problem: Problem,
+  puzzle: Puzzle,
+  laid: [Size],
+  shape: Region,
+  kind: Int,
+) {
+  require problem.models(puzzle), problem.has_placements(laid)
+  require every at, each in problem.kinds { shape.has_shape_of(each.shape) == (at == kind) }
+  claim problem.cut_by(laid, puzzle.board).count_shaped_like(shape)
+    == problem.times_used(laid, kind)
+
+  if laid.last() is some(last) {
+    cut_uses_its_kinds(problem, puzzle, laid[..laid.size - 1], shape, kind)
+    placement_has_its_shape(problem, puzzle, last)
+    its_shape = problem.kinds[problem.placements[last].kind].shape
+    regions.shapes_agree(problem.region_under(last, puzzle.board), its_shape, shape)
+  }
+}
+
+pub proof fn placement_has_its_shape(problem: Problem, puzzle: Puzzle, index: Int) {
+  require problem.models(puzzle), 0 <= index < problem.placements.size
+  claim problem.kinds.get(problem.placements[index].kind) is some(kind)
+    and problem.region_under(index, puzzle.board).has_shape_of(kind.shape)
+
+  unfold problem.models(puzzle)
+}
+
+proof fn same_shapes_have_same_copies(a: Region, b: Region, pieces: [Piece]) {
+  require a.has_shape_of(b)
+  claim copies_of(a, pieces) == copies_of(b, pieces)
+
+  prove every piece in pieces {
+    region_of(piece.squares).has_shape_of(a) == region_of(piece.squares).has_shape_of(b)
+  } by {
+    regions.shapes_agree(a, b, region_of(piece.squares))
+  }
+}
+
+proof fn uses_agree(problem: Problem, puzzle: Puzzle, laid: [Size]) {
+  require problem.models(puzzle), problem.has_placements(laid)
+  claim problem.uses_each_piece_once(laid)
+    == has_shapes_of(problem.cut_by(laid, puzzle.board), puzzle.pieces)
+
+  (cut, kinds, pieces) = (problem.cut_by(laid, puzzle.board), problem.kinds, puzzle.pieces)
+  prove are_kinds_of(kinds, pieces)
+      and every placement in problem.placements { placement.kind < kinds.size } by {
+    unfold problem.models(puzzle)
+  }
+
+  prove every kind in kinds { kind.names.size == copies_of(kind.shape, pieces) } by {
+    unfold kind.is_from(pieces)
+  }
+
+  if has_shapes_of(cut, pieces) {
+    prove every at, kind in kinds { problem.times_used(laid, at) == kind.names.size } by {
+      cut_uses_its_kinds(problem, puzzle, laid, kind.shape, at)
+    }
+  }
+
+  if problem.uses_each_piece_once(laid) {
+    prove every shape: Region { cut.count_shaped_like(shape) == copies_of(shape, pieces) } by {
+      if kinds.find_where(kind => shape.has_shape_of(kind.shape)) is some(at) {
+        one_kind_has_the_shape(kinds, pieces, at, shape)
+        cut_uses_its_kinds(problem, puzzle, laid, shape, at)
+        same_shapes_have_same_copies(shape, kinds[at].shape, pieces)
+      } else {
+        cut_uses_its_kinds(problem, puzzle, laid, shape, -1)
+        prove every piece in pieces { not region_of(piece.squares).has_shape_of(shape) } by {
+          prove every kind in kinds { not region_of(piece.squares).has_shape_of(kind.shape) } by {
+            regions.shapes_agree(region_of(piece.squares), shape, kind.shape)
+          }
+        }
+
+        prove problem.times_used(laid, -1) == 0 and copies_of(shape, pieces) == 0
+      }
+    }
+  }
+}
+
+// Some placements pass the check exactly when they tile the board with the pieces as they were
+// drawn.
+pub proof fn solutions_are_tilings(problem: Problem, puzzle: Puzzle, laid: [Size]) {
+  require problem.models(puzzle), problem.has_placements(laid)
+  claim problem.is_solved_by(laid) == is_tiled_by(puzzle, problem.cut_by(laid, puzzle.board))
+
+  cut = problem.cut_by(laid, puzzle.board)
+  model_is_well_formed(problem, puzzle)
+  tilings.tilings_are_exact_covers(puzzle, cut)
+  covers_agree(problem, puzzle.board, laid)
+  uses_agree(problem, puzzle, laid)
+  unfold is_exact_cover(puzzle, cut)
+}
+
+pub spec fn Problem.laid_for(self, cut: Cut, board: [Square]) -> [Size] {
+  cut.regions.map(region => @index_of(region, board))
+}
+
+proof fn tiling_region_is_listed(problem: Problem, puzzle: Puzzle, cut: Cut, at: Int) {
+  require problem.models(puzzle), is_exact_cover(puzzle, cut), 0 <= at < cut.regions.size
+
+  spec index = problem.index_of(cut.regions[at], puzzle.board)
+  claim index < problem.placements.size
+    and problem.region_under(index, puzzle.board).is_same(cut.regions[at])
+
+  unfold is_exact_cover(puzzle, cut)
+  region = cut.regions[at]
+  prove every spot in region.spots { region_of(puzzle.board).spots.has(spot) } by {
+    sum_without(cut.regions, at, each => each.spots.count_of(spot))
+    prove cut.times_covering(spot) > 0
+  }
+
+  regions.same_keeps_shape(region, region)
+  prove cut.count_shaped_like(region) > 0 and copies_of(region, puzzle.pieces) > 0
+  if puzzle.pieces.first_where(piece => region_of(piece.squares).has_shape_of(region))
+      is some(piece) {
+    regions.shape_is_mutual(region_of(piece.squares), region)
+    fitting_region_is_listed(problem, puzzle, region, piece)
+  }
+}
+
+// No tiling is lost in making the problem.
+pub proof fn tilings_are_solutions(problem: Problem, puzzle: Puzzle, cut: Cut) {
+  require problem.models(puzzle), is_tiled_by(puzzle, cut)
+
+  spec laid = problem.laid_for(cut, puzzle.board)
+  claim problem.is_solved_by(laid) and problem.cut_by(laid, puzzle.board).is_same(cut)
+
+  tilings.tilings_are_exact_covers(puzzle, cut)
+  ours = problem.cut_by(laid, puzzle.board)
+  prove every at, region in cut.regions {
+    laid[at] < problem.placements.size and ours.regions[at].is_same(region)
+  } by {
+    tiling_region_is_listed(problem, puzzle, cut, at)
+  }
+
+  cuts.matching_regions_make_same_cut(ours, cut)
+  tilings.same_cuts_tile_alike(puzzle, ours, cut)
+  solutions_are_tilings(problem, puzzle, laid)
+}
