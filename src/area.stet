@@ -1,16 +1,16 @@
 // The area argument: the pieces need as many squares as the board has.
 import ./puzzle { Piece, Puzzle }
 import ./regions { Pose }
-import ./tilings { has_pose_for_each_copy, is_tiling, under_bag, under_copies }
+import ./tilings { Layout, has_pose_for_each_copy, is_tiling, under_bag, under_copies }
 
 pub data Mismatch { board: Int, pieces: i128 }
 
 pub fn mismatch(puzzle: Puzzle) -> Mismatch? {
   claim (result is none) == (bag_area(puzzle.pieces) == puzzle.board.size)
-  claim every poses: List<List<Pose>> {
-    if is_tiling(puzzle, poses) { result is none }
+  claim every layout: Layout {
+    if is_tiling(puzzle, layout.poses) { result is none }
   } by {
-    tiling_has_equal_areas(puzzle, poses)
+    tiling_has_equal_areas(puzzle, layout.poses)
   }
 
   var area: i128 = 0

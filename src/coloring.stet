@@ -3,7 +3,7 @@
 import ./geometry { Square }
 import ./puzzle { Piece, Puzzle }
 import ./regions { Pose }
-import ./tilings { is_tiling }
+import ./tilings { Layout, is_tiling }
 
 part proofs/coloring
 
@@ -15,10 +15,10 @@ pub data Mismatch {
 
 // This takes time for each copy of a piece, so compare the areas first.
 pub fn mismatch(puzzle: Puzzle) -> Mismatch? {
-  claim every poses: List<List<Pose>> {
-    if is_tiling(puzzle, poses) { result is none }
+  claim every layout: Layout {
+    if is_tiling(puzzle, layout.poses) { result is none }
   } by {
-    tiling_covers_board_colors(puzzle, poses)
+    tiling_covers_board_colors(puzzle, layout.poses)
   }
 
   dark = dark_count(puzzle.board)

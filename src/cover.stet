@@ -7,7 +7,7 @@ import ./puzzle { Piece, Puzzle, is_drawing }
 import ./regions { Pose, Region, no_turn, region_of }
 import ./tilings { copies_of, is_tiled_by }
 
-part proofs/cover, proofs/solutions
+part proofs/cover, proofs/reasons, proofs/solutions
 
 // All the pieces that have one shape, with a name for each copy. A solution only says where each
 // kind goes, so swapping identical pieces can't make another.
@@ -287,19 +287,44 @@ fn squares_under(
 
 // Finds a kind of piece that fits nowhere, even on the empty board.
 pub fn Problem.unplaceable_kind(self) -> Size? {
+  claim if result is some(kind) { kind < @kinds.size and not @can_place(kind) }
+  claim result is not none or every kind in 0..@kinds.size { @can_place(kind) }
+
   var has_place = List.filled(@kinds.size, false)
-  for placement in @placements { has_place[placement.kind] = true }
+  for at, placement in @placements {
+    invariant every kind, is_placed in has_place {
+      is_placed == @placements[..at].any(each => each.kind == kind)
+    }
+
+    has_place[placement.kind] = true
+  }
+
   has_place.find(false)
 }
 
 // Finds a square that no piece can cover, even on the empty board.
 pub fn Problem.unreachable_square(self) -> Size? {
+  claim if result is some(square) { square < @square_count and not @can_reach(square) }
+  claim result is not none or every square in 0..@square_count { @can_reach(square) }
+
   var is_reached = List.filled(@square_count, false)
-  for placement in @placements {
+  for at, placement in @placements {
+    invariant every square, is_marked in is_reached {
+      is_marked == @placements[..at].any(each => each.squares.has(square))
+    }
+
     for square in placement.squares { is_reached[square] = true }
   }
 
   is_reached.find(false)
+}
+
+pub spec fn Problem.can_place(self, kind: Size) -> Bool {
+  @placements.any(placement => placement.kind == kind)
+}
+
+pub spec fn Problem.can_reach(self, square: Size) -> Bool {
+  @placements.any(placement => placement.squares.has(square))
 }
 
 pub fn Problem.is_solution(self, laid: [Size]) -> Bool {

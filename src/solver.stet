@@ -8,8 +8,7 @@ import ./puzzle { Puzzle }
 import ./search { Progress, StepLimit }
 import ./symmetry { Symmetries }
 import ./tally { Tally }
-import ./regions { Pose }
-import ./tilings { is_tiling }
+import ./tilings { Layout, has_piece_that_fits_nowhere, has_square_out_of_reach, is_tiling }
 
 pub type Answer = ruled_out(Reason) | searched(Findings)
 
@@ -47,9 +46,18 @@ pub fn Answer.verdict(self) -> Verdict {
 pub fn solve(puzzle: Puzzle, step_limit: StepLimit, max_examples: Int) -> Answer {
   proved require puzzle.is_well_drawn()
 
-  // A puzzle that has a solution is never ruled out by area or coloring.
-  claim every poses: List<List<Pose>> {
-    if is_tiling(puzzle, poses) { result is not :ruled_out(:area(_) | :coloring(_)) }
+  // A puzzle that has a solution is never ruled out.
+  claim every layout: Layout {
+    if is_tiling(puzzle, layout.poses) { result is not :ruled_out(_) }
+  }
+
+  // The piece or the square that a reason names really is at fault.
+  claim if result is :ruled_out(:unplaceable_piece(name)) {
+    has_piece_that_fits_nowhere(puzzle, name)
+  }
+
+  claim if result is :ruled_out(:unreachable_square(square)) {
+    has_square_out_of_reach(puzzle, square)
   }
 
   // Any other answer is incomplete unless the search finished.
@@ -68,10 +76,12 @@ pub fn solve(puzzle: Puzzle, step_limit: StepLimit, max_examples: Int) -> Answer
 
   problem = Problem.of(puzzle)
   if problem.unplaceable_kind() is some(kind) {
+    proof cover.unplaceable_kind_rules_out(problem, puzzle, kind)
     return :ruled_out(:unplaceable_piece(problem.kinds[kind].names[0]))
   }
 
   if problem.unreachable_square() is some(square) {
+    proof cover.unreachable_square_rules_out(problem, puzzle, square)
     return :ruled_out(:unreachable_square(puzzle.board[square]))
   }
 

@@ -46,6 +46,26 @@ pub spec fn cut_of(pieces: [Piece], poses: [List<Pose>]) -> Cut {
   Cut { regions: earlier.regions + its_poses.map(pose => region_of(piece.squares).moved(pose)) }
 }
 
+// Says whether a piece in this pose lies wholly on the board.
+pub spec fn fits(piece: Piece, pose: Pose, board: [Square]) -> Bool {
+  region_of(piece.squares).moved(pose).is_inside(region_of(board))
+}
+
+pub spec fn has_piece_that_fits_nowhere(puzzle: Puzzle, name: Text) -> Bool {
+  any piece in puzzle.pieces {
+    piece.name == name and every pose: Pose { not fits(piece, pose, puzzle.board) }
+  }
+}
+
+pub spec fn has_square_out_of_reach(puzzle: Puzzle, square: Square) -> Bool {
+  puzzle.board.has(square) and every piece in puzzle.pieces {
+    every pose: Pose {
+      not (fits(piece, pose, puzzle.board)
+        and region_of(piece.squares).moved(pose).spots.has(spot_of(square)))
+    }
+  }
+}
+
 // How many pieces in the bag have this shape.
 pub spec fn copies_of(shape: Region, pieces: [Piece]) -> Int {
   pieces.sum(piece => if region_of(piece.squares).has_shape_of(shape) { piece.count } else { 0 })

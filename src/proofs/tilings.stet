@@ -204,3 +204,10 @@ pub proof fn same_cuts_tile_alike(puzzle: Puzzle, a: Cut, b: Cut) {
     cuts.same_cuts_agree(a, b, cut_of(puzzle.pieces, layout.poses))
   }
 }
+
+pub proof fn tiling_makes_a_cut(puzzle: Puzzle, layout: Layout) {
+  require is_tiling(puzzle, layout.poses)
+  claim is_tiled_by(puzzle, cut_of(puzzle.pieces, layout.poses))
+
+  cuts.cut_is_itself(cut_of(puzzle.pieces, layout.poses))
+}
