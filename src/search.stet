@@ -15,6 +15,8 @@ type Need = square(Size) | last_copy(kind: Size)
 // The other placements that still fit are `candidates[..first]`, which deeper choices only reorder.
 type Choice { first: Size, next: Size, end: Size }
 
+const no_options = Choice { first: 0, next: 0, end: 0 }
+
 // The board as it's being filled.
 type Position {
   problem: read Problem,
@@ -27,38 +29,63 @@ type Position {
   kind_options: List<Int>,
 }
 
-// Passes each solution to `visit` once. The pieces must have the same area as the board.
-pub fn each_solution(problem: Problem, step_limit: StepLimit, visit: fn([Size])) -> Progress {
-  require problem.square_count > 0
-  claim 0 <= result.steps <= step_limit
-  claim result.is_finished or result.steps == step_limit
-  claim Position.lay.calls.size == result.steps
-
-  var position = Position(problem), steps = 0
-  var candidates = List.filled_by(problem.placements.size, index => Size(index))
-
+pub type Search {
+  position: Position,
+  candidates: List<Size>,
   // A list takes the place of recursion, since there's a level for each piece in the bag.
-  var choices: List<Choice> = [position.choose(edit candidates)]
-  while choices.pop() is some(choice) {
+  choices: List<Choice>,
+  pub readonly step_limit: StepLimit,
+  pub readonly steps: Int = 0,
+}
+  claim 0 <= @steps <= @step_limit
+
+// The pieces must have the same area as the board.
+pub fn Search.new(problem: Problem, step_limit: StepLimit) -> Search {
+  require problem.square_count > 0
+  claim result.step_limit == step_limit and result.steps == 0
+  claim Position.lay never called
+
+  var position = Position(problem)
+  var candidates = List.filled_by(problem.placements.size, index => Size(index))
+  choice = position.choose(edit candidates)
+  Search { position, candidates, choices: [choice], step_limit }
+}
+
+pub fn Search.progress(self) -> Progress {
+  Progress { steps: @steps, is_finished: @choices.is_empty() }
+}
+
+// The pieces on the board, which are a solution if `find_next` has just returned true.
+pub fn Search.laid(self) -> [Size] { @position.laid }
+
+// Goes on to a solution that it hasn't found before. Returns false if it's finished or out of
+// steps.
+pub fn Search.find_next(edit self) -> Bool {
+  claim @step_limit == old @step_limit
+  claim result or @progress().is_finished or @steps == @step_limit
+  claim Position.lay.calls.size == @steps - old @steps
+
+  while @choices.last() is some(choice) {
     if choice.next == choice.end {
-      if not choices.is_empty() { position.lift() }
+      _ = @choices.pop()
+      if not @choices.is_empty() { @position.lift() }
       continue
     }
 
-    if steps == step_limit { return Progress { steps, is_finished: false } }
-    steps += 1
-    position.lay(candidates[choice.next])
-    choices.push(Choice { ..choice, next: choice.next + 1 })
+    if @steps == @step_limit { return false }
+    @steps += 1
+    @position.lay(@candidates[choice.next])
+    @choices[@choices.size - 1].next += 1
 
-    if position.open_squares == 0 {
-      visit(position.laid)
-      position.lift()
-    } else {
-      choices.push(position.choose(edit candidates[..choice.first]))
+    if @position.open_squares == 0 {
+      @choices.push(no_options)
+      return true
     }
+
+    @choices.push(@position.choose(edit @candidates[..choice.first]))
   }
 
-  Progress { steps, is_finished: true }
+  false
 }
 
 fn Position.new(problem: Problem) -> Position {
@@ -97,7 +124,7 @@ fn Position.fits(self, placement: Placement) -> Bool {
 fn Position.choose(edit self, edit candidates: [Size]) -> Choice {
   placements = @problem.placements[..]
   end = move_to_front(edit candidates, index => @fits(placements[index]))
-  need = @tightest_need(candidates[..end]) else return Choice { first: end, next: end, end }
+  need = @tightest_need(candidates[..end]) else return no_options
   first = move_to_front(edit candidates[..end], index => not meets(placements[index], need))
   Choice { first, next: first, end }
 }

@@ -4,13 +4,14 @@ import ./puzzle { Puzzle }
 // Also checks that each solution is valid, and that none is found twice.
 fn count_solutions(puzzle: Puzzle, step_limit: StepLimit = Int.max_value()) -> (Int, Progress) {
   problem = Problem.of(puzzle)
-  var found = Set<List<Size>>()
-  progress = each_solution(problem, step_limit, laid => {
+  var found = Set<List<Size>>(), search = Search(problem, step_limit)
+  while search.find_next() {
+    laid = search.laid()
     expect problem.is_solution(laid)
     expect found.add(laid.sorted())
-  })
+  }
 
-  (found.size, progress)
+  (found.size, search.progress())
 }
 
 test "dominoes fill rectangles in the published numbers of ways" {

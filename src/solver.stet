@@ -5,7 +5,7 @@ import ./common { Common }
 import ./cover { Problem }
 import ./geometry { Square }
 import ./puzzle { Puzzle }
-import ./search { Progress, StepLimit }
+import ./search { Progress, Search, StepLimit }
 import ./symmetry { Symmetries }
 import ./tally { Tally }
 import ./tilings { Layout, has_piece_that_fits_nowhere, has_square_out_of_reach, is_tiling }
@@ -63,13 +63,16 @@ pub fn solve(puzzle: Puzzle, step_limit: StepLimit, max_examples: Int) -> Answer
   // Any other answer is incomplete unless the search finished.
   claim result is :ruled_out(_)
     or result.verdict() == :incomplete
-    or search.each_solution returned Progress { is_finished: true, .. }
+    or search.Search.progress returned Progress { is_finished: true, .. }
 
   // The search keeps to the limit, and only gives up once it has reached it.
   claim if result is :searched(findings) {
     findings.progress.steps <= step_limit
       and (result.verdict() != :incomplete or findings.progress.steps == step_limit)
   }
+
+  claim search.Position.lay.calls.size
+    == if result is :searched(findings) { findings.progress.steps } else { 0 }
 
   if area.mismatch(puzzle) is some(mismatch) { return :ruled_out(:area(mismatch)) }
   if coloring.mismatch(puzzle) is some(mismatch) { return :ruled_out(:coloring(mismatch)) }
@@ -86,12 +89,18 @@ pub fn solve(puzzle: Puzzle, step_limit: StepLimit, max_examples: Int) -> Answer
   }
 
   var tally = Tally(Symmetries.of(puzzle.board, problem), max_examples), common = Common()
-  progress = search.each_solution(problem, step_limit, laid => {
+  var searcher = Search(problem, step_limit)
+  while searcher.find_next() {
+    invariant searcher.step_limit == step_limit and search.Position.lay.calls.size == searcher.steps
+
+    laid = searcher.laid()
+
     // allow(slow-guard): every solution is meant to be checked before it's counted.
     tally.add(problem, laid)
     common.add(laid)
-  })
+  }
 
+  progress = searcher.progress()
   :searched(Findings {
     problem,
     progress,
