@@ -363,10 +363,10 @@ pub spec fn Problem.uses_each_piece_once(self, laid: [Size]) -> Bool {
   every kind in 0..@kinds.size { @times_used(laid, kind) == @kinds[kind].names.size }
 }
 
-spec fn Problem.times_covered(self, laid: [Size], square: Int) -> Int {
+pub spec fn Problem.times_covered(self, laid: [Size], square: Int) -> Int {
   laid.sum(index => @placements.get(index)?.squares.count(covered => covered == square) else 0)
 }
 
-spec fn Problem.times_used(self, laid: [Size], kind: Int) -> Int {
+pub spec fn Problem.times_used(self, laid: [Size], kind: Int) -> Int {
   laid.count(index => @placements.get(index) is some(placement) and placement.kind == kind)
 }

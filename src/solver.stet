@@ -89,6 +89,7 @@ pub fn solve(puzzle: Puzzle, step_limit: StepLimit, max_examples: Int) -> Answer
   }
 
   var tally = Tally(Symmetries.of(puzzle.board, problem), max_examples), common = Common()
+  proof cover.model_is_well_formed(problem, puzzle)
   var searcher = Search(problem, step_limit)
   while searcher.find_next() {
     invariant searcher.step_limit == step_limit and search.Position.lay.calls.size == searcher.steps

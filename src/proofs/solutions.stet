@@ -338,3 +338,22 @@ pub proof fn tilings_are_solutions(problem: Problem, puzzle: Puzzle, cut: Cut) {
   tilings.same_cuts_tile_alike(puzzle, ours, cut)
   solutions_are_tilings(problem, puzzle, laid)
 }
+
+pub proof fn laid_piece_covers(problem: Problem, laid: [Size], index: Size, square: Size) {
+  require index < problem.placements.size, problem.placements[index].squares.has(square)
+  claim problem.times_covered(laid, square) >= laid.count_of(index)
+
+  if laid.size > 0 {
+    laid_piece_covers(problem, laid[..laid.size - 1], index, square)
+  }
+}
+
+pub proof fn no_overlap_means_no_repeats(problem: Problem, laid: [Size]) {
+  require problem.is_well_formed(), problem.has_placements(laid)
+  require every square in 0..problem.square_count { problem.times_covered(laid, square) <= 1 }
+  claim has_no_repeats(laid)
+
+  prove every index in laid { laid.count_of(index) == 1 } by {
+    laid_piece_covers(problem, laid, index, problem.placements[index].squares[0])
+  }
+}
