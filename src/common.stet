@@ -4,7 +4,7 @@ import bitset { BitSet }
 pub type Common {
   // This is none until there's a solution.
   pub readonly placements: List<Size>? = none,
-  solutions: ProofOnly<List<List<Size>>> = proof_only([]),
+  pub readonly solutions: ProofOnly<List<List<Size>>> = proof_only([]),
 }
   claim (@placements is none) == (@solutions.size == 0)
   claim if @placements is some(placements) {

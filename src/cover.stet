@@ -54,6 +54,10 @@ pub spec fn Problem.cut_by(self, laid: [Size], board: [Square]) -> Cut {
   Cut { regions: laid.map(index => @region_under(index, board)) }
 }
 
+pub spec fn Problem.cuts_by(self, solutions: [List<Size>], board: [Square]) -> [Cut] {
+  solutions.map(laid => @cut_by(laid, board))
+}
+
 pub spec fn Problem.region_under(self, index: Int, board: [Square]) -> Region {
   region_at(@placements.get(index)?.squares else [], board)
 }

@@ -3,12 +3,18 @@ import ./area
 import ./coloring
 import ./common { Common }
 import ./cover { Problem }
+import ./cuts { Cut, times_among }
 import ./geometry { Square }
 import ./puzzle { Puzzle }
+import ./regions { Region }
 import ./search { Progress, Search, StepLimit }
 import ./symmetry { Symmetries }
 import ./tally { Tally }
-import ./tilings { Layout, has_piece_that_fits_nowhere, has_square_out_of_reach, is_tiling }
+import ./tilings {
+  Layout, has_piece_that_fits_nowhere, has_square_out_of_reach, is_tiled_by, is_tiling,
+}
+
+part proofs/solver
 
 pub type Answer = ruled_out(Reason) | searched(Findings)
 
@@ -23,10 +29,35 @@ pub type Reason =
 pub data Findings {
   problem: Problem,
   progress: Progress,
+  found: ProofOnly<List<Cut>>,
   total: Int,                  // This counts turned and flipped solutions separately.
   distinct: Int,               // This doesn't. It's a lower bound if the search didn't finish.
   examples: List<List<Size>>,  // Some distinct solutions.
   common: List<Size>,
+}
+
+// `found` has only tilings and has none twice. If the search finished, it has them all.
+pub spec fn Findings.lists_tilings_of(self, puzzle: Puzzle) -> Bool {
+  @total == @found.size and are_tilings(@found, puzzle, @progress.is_finished)
+}
+
+pub spec fn are_tilings(found: [Cut], puzzle: Puzzle, is_complete: Bool) -> Bool {
+  (every cut in found { is_tiled_by(puzzle, cut) }) and every cut: Cut {
+    if is_tiled_by(puzzle, cut) { Int(is_complete) <= times_among(cut, found) <= 1 }
+  }
+}
+
+// The common placements are the regions that every tiling in `found` has.
+pub spec fn Findings.has_common_placements(self, puzzle: Puzzle) -> Bool {
+  is_shared_by(@problem.cut_by(@common, puzzle.board), @found)
+}
+
+pub spec fn is_shared_by(common: Cut, found: [Cut]) -> Bool {
+  opaque
+  every region: Region {
+    (common.times_has(region) > 0)
+      == (found.size > 0 and every cut in found { cut.times_has(region) > 0 })
+  }
 }
 
 pub type Verdict = impossible | unique | several | incomplete
@@ -60,10 +91,18 @@ pub fn solve(puzzle: Puzzle, step_limit: StepLimit, max_examples: Int) -> Answer
     has_square_out_of_reach(puzzle, square)
   }
 
-  // Any other answer is incomplete unless the search finished.
-  claim result is :ruled_out(_)
-    or result.verdict() == :incomplete
-    or search.Search.progress returned Progress { is_finished: true, .. }
+  // A puzzle that has a solution is never called impossible, for any reason.
+  claim every cut: Cut {
+    if is_tiled_by(puzzle, cut) { result.verdict() != :impossible }
+  }
+
+  // Any other answer is incomplete unless the search finished, and then it has missed nothing.
+  claim if result is :searched(findings) {
+    findings.lists_tilings_of(puzzle)
+      and (result.verdict() == :incomplete) == not findings.progress.is_finished
+  }
+
+  claim if result is :searched(findings) { findings.has_common_placements(puzzle) }
 
   // The search keeps to the limit, and only gives up once it has reached it.
   claim if result is :searched(findings) {
@@ -88,11 +127,29 @@ pub fn solve(puzzle: Puzzle, step_limit: StepLimit, max_examples: Int) -> Answer
     return :ruled_out(:unreachable_square(puzzle.board[square]))
   }
 
-  var tally = Tally(Symmetries.of(puzzle.board, problem), max_examples), common = Common()
+  :searched(search_for_solutions(puzzle, problem, step_limit, max_examples))
+}
+
+fn search_for_solutions(
+  puzzle: Puzzle,
+  take problem: Problem,
+  step_limit: StepLimit,
+  max_examples: Int,
+) -> Findings {
+  proved require problem.models(puzzle)
+  claim result.lists_tilings_of(puzzle) and result.has_common_placements(puzzle)
+  claim result.progress.steps <= step_limit
+    and (result.progress.is_finished or result.progress.steps == step_limit)
+  claim search.Position.lay.calls.size == result.progress.steps
+
   proof cover.model_is_well_formed(problem, puzzle)
+  var tally = Tally(Symmetries.of(puzzle.board, problem), max_examples), common = Common()
   var searcher = Search(problem, step_limit)
   while searcher.find_next() {
-    invariant searcher.step_limit == step_limit and search.Position.lay.calls.size == searcher.steps
+    invariant searcher.problem() == problem and searcher.step_limit == step_limit
+    invariant search.Position.lay.calls.size == searcher.steps
+    invariant tally.solutions == searcher.found and common.solutions == searcher.found
+    invariant every laid in searcher.found { problem.is_solved_by(laid) }
 
     laid = searcher.laid()
 
@@ -101,13 +158,18 @@ pub fn solve(puzzle: Puzzle, step_limit: StepLimit, max_examples: Int) -> Answer
     common.add(laid)
   }
 
-  progress = searcher.progress()
-  :searched(Findings {
+  proof {
+    search_lists_tilings(searcher, puzzle)
+    common_placements_are_shared_regions(problem, puzzle, common)
+  }
+
+  Findings {
     problem,
-    progress,
+    progress: searcher.progress(),
+    found: proof_only(problem.cuts_by(searcher.found, puzzle.board)),
     total: tally.total,
     distinct: tally.distinct(),
     examples: tally.examples(),
     common: common.placements else [],
-  })
+  }
 }

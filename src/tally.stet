@@ -5,21 +5,27 @@ import ./symmetry { Symmetries }
 pub type Tally {
   symmetries: Symmetries,
   max_examples: Int,
+  pub readonly solutions: ProofOnly<List<List<Size>>> = proof_only([]),
   pub readonly total: Int = 0,
   // Each solution adds the number of symmetries that keep it. By Burnside's lemma, all the turned
   // and flipped forms of one solution add up to the board's number of symmetries.
   weight: Int = 0,
   examples_by_key: Map<List<Size>, List<Size>> = Map(),
 }
+  claim @total == @solutions.size
 
 pub fn Tally.new(take symmetries: Symmetries, max_examples: Int) -> Tally {
+  claim result.solutions.is_empty()
+
   Tally { symmetries, max_examples }
 }
 
 // Each solution has to be added just once.
 pub fn Tally.add(edit self, problem: Problem, laid: [Size]) {
   require problem.is_solution(laid)
+  claim problem.is_solved_by(laid) and @solutions == old @solutions + [laid]
 
+  @solutions = proof_only(@solutions + [laid])
   @total += 1
   @weight += @symmetries.count_keeping(laid)
   if @examples_by_key.size < @max_examples {

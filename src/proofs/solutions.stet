@@ -357,3 +357,26 @@ pub proof fn no_overlap_means_no_repeats(problem: Problem, laid: [Size]) {
     laid_piece_covers(problem, laid, index, problem.placements[index].squares[0])
   }
 }
+
+pub proof fn cut_has_listed_region(problem: Problem, puzzle: Puzzle, laid: [Size], region: Region) {
+  require problem.models(puzzle), problem.has_placements(laid)
+
+  spec index = problem.index_of(region, puzzle.board)
+  claim (problem.cut_by(laid, puzzle.board).times_has(region) > 0)
+    == (index < problem.placements.size
+      and problem.region_under(index, puzzle.board).is_same(region)
+      and laid.has(index))
+
+  unfold problem.index_of(region, puzzle.board)
+  if laid.first_where(each => problem.region_under(each, puzzle.board).is_same(region))
+      is some(other) {
+    prove index < problem.placements.size
+      and problem.region_under(index, puzzle.board).is_same(region)
+    regions.same_regions_agree(
+      problem.region_under(other, puzzle.board),
+      region,
+      problem.region_under(index, puzzle.board),
+    )
+    placements_differ(problem, puzzle, index, other)
+  }
+}

@@ -1,0 +1,76 @@
+// Puts what the search, the tally and the common placements say in terms of the drawings.
+part of solver
+
+proof fn search_lists_tilings(searcher: Search, puzzle: Puzzle) {
+  spec problem = searcher.problem()
+  spec found = problem.cuts_by(searcher.found, puzzle.board)
+
+  require problem.models(puzzle), every laid in searcher.found { problem.is_solved_by(laid) }
+
+  claim are_tilings(found, puzzle, searcher.progress().is_finished)
+
+  prove every laid in searcher.found {
+    is_tiled_by(puzzle, problem.cut_by(laid, puzzle.board))
+  } by {
+    cover.solutions_are_tilings(problem, puzzle, laid)
+  }
+
+  prove every cut: Cut {
+    if is_tiled_by(puzzle, cut) {
+      Int(searcher.progress().is_finished) <= times_among(cut, found) <= 1
+    }
+  } by {
+    solution = problem.laid_for(cut, puzzle.board)
+    cover.tilings_are_solutions(problem, puzzle, cut)
+    search.finds_each_once(searcher, solution)
+    finding_a_cut_is_finding_its_solution(problem, puzzle, searcher.found, cut, solution)
+  }
+}
+
+proof fn finding_a_cut_is_finding_its_solution(
+  problem: Problem,
+  puzzle: Puzzle,
+  found: [List<Size>],
+  cut: Cut,
+  solution: [Size],
+) {
+  require problem.models(puzzle), every laid in found { problem.has_placements(laid) }
+  require problem.has_placements(solution), problem.cut_by(solution, puzzle.board).is_same(cut)
+  claim times_among(cut, problem.cuts_by(found, puzzle.board))
+    == search.times_found(solution, found)
+
+  prove every laid in found {
+    cut.is_same(problem.cut_by(laid, puzzle.board)) == is_permutation(laid, solution)
+  } by {
+    cover.cut_decides_placements(problem, puzzle, solution, laid)
+    cuts.same_cuts_agree(
+      problem.cut_by(solution, puzzle.board),
+      cut,
+      problem.cut_by(laid, puzzle.board),
+    )
+  }
+}
+
+proof fn common_placements_are_shared_regions(problem: Problem, puzzle: Puzzle, common: Common) {
+  require problem.models(puzzle), every laid in common.solutions { problem.has_placements(laid) }
+
+  spec shared = common.placements else []
+  spec found = problem.cuts_by(common.solutions, puzzle.board)
+  claim is_shared_by(problem.cut_by(shared, puzzle.board), found)
+
+  prove every index in shared { common.solutions[0].has(index) }
+  prove every region: Region {
+    (problem.cut_by(shared, puzzle.board).times_has(region) > 0)
+      == (found.size > 0 and every cut in found { cut.times_has(region) > 0 })
+  } by {
+    index = problem.index_of(region, puzzle.board)
+    is_listed =
+      index < problem.placements.size and problem.region_under(index, puzzle.board).is_same(region)
+    cover.cut_has_listed_region(problem, puzzle, shared, region)
+    prove every at, laid in common.solutions {
+      (found[at].times_has(region) > 0) == (is_listed and laid.has(index))
+    } by {
+      cover.cut_has_listed_region(problem, puzzle, laid, region)
+    }
+  }
+}
