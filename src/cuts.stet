@@ -1,9 +1,9 @@
 // The ways to cut a board into regions. A cut doesn't say which piece is which, so swapping
 // identical pieces gives the same one. Only claims use this module, and it calls none of the
 // solver's code.
-import ./regions { Region, Spot }
+import ./regions { Pose, Region, Spot }
 
-part proofs/cuts
+part proofs/burnside, proofs/cuts
 
 pub spec data Cut { regions: List<Region> }
 
@@ -25,4 +25,29 @@ pub spec fn Cut.times_covering(self, spot: Spot) -> Int {
 
 pub spec fn Cut.count_shaped_like(self, shape: Region) -> Int {
   @regions.count(region => region.has_shape_of(shape))
+}
+
+pub spec fn Cut.moved(self, pose: Pose) -> Cut {
+  Cut { regions: @regions.map(region => region.moved(pose)) }
+}
+
+pub spec fn is_symmetry(pose: Pose, board: Region) -> Bool { board.moved(pose).is_same(board) }
+
+// Says whether turning or flipping the board makes one cut into the other.
+pub spec fn are_alike(a: Cut, b: Cut, board: Region) -> Bool {
+  opaque
+  any pose: Pose { is_symmetry(pose, board) and a.moved(pose).is_same(b) }
+}
+
+// The count apart from symmetry, which leaves out each cut that's like an earlier one.
+pub spec fn count_distinct(cuts: [Cut], board: Region) -> Int {
+  claim min(cuts.size, 1) <= result <= cuts.size
+
+  last = cuts.last() else return 0
+  earlier = cuts[..cuts.size - 1]
+  count_distinct(earlier, board) + Int(not has_one_like(last, earlier, board))
+}
+
+pub spec fn has_one_like(cut: Cut, cuts: [Cut], board: Region) -> Bool {
+  any other in cuts { are_alike(other, cut, board) }
 }

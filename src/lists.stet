@@ -76,3 +76,12 @@ pub proof fn part_and_others_are_whole<T: Exact>(items: [T], part: [T]) {
     counts_at_most_once(part, item)
   }
 }
+
+pub proof fn part_of_full_size_is_whole<T: Exact>(items: [T], part: [T]) {
+  require has_no_repeats(items), has_no_repeats(part), has_all(items, part), part.size == items.size
+  claim is_permutation(part, items)
+
+  part_and_others_are_whole(items, part)
+  permutation_size(part + others_in(items, part), items)
+  prove part + others_in(items, part) == part
+}

@@ -87,3 +87,102 @@ pub proof fn matching_regions_make_same_cut(a: Cut, b: Cut) {
     region_is_taken_out(b, last, b.regions[last])
   }
 }
+
+pub proof fn moved_cut_has_moved_regions(cut: Cut, pose: Pose, region: Region) {
+  claim cut.moved(pose).times_has(region.moved(pose)) == cut.times_has(region)
+
+  prove every other in cut.regions {
+    other.moved(pose).is_same(region.moved(pose)) == other.is_same(region)
+  } by {
+    regions.moves_keep_sameness(other, region, pose)
+  }
+}
+
+pub proof fn moves_keep_cuts_same(a: Cut, b: Cut, pose: Pose) {
+  require a.is_same(b)
+  claim a.moved(pose).is_same(b.moved(pose))
+
+  prove every region: Region {
+    a.moved(pose).times_has(region) == b.moved(pose).times_has(region)
+  } by {
+    source = region.moved(pose.undone())
+    regions.move_is_undone(region, pose)
+    moved_cut_has_moved_regions(a, pose, source)
+    moved_cut_has_moved_regions(b, pose, source)
+    prove a.times_has(source) == b.times_has(source)
+  }
+}
+
+// If `first` takes a to b, then whatever `next` does to b, the two together do to a.
+pub proof fn cut_moves_chain(a: Cut, first: Pose, b: Cut, next: Pose, c: Cut) {
+  require a.moved(first).is_same(b)
+  claim a.moved(first.then(next)).is_same(c) == b.moved(next).is_same(c)
+
+  prove every region in a.regions {
+    region.moved(first).moved(next) == region.moved(first.then(next))
+  } by {
+    regions.moves_chain(region, first, next)
+  }
+
+  prove a.moved(first).moved(next) == a.moved(first.then(next))
+
+  moves_keep_cuts_same(a.moved(first), b, next)
+  same_cuts_agree(a.moved(first.then(next)), b.moved(next), c)
+}
+
+pub proof fn moving_makes_alike(a: Cut, pose: Pose, b: Cut, board: Region) {
+  require is_symmetry(pose, board), a.moved(pose).is_same(b)
+  claim are_alike(a, b, board) and are_alike(b, a, board)
+
+  prove every region in a.regions { region.moved(pose).moved(pose.undone()) == region } by {
+    regions.move_is_undone(region, pose)
+  }
+
+  prove a.moved(pose).moved(pose.undone()) == a
+
+  moves_keep_cuts_same(a.moved(pose), b, pose.undone())
+  same_cuts_agree(a, b.moved(pose.undone()), a)
+  regions.landing_is_undone(board, pose, board)
+  prove is_symmetry(pose.undone(), board) and b.moved(pose.undone()).is_same(a)
+}
+
+pub proof fn same_cuts_are_alike(a: Cut, b: Cut, board: Region) {
+  require a.is_same(b)
+  claim are_alike(a, b, board) and are_alike(b, a, board)
+
+  regions.unmoved_stays(board)
+  prove every region in a.regions { region.moved(regions.unmoved()) == region } by {
+    regions.unmoved_stays(region)
+  }
+
+  prove a.moved(regions.unmoved()) == a
+  moving_makes_alike(a, regions.unmoved(), b, board)
+}
+
+pub proof fn likeness_is_mutual(a: Cut, b: Cut, board: Region) {
+  require are_alike(a, b, board)
+  claim are_alike(b, a, board)
+
+  prove every pose: Pose {
+    if is_symmetry(pose, board) and a.moved(pose).is_same(b) { are_alike(b, a, board) }
+  } by {
+    moving_makes_alike(a, pose, b, board)
+  }
+}
+
+pub proof fn likeness_passes_on(a: Cut, b: Cut, c: Cut, board: Region) {
+  require are_alike(a, b, board), are_alike(b, c, board)
+  claim are_alike(a, c, board)
+
+  prove every first: Pose {
+    if is_symmetry(first, board) and a.moved(first).is_same(b) { are_alike(a, c, board) }
+  } by {
+    prove every next: Pose {
+      if is_symmetry(next, board) and b.moved(next).is_same(c) { are_alike(a, c, board) }
+    } by {
+      regions.landings_chain(board, first, board, next, board)
+      cut_moves_chain(a, first, b, next, c)
+      moving_makes_alike(a, first.then(next), c, board)
+    }
+  }
+}

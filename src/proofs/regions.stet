@@ -265,3 +265,14 @@ pub proof fn same_regions_agree(a: Region, b: Region, other: Region) {
 
   permutation_has_same_items(a.spots, b.spots)
 }
+
+pub proof fn pose_is_undone(first: Pose, next: Pose) {
+  claim first.undone().then(first.then(next)) == next
+  claim first.then(next).then(next.undone()) == first
+
+  unfold first.undone()
+  unfold next.undone()
+  unfold first.then(next)
+  unfold first.undone().then(first.then(next))
+  unfold first.then(next).then(next.undone())
+}

@@ -1,0 +1,162 @@
+// Burnside's lemma: if each cut counts the symmetries that keep it, then all the turned and flipped
+// forms of one cut add up to the board's number of symmetries.
+part of cuts
+
+import ../lists { has_all, has_no_repeats }
+
+pub spec fn are_symmetries(poses: [Pose], board: Region) -> Bool {
+  opaque
+  has_no_repeats(poses) and every pose: Pose { poses.has(pose) == is_symmetry(pose, board) }
+}
+
+// How many of the poses take one cut to the other.
+pub spec fn ways_between(a: Cut, b: Cut, poses: [Pose]) -> Int {
+  poses.count(pose => a.moved(pose).is_same(b))
+}
+
+pub spec fn weight_of(cuts: [Cut], poses: [Pose]) -> Int {
+  cuts.sum(cut => ways_between(cut, cut, poses))
+}
+
+// No turned or flipped form of a cut is in the list twice. If it's complete, each is there once.
+pub spec fn has_forms_of(cut: Cut, cuts: [Cut], poses: [Pose], is_complete: Bool) -> Bool {
+  every pose in poses { Int(is_complete) <= times_among(cut.moved(pose), cuts) <= 1 }
+}
+
+proof fn one_symmetry_reorders_the_rest(first: Pose, poses: [Pose], board: Region) {
+  require are_symmetries(poses, board), is_symmetry(first, board)
+  claim is_permutation(poses.map(next => first.then(next)), poses)
+
+  unfold are_symmetries(poses, board)
+  chained = poses.map(next => first.then(next))
+  prove every at, next in poses {
+    poses.has(chained[at]) and first.undone().then(chained[at]) == next
+  } by {
+    regions.landings_chain(board, first, board, next, board)
+    regions.pose_is_undone(first, next)
+  }
+
+  lists.no_repeats_by_position(poses)
+  lists.no_repeats_by_position(chained)
+  prove has_all(poses, chained)
+  lists.part_of_full_size_is_whole(poses, chained)
+}
+
+// There are as many ways to get to a like cut as there are to keep it.
+proof fn ways_to_a_form(a: Cut, b: Cut, poses: [Pose], board: Region) {
+  require are_symmetries(poses, board)
+  claim ways_between(a, b, poses)
+    == if are_alike(a, b, board) { ways_between(b, b, poses) } else { 0 }
+
+  if poses.first_where(pose => a.moved(pose).is_same(b)) is some(first) {
+    prove is_symmetry(first, board) by { unfold are_symmetries(poses, board) }
+    moving_makes_alike(a, first, b, board)
+    one_symmetry_reorders_the_rest(first, poses, board)
+    prove every next in poses {
+      a.moved(first.then(next)).is_same(b) == b.moved(next).is_same(b)
+    } by {
+      cut_moves_chain(a, first, b, next, b)
+    }
+
+    prove ways_between(a, b, poses.map(next => first.then(next))) == ways_between(b, b, poses)
+  } else {
+    unfold are_symmetries(poses, board)
+    unfold are_alike(a, b, board)
+  }
+}
+
+proof fn forms_add_up(cut: Cut, cuts: [Cut], poses: [Pose], is_complete: Bool) {
+  require has_forms_of(cut, cuts, poses, is_complete)
+
+  spec ways = cuts.sum(other => ways_between(cut, other, poses))
+  claim if is_complete { ways == poses.size } else { ways <= poses.size }
+
+  sum_by_rows_or_columns(
+    cuts,
+    poses,
+    (other, pose) => Int(cut.moved(pose).is_same(other)),
+    other => ways_between(cut, other, poses),
+    pose => times_among(cut.moved(pose), cuts),
+  )
+  sum_bounds(poses, pose => times_among(cut.moved(pose), cuts), Int(is_complete), 1)
+}
+
+spec fn weight_if_like(cut: Cut, chosen: [Cut], poses: [Pose], board: Region) -> Int {
+  if has_one_like(cut, chosen, board) { ways_between(cut, cut, poses) } else { 0 }
+}
+
+proof fn choosing_one_more(cut: Cut, chosen: [Cut], last: Cut, poses: [Pose], board: Region) {
+  require are_symmetries(poses, board)
+  claim weight_if_like(cut, chosen + [last], poses, board)
+    == weight_if_like(cut, chosen, poses, board)
+      + if has_one_like(last, chosen, board) { 0 } else { ways_between(last, cut, poses) }
+
+  ways_to_a_form(last, cut, poses, board)
+  prove has_one_like(cut, chosen + [last], board)
+    == (has_one_like(cut, chosen, board) or are_alike(last, cut, board))
+  if are_alike(last, cut, board) {
+    likeness_is_mutual(last, cut, board)
+    prove every other in chosen {
+      are_alike(other, last, board) == are_alike(other, cut, board)
+    } by {
+      if are_alike(other, last, board) { likeness_passes_on(other, last, cut, board) }
+      if are_alike(other, cut, board) { likeness_passes_on(other, cut, last, board) }
+    }
+  }
+}
+
+proof fn chosen_forms_add_up(
+  chosen: [Cut],
+  cuts: [Cut],
+  poses: [Pose],
+  board: Region,
+  is_complete: Bool,
+) {
+  require are_symmetries(poses, board),
+    every cut in chosen { has_forms_of(cut, cuts, poses, is_complete) }
+
+  spec weight = cuts.sum(cut => weight_if_like(cut, chosen, poses, board))
+  spec expected = count_distinct(chosen, board) * poses.size
+  claim if is_complete { weight == expected } else { weight <= expected }
+
+  if chosen.last() is some(last) {
+    earlier = chosen[..chosen.size - 1]
+    is_new = not has_one_like(last, earlier, board)
+    chosen_forms_add_up(earlier, cuts, poses, board, is_complete)
+    forms_add_up(last, cuts, poses, is_complete)
+    prove earlier + [last] == chosen
+    prove every cut in cuts {
+      weight_if_like(cut, chosen, poses, board)
+        == weight_if_like(cut, earlier, poses, board)
+          + if is_new { ways_between(last, cut, poses) } else { 0 }
+    } by {
+      choosing_one_more(cut, earlier, last, poses, board)
+    }
+
+    prove weight
+        == cuts.sum(cut => weight_if_like(cut, earlier, poses, board))
+          + if is_new { cuts.sum(cut => ways_between(last, cut, poses)) } else { 0 } by {
+      cases is_new
+    }
+  }
+}
+
+pub proof fn burnside(cuts: [Cut], poses: [Pose], board: Region, is_complete: Bool) {
+  require are_symmetries(poses, board),
+    every cut in cuts { has_forms_of(cut, cuts, poses, is_complete) }
+
+  spec expected = count_distinct(cuts, board) * poses.size
+  claim if is_complete {
+    weight_of(cuts, poses) == expected
+  } else {
+    weight_of(cuts, poses) <= expected
+  }
+
+  chosen_forms_add_up(cuts, cuts, poses, board, is_complete)
+  prove every cut in cuts {
+    weight_if_like(cut, cuts, poses, board) == ways_between(cut, cut, poses)
+  } by {
+    cut_is_itself(cut)
+    same_cuts_are_alike(cut, cut, board)
+  }
+}
