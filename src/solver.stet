@@ -143,10 +143,11 @@ fn search_for_solutions(
   claim search.Position.lay.calls.size == result.progress.steps
 
   proof cover.model_is_well_formed(problem, puzzle)
-  var tally = Tally(Symmetries.of(puzzle.board, problem), max_examples), common = Common()
+  var tally = Tally(Symmetries.of(puzzle, problem), max_examples), common = Common()
   var searcher = Search(problem, step_limit)
   while searcher.find_next() {
     invariant searcher.problem() == problem and searcher.step_limit == step_limit
+    invariant tally.symmetries.problem == problem and tally.symmetries.puzzle == puzzle
     invariant search.Position.lay.calls.size == searcher.steps
     invariant tally.solutions == searcher.found and common.solutions == searcher.found
     invariant every laid in searcher.found { problem.is_solved_by(laid) }

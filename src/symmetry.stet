@@ -1,42 +1,170 @@
 // The turns and flips that leave a board looking the same, and what they do to its solutions.
 import bitset { BitSet }
 import ./cover { Problem }
-import ./geometry { Square }
+import ./cuts { Cut, are_alike, are_symmetries, is_symmetry, ways_between }
+import ./geometry { Square, Turn, all_turns, are_indexes }
+import ./puzzle { Puzzle }
+import ./regions { Pose, Region, no_turn, region_of }
+
+part proofs/symmetry
 
 // For each such turn, `images` has the placement that each placement becomes. That includes the
 // turn that does nothing, so there's always at least one.
-pub type Symmetries { images: List<List<Size>> }
+pub type Symmetries {
+  images: List<List<Size>>,
+  pub readonly puzzle: ProofOnly<Puzzle>,
+  pub readonly problem: ProofOnly<Problem>,
+  pub readonly poses: ProofOnly<List<Pose>>,
+}
+  claim @problem.models(@puzzle)
+  claim are_symmetries(@poses, region_of(@puzzle.board))
+  claim are_images(@images, @poses, @problem, @puzzle.board)
 
-// `problem` has to be made from `board`.
-pub fn Symmetries.of(board: [Square], problem: Problem) -> Symmetries {
-  square_indexes = geometry.indexes(geometry.in_corner(board))
-  var placement_indexes = Map<List<Size>, Size>()
-  for index, placement in problem.placements { placement_indexes[placement.squares] = index }
+pub spec fn Symmetries.board(self) -> Region { region_of(@puzzle.board) }
 
+pub spec fn Symmetries.cut_by(self, laid: [Size]) -> Cut { @problem.cut_by(laid, @puzzle.board) }
+
+pub fn Symmetries.of(puzzle: Puzzle, problem: Problem) -> Symmetries {
+  proved require problem.models(puzzle)
+  claim result.puzzle == puzzle and result.problem == problem
+
+  proof cover.model_is_well_formed(problem, puzzle)
+  square_indexes = geometry.indexes(geometry.in_corner(puzzle.board))
+  placement_indexes = indexes_by_squares(problem)
+
+  spec board = region_of(puzzle.board)
+  spec var poses = List<Pose>()
   var images = List<List<Size>>()
-  for turn in geometry.all_turns {
-    moved = geometry.turned(board, turn).filter_map(square => square_indexes.get(square))
-    if moved.size < board.size { continue }
+  for at, turn in all_turns {
+    invariant poses == symmetries_among(all_turns[..at], board)
+    invariant are_images(images, poses, problem, puzzle.board)
 
-    images.push(problem.placements.map(placement => {
-      squares = placement.squares.map(square => moved[square]).sorted()
-      placement_indexes.get(squares) else panic("every orientation of a piece has been placed")
-    }))
+    moved = moved_squares(puzzle.board, turn, square_indexes) else continue
+    images.push(
+      image_of(
+        problem,
+        moved,
+        placement_indexes,
+        proof_only(puzzle.board),
+        proof_only(pose_in_place(board, turn)),
+      )
+    )
+    spec poses = poses + [pose_in_place(board, turn)]
   }
 
-  Symmetries { images }
+  proof all_symmetries_are_found(board)
+  Symmetries {
+    images,
+    puzzle: proof_only(puzzle),
+    problem: proof_only(problem),
+    poses: proof_only(poses),
+  }
 }
 
-pub fn Symmetries.count(self) -> Int { @images.size }
+fn indexes_by_squares(problem: Problem) -> Map<List<Size>, Size> {
+  claim are_placement_indexes(result, problem)
+
+  var indexes = Map<List<Size>, Size>()
+  for index, placement in problem.placements { indexes[placement.squares] = index }
+  indexes
+}
+
+// Returns the square that each square becomes, or none if the turn changes the board's outline.
+fn moved_squares(board: [Square], turn: Turn, square_indexes: Map<Square, Size>) -> List<Size>? {
+  spec pose = pose_in_place(region_of(board), turn)
+  proved require lists.has_no_repeats(board), are_corner_indexes(square_indexes, board)
+  claim (result is not none) == is_symmetry(pose, region_of(board))
+  claim if result is some(moved) { are_moved_squares(moved, board, pose) }
+
+  turned = geometry.turned(board, turn)
+  var moved = List<Size>()
+  for at, square in turned {
+    invariant moved.size == at
+      and every done, index in moved { is_moved_square(done, index, board, pose) }
+
+    proof looking_up_finds_moved_square(board, turn, square_indexes, turned, at)
+    moved.push(try square_indexes.get(square))
+  }
+
+  proof staying_on_board_is_symmetry(moved, board, pose)
+  moved
+}
+
+fn image_of(
+  problem: Problem,
+  moved: [Size],
+  placement_indexes: Map<List<Size>, Size>,
+  board: ProofOnly<List<Square>>,
+  pose: ProofOnly<Pose>,
+) -> List<Size> {
+  proved require problem.is_well_formed(), problem.square_count == board.size
+  proved require are_moved_squares(moved, board, pose),
+    are_placement_indexes(placement_indexes, problem)
+  claim is_image(result, pose, problem, board)
+
+  var image = List<Size>()
+  for at, placement in problem.placements {
+    invariant image.size == at
+      and every done, index in image { is_moved_placement(done, index, pose, problem, board) }
+
+    squares = placement.squares.map(square => moved[square]).sorted()
+    proof moving_squares_moves_region(placement.squares, squares, moved, board, pose)
+    image.push(
+      placement_indexes.get(squares) else panic("every orientation of a piece has been placed")
+    )
+  }
+
+  image
+}
+
+pub fn Symmetries.count(self) -> Int {
+  claim result == @poses.size
+
+  @images.size
+}
 
 // Counts the symmetries that turn a solution into itself.
 pub fn Symmetries.count_keeping(self, laid: [Size]) -> Int {
+  proved require @problem.is_solved_by(laid)
+  claim result == ways_between(@cut_by(laid), @cut_by(laid), @poses)
+
   solution = BitSet.of(laid)
-  @images.count(image => laid.all(index => solution.has(image[index])))
+  var count = 0
+  for at, image in @images {
+    invariant count == ways_between(@cut_by(laid), @cut_by(laid), @poses[..at])
+
+    proof kept_solution_has_its_images(self, at, laid)
+    if laid.all(index => solution.has(image[index])) { count += 1 }
+  }
+
+  count
 }
 
 // Two solutions have equal keys exactly when one is the other turned or flipped.
 pub fn Symmetries.key(self, laid: [Size]) -> List<Size> {
+  proved require @problem.has_placements(laid)
+  claim @is_key_of(result, @cut_by(laid))
+
   views = @images.map(image => laid.map(index => image[index]).sorted())
-  views.min() else panic("a board has at least one symmetry")
+  prove every at, view in views {
+    view.sorted((a, b) => a < b) and is_permutation(view, images_of(laid, @images[at]))
+  }
+
+  key = views.min() else panic("a board has at least one symmetry")
+  proof least_view_is_key(self, laid, views, key)
+  key
+}
+
+// The key is the least of all the sorted lists of placements that are like this cut.
+pub spec fn Symmetries.is_key_of(self, key: List<Size>, cut: Cut) -> Bool {
+  opaque
+  @is_view_of(key, cut) and every view: List<Size> {
+    if @is_view_of(view, cut) { not (view < key) }
+  }
+}
+
+spec fn Symmetries.is_view_of(self, view: [Size], cut: Cut) -> Bool {
+  @problem.has_placements(view)
+    and view.sorted((a, b) => a < b)
+    and are_alike(cut, @cut_by(view), @board())
 }

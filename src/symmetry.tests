@@ -2,7 +2,7 @@ import ./drawings { puzzle_of }
 
 fn symmetry_count(board: Str) -> Int {
   puzzle = puzzle_of(board, [("##", 1)])
-  Symmetries.of(puzzle.board, Problem.of(puzzle)).count()
+  Symmetries.of(puzzle, Problem.of(puzzle)).count()
 }
 
 test "a board's symmetries come from its whole outline" {
@@ -18,7 +18,7 @@ test "a board's symmetries come from its whole outline" {
 test "solutions share a key only if one turns into the other" {
   // Placements 0 to 2 are the domino's, and 3 to 6 are the single square's.
   puzzle = puzzle_of("####", [("##", 1), ("#", 2)])
-  symmetries = Symmetries.of(puzzle.board, Problem.of(puzzle))
+  symmetries = Symmetries.of(puzzle, Problem.of(puzzle))
   expect symmetries.key([0, 5, 6]) == symmetries.key([4, 2, 3])
   expect symmetries.key([0, 5, 6]) != symmetries.key([1, 3, 6])
   expect symmetries.count_keeping([0, 5, 6]) == 2

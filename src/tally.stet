@@ -3,7 +3,7 @@ import ./cover { Problem }
 import ./symmetry { Symmetries }
 
 pub type Tally {
-  symmetries: Symmetries,
+  pub readonly symmetries: Symmetries,
   max_examples: Int,
   pub readonly solutions: ProofOnly<List<List<Size>>> = proof_only([]),
   pub readonly total: Int = 0,
@@ -15,7 +15,7 @@ pub type Tally {
   claim @total == @solutions.size
 
 pub fn Tally.new(take symmetries: Symmetries, max_examples: Int) -> Tally {
-  claim result.solutions.is_empty()
+  claim result.solutions.is_empty() and result.symmetries == symmetries
 
   Tally { symmetries, max_examples }
 }
@@ -23,6 +23,8 @@ pub fn Tally.new(take symmetries: Symmetries, max_examples: Int) -> Tally {
 // Each solution has to be added just once.
 pub fn Tally.add(edit self, problem: Problem, laid: [Size]) {
   require problem.is_solution(laid)
+  proved require problem == @symmetries.problem
+  claim @symmetries == old @symmetries
   claim problem.is_solved_by(laid) and @solutions == old @solutions + [laid]
 
   @solutions = proof_only(@solutions + [laid])

@@ -4,7 +4,9 @@ part of geometry
 import ../lists { has_no_repeats }
 import ../regions { Spot, spot_of }
 
-pub proof fn each_turn_is_listed(turn: Turn) { claim all_turns.size == 8 and all_turns.has(turn) }
+pub proof fn each_turn_is_listed(turn: Turn) {
+  claim all_turns.size == 8 and all_turns.has(turn) and all_turns.count_of(turn) == 1
+}
 
 pub proof fn same_squares_are_same_region(a: [Square], b: [Square]) {
   claim is_permutation(a, b) == region_of(a).is_same(region_of(b))

@@ -43,7 +43,7 @@ pub spec fn Pose.undone(self) -> Pose {
   Pose { turn, rows: origin.row, columns: origin.column }
 }
 
-proof fn spot_moves_chain(spot: Spot, first: Pose, next: Pose) {
+pub proof fn spot_moves_chain(spot: Spot, first: Pose, next: Pose) {
   claim spot.moved(first).moved(next) == spot.moved(first.then(next))
 
   unfold first.then(next)

@@ -1,0 +1,326 @@
+// Why the images are those of exactly the board's symmetries, and why keys tell solutions apart.
+part of symmetry
+
+import ../cover { region_at }
+import ../lists { has_all, has_no_repeats }
+import ../regions { spot_of }
+
+// The pose that turns a board, and leaves its top and its left side where they were.
+spec fn pose_in_place(board: Region, turn: Turn) -> Pose {
+  claim result.turn == turn
+
+  board.corner_pose(turn).then(board.corner_pose(no_turn).undone())
+}
+
+spec fn symmetries_among(turns: [Turn], board: Region) -> [Pose] {
+  last = turns.last() else return []
+  earlier = symmetries_among(turns[..turns.size - 1], board)
+  pose = pose_in_place(board, last)
+  if is_symmetry(pose, board) { earlier + [pose] } else { earlier }
+}
+
+proof fn symmetry_is_in_place(pose: Pose, board: Region) {
+  require board.spots.size > 0, is_symmetry(pose, board)
+  claim pose == pose_in_place(board, pose.turn)
+
+  slide = board.corner_pose(no_turn)
+  regions.corner_pose_reaches_corner(board, no_turn)
+  regions.corner_pose_reaches_corner(board, pose.turn)
+  regions.landings_chain(board, pose, board, slide, board.moved(slide))
+  regions.same_keeps_corner(board.moved(slide), board.moved(pose.then(slide)))
+  regions.corner_decides_pose(board, pose.then(slide), board.corner_pose(pose.turn))
+  regions.pose_is_undone(pose, slide)
+}
+
+proof fn symmetries_follow_turns(turns: [Turn], board: Region, pose: Pose) {
+  require board.spots.size > 0
+  claim symmetries_among(turns, board).count_of(pose)
+    == if is_symmetry(pose, board) { turns.count_of(pose.turn) } else { 0 }
+
+  if is_symmetry(pose, board) { symmetry_is_in_place(pose, board) }
+  if turns.size > 0 {
+    symmetries_follow_turns(turns[..turns.size - 1], board, pose)
+  }
+}
+
+proof fn all_symmetries_are_found(board: Region) {
+  require board.spots.size > 0
+  claim are_symmetries(symmetries_among(all_turns, board), board)
+
+  prove every pose: Pose {
+    symmetries_among(all_turns, board).count_of(pose) == Int(is_symmetry(pose, board))
+  } by {
+    symmetries_follow_turns(all_turns, board, pose)
+    geometry.each_turn_is_listed(pose.turn)
+  }
+}
+
+spec fn are_corner_indexes(indexes: Map<Square, Size>, board: [Square]) -> Bool {
+  opaque
+  any cornered: List<Square> {
+    region_of(cornered) == region_of(board).moved(region_of(board).corner_pose(no_turn))
+      and are_indexes(indexes, cornered)
+  }
+}
+
+spec fn is_moved_square(from: Int, to: Int, board: [Square], pose: Pose) -> Bool {
+  board.get(from) is some(start)
+    and board.get(to) is some(end)
+    and spot_of(start).moved(pose) == spot_of(end)
+}
+
+spec fn are_moved_squares(moved: [Size], board: [Square], pose: Pose) -> Bool {
+  moved.size == board.size and every from, to in moved { is_moved_square(from, to, board, pose) }
+}
+
+proof fn corners_meet(
+  board: [Square],
+  turn: Turn,
+  turned: [Square],
+  cornered: [Square],
+  from: Int,
+  to: Int,
+) {
+  spec region = region_of(board)
+
+  require region_of(turned) == region.moved(region.corner_pose(turn))
+  require region_of(cornered) == region.moved(region.corner_pose(no_turn))
+  require 0 <= from < board.size, 0 <= to < board.size
+
+  claim turned.size == board.size == cornered.size
+  claim (turned[from] == cornered[to])
+    == is_moved_square(from, to, board, pose_in_place(region, turn))
+
+  slide = region.corner_pose(no_turn)
+  prove region_of(turned).spots[from] == spot_of(board[from]).moved(region.corner_pose(turn))
+  prove region_of(cornered).spots[to] == spot_of(board[to]).moved(slide)
+  regions.spot_moves_chain(spot_of(board[from]), region.corner_pose(turn), slide.undone())
+  regions.spot_move_is_undone(spot_of(board[to]), slide)
+  regions.spot_move_is_undone(spot_of(turned[from]), slide)
+}
+
+spec fn is_lookup_right(found: Size?, from: Int, board: [Square], pose: Pose) -> Bool {
+  if found is some(to) {
+    is_moved_square(from, to, board, pose)
+  } else {
+    not is_symmetry(pose, region_of(board))
+  }
+}
+
+proof fn looking_up_finds_moved_square(
+  board: [Square],
+  turn: Turn,
+  indexes: Map<Square, Size>,
+  turned: [Square],
+  at: Int,
+) {
+  spec region = region_of(board)
+  spec pose = pose_in_place(region, turn)
+
+  require are_corner_indexes(indexes, board), 0 <= at < turned.size
+  require region_of(turned) == region.moved(region.corner_pose(turn))
+
+  claim is_lookup_right(indexes.get(turned[at]), at, board, pose)
+
+  prove every cornered: List<Square> {
+    if region_of(cornered) == region.moved(region.corner_pose(no_turn))
+        and are_indexes(indexes, cornered) {
+      is_lookup_right(indexes.get(turned[at]), at, board, pose)
+    }
+  } by {
+    prove turned.size == board.size == cornered.size
+    if indexes.get(turned[at]) is some(to) {
+      corners_meet(board, turn, turned, cornered, at, to)
+    } else {
+      prove every to in 0..board.size { region.spots[to] != region.moved(pose).spots[at] } by {
+        corners_meet(board, turn, turned, cornered, at, to)
+      }
+
+      permutation_has_same_items(region.moved(pose).spots, region.spots)
+    }
+  }
+}
+
+proof fn staying_on_board_is_symmetry(moved: [Size], board: [Square], pose: Pose) {
+  require has_no_repeats(board), are_moved_squares(moved, board, pose)
+  claim is_symmetry(pose, region_of(board))
+
+  region = region_of(board)
+  geometry.spots_repeat_alike(board)
+  regions.moves_keep_repeats(region, pose)
+  prove every at, spot in region.moved(pose).spots { region.spots[moved[at]] == spot }
+  lists.part_of_full_size_is_whole(region.spots, region.moved(pose).spots)
+}
+
+spec fn are_placement_indexes(indexes: Map<List<Size>, Size>, problem: Problem) -> Bool {
+  every squares, index in indexes {
+    problem.placements.get(index) is some(placement) and placement.squares == squares
+  }
+}
+
+spec fn is_moved_placement(
+  from: Int,
+  to: Int,
+  pose: Pose,
+  problem: Problem,
+  board: [Square],
+) -> Bool {
+  to < problem.placements.size
+    and problem.region_under(from, board).moved(pose).is_same(problem.region_under(to, board))
+}
+
+spec fn is_image(image: [Size], pose: Pose, problem: Problem, board: [Square]) -> Bool {
+  image.size == problem.placements.size
+    and every from, to in image { is_moved_placement(from, to, pose, problem, board) }
+}
+
+spec fn are_images(images: [List<Size>], poses: [Pose], problem: Problem, board: [Square]) -> Bool {
+  images.size == poses.size
+    and every at, image in images { is_image(image, poses[at], problem, board) }
+}
+
+spec fn images_of(indexes: [Size], image: [Size]) -> [Size] {
+  indexes.map(index => image.get(index) else 0)
+}
+
+proof fn moving_squares_moves_region(
+  before: [Size],
+  after: [Size],
+  moved: [Size],
+  board: [Square],
+  pose: Pose,
+) {
+  require are_moved_squares(moved, board, pose), every square in before { square < board.size }
+  require is_permutation(images_of(before, moved), after)
+  claim region_at(before, board).moved(pose).is_same(region_at(after, board))
+
+  prove region_at(before, board).moved(pose) == region_at(images_of(before, moved), board)
+
+  cover.order_keeps_region(images_of(before, moved), after, board)
+}
+
+// A list that has the images of some placements cuts the board as they do, but moved.
+proof fn images_make_moved_cut(symmetries: Symmetries, at: Int, laid: [Size], other: [Size]) {
+  require 0 <= at < symmetries.images.size
+  require symmetries.problem.has_placements(laid), symmetries.problem.has_placements(other)
+
+  spec images = images_of(laid, symmetries.images[at])
+  spec moved = symmetries.cut_by(laid).moved(symmetries.poses[at])
+  claim moved.is_same(symmetries.cut_by(other)) == is_permutation(images, other)
+
+  prove symmetries.problem.has_placements(images)
+  cuts.matching_regions_make_same_cut(moved, symmetries.cut_by(images))
+  cuts.same_cuts_agree(moved, symmetries.cut_by(images), symmetries.cut_by(other))
+  cover.cut_decides_placements(symmetries.problem, symmetries.puzzle, images, other)
+}
+
+proof fn images_differ(
+  problem: Problem,
+  puzzle: Puzzle,
+  pose: Pose,
+  a: Size,
+  b: Size,
+  image: Size,
+) {
+  require problem.models(puzzle), a < problem.placements.size, b < problem.placements.size
+  require is_moved_placement(a, image, pose, problem, puzzle.board),
+    is_moved_placement(b, image, pose, problem, puzzle.board)
+  claim a == b
+
+  regions.moves_keep_sameness(
+    problem.region_under(a, puzzle.board),
+    problem.region_under(b, puzzle.board),
+    pose,
+  )
+  cover.placements_differ(problem, puzzle, a, b)
+}
+
+proof fn kept_solution_has_its_images(symmetries: Symmetries, at: Int, laid: [Size]) {
+  require 0 <= at < symmetries.images.size, symmetries.problem.is_solved_by(laid)
+
+  spec cut = symmetries.cut_by(laid)
+  claim cut.moved(symmetries.poses[at]).is_same(cut)
+    == every index in laid { laid.has(symmetries.images[at][index]) }
+
+  (problem, puzzle) = (symmetries.problem, symmetries.puzzle)
+  images = images_of(laid, symmetries.images[at])
+  images_make_moved_cut(symmetries, at, laid, laid)
+  cover.model_is_well_formed(problem, puzzle)
+  cover.no_overlap_means_no_repeats(problem, laid)
+  lists.no_repeats_by_position(laid)
+  lists.no_repeats_by_position(images)
+  prove every later in 0..laid.size {
+    every earlier in 0..later { images[earlier] != images[later] }
+  } by {
+    images_differ(problem, puzzle, symmetries.poses[at], laid[earlier], laid[later], images[later])
+  }
+
+  prove every place, index in laid { images[place] == symmetries.images[at][index] }
+  if has_all(laid, images) { lists.part_of_full_size_is_whole(laid, images) }
+}
+
+proof fn least_view_is_key(
+  symmetries: Symmetries,
+  laid: [Size],
+  views: [List<Size>],
+  key: List<Size>,
+) {
+  require symmetries.problem.has_placements(laid), views.size == symmetries.images.size
+  require every at, view in views {
+    view.sorted((a, b) => a < b) and is_permutation(view, images_of(laid, symmetries.images[at]))
+  }
+
+  require views.has(key), every view in views { not (view < key) }
+  claim symmetries.is_key_of(key, symmetries.cut_by(laid))
+
+  (cut, board) = (symmetries.cut_by(laid), symmetries.board())
+  unfold are_symmetries(symmetries.poses, board)
+  prove every at, view in views { symmetries.problem.has_placements(view) } by {
+    prove symmetries.problem.has_placements(images_of(laid, symmetries.images[at]))
+  }
+
+  if views.find(key) is some(at) {
+    images_make_moved_cut(symmetries, at, laid, key)
+    cuts.moving_makes_alike(cut, symmetries.poses[at], symmetries.cut_by(key), board)
+  }
+
+  prove every view: List<Size> {
+    if symmetries.is_view_of(view, cut) { views.has(view) }
+  } by {
+    unfold are_alike(cut, symmetries.cut_by(view), board)
+    if symmetries.poses.find_where(pose => cut.moved(pose).is_same(symmetries.cut_by(view)))
+        is some(at) {
+      images_make_moved_cut(symmetries, at, laid, view)
+      permutation_sorted(views[at], view, (a, b) => a < b)
+    }
+  }
+
+  unfold symmetries.is_key_of(key, cut)
+}
+
+pub proof fn keys_tell_solutions_apart(
+  symmetries: Symmetries,
+  a: Cut,
+  key_a: List<Size>,
+  b: Cut,
+  key_b: List<Size>,
+) {
+  require symmetries.is_key_of(key_a, a), symmetries.is_key_of(key_b, b)
+  claim (key_a == key_b) == are_alike(a, b, symmetries.board())
+
+  board = symmetries.board()
+  unfold symmetries.is_key_of(key_a, a)
+  unfold symmetries.is_key_of(key_b, b)
+  if key_a == key_b {
+    cuts.likeness_is_mutual(b, symmetries.cut_by(key_b), board)
+    cuts.likeness_passes_on(a, symmetries.cut_by(key_b), b, board)
+  }
+
+  if are_alike(a, b, board) {
+    cuts.likeness_is_mutual(a, b, board)
+    cuts.likeness_passes_on(a, b, symmetries.cut_by(key_b), board)
+    cuts.likeness_passes_on(b, a, symmetries.cut_by(key_a), board)
+    prove symmetries.is_view_of(key_b, a) and symmetries.is_view_of(key_a, b)
+    prove not (key_a < key_b) and not (key_b < key_a)
+  }
+}
