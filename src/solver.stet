@@ -148,6 +148,7 @@ fn search_for_solutions(
   while searcher.find_next() {
     invariant searcher.problem() == problem and searcher.step_limit == step_limit
     invariant tally.symmetries.problem == problem and tally.symmetries.puzzle == puzzle
+    invariant tally.max_examples == max_examples
     invariant search.Position.lay.calls.size == searcher.steps
     invariant tally.solutions == searcher.found and common.solutions == searcher.found
     invariant every laid in searcher.found { problem.is_solved_by(laid) }

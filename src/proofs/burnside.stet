@@ -160,3 +160,17 @@ pub proof fn burnside(cuts: [Cut], poses: [Pose], board: Region, is_complete: Bo
     same_cuts_are_alike(cut, cut, board)
   }
 }
+
+// The turn that does nothing keeps every cut.
+pub proof fn each_cut_has_weight(cuts: [Cut], poses: [Pose], board: Region) {
+  require are_symmetries(poses, board)
+  claim poses.size > 0 and weight_of(cuts, poses) >= cuts.size
+
+  regions.unmoved_stays(board)
+  unfold are_symmetries(poses, board)
+  prove poses.has(regions.unmoved())
+  prove every cut in cuts { ways_between(cut, cut, poses) >= 1 } by {
+    unmoved_cut_stays(cut)
+    cut_is_itself(cut)
+  }
+}

@@ -146,16 +146,20 @@ pub proof fn moving_makes_alike(a: Cut, pose: Pose, b: Cut, board: Region) {
   prove is_symmetry(pose.undone(), board) and b.moved(pose.undone()).is_same(a)
 }
 
+proof fn unmoved_cut_stays(cut: Cut) {
+  claim cut.moved(regions.unmoved()) == cut
+
+  prove every region in cut.regions { region.moved(regions.unmoved()) == region } by {
+    regions.unmoved_stays(region)
+  }
+}
+
 pub proof fn same_cuts_are_alike(a: Cut, b: Cut, board: Region) {
   require a.is_same(b)
   claim are_alike(a, b, board) and are_alike(b, a, board)
 
   regions.unmoved_stays(board)
-  prove every region in a.regions { region.moved(regions.unmoved()) == region } by {
-    regions.unmoved_stays(region)
-  }
-
-  prove a.moved(regions.unmoved()) == a
+  unmoved_cut_stays(a)
   moving_makes_alike(a, regions.unmoved(), b, board)
 }
 

@@ -324,3 +324,19 @@ pub proof fn keys_tell_solutions_apart(
     prove not (key_a < key_b) and not (key_b < key_a)
   }
 }
+
+pub proof fn same_cuts_share_a_key(symmetries: Symmetries, key: List<Size>, a: Cut, b: Cut) {
+  require symmetries.is_key_of(key, a), a.is_same(b)
+  claim symmetries.is_key_of(key, b)
+
+  board = symmetries.board()
+  unfold symmetries.is_key_of(key, a)
+  unfold symmetries.is_key_of(key, b)
+  cuts.same_cuts_are_alike(a, b, board)
+  cuts.likeness_passes_on(b, a, symmetries.cut_by(key), board)
+  prove every view: List<Size> {
+    if symmetries.is_view_of(view, b) { symmetries.is_view_of(view, a) }
+  } by {
+    cuts.likeness_passes_on(a, b, symmetries.cut_by(view), board)
+  }
+}
