@@ -3,15 +3,16 @@ import ./area
 import ./coloring
 import ./common { Common }
 import ./cover { Problem }
-import ./cuts { Cut, times_among }
+import ./cuts { Cut, are_alike, count_distinct, times_among }
 import ./geometry { Square }
 import ./puzzle { Puzzle }
-import ./regions { Region }
+import ./regions { Region, region_of }
 import ./search { Progress, Search, StepLimit }
 import ./symmetry { Symmetries }
-import ./tally { Tally }
+import ./tally { Tally, are_examples }
 import ./tilings {
-  Layout, has_piece_that_fits_nowhere, has_square_out_of_reach, is_tiled_by, is_tiling,
+  Layout, has_different_solutions, has_piece_that_fits_nowhere, has_solution,
+  has_square_out_of_reach, is_tiled_by, is_tiling,
 }
 
 part proofs/solver
@@ -45,6 +46,16 @@ pub spec fn are_tilings(found: [Cut], puzzle: Puzzle, is_complete: Bool) -> Bool
   (every cut in found { is_tiled_by(puzzle, cut) }) and every cut: Cut {
     if is_tiled_by(puzzle, cut) { Int(is_complete) <= times_among(cut, found) <= 1 }
   }
+}
+
+// The count apart from symmetry is that of `found`, or a lower bound if the search didn't finish.
+pub spec fn Findings.has_distinct_count(self, puzzle: Puzzle) -> Bool {
+  exact = count_distinct(@found, region_of(puzzle.board))
+  if @progress.is_finished { @distinct == exact } else { min(exact, 1) <= @distinct <= exact }
+}
+
+pub spec fn Findings.has_examples(self, puzzle: Puzzle, limit: Int) -> Bool {
+  are_examples(@problem.cuts_by(@examples, puzzle.board), limit, @found, region_of(puzzle.board))
 }
 
 // The common placements are the regions that every tiling in `found` has.
@@ -91,18 +102,26 @@ pub fn solve(puzzle: Puzzle, step_limit: StepLimit, max_examples: Int) -> Answer
     has_square_out_of_reach(puzzle, square)
   }
 
-  // A puzzle that has a solution is never called impossible, for any reason.
-  claim every cut: Cut {
-    if is_tiled_by(puzzle, cut) { result.verdict() != :impossible }
+  // The verdict is true of the puzzle as it was drawn.
+  claim match result.verdict() {
+    :impossible => not has_solution(puzzle)
+    :unique => has_solution(puzzle) and not has_different_solutions(puzzle)
+    :several => has_different_solutions(puzzle)
+    :incomplete => true
   }
 
-  // Any other answer is incomplete unless the search finished, and then it has missed nothing.
+  // A search's answer is incomplete unless it finished, and then it has missed nothing.
   claim if result is :searched(findings) {
     findings.lists_tilings_of(puzzle)
       and (result.verdict() == :incomplete) == not findings.progress.is_finished
   }
 
-  claim if result is :searched(findings) { findings.has_common_placements(puzzle) }
+  // The distinct count, the examples and the common placements are those of what it found.
+  claim if result is :searched(findings) {
+    findings.has_distinct_count(puzzle)
+      and findings.has_examples(puzzle, max_examples)
+      and findings.has_common_placements(puzzle)
+  }
 
   // The search keeps to the limit, and only gives up once it has reached it.
   claim if result is :searched(findings) {
@@ -110,6 +129,7 @@ pub fn solve(puzzle: Puzzle, step_limit: StepLimit, max_examples: Int) -> Answer
       and (result.verdict() != :incomplete or findings.progress.steps == step_limit)
   }
 
+  // The steps that it reports are the pieces that it laid.
   claim search.Position.lay.calls.size
     == if result is :searched(findings) { findings.progress.steps } else { 0 }
 
@@ -127,7 +147,9 @@ pub fn solve(puzzle: Puzzle, step_limit: StepLimit, max_examples: Int) -> Answer
     return :ruled_out(:unreachable_square(puzzle.board[square]))
   }
 
-  :searched(search_for_solutions(puzzle, problem, step_limit, max_examples))
+  findings = search_for_solutions(puzzle, problem, step_limit, max_examples)
+  proof if findings.progress.is_finished { count_decides_verdict(findings.found, puzzle) }
+  :searched(findings)
 }
 
 fn search_for_solutions(
@@ -138,6 +160,7 @@ fn search_for_solutions(
 ) -> Findings {
   proved require problem.models(puzzle)
   claim result.lists_tilings_of(puzzle) and result.has_common_placements(puzzle)
+  claim result.has_distinct_count(puzzle) and result.has_examples(puzzle, max_examples)
   claim result.progress.steps <= step_limit
     and (result.progress.is_finished or result.progress.steps == step_limit)
   claim search.Position.lay.calls.size == result.progress.steps
@@ -162,6 +185,7 @@ fn search_for_solutions(
 
   proof {
     search_lists_tilings(searcher, puzzle)
+    tally_has_each_once(tally, searcher.progress().is_finished)
     common_placements_are_shared_regions(problem, puzzle, common)
   }
 

@@ -1,6 +1,6 @@
 // What it means to solve a puzzle, in terms of the drawings alone. Only claims use this module, and
 // it calls none of the solver's code.
-import ./cuts { Cut }
+import ./cuts { Cut, are_alike }
 import ./geometry { Square, Turn }
 import ./puzzle { Piece, Puzzle }
 import ./regions { Pose, Spot, Region, landing, region_of, spot_of }
@@ -8,6 +8,21 @@ import ./regions { Pose, Spot, Region, landing, region_of, spot_of }
 part proofs/tilings
 
 pub spec data Layout { poses: List<List<Pose>> }
+
+pub spec fn has_solution(puzzle: Puzzle) -> Bool {
+  any cut: Cut { is_tiled_by(puzzle, cut) }
+}
+
+// Says whether two solutions differ beyond turning or flipping the board.
+pub spec fn has_different_solutions(puzzle: Puzzle) -> Bool {
+  any a: Cut {
+    any b: Cut {
+      is_tiled_by(puzzle, a)
+        and is_tiled_by(puzzle, b)
+        and not are_alike(a, b, region_of(puzzle.board))
+    }
+  }
+}
 
 // Says whether the pieces can be laid so that they solve the puzzle, and cut the board this way.
 pub spec fn is_tiled_by(puzzle: Puzzle, cut: Cut) -> Bool {

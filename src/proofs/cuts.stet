@@ -190,3 +190,26 @@ pub proof fn likeness_passes_on(a: Cut, b: Cut, c: Cut, board: Region) {
     }
   }
 }
+
+pub proof fn one_distinct_means_all_alike(cuts: [Cut], board: Region) {
+  require cuts.size > 0
+  claim (count_distinct(cuts, board) == 1) == every cut in cuts { are_alike(cuts[0], cut, board) }
+
+  earlier = cuts[..cuts.size - 1]
+  last = cuts[cuts.size - 1]
+  if earlier.size == 0 {
+    cut_is_itself(last)
+    same_cuts_are_alike(last, last, board)
+  } else {
+    one_distinct_means_all_alike(earlier, board)
+    prove every cut in earlier {
+      if are_alike(cuts[0], cut, board) and are_alike(cut, last, board) {
+        are_alike(cuts[0], last, board)
+      }
+    } by {
+      likeness_passes_on(cuts[0], cut, last, board)
+    }
+
+    prove earlier[0] == cuts[0] and cuts == earlier + [last]
+  }
+}

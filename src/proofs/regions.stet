@@ -276,3 +276,16 @@ pub proof fn pose_is_undone(first: Pose, next: Pose) {
   unfold first.undone().then(first.then(next))
   unfold first.then(next).then(next.undone())
 }
+
+pub proof fn moved_region_has_moved_spots(region: Region, pose: Pose, spot: Spot) {
+  decreases region.spots.size
+  claim region.moved(pose).spots.count_of(spot.moved(pose)) == region.spots.count_of(spot)
+
+  if region.spots.size > 0 {
+    moved_region_has_moved_spots(
+      Region { spots: region.spots[..region.spots.size - 1] },
+      pose,
+      spot,
+    )
+  }
+}

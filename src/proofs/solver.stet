@@ -74,3 +74,62 @@ proof fn common_placements_are_shared_regions(problem: Problem, puzzle: Puzzle, 
     }
   }
 }
+
+proof fn tally_has_each_once(tally: Tally, is_complete: Bool) {
+  spec puzzle = tally.symmetries.puzzle
+
+  require are_tilings(tally.cuts(), puzzle, is_complete)
+
+  claim tally.has_each_once(is_complete) and tally.has_each_once(false)
+
+  unfold cuts.are_symmetries(tally.symmetries.poses, tally.symmetries.board())
+  prove every cut in tally.cuts() {
+    every pose in tally.symmetries.poses { is_tiled_by(puzzle, cut.moved(pose)) }
+  } by {
+    tilings.symmetry_keeps_tilings(puzzle, cut, pose)
+  }
+}
+
+proof fn tiling_is_like_the_first(found: [Cut], puzzle: Puzzle, cut: Cut) {
+  spec board = region_of(puzzle.board)
+
+  require are_tilings(found, puzzle, true), is_tiled_by(puzzle, cut)
+  require every other in found { are_alike(found[0], other, board) }
+
+  claim found.size > 0 and are_alike(found[0], cut, board) and are_alike(cut, found[0], board)
+
+  prove times_among(cut, found) == 1
+  if found.find_where(other => cut.is_same(other)) is some(at) {
+    cuts.same_cuts_are_alike(cut, found[at], board)
+    cuts.likeness_passes_on(found[0], found[at], cut, board)
+    cuts.likeness_is_mutual(found[0], cut, board)
+  }
+}
+
+proof fn count_decides_verdict(found: [Cut], puzzle: Puzzle) {
+  spec board = region_of(puzzle.board)
+
+  require are_tilings(found, puzzle, true)
+
+  claim has_solution(puzzle) == (found.size > 0)
+  claim has_different_solutions(puzzle) == (count_distinct(found, board) > 1)
+
+  if found.size == 0 {
+    prove every cut: Cut { not is_tiled_by(puzzle, cut) } by { prove times_among(cut, found) == 0 }
+    return
+  }
+
+  prove is_tiled_by(puzzle, found[0])
+  cuts.one_distinct_means_all_alike(found, board)
+  if count_distinct(found, board) == 1 {
+    prove every a: Cut {
+      every b: Cut {
+        if is_tiled_by(puzzle, a) and is_tiled_by(puzzle, b) { are_alike(a, b, board) }
+      }
+    } by {
+      tiling_is_like_the_first(found, puzzle, a)
+      tiling_is_like_the_first(found, puzzle, b)
+      cuts.likeness_passes_on(a, found[0], b, board)
+    }
+  }
+}

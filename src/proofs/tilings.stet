@@ -211,3 +211,43 @@ pub proof fn tiling_makes_a_cut(puzzle: Puzzle, layout: Layout) {
 
   cuts.cut_is_itself(cut_of(puzzle.pieces, layout.poses))
 }
+
+// A solution is still one after the board is turned or flipped.
+pub proof fn symmetry_keeps_tilings(puzzle: Puzzle, cut: Cut, pose: Pose) {
+  spec board = region_of(puzzle.board)
+
+  require is_tiled_by(puzzle, cut), cuts.is_symmetry(pose, board)
+
+  claim is_tiled_by(puzzle, cut.moved(pose))
+
+  tilings_are_exact_covers(puzzle, cut)
+  tilings_are_exact_covers(puzzle, cut.moved(pose))
+  unfold is_exact_cover(puzzle, cut)
+  prove every shape: Region {
+    cut.moved(pose).count_shaped_like(shape) == cut.count_shaped_like(shape)
+  } by {
+    prove every region in cut.regions {
+      region.moved(pose).has_shape_of(shape) == region.has_shape_of(shape)
+    } by {
+      regions.landing_keeps_shape(region, pose, region.moved(pose))
+      regions.shapes_agree(region, region.moved(pose), shape)
+    }
+  }
+
+  prove every spot: Spot {
+    cut.moved(pose).times_covering(spot) == board.spots.count_of(spot)
+  } by {
+    source = spot.moved(pose.undone())
+    regions.spot_move_is_undone(spot, pose)
+    regions.moved_region_has_moved_spots(board, pose, source)
+    prove every region in cut.regions {
+      region.moved(pose).spots.count_of(spot) == region.spots.count_of(source)
+    } by {
+      regions.moved_region_has_moved_spots(region, pose, source)
+    }
+
+    prove cut.moved(pose).times_covering(spot) == cut.times_covering(source)
+  }
+
+  unfold is_exact_cover(puzzle, cut.moved(pose))
+}
