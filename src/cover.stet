@@ -111,19 +111,6 @@ pub fn Problem.of(puzzle: Puzzle) -> Problem {
 
   var placements = List<Placement>()
   for at, entry in entries {
-    invariant every placement in placements {
-      kinds.get(placement.kind) is some(kind) and placement.lies_as(kind.shape, puzzle.board)
-    }
-
-    invariant every region: Region {
-      times_listed(region, placements, puzzle.board)
-        == if region.is_inside(region_of(puzzle.board)) {
-          kinds_shaped_like(region, kinds[..at])
-        } else {
-          0
-        }
-    }
-
     placements.append(placements_of(at, entry.key, entry.value.shape, puzzle.board, indexes))
   }
 
@@ -147,7 +134,6 @@ fn kinds_by_orientations(pieces: [Piece]) -> Map<List<List<Square>>, Kind> {
 
     kind.names.grow_by(piece.count, piece.name)
     proof piece_joins_its_group(before, kinds, pieces[..at], piece, orientations)
-    prove pieces[..at] + [piece] == pieces[..at + 1]
   }
 
   kinds
@@ -174,10 +160,6 @@ fn placements_of(
   proof geometry.orientations_have_its_shape(orientations, piece)
   var placements = List<Placement>()
   for at, shape in orientations {
-    invariant every placement in placements {
-      placement.kind == kind and placement.lies_as(piece, board)
-    }
-
     invariant every region: Region {
       times_listed(region, placements, board)
         == if region.is_inside(region_of(board)) {
@@ -218,10 +200,6 @@ fn slides_of(
 
   var placements = List<Placement>()
   for at, anchor in board {
-    invariant every placement in placements {
-      placement.kind == kind and placement.lies_as(region_of(shape), board)
-    }
-
     invariant every region: Region {
       times_listed(region, placements, board)
         == board[..at].count(other => is_anchored(region, shape, other, board))
@@ -231,22 +209,9 @@ fn slides_of(
     prove every region: Region {
       is_anchored(region, shape, anchor, board)
         == (under is some(squares) and region_at(squares, board).is_same(region))
-    } by {
-      if anchored(shape, anchor).is_same(region) {
-        regions.same_regions_agree(anchored(shape, anchor), region, region_of(board))
-      }
-
-      if under is some(squares) {
-        regions.same_regions_agree(anchored(shape, anchor), region_at(squares, board), region)
-      }
     }
 
     squares = under else continue
-    proof regions.landing_keeps_shape(
-      region_of(shape),
-      slide_to(shape, anchor),
-      region_at(squares, board),
-    )
     placements.push(Placement { kind, squares })
   }
 
@@ -276,10 +241,7 @@ fn squares_under(
       index < board.size and regions.spot_of(board[index]) == spots[done]
     }
 
-    slid = square.shifted(rows, columns)
-    prove spots[at] == regions.spot_of(slid)
-    prove region_of(board).spots.has(spots[at]) == board.has(slid)
-    squares.push(try indexes.get(slid))
+    squares.push(try indexes.get(square.shifted(rows, columns)))
   }
 
   prove region_at(squares, board) == anchored(shape, anchor)
@@ -336,7 +298,6 @@ pub fn Problem.is_solution(self, laid: [Size]) -> Bool {
 
   var covers = List.filled(@square_count, 0), used = List.filled(@kinds.size, 0)
   for at, index in laid {
-    invariant @has_placements(laid[..at])
     invariant every square in 0..@square_count {
       covers[square] == @times_covered(laid[..at], square)
     }

@@ -37,9 +37,7 @@ pub fn in_corner(squares: [Square]) -> List<Square> {
 
   top = squares.map(square => square.row).min() else return []
   left = squares.map(square => square.column).min() else return []
-  slid = squares.map(square => square.shifted(-top, -left))
-  proof is_corner_pose(region, Pose { turn: no_turn, rows: -top, columns: -left }, region_of(slid))
-  slid
+  squares.map(square => square.shifted(-top, -left))
 }
 
 // Returns where each square ends up when the drawing is turned and then slid into the corner.

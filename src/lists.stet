@@ -16,48 +16,20 @@ pub proof fn no_repeats_by_position<T: Exact>(items: [T]) {
 pub proof fn only_one_passes<T: Exact>(items: [T], found: Int, passes: fn(T) -> Bool) {
   require 0 <= found < items.size, every at, item in items { passes(item) == (at == found) }
   claim items.count(passes) == 1
-
-  count_differs_at(items, found, passes, _ => false)
 }
 
 pub proof fn two_that_pass<T: Exact>(items: [T], a: Int, b: Int, passes: fn(T) -> Bool) {
   require 0 <= a < items.size, 0 <= b < items.size
   claim if a != b and passes(items[a]) and passes(items[b]) { items.count(passes) >= 2 }
-
-  prove items.count(passes) == items[..max(a, b)].count(passes) + items[max(a, b)..].count(passes)
 }
 
 pub spec fn has_all<T: Exact>(items: [T], part: [T]) -> Bool {
   every item in part { items.count_of(item) > 0 }
 }
 
-pub proof fn filter_keeps_counts<T: Exact>(items: [T], passes: fn(T) -> Bool, item: T) {
-  claim items.filter(passes).count_of(item) == if passes(item) { items.count_of(item) } else { 0 }
-}
-
-pub proof fn counts_at_most_once<T: Exact>(items: [T], item: T) {
-  require has_no_repeats(items)
-  claim items.count_of(item) <= 1
-}
-
-pub proof fn filter_adds_no_repeats<T: Exact>(items: [T], passes: fn(T) -> Bool) {
-  require has_no_repeats(items)
-  claim has_no_repeats(items.filter(passes))
-
-  prove every item in items.filter(passes) { items.filter(passes).count_of(item) == 1 } by {
-    filter_keeps_counts(items, passes, item)
-    counts_at_most_once(items, item)
-  }
-}
-
 pub proof fn same_members_are_permutation<T: Exact>(a: [T], b: [T]) {
   require has_no_repeats(a), has_no_repeats(b), has_all(a, b), has_all(b, a)
   claim is_permutation(a, b)
-
-  prove every item in a + b { a.count_of(item) == b.count_of(item) } by {
-    counts_at_most_once(a, item)
-    counts_at_most_once(b, item)
-  }
 }
 
 pub spec fn others_in<T: Exact>(items: [T], part: [T]) -> [T] {
@@ -67,14 +39,6 @@ pub spec fn others_in<T: Exact>(items: [T], part: [T]) -> [T] {
 pub proof fn part_and_others_are_whole<T: Exact>(items: [T], part: [T]) {
   require has_no_repeats(items), has_no_repeats(part), has_all(items, part)
   claim is_permutation(part + others_in(items, part), items)
-
-  prove every item in part + others_in(items, part) + items {
-    part.count_of(item) + others_in(items, part).count_of(item) == items.count_of(item)
-  } by {
-    filter_keeps_counts(items, each => part.count_of(each) == 0, item)
-    counts_at_most_once(items, item)
-    counts_at_most_once(part, item)
-  }
 }
 
 pub proof fn part_of_full_size_is_whole<T: Exact>(items: [T], part: [T]) {
@@ -82,6 +46,4 @@ pub proof fn part_of_full_size_is_whole<T: Exact>(items: [T], part: [T]) {
   claim is_permutation(part, items)
 
   part_and_others_are_whole(items, part)
-  permutation_size(part + others_in(items, part), items)
-  prove part + others_in(items, part) == part
 }

@@ -119,7 +119,6 @@ fn drawn_squares(rows: [Text]) -> List<Square> {
     invariant has_no_repeats(squares) and every square in squares { square.row < row }
 
     for column, symbol in line.bytes {
-      invariant has_no_repeats(squares)
       invariant every square in squares {
         square.row < row or (square.row == row and square.column < column)
       }

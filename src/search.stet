@@ -66,13 +66,6 @@ pub proof fn finds_each_once(search: Search, solution: [Size]) {
   require search.problem().is_solved_by(solution)
   claim times_found(solution, search.found) <= 1
   claim if search.progress().is_finished { times_found(solution, search.found) == 1 }
-
-  prove times_found(Target { laid: solution }.laid, search.found) + ways_ahead(
-    Target { laid: solution },
-    search.choices,
-    search.position.laid,
-    search.candidates,
-  ) == 1
 }
 
 // The pieces must have the same area as the board.
@@ -85,14 +78,9 @@ pub fn Search.new(problem: Problem, step_limit: StepLimit) -> Search {
 
   var position = Position(problem)
   var candidates = List.filled_by(problem.placements.size, index => Size(index))
-  spec all = candidates
-  proof all_placements_are_enough(problem, all)
+  proof all_placements_are_enough(problem, candidates)
   choice = position.choose(edit candidates)
-  proof {
-    order_keeps_candidates(problem, all, candidates)
-    first_choice_leads_everywhere(problem, choice, candidates)
-  }
-
+  proof first_choice_leads_everywhere(problem, choice, candidates)
   Search { position, candidates, choices: [choice], step_limit }
 }
 
@@ -113,9 +101,6 @@ pub fn Search.find_next(edit self) -> Bool {
 
   spec problem = @position.problem
   while @choices.last() is some(choice) {
-    invariant @position.problem == problem and @found == old @found
-    invariant are_candidates(problem, @candidates)
-      and is_trail(problem, @choices, @position.laid, @candidates)
     invariant is_each_accounted_for(problem, @found, @choices, @position.laid, @candidates)
 
     if choice.next == choice.end {
@@ -183,10 +168,8 @@ fn Position.lay(edit self, index: Size) {
 fn Position.lift(edit self) {
   claim @problem == old @problem and @laid == (old @laid)[..max(old @laid.size - 1, 0)]
 
-  spec before = @laid
   index = @laid.pop() else panic("there's no piece to lift")
   placement = @problem.placements[index]
-  prove before == @laid + [index]
   proof lifting_frees_its_squares(@problem, @laid, index)
   set_each(edit @is_covered, placement.squares, false)
   @open_squares += placement.squares.size
@@ -203,24 +186,12 @@ inline fn set_each(edit flags: [Bool], squares: [Size], value: Bool) {
   claim flags.count(flag => not flag)
     == (old flags).count(flag => not flag) + if value { -squares.size } else { squares.size }
 
-  proof lists.no_repeats_by_position(squares)
-  for at, square in squares {
-    invariant every other, flag in flags {
-      flag == if squares[..at].has(other) { value } else { (old flags)[other] }
-    }
-
-    invariant flags.count(flag => not flag)
-      == (old flags).count(flag => not flag) + if value { -at } else { at }
-
-    flags[square] = value
-  }
+  for square in squares { flags[square] = value }
 }
 
 fn Position.is_full(self) -> Bool {
   claim result == (@open_squares == 0)
-  claim if result { @problem.covers_each_square_once(@laid) } by {
-    prove every square in 0..@problem.square_count { @is_covered[square] }
-  }
+  claim if result { @problem.covers_each_square_once(@laid) }
 
   @open_squares == 0
 }
@@ -250,7 +221,6 @@ fn Position.choose(edit self, edit candidates: [Size]) -> Choice {
   placements = @problem.placements[..]
   end = move_to_front(edit candidates, index => @fits(placements[index]))
   spec fitting = candidates[..end]
-  spec reordered = candidates
   proof fitting_candidates_are_enough(@problem, @laid, old candidates, candidates, end)
   need = @tightest_need(candidates[..end]) else {
     proof too_few_places_is_dead_end(@problem, @laid, fitting)
@@ -258,11 +228,7 @@ fn Position.choose(edit self, edit candidates: [Size]) -> Choice {
   }
 
   first = move_to_front(edit candidates[..end], index => not meets(placements[index], need))
-  prove candidates == candidates[..end] + reordered[end..]
-    and reordered == fitting + reordered[end..]
   proof need_gives_options(@problem, @laid, need, fitting, candidates[..end], first)
-  prove candidates[..end][first..] == candidates[first..end]
-    and candidates[..end][..first] == candidates[..first]
   Choice { first, next: first, end }
 }
 
@@ -302,8 +268,6 @@ fn Position.tightest_need(edit self, fitting: [Size]) -> Need? {
   }
 
   for kind, options in @kind_options {
-    invariant tightest is some(need) and is_unmet(@problem, @laid, need)
-
     if options < @copies_left[kind] { return none }
     if options < fewest and @copies_left[kind] == 1 {
       (tightest, fewest) = (:last_copy(kind), options)
@@ -327,7 +291,6 @@ fn move_to_front(edit items: [Size], passes: fn(Size) -> Bool) -> Size {
 
   var count: Size = 0
   for at in 0..items.size {
-    invariant count <= at and is_permutation(items, old items)
     invariant every done in 0..at { passes(items[done]) == (done < count) }
 
     if passes(items[at]) {

@@ -37,7 +37,6 @@ pub fn Symmetries.of(puzzle: Puzzle, problem: Problem) -> Symmetries {
   var images = List<List<Size>>()
   for at, turn in all_turns {
     invariant poses == symmetries_among(all_turns[..at], board)
-    invariant are_images(images, poses, problem, puzzle.board)
 
     moved = moved_squares(puzzle.board, turn, square_indexes) else continue
     images.push(
@@ -131,8 +130,6 @@ pub fn Symmetries.count_keeping(self, laid: [Size]) -> Int {
   solution = BitSet.of(laid)
   var count = 0
   for at, image in @images {
-    invariant count == ways_between(@cut_by(laid), @cut_by(laid), @poses[..at])
-
     proof kept_solution_has_its_images(self, at, laid)
     if laid.all(index => solution.has(image[index])) { count += 1 }
   }
@@ -146,9 +143,6 @@ pub fn Symmetries.key(self, laid: [Size]) -> List<Size> {
   claim @is_key_of(result, @cut_by(laid))
 
   views = @images.map(image => laid.map(index => image[index]).sorted())
-  prove every at, view in views {
-    view.sorted((a, b) => a < b) and is_permutation(view, images_of(laid, @images[at]))
-  }
 
   key = views.min() else panic("a board has at least one symmetry")
   proof least_view_is_key(self, laid, views, key)

@@ -62,14 +62,9 @@ pub fn Tally.add(edit self, problem: Problem, laid: [Size]) {
     key = @symmetries.key(laid)
     spec example = laid.sorted()
     _ = @examples_by_key.get_or_insert(key, laid.sorted())
-    proof {
-      cover.cut_decides_placements(problem, @symmetries.puzzle, laid, example)
-      example_is_new_if_key_is(
-        examples, @examples_by_key, @max_examples, earlier, cut, key, example, @symmetries,
-      )
-    }
-  } else {
-    proof full_examples_stay(examples, @max_examples, earlier, cut, @symmetries)
+    proof example_is_new_if_key_is(
+      examples, @examples_by_key, @max_examples, earlier, cut, key, example, @symmetries,
+    )
   }
 }
 

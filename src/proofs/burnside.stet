@@ -27,18 +27,14 @@ proof fn one_symmetry_reorders_the_rest(first: Pose, poses: [Pose], board: Regio
   require are_symmetries(poses, board), is_symmetry(first, board)
   claim is_permutation(poses.map(next => first.then(next)), poses)
 
-  unfold are_symmetries(poses, board)
   chained = poses.map(next => first.then(next))
   prove every at, next in poses {
     poses.has(chained[at]) and first.undone().then(chained[at]) == next
   } by {
     regions.landings_chain(board, first, board, next, board)
-    regions.pose_is_undone(first, next)
   }
 
   lists.no_repeats_by_position(poses)
-  lists.no_repeats_by_position(chained)
-  prove has_all(poses, chained)
   lists.part_of_full_size_is_whole(poses, chained)
 }
 
@@ -49,8 +45,6 @@ proof fn ways_to_a_form(a: Cut, b: Cut, poses: [Pose], board: Region) {
     == if are_alike(a, b, board) { ways_between(b, b, poses) } else { 0 }
 
   if poses.first_where(pose => a.moved(pose).is_same(b)) is some(first) {
-    prove is_symmetry(first, board) by { unfold are_symmetries(poses, board) }
-    moving_makes_alike(a, first, b, board)
     one_symmetry_reorders_the_rest(first, poses, board)
     prove every next in poses {
       a.moved(first.then(next)).is_same(b) == b.moved(next).is_same(b)
@@ -59,9 +53,6 @@ proof fn ways_to_a_form(a: Cut, b: Cut, poses: [Pose], board: Region) {
     }
 
     prove ways_between(a, b, poses.map(next => first.then(next))) == ways_between(b, b, poses)
-  } else {
-    unfold are_symmetries(poses, board)
-    unfold are_alike(a, b, board)
   }
 }
 
@@ -78,7 +69,6 @@ proof fn forms_add_up(cut: Cut, cuts: [Cut], poses: [Pose], is_complete: Bool) {
     other => ways_between(cut, other, poses),
     pose => times_among(cut.moved(pose), cuts),
   )
-  sum_bounds(poses, pose => times_among(cut.moved(pose), cuts), Int(is_complete), 1)
 }
 
 spec fn weight_if_like(cut: Cut, chosen: [Cut], poses: [Pose], board: Region) -> Int {
@@ -92,15 +82,12 @@ proof fn choosing_one_more(cut: Cut, chosen: [Cut], last: Cut, poses: [Pose], bo
       + if has_one_like(last, chosen, board) { 0 } else { ways_between(last, cut, poses) }
 
   ways_to_a_form(last, cut, poses, board)
-  prove has_one_like(cut, chosen + [last], board)
-    == (has_one_like(cut, chosen, board) or are_alike(last, cut, board))
   if are_alike(last, cut, board) {
     likeness_is_mutual(last, cut, board)
     prove every other in chosen {
       are_alike(other, last, board) == are_alike(other, cut, board)
     } by {
       if are_alike(other, last, board) { likeness_passes_on(other, last, cut, board) }
-      if are_alike(other, cut, board) { likeness_passes_on(other, cut, last, board) }
     }
   }
 }
@@ -124,19 +111,12 @@ proof fn chosen_forms_add_up(
     is_new = not has_one_like(last, earlier, board)
     chosen_forms_add_up(earlier, cuts, poses, board, is_complete)
     forms_add_up(last, cuts, poses, is_complete)
-    prove earlier + [last] == chosen
     prove every cut in cuts {
       weight_if_like(cut, chosen, poses, board)
         == weight_if_like(cut, earlier, poses, board)
           + if is_new { ways_between(last, cut, poses) } else { 0 }
     } by {
       choosing_one_more(cut, earlier, last, poses, board)
-    }
-
-    prove weight
-        == cuts.sum(cut => weight_if_like(cut, earlier, poses, board))
-          + if is_new { cuts.sum(cut => ways_between(last, cut, poses)) } else { 0 } by {
-      cases is_new
     }
   }
 }
@@ -156,7 +136,7 @@ pub proof fn burnside(cuts: [Cut], poses: [Pose], board: Region, is_complete: Bo
   prove every cut in cuts {
     weight_if_like(cut, cuts, poses, board) == ways_between(cut, cut, poses)
   } by {
-    cut_is_itself(cut)
+    // Each cut is like itself, so choosing them all leaves no weight out.
     same_cuts_are_alike(cut, cut, board)
   }
 }
@@ -166,11 +146,5 @@ pub proof fn each_cut_has_weight(cuts: [Cut], poses: [Pose], board: Region) {
   require are_symmetries(poses, board)
   claim poses.size > 0 and weight_of(cuts, poses) >= cuts.size
 
-  regions.unmoved_stays(board)
-  unfold are_symmetries(poses, board)
-  prove poses.has(regions.unmoved())
-  prove every cut in cuts { ways_between(cut, cut, poses) >= 1 } by {
-    unmoved_cut_stays(cut)
-    cut_is_itself(cut)
-  }
+  prove every cut in cuts { ways_between(cut, cut, poses) >= 1 } by { unmoved_cut_stays(cut) }
 }

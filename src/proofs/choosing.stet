@@ -85,9 +85,6 @@ proof fn one_more_covers(problem: Problem, laid: [Size], index: Size, square: In
 
   squares = problem.placements[index].squares
   lists.no_repeats_by_position(squares)
-  if squares.find_where(each => each == square) is some(at) {
-    lists.only_one_passes(squares, at, each => each == square)
-  }
 }
 
 spec fn adds_its_squares(problem: Problem, laid: [Size], index: Size) -> Bool {
@@ -113,14 +110,6 @@ proof fn lifting_frees_its_squares(problem: Problem, laid: [Size], index: Size) 
   require is_start(problem, laid + [index])
   claim adds_its_squares(problem, laid, index) and is_start(problem, laid)
   claim every square in 0..problem.square_count { problem.times_covered(laid, square) >= 0 }
-
-  prove (laid + [index])[laid.size] == index
-  prove every square in 0..problem.square_count {
-    problem.times_covered(laid + [index], square)
-      == problem.times_covered(laid, square) + Int(problem.placements[index].squares.has(square))
-  } by {
-    one_more_covers(problem, laid, index, square)
-  }
 }
 
 proof fn covers_count_placements(problem: Problem, laid: [Size], square: Size) {
@@ -149,16 +138,7 @@ proof fn rest_fills_the_board(problem: Problem, laid: [Size], target: Target) {
   }
 
   cover.no_overlap_means_no_repeats(problem, laid)
-  cover.no_overlap_means_no_repeats(problem, target.laid)
-  lists.filter_adds_no_repeats(target.laid, index => laid.count_of(index) == 0)
   lists.part_and_others_are_whole(target.laid, laid)
-  prove every square in 0..problem.square_count {
-    problem.times_covered(laid + rest, square) == problem.times_covered(target.laid, square)
-  }
-
-  prove every kind in 0..problem.kinds.size {
-    problem.times_used(laid + rest, kind) == problem.times_used(target.laid, kind)
-  }
 }
 
 // A solution's placement is on the board already, or else there's room for it, but not both.
@@ -173,11 +153,8 @@ proof fn rest_has_room(problem: Problem, laid: [Size], target: Target, index: Si
   cover.laid_piece_covers(problem, laid, index, placement.squares[0])
   if laid.count_of(index) == 0 {
     rest_fills_the_board(problem, laid, target)
-    lists.filter_keeps_counts(target.laid, each => laid.count_of(each) == 0, index)
-    prove problem.times_used(rest, placement.kind) > 0
     prove every square in placement.squares { problem.times_covered(laid, square) == 0 } by {
       cover.laid_piece_covers(problem, rest, index, square)
-      cover.laid_piece_covers(problem, laid, index, square)
     }
   }
 }
@@ -190,24 +167,6 @@ proof fn order_keeps_candidates(problem: Problem, before: [Size], after: [Size])
 proof fn part_keeps_candidates(problem: Problem, candidates: [Size], end: Int) {
   require are_candidates(problem, candidates), 0 <= end <= candidates.size
   claim are_candidates(problem, candidates[..end]) and are_candidates(problem, candidates[end..])
-
-  lists.no_repeats_by_position(candidates)
-  lists.no_repeats_by_position(candidates[..end])
-  lists.no_repeats_by_position(candidates[end..])
-}
-
-proof fn order_keeps_pool(problem: Problem, laid: [Size], before: [Size], after: [Size]) {
-  require can_finish(problem, laid, before), is_permutation(after, before)
-  claim can_finish(problem, laid, after)
-
-  unfold can_finish(problem, laid, before)
-  prove every target: Target {
-    if target.goes_on_from(problem, laid) { has_all(laid + after, target.laid) }
-  } by {
-    prove every index in target.laid { (laid + after).count_of(index) > 0 } by {
-      prove (laid + before).count_of(index) > 0
-    }
-  }
 }
 
 spec fn is_pool_of_fits(problem: Problem, laid: [Size], pool: [Size]) -> Bool {
@@ -230,17 +189,12 @@ proof fn fitting_candidates_are_enough(
   require every at, index in after { can_lay(problem, laid, index) == (at < end) }
   claim is_pool_of_fits(problem, laid, after[..end])
 
-  order_keeps_candidates(problem, before, after)
   part_keeps_candidates(problem, after, end)
-  order_keeps_pool(problem, laid, before, after)
-  unfold can_finish(problem, laid, after)
   prove every target: Target {
     if target.goes_on_from(problem, laid) { has_all(laid + after[..end], target.laid) }
   } by {
     prove every index in target.laid { (laid + after[..end]).count_of(index) > 0 } by {
       rest_has_room(problem, laid, target, index)
-      prove (laid + after).count_of(index) > 0
-      prove after[..end].has(index)
     }
   }
 }
@@ -248,11 +202,6 @@ proof fn fitting_candidates_are_enough(
 proof fn rest_is_in_pool(problem: Problem, laid: [Size], pool: [Size], target: Target) {
   require can_finish(problem, laid, pool), target.goes_on_from(problem, laid)
   claim has_all(pool, others_in(target.laid, laid))
-
-  unfold can_finish(problem, laid, pool)
-  prove every index in others_in(target.laid, laid) { pool.count_of(index) > 0 } by {
-    prove (laid + pool).count_of(index) > 0
-  }
 }
 
 proof fn too_few_places_is_dead_end(problem: Problem, laid: [Size], fitting: [Size]) {
@@ -264,14 +213,7 @@ proof fn too_few_places_is_dead_end(problem: Problem, laid: [Size], fitting: [Si
   prove every target: Target { not target.goes_on_from(problem, laid) } by {
     rest = others_in(target.laid, laid)
     rest_fills_the_board(problem, laid, target)
-    rest_is_in_pool(problem, laid, fitting, target)
     lists.part_and_others_are_whole(fitting, rest)
-    prove every kind in 0..problem.kinds.size {
-      problem.times_used(rest, kind) <= problem.times_used(fitting, kind)
-    } by {
-      prove problem.times_used(rest + others_in(fitting, rest), kind)
-        == problem.times_used(fitting, kind)
-    }
   }
 }
 
@@ -315,21 +257,12 @@ proof fn target_has_one_option(
   // These are the same placements, picked out in two ways.
   taken = pool[first..].filter(option => target.laid.count_of(option) > 0)
   meeting = rest.filter(index => is_met_by(problem, index, need))
-  lists.filter_adds_no_repeats(pool[first..], option => target.laid.count_of(option) > 0)
-  lists.filter_adds_no_repeats(rest, index => is_met_by(problem, index, need))
-  prove every index in meeting { taken.count_of(index) > 0 } by {
-    prove pool.has(index) and pool[first..].has(index)
-    lists.filter_keeps_counts(pool[first..], option => target.laid.count_of(option) > 0, index)
-  }
 
   prove every index in taken { meeting.count_of(index) > 0 } by {
     rest_has_room(problem, laid, target, index)
-    lists.filter_keeps_counts(target.laid, each => laid.count_of(each) == 0, index)
-    lists.filter_keeps_counts(rest, each => is_met_by(problem, each, need), index)
   }
 
   lists.same_members_are_permutation(taken, meeting)
-  permutation_size(taken, meeting)
 }
 
 proof fn option_leaves_enough(problem: Problem, laid: [Size], pool: [Size], first: Int, at: Int) {
@@ -343,7 +276,6 @@ proof fn option_leaves_enough(problem: Problem, laid: [Size], pool: [Size], firs
   prove every target: Target {
     if target.goes_on_from(problem, longer) { has_all(longer + pool[..first], target.laid) }
   } by {
-    prove longer[laid.size] == pool[at] and longer[..laid.size] == laid
     prove target.goes_on_from(problem, laid)
     prove every index in target.laid { (longer + pool[..first]).count_of(index) > 0 } by {
       prove (laid + pool).count_of(index) > 0
@@ -376,15 +308,12 @@ proof fn need_gives_options(
     and has_one_way_on(problem, laid, pool[first..])
 
   order_keeps_candidates(problem, fitting, pool)
-  order_keeps_pool(problem, laid, fitting, pool)
-  prove is_pool_of_fits(problem, laid, pool)
   prove every target: Target {
     if target.goes_on_from(problem, laid) { options_in(target, pool[first..]) == 1 }
   } by {
     target_has_one_option(problem, laid, need, pool, first, target)
   }
 
-  prove has_one_way_on(problem, laid, pool[first..])
   prove every at in first..pool.size { can_finish(problem, laid + [pool[at]], pool[..first]) } by {
     option_leaves_enough(problem, laid, pool, first, at)
   }

@@ -39,19 +39,11 @@ proof fn piece_joins_its_group(
         regions.shapes_agree(region_of(earlier.squares), shape, kind.shape)
       }
     }
-
-    prove copies_of(shape, pieces) == 0
   }
 
-  prove after[key].is_from(pieces + [piece]) by {
-    unfold after[key].is_from(pieces + [piece])
-    if before.get(key) is some(kind) { unfold kind.is_from(pieces) }
-  }
+  prove after[key].is_from(pieces + [piece])
 
-  prove every other, kind in before { other == key or kind.is_from(pieces + [piece]) } by {
-    unfold kind.is_from(pieces)
-    unfold kind.is_from(pieces + [piece])
-  }
+  prove every other, kind in before { other == key or kind.is_from(pieces + [piece]) }
 }
 
 spec fn has_names_added(before: [Text], after: [Text], piece: Piece) -> Bool {
@@ -97,8 +89,6 @@ proof fn one_anchor_fits(shape: [Square], board: [Square], region: Region) {
 
   if board.find_where(anchor => is_anchored(region, shape, anchor, board)) is some(found) {
     pose = slide_to(shape, board[found])
-    regions.landing_keeps_shape(region_of(shape), pose, region)
-    lists.no_repeats_by_position(board)
     prove every at, anchor in board {
       if is_anchored(region, shape, anchor, board) { at == found }
     } by {
@@ -112,11 +102,7 @@ proof fn one_anchor_fits(shape: [Square], board: [Square], region: Region) {
       not (pose.turn == no_turn and region_of(shape).moved(pose).is_same(region))
     } by {
       spot = region_of(shape).moved(pose).spots[0]
-      regions.same_regions_agree(region_of(shape).moved(pose), region, region_of(board))
-      prove every anchor in board { spot_of(anchor) != spot } by {
-        prove slide_to(shape, anchor) == pose
-        prove is_anchored(region, shape, anchor, board)
-      }
+      prove every anchor in board { spot_of(anchor) != spot }
     }
   }
 }
@@ -124,10 +110,4 @@ proof fn one_anchor_fits(shape: [Square], board: [Square], region: Region) {
 pub proof fn order_keeps_region(a: [Size], b: [Size], board: [Square]) {
   require is_permutation(a, b)
   claim region_at(a, board).is_same(region_at(b, board))
-
-  permutation_map(a, b, square => board.get(square) else Square { row: 0, column: 0 })
-  geometry.same_squares_are_same_region(
-    a.map(square => board.get(square) else Square { row: 0, column: 0 }),
-    b.map(square => board.get(square) else Square { row: 0, column: 0 }),
-  )
 }

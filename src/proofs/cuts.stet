@@ -3,12 +3,6 @@ part of cuts
 
 pub proof fn cut_is_itself(cut: Cut) { claim cut.is_same(cut) }
 
-pub proof fn same_cuts_agree(a: Cut, b: Cut, other: Cut) {
-  require a.is_same(b)
-  claim b.is_same(a)
-  claim a.is_same(other) == b.is_same(other) and other.is_same(a) == other.is_same(b)
-}
-
 pub spec fn Cut.without(self, at: Int) -> Cut {
   require 0 <= at < @regions.size
 
@@ -19,8 +13,6 @@ pub proof fn region_is_taken_out(cut: Cut, at: Int, like: Region) {
   require 0 <= at < cut.regions.size, cut.regions[at].is_same(like)
   claim every region: Region {
     cut.times_has(region) == cut.without(at).times_has(region) + Int(like.is_same(region))
-  } by {
-    regions.same_regions_agree(cut.regions[at], like, region)
   }
 }
 
@@ -35,19 +27,11 @@ proof fn same_cuts_sum_alike(a: Cut, b: Cut, measure: fn(Region) -> Int) {
   decreases a.regions.size
   claim a.regions.sum(measure) == b.regions.sum(measure)
 
-  if a.regions.size == 0 {
-    if b.regions.size > 0 { prove b.times_has(b.regions[0]) > 0 }
-    return
-  }
+  if a.regions.size == 0 { return }
 
   first = a.regions[0]
-  prove a.times_has(first) > 0 and b.times_has(first) > 0
   if b.regions.find_where(other => other.is_same(first)) is some(at) {
-    region_is_taken_out(a, 0, first)
-    region_is_taken_out(b, at, first)
     same_cuts_sum_alike(a.without(0), b.without(at), measure)
-    sum_without(a.regions, 0, measure)
-    sum_without(b.regions, at, measure)
   }
 }
 
@@ -62,15 +46,6 @@ pub proof fn same_cuts_have_same_shapes(a: Cut, b: Cut, shape: Region) {
   require a.is_same(b)
   claim a.count_shaped_like(shape) == b.count_shaped_like(shape)
 
-  prove every one in a.regions {
-    every other in b.regions {
-      if other.is_same(one) { one.has_shape_of(shape) == other.has_shape_of(shape) }
-    }
-  } by {
-    regions.same_keeps_shape(other, one)
-    regions.shapes_agree(one, other, shape)
-  }
-
   same_cuts_sum_alike(a, b, region => Int(region.has_shape_of(shape)))
 }
 
@@ -84,7 +59,6 @@ pub proof fn matching_regions_make_same_cut(a: Cut, b: Cut) {
   if last >= 0 {
     matching_regions_make_same_cut(a.without(last), b.without(last))
     region_is_taken_out(a, last, b.regions[last])
-    region_is_taken_out(b, last, b.regions[last])
   }
 }
 
@@ -109,7 +83,6 @@ pub proof fn moves_keep_cuts_same(a: Cut, b: Cut, pose: Pose) {
     regions.move_is_undone(region, pose)
     moved_cut_has_moved_regions(a, pose, source)
     moved_cut_has_moved_regions(b, pose, source)
-    prove a.times_has(source) == b.times_has(source)
   }
 }
 
@@ -118,41 +91,22 @@ pub proof fn cut_moves_chain(a: Cut, first: Pose, b: Cut, next: Pose, c: Cut) {
   require a.moved(first).is_same(b)
   claim a.moved(first.then(next)).is_same(c) == b.moved(next).is_same(c)
 
-  prove every region in a.regions {
-    region.moved(first).moved(next) == region.moved(first.then(next))
-  } by {
-    regions.moves_chain(region, first, next)
-  }
-
   prove a.moved(first).moved(next) == a.moved(first.then(next))
 
   moves_keep_cuts_same(a.moved(first), b, next)
-  same_cuts_agree(a.moved(first.then(next)), b.moved(next), c)
 }
 
 pub proof fn moving_makes_alike(a: Cut, pose: Pose, b: Cut, board: Region) {
   require is_symmetry(pose, board), a.moved(pose).is_same(b)
   claim are_alike(a, b, board) and are_alike(b, a, board)
 
-  prove every region in a.regions { region.moved(pose).moved(pose.undone()) == region } by {
-    regions.move_is_undone(region, pose)
-  }
-
   prove a.moved(pose).moved(pose.undone()) == a
 
   moves_keep_cuts_same(a.moved(pose), b, pose.undone())
-  same_cuts_agree(a, b.moved(pose.undone()), a)
   regions.landing_is_undone(board, pose, board)
-  prove is_symmetry(pose.undone(), board) and b.moved(pose.undone()).is_same(a)
 }
 
-proof fn unmoved_cut_stays(cut: Cut) {
-  claim cut.moved(regions.unmoved()) == cut
-
-  prove every region in cut.regions { region.moved(regions.unmoved()) == region } by {
-    regions.unmoved_stays(region)
-  }
-}
+proof fn unmoved_cut_stays(cut: Cut) { claim cut.moved(regions.unmoved()) == cut }
 
 pub proof fn same_cuts_are_alike(a: Cut, b: Cut, board: Region) {
   require a.is_same(b)
@@ -160,7 +114,6 @@ pub proof fn same_cuts_are_alike(a: Cut, b: Cut, board: Region) {
 
   regions.unmoved_stays(board)
   unmoved_cut_stays(a)
-  moving_makes_alike(a, regions.unmoved(), b, board)
 }
 
 pub proof fn likeness_is_mutual(a: Cut, b: Cut, board: Region) {
@@ -186,7 +139,6 @@ pub proof fn likeness_passes_on(a: Cut, b: Cut, c: Cut, board: Region) {
     } by {
       regions.landings_chain(board, first, board, next, board)
       cut_moves_chain(a, first, b, next, c)
-      moving_makes_alike(a, first.then(next), c, board)
     }
   }
 }
@@ -199,7 +151,6 @@ pub proof fn one_distinct_means_all_alike(cuts: [Cut], board: Region) {
   last = cuts[cuts.size - 1]
   if earlier.size == 0 {
     cut_is_itself(last)
-    same_cuts_are_alike(last, last, board)
   } else {
     one_distinct_means_all_alike(earlier, board)
     prove every cut in earlier {
@@ -209,7 +160,5 @@ pub proof fn one_distinct_means_all_alike(cuts: [Cut], board: Region) {
     } by {
       likeness_passes_on(cuts[0], cut, last, board)
     }
-
-    prove earlier[0] == cuts[0] and cuts == earlier + [last]
   }
 }

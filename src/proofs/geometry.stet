@@ -4,10 +4,6 @@ part of geometry
 import ../lists { has_no_repeats }
 import ../regions { Spot, spot_of }
 
-pub proof fn each_turn_is_listed(turn: Turn) {
-  claim all_turns.size == 8 and all_turns.has(turn) and all_turns.count_of(turn) == 1
-}
-
 pub proof fn same_squares_are_same_region(a: [Square], b: [Square]) {
   claim is_permutation(a, b) == region_of(a).is_same(region_of(b))
 
@@ -15,21 +11,13 @@ pub proof fn same_squares_are_same_region(a: [Square], b: [Square]) {
   prove every square in a + b {
     a.count_of(square) == region_of(a).spots.count_of(spot_of(square))
       and b.count_of(square) == region_of(b).spots.count_of(spot_of(square))
-  } by {
-    spots_count_alike(a, square)
-    spots_count_alike(b, square)
   }
-}
-
-proof fn spots_count_alike(squares: [Square], square: Square) {
-  claim squares.count_of(square) == region_of(squares).spots.count_of(spot_of(square))
 }
 
 pub proof fn spots_repeat_alike(squares: [Square]) {
   claim has_no_repeats(region_of(squares).spots) == has_no_repeats(squares)
 
   lists.no_repeats_by_position(squares)
-  lists.no_repeats_by_position(region_of(squares).spots)
 }
 
 pub proof fn moving_adds_no_repeats(squares: [Square], pose: Pose, moved: [Square]) {
@@ -37,16 +25,12 @@ pub proof fn moving_adds_no_repeats(squares: [Square], pose: Pose, moved: [Squar
   claim has_no_repeats(moved)
 
   spots_repeat_alike(squares)
-  spots_repeat_alike(moved)
   regions.moves_keep_repeats(region_of(squares), pose)
 }
 
 proof fn is_corner_pose(region: Region, pose: Pose, moved: Region) {
   require moved == region.moved(pose), moved.is_in_corner()
   claim pose == region.corner_pose(pose.turn)
-
-  regions.corner_pose_reaches_corner(region, pose.turn)
-  regions.corner_decides_pose(region, pose, region.corner_pose(pose.turn))
 }
 
 proof fn turning_then_sliding(region: Region, turn: Turn, in_place: Region) {
@@ -55,8 +39,6 @@ proof fn turning_then_sliding(region: Region, turn: Turn, in_place: Region) {
 
   if region.spots.size > 0 {
     (first, slide) = (Pose { turn, rows: 0, columns: 0 }, in_place.corner_pose(no_turn))
-    regions.corner_pose_reaches_corner(in_place, no_turn)
-    regions.moves_chain(region, first, slide)
     is_corner_pose(region, first.then(slide), in_place.moved(slide))
   }
 }
@@ -76,19 +58,11 @@ proof fn views_are_orientations(piece: Region, views: [List<Square>], shapes: [L
   require every view in views { shapes.has(view) }
   require shapes.strictly_sorted((a, b) => a < b)
   claim are_orientations(shapes, piece)
-
-  prove every turn: Turn {
-    any shape in shapes { is_view(shape, piece, turn) }
-  } by {
-    each_turn_is_listed(turn)
-  }
 }
 
 proof fn dedup_leaves_no_repeats(in_order: [List<Square>], shapes: [List<Square>]) {
   require in_order.sorted((a, b) => a < b), shapes == in_order.deduped()
   claim shapes.strictly_sorted((a, b) => a < b)
-
-  prove shapes.sorted((a, b) => a < b)
 
   prove every later in 0..shapes.size {
     every at in 0..later { shapes[at] < shapes[later] }
@@ -108,10 +82,7 @@ proof fn view_is_tidy(shape: [Square], piece: Region, turn: Turn) {
   require piece.spots.size > 0, is_view(shape, piece, turn)
   claim is_tidy(shape) and region_of(shape).has_shape_of(piece)
 
-  pose = piece.corner_pose(turn)
   regions.corner_pose_reaches_corner(piece, turn)
-  regions.same_keeps_corner(piece.moved(pose), region_of(shape))
-  regions.landing_keeps_shape(piece, pose, region_of(shape))
 }
 
 proof fn tidy_slides_are_equal(a: [Square], b: [Square]) {
@@ -121,11 +92,9 @@ proof fn tidy_slides_are_equal(a: [Square], b: [Square]) {
   prove every pose: Pose {
     if pose.turn == no_turn and region_of(b).moved(pose).is_same(region_of(a)) { a == b }
   } by {
-    regions.same_keeps_corner(region_of(a), region_of(b).moved(pose))
     regions.unmoved_stays(region_of(b))
     regions.corner_decides_pose(region_of(b), pose, regions.unmoved())
     same_squares_are_same_region(a, b)
-    permutation_sorted(a, b, (x, y) => x < y)
   }
 }
 
@@ -133,9 +102,6 @@ pub proof fn orientations_have_its_shape(shapes: [List<Square>], piece: Region) 
   require are_orientations(shapes, piece)
   claim shapes.size > 0 and piece.spots.size > 0
   claim every shape in shapes { shape.size > 0 and region_of(shape).has_shape_of(piece) }
-
-  orientations_are_tidy(shapes, piece)
-  prove any shape in shapes { is_view(shape, piece, no_turn) }
 }
 
 proof fn orientations_are_tidy(shapes: [List<Square>], piece: Region) {
@@ -164,7 +130,6 @@ proof fn some_orientation_slides(shapes: [List<Square>], piece: Region, region: 
       corner = piece.corner_pose(pose.turn)
       regions.landing_is_undone(piece, corner, region_of(shape))
       regions.landings_chain(region_of(shape), corner.undone(), piece, pose, region)
-      regions.landing_keeps_shape(region_of(shape), corner.undone().then(pose), region)
     }
   }
 }
@@ -178,8 +143,6 @@ pub proof fn one_orientation_slides(shapes: [List<Square>], piece: Region, regio
   orientations_are_tidy(shapes, piece)
   if region.has_shape_of(piece) { some_orientation_slides(shapes, piece, region) }
   if shapes.find_where(shape => region.is_slid_from(region_of(shape))) is some(found) {
-    regions.slide_keeps_shape(region, region_of(shapes[found]))
-    regions.shapes_agree(region, region_of(shapes[found]), piece)
     prove every at, shape in shapes {
       if region.is_slid_from(region_of(shape)) { at == found }
     } by {
@@ -187,8 +150,6 @@ pub proof fn one_orientation_slides(shapes: [List<Square>], piece: Region, regio
       tidy_slides_are_equal(shape, shapes[found])
       prove shapes.strictly_sorted((a, b) => a < b)
     }
-
-    count_differs_at(shapes, found, shape => region.is_slid_from(region_of(shape)), _ => false)
   }
 }
 
@@ -196,8 +157,6 @@ proof fn orientations_are_shared(a: [List<Square>], of_a: Region, b: [List<Squar
   require are_orientations(a, of_a), are_orientations(b, of_b), of_a.has_shape_of(of_b)
   claim every shape in a { b.has(shape) } by {
     orientations_are_tidy(a, of_a)
-    orientations_are_tidy(b, of_b)
-    regions.shapes_agree(of_a, of_b, region_of(shape))
     some_orientation_slides(b, of_b, region_of(shape))
     prove every other in b {
       if region_of(shape).is_slid_from(region_of(other)) { shape == other }
@@ -218,15 +177,10 @@ pub proof fn orientations_tell_shapes_apart(
   claim (a == b) == of_a.has_shape_of(of_b)
 
   if of_a.has_shape_of(of_b) {
-    regions.shape_is_mutual(of_a, of_b)
     orientations_are_shared(a, of_a, b, of_b)
     orientations_are_shared(b, of_b, a, of_a)
     same_members_sorted(a, b, (x, y) => x < y)
   }
 
-  if a == b {
-    orientations_have_its_shape(a, of_a)
-    orientations_have_its_shape(b, of_b)
-    regions.shapes_agree(region_of(a[0]), of_a, of_b)
-  }
+  if a == b { regions.shapes_agree(region_of(a[0]), of_a, of_b) }
 }

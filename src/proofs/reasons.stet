@@ -9,7 +9,6 @@ proof fn layout_is_a_solution(problem: Problem, puzzle: Puzzle, layout: Layout) 
   require problem.models(puzzle), is_tiling(puzzle, layout.poses)
   claim problem.is_solved_by(problem.laid_for(cut_of(puzzle.pieces, layout.poses), puzzle.board))
 
-  tilings.tiling_makes_a_cut(puzzle, layout)
   tilings_are_solutions(problem, puzzle, cut_of(puzzle.pieces, layout.poses))
 }
 
@@ -22,13 +21,7 @@ proof fn fitting_piece_is_listed(problem: Problem, puzzle: Puzzle, piece: Piece,
     and problem.region_under(index, puzzle.board).is_same(region)
   claim problem.region_under(index, puzzle.board).has_shape_of(region_of(piece.squares))
 
-  regions.landing_keeps_shape(region_of(piece.squares), pose, region)
   fitting_region_is_listed(problem, puzzle, region, piece)
-  regions.landing_keeps_shape(
-    region_of(piece.squares),
-    pose,
-    problem.region_under(index, puzzle.board),
-  )
 }
 
 pub proof fn unplaceable_kind_rules_out(problem: Problem, puzzle: Puzzle, kind: Size) {
@@ -45,7 +38,6 @@ pub proof fn unplaceable_kind_rules_out(problem: Problem, puzzle: Puzzle, kind: 
     index = problem.index_of(region_of(piece.squares).moved(pose), puzzle.board)
     region = problem.region_under(index, puzzle.board)
     fitting_piece_is_listed(problem, puzzle, piece, pose)
-    placement_has_its_shape(problem, puzzle, index)
     regions.shapes_agree(region, region_of(piece.squares), problem.kinds[kind].shape)
     one_kind_has_the_shape(problem.kinds, puzzle.pieces, kind, region)
   }
@@ -64,7 +56,6 @@ pub proof fn unreachable_square_rules_out(problem: Problem, puzzle: Puzzle, squa
   claim puzzle.board.get(square) is some(drawn) and has_square_out_of_reach(puzzle, drawn)
   claim every layout: Layout { not is_tiling(puzzle, layout.poses) }
 
-  model_is_well_formed(problem, puzzle)
   spot = spot_of(puzzle.board[square])
   prove every piece in puzzle.pieces {
     every pose: Pose {

@@ -43,38 +43,13 @@ pub spec fn Pose.undone(self) -> Pose {
   Pose { turn, rows: origin.row, columns: origin.column }
 }
 
-pub proof fn spot_moves_chain(spot: Spot, first: Pose, next: Pose) {
-  claim spot.moved(first).moved(next) == spot.moved(first.then(next))
-
-  unfold first.then(next)
-}
-
-pub proof fn spot_move_is_undone(spot: Spot, pose: Pose) {
-  claim spot.moved(pose).moved(pose.undone()) == spot
-  claim spot.moved(pose.undone()).moved(pose) == spot
-
-  unfold pose.undone()
-}
-
 pub proof fn moves_chain(region: Region, first: Pose, next: Pose) {
   claim region.moved(first).moved(next) == region.moved(first.then(next))
-
-  prove every spot in region.spots {
-    spot.moved(first).moved(next) == spot.moved(first.then(next))
-  } by {
-    spot_moves_chain(spot, first, next)
-  }
 }
 
 pub proof fn move_is_undone(region: Region, pose: Pose) {
   claim region.moved(pose).moved(pose.undone()) == region
   claim region.moved(pose.undone()).moved(pose) == region
-
-  prove every spot in region.spots {
-    spot.moved(pose).moved(pose.undone()) == spot and spot.moved(pose.undone()).moved(pose) == spot
-  } by {
-    spot_move_is_undone(spot, pose)
-  }
 }
 
 pub proof fn unmoved_stays(region: Region) { claim region.moved(unmoved()) == region }
@@ -83,7 +58,6 @@ pub proof fn moves_keep_sameness(a: Region, b: Region, pose: Pose) {
   claim a.moved(pose).is_same(b.moved(pose)) == a.is_same(b)
 
   permutation_map(a.spots, b.spots, spot => spot.moved(pose))
-  permutation_map(a.moved(pose).spots, b.moved(pose).spots, spot => spot.moved(pose.undone()))
   move_is_undone(a, pose)
   move_is_undone(b, pose)
 }
@@ -93,14 +67,12 @@ pub proof fn landings_chain(a: Region, first: Pose, b: Region, next: Pose, c: Re
   claim a.moved(first.then(next)).is_same(c)
 
   moves_keep_sameness(a.moved(first), b, next)
-  moves_chain(a, first, next)
 }
 
 pub proof fn landing_is_undone(a: Region, pose: Pose, b: Region) {
   require a.moved(pose).is_same(b)
   claim b.moved(pose.undone()).is_same(a)
 
-  moves_keep_sameness(a.moved(pose), b, pose.undone())
   move_is_undone(a, pose)
 }
 
@@ -117,7 +89,6 @@ pub proof fn same_keeps_shape(a: Region, b: Region) {
   claim a.has_shape_of(b) and b.has_shape_of(a)
 
   unmoved_stays(a)
-  landing_keeps_shape(a, unmoved(), b)
 }
 
 pub proof fn shape_is_mutual(a: Region, b: Region) {
@@ -142,7 +113,6 @@ proof fn shape_passes_on(a: Region, b: Region, c: Region) {
       if b.moved(next).is_same(a) { a.has_shape_of(c) }
     } by {
       landings_chain(c, first, b, next, a)
-      landing_keeps_shape(c, first.then(next), a)
     }
   }
 }
@@ -174,7 +144,6 @@ pub proof fn corner_pose_reaches_corner(region: Region, turn: Turn) {
   claim region.moved(region.corner_pose(turn)).is_in_corner()
 
   pose = region.corner_pose(turn)
-  unfold region.corner_pose(turn)
   spots = region.moved(Pose { turn, rows: 0, columns: 0 }).spots
   (rows, columns) = (spots.map(spot => spot.row), spots.map(spot => spot.column))
   prove every at, spot in region.moved(pose).spots {
@@ -186,19 +155,6 @@ pub proof fn corner_pose_reaches_corner(region: Region, turn: Turn) {
 pub proof fn corner_decides_pose(region: Region, a: Pose, b: Pose) {
   require a.turn == b.turn, region.moved(a).is_in_corner(), region.moved(b).is_in_corner()
   claim a == b
-
-  (in_a, in_b) = (region.moved(a).spots, region.moved(b).spots)
-  prove every at in 0..region.spots.size {
-    in_a[at].row - a.rows == in_b[at].row - b.rows
-      and in_a[at].column - a.columns == in_b[at].column - b.columns
-  }
-}
-
-pub proof fn same_keeps_corner(a: Region, b: Region) {
-  require a.is_same(b), a.is_in_corner()
-  claim b.is_in_corner()
-
-  permutation_has_same_items(a.spots, b.spots)
 }
 
 // For each turn, only one pose takes a region to a given place.
@@ -209,17 +165,8 @@ pub proof fn place_decides_pose(region: Region, a: Pose, b: Pose) {
   slide = region.moved(a).corner_pose(no_turn)
   corner_pose_reaches_corner(region.moved(a), no_turn)
   moves_keep_sameness(region.moved(a), region.moved(b), slide)
-  same_keeps_corner(region.moved(a).moved(slide), region.moved(b).moved(slide))
   moves_chain(region, a, slide)
-  moves_chain(region, b, slide)
   corner_decides_pose(region, a.then(slide), b.then(slide))
-  unfold a.then(slide)
-  unfold b.then(slide)
-}
-
-pub proof fn slide_keeps_shape(a: Region, b: Region) {
-  require a.is_slid_from(b)
-  claim a.has_shape_of(b)
 }
 
 pub proof fn slides_agree(region: Region, a: Region, b: Region) {
@@ -234,7 +181,6 @@ pub proof fn slides_agree(region: Region, a: Region, b: Region) {
     } by {
       landing_is_undone(b, of_b, region)
       landings_chain(a, of_a, region, of_b.undone(), b)
-      landing_keeps_shape(a, of_a.then(of_b.undone()), b)
     }
   }
 }
@@ -242,7 +188,6 @@ pub proof fn slides_agree(region: Region, a: Region, b: Region) {
 pub proof fn moves_keep_repeats(region: Region, pose: Pose) {
   claim has_no_repeats(region.moved(pose).spots) == has_no_repeats(region.spots)
 
-  lists.no_repeats_by_position(region.spots)
   lists.no_repeats_by_position(region.moved(pose).spots)
 }
 
@@ -254,27 +199,7 @@ pub proof fn shape_decides_size(a: Region, b: Region) {
     if b.moved(pose).is_same(a) { a.spots.size == b.spots.size and has_no_repeats(a.spots) }
   } by {
     moves_keep_repeats(b, pose)
-    permutation_size(b.moved(pose).spots, a.spots)
   }
-}
-
-pub proof fn same_regions_agree(a: Region, b: Region, other: Region) {
-  require a.is_same(b)
-  claim a.is_same(other) == b.is_same(other) and other.is_same(a) == other.is_same(b)
-  claim a.is_inside(other) == b.is_inside(other)
-
-  permutation_has_same_items(a.spots, b.spots)
-}
-
-pub proof fn pose_is_undone(first: Pose, next: Pose) {
-  claim first.undone().then(first.then(next)) == next
-  claim first.then(next).then(next.undone()) == first
-
-  unfold first.undone()
-  unfold next.undone()
-  unfold first.then(next)
-  unfold first.undone().then(first.then(next))
-  unfold first.then(next).then(next.undone())
 }
 
 pub proof fn moved_region_has_moved_spots(region: Region, pose: Pose, spot: Spot) {

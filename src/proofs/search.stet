@@ -68,7 +68,6 @@ proof fn all_placements_are_enough(problem: Problem, candidates: [Size]) {
   require candidates.size == problem.placements.size, every at, index in candidates { index == at }
   claim are_candidates(problem, candidates) and can_finish(problem, [], candidates)
 
-  lists.no_repeats_by_position(candidates)
   prove every target: Target {
     if problem.is_solved_by(target.laid) { has_all(candidates, target.laid) }
   } by {
@@ -84,14 +83,6 @@ proof fn first_choice_leads_everywhere(problem: Problem, choice: Choice, candida
   require has_one_way_on(problem, [], choice.untried(candidates))
   claim is_trail(problem, [choice], [], candidates)
     and is_each_accounted_for(problem, [], [choice], [], candidates)
-
-  unfold is_trail(problem, [choice], [], candidates) 2
-  unfold has_one_way_on(problem, [], choice.untried(candidates))
-  prove every target: Target {
-    if problem.is_solved_by(target.laid) { ways_ahead(target, [choice], [], candidates) == 1 }
-  } by {
-    unfold ways_ahead(target, [choice], [], candidates)
-  }
 }
 
 proof fn backing_up_loses_nothing(
@@ -107,14 +98,6 @@ proof fn backing_up_loses_nothing(
   claim laid.size == choices.size - 1
   claim is_trail(problem, all_but_last(choices), all_but_last(laid), candidates)
   claim is_each_accounted_for(problem, found, all_but_last(choices), all_but_last(laid), candidates)
-
-  unfold is_trail(problem, choices, laid, candidates)
-  prove every target: Target {
-    ways_ahead(target, choices, laid, candidates)
-      == ways_ahead(target, all_but_last(choices), all_but_last(laid), candidates)
-  } by {
-    unfold ways_ahead(target, choices, laid, candidates)
-  }
 }
 
 proof fn next_option_fits(problem: Problem, choices: [Choice], laid: [Size], candidates: [Size]) {
@@ -125,12 +108,6 @@ proof fn next_option_fits(problem: Problem, choices: [Choice], laid: [Size], can
   claim can_lay(problem, laid, candidates[choice.next])
   claim can_finish(problem, laid + [candidates[choice.next]], candidates[..choice.first])
   claim is_trail(problem, advanced(choices), laid, candidates)
-
-  unfold is_trail(problem, choices, laid, candidates)
-  unfold is_trail(problem, advanced(choices), laid, candidates)
-  prove choice.untried(candidates)[0] == candidates[choice.next]
-  prove all_but_last(advanced(choices)) == all_but_last(choices)
-  prove advanced(choices)[choices.size - 1].untried(candidates) == choice.untried(candidates)[1..]
 }
 
 proof fn next_option_is_one_way(
@@ -144,15 +121,7 @@ proof fn next_option_is_one_way(
     == ways_ahead(target, advanced(choices), laid, candidates)
       + Int(has_all(target.laid, with_next_option(choices, laid, candidates)))
 
-  choice = choices[choices.size - 1]
-  option = candidates[choice.next]
-  unfold ways_ahead(target, choices, laid, candidates)
   unfold ways_ahead(target, advanced(choices), laid, candidates)
-  prove all_but_last(advanced(choices)) == all_but_last(choices)
-  prove choice.untried(candidates)
-    == [option] + advanced(choices)[choices.size - 1].untried(candidates)
-  prove has_all(target.laid, laid + [option])
-    == (has_all(target.laid, laid) and target.laid.count_of(option) > 0)
 }
 
 proof fn full_board_is_its_only_solution(problem: Problem, laid: [Size], target: Target) {
@@ -166,10 +135,7 @@ proof fn full_board_is_its_only_solution(problem: Problem, laid: [Size], target:
     cover.no_overlap_means_no_repeats(problem, target.laid)
     prove every index in target.laid { laid.count_of(index) > 0 } by {
       rest_has_room(problem, laid, target, index)
-      prove problem.times_covered(laid, problem.placements[index].squares[0]) == 1
     }
-
-    lists.same_members_are_permutation(laid, target.laid)
   }
 }
 
@@ -197,10 +163,6 @@ proof fn full_board_is_found_once(
 
   after = advanced(choices) + [no_options]
   next_option_fits(problem, choices, laid, candidates)
-  prove all_but_last(after) == advanced(choices) and all_but_last(full) == laid
-  unfold is_trail(problem, choices, laid, candidates)
-  unfold is_trail(problem, after, full, candidates)
-  unfold is_each_accounted_for(problem, found, choices, laid, candidates)
   prove every target: Target {
     if problem.is_solved_by(target.laid) {
       times_found(target.laid, found + [full]) + ways_ahead(target, after, full, candidates) == 1
@@ -208,7 +170,6 @@ proof fn full_board_is_found_once(
   } by {
     next_option_is_one_way(target, choices, laid, candidates)
     full_board_is_its_only_solution(problem, full, target)
-    unfold ways_ahead(target, after, full, candidates)
   }
 }
 
@@ -221,11 +182,6 @@ spec fn is_reordered_below(end: Int, before: [Size], after: [Size]) -> Bool {
 proof fn reordering_is_below_more(end: Int, more: Int, before: [Size], after: [Size]) {
   require is_reordered_below(end, before, after), end <= more <= before.size
   claim is_reordered_below(more, before, after)
-
-  prove after[end..more] == before[end..][..more - end]
-    and after[more..] == before[end..][more - end..]
-  prove after[..more] == after[..end] + before[end..more]
-    and before[..more] == before[..end] + before[end..more]
 }
 
 // A deeper choice only reorders what the earlier ones left over.
@@ -248,27 +204,9 @@ proof fn reordering_keeps_trail(
   unfold is_trail(problem, choices, laid, after)
   if choices.last() is some(choice) {
     earlier = all_but_last(choices)
-    if earlier.last() is some(parent) {
-      unfold is_trail(problem, earlier, all_but_last(laid), before)
-      reordering_is_below_more(choice.first, parent.first, before, after)
-    }
 
     reordering_keeps_trail(problem, earlier, all_but_last(laid), before, after)
-    prove after[choice.next..choice.end]
-      == after[choice.first..][choice.next - choice.first..choice.end - choice.first]
     prove choice.untried(after) == choice.untried(before)
-    prove every option in choice.untried(before) {
-      can_finish(problem, laid + [option], after[..choice.first])
-    } by {
-      order_keeps_pool(problem, laid + [option], before[..choice.first], after[..choice.first])
-    }
-
-    prove every target: Target {
-      ways_ahead(target, choices, laid, after) == ways_ahead(target, choices, laid, before)
-    } by {
-      unfold ways_ahead(target, choices, laid, after)
-      unfold ways_ahead(target, choices, laid, before)
-    }
   }
 }
 
@@ -296,22 +234,15 @@ proof fn going_deeper_loses_nothing(
   claim is_each_accounted_for(problem, found, advanced(choices) + [deeper], longer, after)
 
   reordering_is_below_more(choices[choices.size - 1].first, before.size, before, after)
-  order_keeps_candidates(problem, before, after)
 
   trail = advanced(choices) + [deeper]
-  next_option_fits(problem, choices, laid, before)
   reordering_keeps_trail(problem, advanced(choices), laid, before, after)
   prove all_but_last(trail) == advanced(choices) and all_but_last(longer) == laid
-  unfold is_trail(problem, choices, laid, before)
-  unfold is_trail(problem, trail, longer, after)
-  unfold is_each_accounted_for(problem, found, choices, laid, before)
-  unfold has_one_way_on(problem, longer, deeper.untried(after))
   prove every target: Target {
     if problem.is_solved_by(target.laid) {
       times_found(target.laid, found) + ways_ahead(target, trail, longer, after) == 1
     }
   } by {
     next_option_is_one_way(target, choices, laid, before)
-    unfold ways_ahead(target, trail, longer, after)
   }
 }

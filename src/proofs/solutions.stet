@@ -9,7 +9,6 @@ pub proof fn model_is_well_formed(problem: Problem, puzzle: Puzzle) {
   claim problem.is_well_formed() and problem.square_count == puzzle.board.size
   claim puzzle.is_well_drawn()
 
-  unfold problem.models(puzzle)
   prove every placement in problem.placements {
     placement.squares.size > 0 and has_no_repeats(placement.squares)
   } by {
@@ -34,11 +33,6 @@ proof fn kind_has_a_piece(kind: Kind, pieces: [Piece]) {
   require kind.is_from(pieces)
   claim pieces.has(piece_of(kind, pieces)) and kind.names.first() == piece_of(kind, pieces).name
   claim region_of(piece_of(kind, pieces).squares).has_shape_of(kind.shape)
-
-  unfold kind.is_from(pieces)
-  prove any piece in pieces {
-    piece.name == kind.names[0] and region_of(piece.squares).has_shape_of(kind.shape)
-  }
 }
 
 proof fn one_kind_has_the_shape(kinds: [Kind], pieces: [Piece], at: Int, region: Region) {
@@ -49,8 +43,6 @@ proof fn one_kind_has_the_shape(kinds: [Kind], pieces: [Piece], at: Int, region:
   prove every other_at, other in kinds { region.has_shape_of(other.shape) == (other_at == at) } by {
     regions.shapes_agree(region, kinds[at].shape, other.shape)
   }
-
-  lists.only_one_passes(kinds, at, kind => region.has_shape_of(kind.shape))
 }
 
 pub proof fn placements_differ(problem: Problem, puzzle: Puzzle, a: Int, b: Int) {
@@ -58,16 +50,8 @@ pub proof fn placements_differ(problem: Problem, puzzle: Puzzle, a: Int, b: Int)
   claim problem.region_under(a, puzzle.board).is_same(problem.region_under(b, puzzle.board))
     == (a == b)
 
-  unfold problem.models(puzzle)
   region = problem.region_under(b, puzzle.board)
   one_kind_has_the_shape(problem.kinds, puzzle.pieces, problem.placements[b].kind, region)
-  prove times_listed(region, problem.placements, puzzle.board) <= 1
-  lists.two_that_pass(
-    problem.placements,
-    a,
-    b,
-    placement => region_at(placement.squares, puzzle.board).is_same(region),
-  )
 }
 
 // The placement that has this region.
@@ -87,14 +71,11 @@ proof fn fitting_region_is_listed(problem: Problem, puzzle: Puzzle, region: Regi
     and problem.region_under(index, puzzle.board).is_same(region)
 
   unfold problem.models(puzzle)
-  unfold problem.index_of(region, puzzle.board)
   if problem.kinds.find_where(kind => region_of(piece.squares).has_shape_of(kind.shape))
       is some(at) {
     regions.shapes_agree(region, region_of(piece.squares), problem.kinds[at].shape)
     one_kind_has_the_shape(problem.kinds, puzzle.pieces, at, region)
   }
-
-  prove times_listed(region, problem.placements, puzzle.board) == 1
 }
 
 pub proof fn cut_has_what_is_laid(problem: Problem, puzzle: Puzzle, laid: [Size], index: Size) {
@@ -118,13 +99,7 @@ pub proof fn cut_decides_placements(problem: Problem, puzzle: Puzzle, a: [Size],
   if cut_a.is_same(cut_b) {
     prove every index in a + b { a.count_of(index) == b.count_of(index) } by {
       cut_has_what_is_laid(problem, puzzle, a, index)
-      cut_has_what_is_laid(problem, puzzle, b, index)
     }
-  }
-
-  if is_permutation(a, b) {
-    permutation_map(a, b, index => problem.region_under(index, puzzle.board))
-    prove every region: Region { cut_a.times_has(region) == cut_b.times_has(region) }
   }
 }
 
@@ -135,12 +110,8 @@ proof fn region_covers_its_squares(squares: [Size], board: [Square], square: Int
   claim region_at(squares, board).spots.count_of(spot_of(board[square]))
     == squares.count(covered => covered == square)
 
-  lists.no_repeats_by_position(board)
   if squares.last() is some(last) {
     region_covers_its_squares(squares[..squares.size - 1], board, square)
-    prove (spot_of(board[last]) == spot_of(board[square])) == (last == square)
-    prove region_at(squares, board).spots
-      == region_at(squares[..squares.size - 1], board).spots + [spot_of(board[last])]
   }
 }
 
@@ -163,11 +134,6 @@ proof fn cut_stays_on_board(problem: Problem, board: [Square], laid: [Size], spo
 
   if laid.last() is some(last) {
     cut_stays_on_board(problem, board, laid[..laid.size - 1], spot)
-    prove every square in problem.placements[last].squares {
-      region_of(board).spots[square] != spot
-    }
-
-    prove not problem.region_under(last, board).spots.has(spot)
   }
 }
 
@@ -179,7 +145,6 @@ proof fn covers_agree(problem: Problem, board: [Square], laid: [Size]) {
   }
 
   (cut, spots) = (problem.cut_by(laid, board), region_of(board).spots)
-  geometry.spots_repeat_alike(board)
   prove every square, spot in spots {
     cut.times_covering(spot) == problem.times_covered(laid, square) and spots.count_of(spot) == 1
   } by {
@@ -189,10 +154,6 @@ proof fn covers_agree(problem: Problem, board: [Square], laid: [Size]) {
   if problem.covers_each_square_once(laid) {
     prove every spot: Spot { cut.times_covering(spot) == spots.count_of(spot) } by {
       if not spots.has(spot) { cut_stays_on_board(problem, board, laid, spot) }
-    }
-  } else if every spot: Spot { cut.times_covering(spot) == spots.count_of(spot) } {
-    prove every square in 0..board.size { problem.times_covered(laid, square) == 1 } by {
-      prove cut.times_covering(spots[square]) == 1
     }
   }
 }
@@ -212,18 +173,9 @@ proof fn cut_uses_its_kinds(
 
   if laid.last() is some(last) {
     cut_uses_its_kinds(problem, puzzle, laid[..laid.size - 1], shape, kind)
-    placement_has_its_shape(problem, puzzle, last)
     its_shape = problem.kinds[problem.placements[last].kind].shape
     regions.shapes_agree(problem.region_under(last, puzzle.board), its_shape, shape)
   }
-}
-
-pub proof fn placement_has_its_shape(problem: Problem, puzzle: Puzzle, index: Int) {
-  require problem.models(puzzle), 0 <= index < problem.placements.size
-  claim problem.kinds.get(problem.placements[index].kind) is some(kind)
-    and problem.region_under(index, puzzle.board).has_shape_of(kind.shape)
-
-  unfold problem.models(puzzle)
 }
 
 proof fn same_shapes_have_same_copies(a: Region, b: Region, pieces: [Piece]) {
@@ -243,14 +195,8 @@ proof fn uses_agree(problem: Problem, puzzle: Puzzle, laid: [Size]) {
     == has_shapes_of(problem.cut_by(laid, puzzle.board), puzzle.pieces)
 
   (cut, kinds, pieces) = (problem.cut_by(laid, puzzle.board), problem.kinds, puzzle.pieces)
-  prove are_kinds_of(kinds, pieces)
-      and every placement in problem.placements { placement.kind < kinds.size } by {
-    unfold problem.models(puzzle)
-  }
 
-  prove every kind in kinds { kind.names.size == copies_of(kind.shape, pieces) } by {
-    unfold kind.is_from(pieces)
-  }
+  prove every kind in kinds { kind.names.size == copies_of(kind.shape, pieces) }
 
   if has_shapes_of(cut, pieces) {
     prove every at, kind in kinds { problem.times_used(laid, at) == kind.names.size } by {
@@ -271,8 +217,6 @@ proof fn uses_agree(problem: Problem, puzzle: Puzzle, laid: [Size]) {
             regions.shapes_agree(region_of(piece.squares), shape, kind.shape)
           }
         }
-
-        prove problem.times_used(laid, -1) == 0 and copies_of(shape, pieces) == 0
       }
     }
   }
@@ -289,7 +233,6 @@ pub proof fn solutions_are_tilings(problem: Problem, puzzle: Puzzle, laid: [Size
   tilings.tilings_are_exact_covers(puzzle, cut)
   covers_agree(problem, puzzle.board, laid)
   uses_agree(problem, puzzle, laid)
-  unfold is_exact_cover(puzzle, cut)
 }
 
 pub spec fn Problem.laid_for(self, cut: Cut, board: [Square]) -> [Size] {
@@ -305,13 +248,8 @@ proof fn tiling_region_is_listed(problem: Problem, puzzle: Puzzle, cut: Cut, at:
 
   unfold is_exact_cover(puzzle, cut)
   region = cut.regions[at]
-  prove every spot in region.spots { region_of(puzzle.board).spots.has(spot) } by {
-    sum_without(cut.regions, at, each => each.spots.count_of(spot))
-    prove cut.times_covering(spot) > 0
-  }
 
   regions.same_keeps_shape(region, region)
-  prove cut.count_shaped_like(region) > 0 and copies_of(region, puzzle.pieces) > 0
   if puzzle.pieces.first_where(piece => region_of(piece.squares).has_shape_of(region))
       is some(piece) {
     regions.shape_is_mutual(region_of(piece.squares), region)
@@ -335,7 +273,6 @@ pub proof fn tilings_are_solutions(problem: Problem, puzzle: Puzzle, cut: Cut) {
   }
 
   cuts.matching_regions_make_same_cut(ours, cut)
-  tilings.same_cuts_tile_alike(puzzle, ours, cut)
   solutions_are_tilings(problem, puzzle, laid)
 }
 
@@ -367,16 +304,8 @@ pub proof fn cut_has_listed_region(problem: Problem, puzzle: Puzzle, laid: [Size
       and problem.region_under(index, puzzle.board).is_same(region)
       and laid.has(index))
 
-  unfold problem.index_of(region, puzzle.board)
   if laid.first_where(each => problem.region_under(each, puzzle.board).is_same(region))
       is some(other) {
-    prove index < problem.placements.size
-      and problem.region_under(index, puzzle.board).is_same(region)
-    regions.same_regions_agree(
-      problem.region_under(other, puzzle.board),
-      region,
-      problem.region_under(index, puzzle.board),
-    )
     placements_differ(problem, puzzle, index, other)
   }
 }

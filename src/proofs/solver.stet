@@ -22,6 +22,8 @@ proof fn search_lists_tilings(searcher: Search, puzzle: Puzzle) {
   } by {
     solution = problem.laid_for(cut, puzzle.board)
     cover.tilings_are_solutions(problem, puzzle, cut)
+
+    // The tiling is one of the problem's solutions, and the search finds each of those once.
     search.finds_each_once(searcher, solution)
     finding_a_cut_is_finding_its_solution(problem, puzzle, searcher.found, cut, solution)
   }
@@ -43,11 +45,6 @@ proof fn finding_a_cut_is_finding_its_solution(
     cut.is_same(problem.cut_by(laid, puzzle.board)) == is_permutation(laid, solution)
   } by {
     cover.cut_decides_placements(problem, puzzle, solution, laid)
-    cuts.same_cuts_agree(
-      problem.cut_by(solution, puzzle.board),
-      cut,
-      problem.cut_by(laid, puzzle.board),
-    )
   }
 }
 
@@ -82,7 +79,6 @@ proof fn tally_has_each_once(tally: Tally, is_complete: Bool) {
 
   claim tally.has_each_once(is_complete) and tally.has_each_once(false)
 
-  unfold cuts.are_symmetries(tally.symmetries.poses, tally.symmetries.board())
   prove every cut in tally.cuts() {
     every pose in tally.symmetries.poses { is_tiled_by(puzzle, cut.moved(pose)) }
   } by {
@@ -114,12 +110,8 @@ proof fn count_decides_verdict(found: [Cut], puzzle: Puzzle) {
   claim has_solution(puzzle) == (found.size > 0)
   claim has_different_solutions(puzzle) == (count_distinct(found, board) > 1)
 
-  if found.size == 0 {
-    prove every cut: Cut { not is_tiled_by(puzzle, cut) } by { prove times_among(cut, found) == 0 }
-    return
-  }
+  if found.size == 0 { return }
 
-  prove is_tiled_by(puzzle, found[0])
   cuts.one_distinct_means_all_alike(found, board)
   if count_distinct(found, board) == 1 {
     prove every a: Cut {
@@ -128,7 +120,6 @@ proof fn count_decides_verdict(found: [Cut], puzzle: Puzzle) {
       }
     } by {
       tiling_is_like_the_first(found, puzzle, a)
-      tiling_is_like_the_first(found, puzzle, b)
       cuts.likeness_passes_on(a, found[0], b, board)
     }
   }

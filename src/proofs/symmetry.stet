@@ -25,11 +25,8 @@ proof fn symmetry_is_in_place(pose: Pose, board: Region) {
 
   slide = board.corner_pose(no_turn)
   regions.corner_pose_reaches_corner(board, no_turn)
-  regions.corner_pose_reaches_corner(board, pose.turn)
   regions.landings_chain(board, pose, board, slide, board.moved(slide))
-  regions.same_keeps_corner(board.moved(slide), board.moved(pose.then(slide)))
   regions.corner_decides_pose(board, pose.then(slide), board.corner_pose(pose.turn))
-  regions.pose_is_undone(pose, slide)
 }
 
 proof fn symmetries_follow_turns(turns: [Turn], board: Region, pose: Pose) {
@@ -51,7 +48,6 @@ proof fn all_symmetries_are_found(board: Region) {
     symmetries_among(all_turns, board).count_of(pose) == Int(is_symmetry(pose, board))
   } by {
     symmetries_follow_turns(all_turns, board, pose)
-    geometry.each_turn_is_listed(pose.turn)
   }
 }
 
@@ -71,32 +67,6 @@ spec fn is_moved_square(from: Int, to: Int, board: [Square], pose: Pose) -> Bool
 
 spec fn are_moved_squares(moved: [Size], board: [Square], pose: Pose) -> Bool {
   moved.size == board.size and every from, to in moved { is_moved_square(from, to, board, pose) }
-}
-
-proof fn corners_meet(
-  board: [Square],
-  turn: Turn,
-  turned: [Square],
-  cornered: [Square],
-  from: Int,
-  to: Int,
-) {
-  spec region = region_of(board)
-
-  require region_of(turned) == region.moved(region.corner_pose(turn))
-  require region_of(cornered) == region.moved(region.corner_pose(no_turn))
-  require 0 <= from < board.size, 0 <= to < board.size
-
-  claim turned.size == board.size == cornered.size
-  claim (turned[from] == cornered[to])
-    == is_moved_square(from, to, board, pose_in_place(region, turn))
-
-  slide = region.corner_pose(no_turn)
-  prove region_of(turned).spots[from] == spot_of(board[from]).moved(region.corner_pose(turn))
-  prove region_of(cornered).spots[to] == spot_of(board[to]).moved(slide)
-  regions.spot_moves_chain(spot_of(board[from]), region.corner_pose(turn), slide.undone())
-  regions.spot_move_is_undone(spot_of(board[to]), slide)
-  regions.spot_move_is_undone(spot_of(turned[from]), slide)
 }
 
 spec fn is_lookup_right(found: Size?, from: Int, board: [Square], pose: Pose) -> Bool {
@@ -129,14 +99,8 @@ proof fn looking_up_finds_moved_square(
     }
   } by {
     prove turned.size == board.size == cornered.size
-    if indexes.get(turned[at]) is some(to) {
-      corners_meet(board, turn, turned, cornered, at, to)
-    } else {
-      prove every to in 0..board.size { region.spots[to] != region.moved(pose).spots[at] } by {
-        corners_meet(board, turn, turned, cornered, at, to)
-      }
-
-      permutation_has_same_items(region.moved(pose).spots, region.spots)
+    if indexes.get(turned[at]) is none {
+      prove every to in 0..board.size { region.spots[to] != region.moved(pose).spots[at] }
     }
   }
 }
@@ -148,7 +112,6 @@ proof fn staying_on_board_is_symmetry(moved: [Size], board: [Square], pose: Pose
   region = region_of(board)
   geometry.spots_repeat_alike(board)
   regions.moves_keep_repeats(region, pose)
-  prove every at, spot in region.moved(pose).spots { region.spots[moved[at]] == spot }
   lists.part_of_full_size_is_whole(region.spots, region.moved(pose).spots)
 }
 
@@ -208,9 +171,7 @@ proof fn images_make_moved_cut(symmetries: Symmetries, at: Int, laid: [Size], ot
   spec moved = symmetries.cut_by(laid).moved(symmetries.poses[at])
   claim moved.is_same(symmetries.cut_by(other)) == is_permutation(images, other)
 
-  prove symmetries.problem.has_placements(images)
   cuts.matching_regions_make_same_cut(moved, symmetries.cut_by(images))
-  cuts.same_cuts_agree(moved, symmetries.cut_by(images), symmetries.cut_by(other))
   cover.cut_decides_placements(symmetries.problem, symmetries.puzzle, images, other)
 }
 
@@ -248,7 +209,6 @@ proof fn kept_solution_has_its_images(symmetries: Symmetries, at: Int, laid: [Si
   cover.model_is_well_formed(problem, puzzle)
   cover.no_overlap_means_no_repeats(problem, laid)
   lists.no_repeats_by_position(laid)
-  lists.no_repeats_by_position(images)
   prove every later in 0..laid.size {
     every earlier in 0..later { images[earlier] != images[later] }
   } by {
@@ -274,7 +234,6 @@ proof fn least_view_is_key(
   claim symmetries.is_key_of(key, symmetries.cut_by(laid))
 
   (cut, board) = (symmetries.cut_by(laid), symmetries.board())
-  unfold are_symmetries(symmetries.poses, board)
   prove every at, view in views { symmetries.problem.has_placements(view) } by {
     prove symmetries.problem.has_placements(images_of(laid, symmetries.images[at]))
   }
@@ -287,15 +246,12 @@ proof fn least_view_is_key(
   prove every view: List<Size> {
     if symmetries.is_view_of(view, cut) { views.has(view) }
   } by {
-    unfold are_alike(cut, symmetries.cut_by(view), board)
     if symmetries.poses.find_where(pose => cut.moved(pose).is_same(symmetries.cut_by(view)))
         is some(at) {
       images_make_moved_cut(symmetries, at, laid, view)
       permutation_sorted(views[at], view, (a, b) => a < b)
     }
   }
-
-  unfold symmetries.is_key_of(key, cut)
 }
 
 pub proof fn keys_tell_solutions_apart(
@@ -330,13 +286,6 @@ pub proof fn same_cuts_share_a_key(symmetries: Symmetries, key: List<Size>, a: C
   claim symmetries.is_key_of(key, b)
 
   board = symmetries.board()
-  unfold symmetries.is_key_of(key, a)
-  unfold symmetries.is_key_of(key, b)
   cuts.same_cuts_are_alike(a, b, board)
   cuts.likeness_passes_on(b, a, symmetries.cut_by(key), board)
-  prove every view: List<Size> {
-    if symmetries.is_view_of(view, b) { symmetries.is_view_of(view, a) }
-  } by {
-    cuts.likeness_passes_on(a, b, symmetries.cut_by(view), board)
-  }
 }

@@ -33,19 +33,6 @@ spec fn are_keyed_examples(
     and (examples.size >= limit or every cut in cuts { has_key_of(examples, cut, symmetries) })
 }
 
-proof fn full_examples_stay(
-  examples: Map<List<Size>, List<Size>>,
-  limit: Int,
-  earlier: [Cut],
-  cut: Cut,
-  symmetries: Symmetries,
-) {
-  require are_keyed_examples(examples, limit, earlier, symmetries), examples.size >= limit
-  claim are_keyed_examples(examples, limit, earlier + [cut], symmetries)
-
-  prove (earlier + [cut])[..earlier.size] == earlier
-}
-
 proof fn example_is_new_if_key_is(
   before: Map<List<Size>, List<Size>>,
   after: Map<List<Size>, List<Size>>,
@@ -78,7 +65,6 @@ proof fn example_is_new_if_key_is(
   }
 
   prove before.has(key) == has_one_like(cut, earlier, symmetries.board())
-  prove (earlier + [cut])[..earlier.size] == earlier and (earlier + [cut])[earlier.size] == cut
 }
 
 proof fn keyed_examples_differ(tally: Tally) {
@@ -90,26 +76,9 @@ proof fn keyed_examples_differ(tally: Tally) {
     is_keyed_example(key, example, tally.cuts(), symmetries)
   }
 
-  prove every key, example in tally.examples_by_key {
-    symmetries.is_key_of(key, symmetries.cut_by(example))
-  }
-
-  prove every at, entry in entries { shown[at] == symmetries.cut_by(entry.value) }
-  prove every entry in entries {
-    symmetries.is_key_of(entry.key, symmetries.cut_by(entry.value))
-  }
-
-  prove every at, entry in entries {
-    symmetries.is_key_of(entry.key, shown[at])
-      and any cut in tally.cuts() { cut.is_same(shown[at]) }
-  } by {
-    prove is_keyed_example(entry.key, entry.value, tally.cuts(), symmetries)
-  }
-
   prove every later in 0..shown.size {
     every at in 0..later { not are_alike(shown[at], shown[later], symmetries.board()) }
   } by {
-    prove entries[at].key != entries[later].key
     symmetry.keys_tell_solutions_apart(
       symmetries,
       shown[at],

@@ -23,10 +23,7 @@ pub proof fn tilings_are_exact_covers(puzzle: Puzzle, cut: Cut) {
     layout_covers_as_its_cut(puzzle, layout.poses, cut)
   }
 
-  if is_exact_cover(puzzle, cut) {
-    unfold is_exact_cover(puzzle, cut)
-    shapes_can_be_laid_out(puzzle.pieces, cut)
-  }
+  if is_exact_cover(puzzle, cut) { shapes_can_be_laid_out(puzzle.pieces, cut) }
 }
 
 spec fn lays_out(pieces: [Piece], poses: [List<Pose>], cut: Cut) -> Bool {
@@ -52,8 +49,6 @@ proof fn layout_covers_as_its_cut(puzzle: Puzzle, poses: [List<Pose>], cut: Cut)
     bag_covers_its_regions(puzzle.pieces, poses, spot)
     cuts.same_cuts_cover_alike(cut_of(puzzle.pieces, poses), cut, spot)
   }
-
-  unfold is_exact_cover(puzzle, cut)
 }
 
 proof fn bag_keeps_its_shapes(pieces: [Piece], poses: [List<Pose>], shape: Region) {
@@ -115,19 +110,10 @@ proof fn shapes_can_be_laid_out(pieces: [Piece], cut: Cut) {
   decreases cut.regions.size
   claim any layout: Layout { lays_out(pieces, layout.poses, cut) }
 
-  if pieces.size == 0 {
-    if cut.regions.size > 0 {
-      regions.same_keeps_shape(cut.regions[0], cut.regions[0])
-      prove cut.count_shaped_like(cut.regions[0]) > 0
-    }
-
-    is_laid_out(pieces, Layout { poses: [] }, cut)
-    return
-  }
+  if pieces.size == 0 { return }
 
   piece = region_of(pieces[pieces.size - 1].squares)
   regions.same_keeps_shape(piece, piece)
-  prove copies_of(piece, pieces) > 0 and cut.count_shaped_like(piece) > 0
   if cut.regions.find_where(region => region.has_shape_of(piece)) is some(at) {
     rest_has_other_shapes(pieces, cut, at)
     shapes_can_be_laid_out(one_fewer(pieces), cut.without(at))
@@ -162,9 +148,6 @@ proof fn rest_has_other_shapes(pieces: [Piece], cut: Cut, at: Int) {
     cut.without(at).count_shaped_like(shape) == copies_of(shape, one_fewer(pieces))
   } by {
     regions.shapes_agree(cut.regions[at], piece, shape)
-    prove copies_of(shape, one_fewer(pieces))
-      == copies_of(shape, pieces) - Int(piece.has_shape_of(shape))
-    prove cut.count_shaped_like(shape) == copies_of(shape, pieces)
   }
 }
 
@@ -178,11 +161,6 @@ proof fn one_more_is_laid(pieces: [Piece], rest: [List<Pose>], pose: Pose, cut: 
   region = region_of(pieces[last].squares).moved(pose)
   its_poses = (rest.get(last) else []) + [pose]
   poses = rest[..last] + [its_poses]
-  prove has_pose_for_each_copy(pieces, poses)
-  prove cut_of(pieces, poses).regions == cut_of(one_fewer(pieces), rest).regions + [region] by {
-    prove poses[..last] == rest[..last] and one_fewer(pieces)[..last] == pieces[..last]
-    cases pieces[last].count == 1
-  }
 
   cuts.region_is_taken_out(cut, at, region)
   prove every other: Region {
@@ -192,24 +170,6 @@ proof fn one_more_is_laid(pieces: [Piece], rest: [List<Pose>], pose: Pose, cut: 
   }
 
   is_laid_out(pieces, Layout { poses }, cut)
-}
-
-pub proof fn same_cuts_tile_alike(puzzle: Puzzle, a: Cut, b: Cut) {
-  require a.is_same(b)
-  claim is_tiled_by(puzzle, a) == is_tiled_by(puzzle, b)
-
-  prove every layout: Layout {
-    cut_of(puzzle.pieces, layout.poses).is_same(a) == cut_of(puzzle.pieces, layout.poses).is_same(b)
-  } by {
-    cuts.same_cuts_agree(a, b, cut_of(puzzle.pieces, layout.poses))
-  }
-}
-
-pub proof fn tiling_makes_a_cut(puzzle: Puzzle, layout: Layout) {
-  require is_tiling(puzzle, layout.poses)
-  claim is_tiled_by(puzzle, cut_of(puzzle.pieces, layout.poses))
-
-  cuts.cut_is_itself(cut_of(puzzle.pieces, layout.poses))
 }
 
 // A solution is still one after the board is turned or flipped.
@@ -222,7 +182,6 @@ pub proof fn symmetry_keeps_tilings(puzzle: Puzzle, cut: Cut, pose: Pose) {
 
   tilings_are_exact_covers(puzzle, cut)
   tilings_are_exact_covers(puzzle, cut.moved(pose))
-  unfold is_exact_cover(puzzle, cut)
   prove every shape: Region {
     cut.moved(pose).count_shaped_like(shape) == cut.count_shaped_like(shape)
   } by {
@@ -238,7 +197,6 @@ pub proof fn symmetry_keeps_tilings(puzzle: Puzzle, cut: Cut, pose: Pose) {
     cut.moved(pose).times_covering(spot) == board.spots.count_of(spot)
   } by {
     source = spot.moved(pose.undone())
-    regions.spot_move_is_undone(spot, pose)
     regions.moved_region_has_moved_spots(board, pose, source)
     prove every region in cut.regions {
       region.moved(pose).spots.count_of(spot) == region.spots.count_of(source)
@@ -248,6 +206,4 @@ pub proof fn symmetry_keeps_tilings(puzzle: Puzzle, cut: Cut, pose: Pose) {
 
     prove cut.moved(pose).times_covering(spot) == cut.times_covering(source)
   }
-
-  unfold is_exact_cover(puzzle, cut.moved(pose))
 }
