@@ -21,6 +21,7 @@ Options is cli.Cli { file as "FILE" }
 type ShownCount = Int where it >= 0
 
 const bad_input: u8 = 2
+const lost_output: u8 = 101  // The runtime uses this code for it too.
 
 table exit_code(verdict: Verdict) -> u8 {
   :unique or :several => 0
@@ -44,6 +45,9 @@ fn main() -> u8 {
   }
 
   answer = solver.solve(parsed, options.steps, options.show)
-  Console.print(report.describe(parsed, answer).trim_end())
+  io.with_stdout(add => add("{report.describe(parsed, answer).trim_end()}\n")) catch e {
+    return io.report(lost_output, "squarefit: the report couldn't be written: {e}")
+  }
+
   exit_code(answer.verdict())
 }
