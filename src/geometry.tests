@@ -22,3 +22,12 @@ test "squares are joined by edges and not by corners" {
   expect not is_joined(drawn("#./.#"))
   expect not is_joined(drawn("##.#"))
 }
+
+test "218 of the 511 drawings that fit in 3 by 3 are joined, which is the published count" {
+  grid = drawn("###/###/###")
+  drawings = List.filled_by(511, at => {
+    grid.filter(square => (((at + 1) >> (3 * square.row + square.column)) & 1) == 1)
+  })
+
+  expect drawings.count(squares => is_joined(squares)) == 218
+}
