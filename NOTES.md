@@ -6,6 +6,10 @@
   hint. A symmetric board therefore often has none, even when its solution is unique.
 - **Must every piece be used, and may pieces be flipped?** We say yes to both. A bag with more
   squares than the board is impossible, and a piece is identical to its mirror image.
+- **Should a line that has only a comment end a drawing?** We say no, and skip it. So if a piece's
+  heading is commented out and no blank line comes before it, its rows join the drawing above.
+- **Should gaps drawn above or to the left of the board count as rows and columns?** We say no. So
+  on a board with a border of dots, a reason's "row 1, column 4" is the drawing's row 2, column 5.
 
 ## Rules that must always hold
 1. Every solution covers each board square exactly once, and uses each piece exactly once.
