@@ -63,6 +63,66 @@ test "bad input gets one line on standard error, and exit code 2" with scenarios
   })
 }
 
+test "the rows below a commented-out heading don't join the drawing above" with scenarios {
+  (input, line) = each(
+    ("board\n###\n###\npiece A\n##\n// piece B\n#\npiece C\n###\n", 7),
+    ("board\n###\n###\n  // piece B\n###\npiece C x3\n###\n", 5),
+  )
+
+  with_tool(() => {
+    expect run_command("", input: input) == CommandResult {
+      exit_code: 2,
+      stderr: "squarefit: line {line}: this row needs `board` or `piece NAME` above it, with no "
+        + "blank line between; a comment line ends a drawing too\n",
+    }
+  })
+}
+
+test "comments may go around a drawing, and a whole piece may be commented out" with scenarios {
+  input = """
+    board // the tray
+    // with a rim
+    .....
+    .###. // top
+    .###.
+    // piece B
+    // ##
+    piece C x2
+    // a bar
+    ###
+    // done
+
+    """
+  stdout = """
+    The board has 6 squares.
+
+    piece  copies  squares  orientations
+    C           2        3             2
+
+    Solution 1:
+    ┌───────────┐
+    │ C   C   C │
+    ├───────────┤
+    │ C   C   C │
+    └───────────┘
+
+    Unique: 1 solution apart from turning or flipping the board, and 1 in all.
+    The search finished in 2 steps.
+
+    Placements common to all solutions:
+    ┌───────────┐
+    │ C   C   C │
+    ├───────────┤
+    │ C   C   C │
+    └───────────┘
+
+    """
+
+  with_tool(() => {
+    expect run_command("", input: input) == CommandResult { stdout }
+  })
+}
+
 test "the exit code tells solved, impossible and incomplete apart" with scenarios {
   with_tool(() => {
     expect run_command("", input: "board\n##\npiece A\n##").exit_code == 0
