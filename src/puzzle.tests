@@ -1,4 +1,6 @@
+import random
 import ./drawings { drawn }
+import ./samples
 
 test "a board and its pieces are read in any order, however they're indented" {
   text = """
@@ -51,6 +53,40 @@ test "each mistake is reported with its line" {
   expect parse("board\n..\npiece a\n#") fails :on_line(1, :no_squares)
   expect parse("board\n#\npiece a") fails :on_line(3, :no_squares)
   expect parse("board\n##\npiece a\n#.\n.#") fails :on_line(3, :not_joined)
+}
+
+const blank_lines: List<Text> = ["", "  ", "\t"]
+const comments: List<Text> = ["//", "// a note", "  // piece Z", "\t// board", "// ##", "//."]
+
+// A random puzzle's headings and rows, with nothing between them.
+fn sample_lines(edit rng: random.Rng) -> List<Text> {
+  text = samples.text_of(samples.small_puzzle(edit rng), edit rng)
+  text.lines().filter(line => not line.is_blank()).map(line => "{line}")
+}
+
+fn is_row(line: Str) -> Bool { line.has('#') or line.has('.') }
+
+test "lines put into a puzzle leave it as it was, or the row they cut off is refused" (seed: u64) {
+  var rng = random.new(seed)
+  lines = sample_lines(edit rng)
+  for at in 0..=lines.size {
+    added = rng.sample(blank_lines + comments, 1 + rng.below(3))
+    text = (lines[..at] + added + lines[at..]).join("\n")
+    is_above_row = lines.get(at) is some(below) and is_row(below)
+    if is_above_row and (is_row(lines[at - 1]) or added.any(line => line.is_blank())) {
+      row_number = at + added.size + 1
+      expect parse(text) fails :on_line(number, :stray_row) and number == row_number
+    } else {
+      expect parse(text) == parse(lines.join("\n"))
+    }
+  }
+}
+
+test "a comment at the end of a row or a heading changes nothing" (seed: u64) {
+  var rng = random.new(seed)
+  lines = sample_lines(edit rng)
+  commented = lines.map(line => line + comments[rng.below(comments.size)])
+  expect parse(commented.join("\n")) == parse(lines.join("\n"))
 }
 
 test "a count is a positive number that fits in an Int" {
