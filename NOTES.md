@@ -6,8 +6,6 @@
   hint. A symmetric board therefore often has none, even when its solution is unique.
 - **Must every piece be used, and may pieces be flipped?** We say yes to both. A bag with more
   squares than the board is impossible, and a piece is identical to its mirror image.
-- **Should a line that has only a comment end a drawing?** We say no, and skip it. So if a piece's
-  heading is commented out and no blank line comes before it, its rows join the drawing above.
 - **Should gaps drawn above or to the left of the board count as rows and columns?** We say no. So
   on a board with a border of dots, a reason's "row 1, column 4" is the drawing's row 2, column 5.
 
@@ -21,6 +19,8 @@
    is marked incomplete.
 6. A placement that's called common to all solutions is in every one, and none such is left out.
 7. The search never takes more steps than I allowed.
+8. A row never joins a drawing across a blank line, or across a comment line that follows one of
+   that drawing's rows.
 
 ## Other rules
 - "Unique" means one solution apart from turning or flipping the board.

@@ -23,7 +23,7 @@ pub table Mistake | message: LogLine {
   bad_heading     | "expected `piece NAME`, or with a count, as in `piece NAME x3`"
   bad_name        | "a name can only have ASCII letters, digits, - and _"
   bad_count       | "expected a count from x1 to x9223372036854775807"
-  stray_row       | "this row needs `board` or `piece NAME` above it, with no blank line between"
+  stray_row       | "this row needs `board` or `piece NAME` above it, with no blank line between; a comment line ends a drawing too"
   second_board    | "there's a board already"
   repeated_name   | "another piece has this name"
   no_squares      | "the drawing below this line has no squares"
@@ -70,13 +70,15 @@ pub fn parse(text: Str) -> Puzzle {
 }
 
 fn split_sections(text: Str) -> List<Section> {
-  // A blank line ends a drawing, so that a piece with no heading can't join the drawing above it.
+  // A blank line ends a drawing, and so does a comment line once the drawing has a row. So a piece
+  // whose heading is missing or commented out can't join the drawing above it.
   var sections = List<Section>(), is_in_drawing = false
   for index, whole_line in text.lines() {
     (before_comment, comment) = whole_line.cut_text("//")
     line = before_comment.trim_end()
     if line.is_empty() {
-      if comment is none { is_in_drawing = false }
+      has_row = sections.last() is some(section) and not section.rows.is_empty()
+      if comment is none or has_row { is_in_drawing = false }
     } else if line.bytes.all(symbol => drawing_symbols.has(symbol)) {
       if not is_in_drawing { fail ParseError.on_line(index + 1, :stray_row) }
       sections[sections.size - 1].rows.push(line)

@@ -9,9 +9,9 @@ test "a board and its pieces are read in any order, however they're indented" {
       ##
 
     board
+    // This doesn't end the drawing, which has no row yet.
     ....
     .# #
-    // This doesn't end the drawing.
     .###
     piece dot-1
     #
@@ -48,6 +48,8 @@ test "each mistake is reported with its line" {
   expect parse("piece .\n#") fails :on_line(1, :bad_name)
   expect parse("##\nboard") fails :on_line(1, :stray_row)
   expect parse("board\n##\n\n##") fails :on_line(4, :stray_row)
+  expect parse("board\n##\n// ##\n##") fails :on_line(4, :stray_row)
+  expect parse("board\n..\n// A row of gaps is a row.\n##") fails :on_line(4, :stray_row)
   expect parse("board\n#\nboard\n#") fails :on_line(3, :second_board)
   expect parse("piece a\n#\npiece a\n##") fails :on_line(3, :repeated_name)
   expect parse("board\n..\npiece a\n#") fails :on_line(1, :no_squares)
