@@ -123,6 +123,47 @@ test "comments may go around a drawing, and a whole piece may be commented out" 
   })
 }
 
+test "a reason counts the gaps that I drew, and not an indent that all rows share" with scenarios {
+  (board, square) = each(
+    (".......\n.###.#.\n.##....\n.......", "row 2, column 6"),
+    ("    ###.#\n    ##", "row 1, column 5"),
+    ("    ### #\n    ##\n  .", "row 1, column 7"),
+    ("// This isn't a row.\n  .\n   ### #\n   ##", "row 2, column 6"),
+  )
+  stdout = """
+    The board has 6 squares.
+
+    piece  copies  squares  orientations
+    L           2        3             4
+
+    Impossible: no piece can cover the square in {square}.
+
+    """
+
+  with_tool(() => {
+    expect run_command("", input: "board\n{board}\npiece L x2\n##\n#.\n")
+      == CommandResult { exit_code: 1, stdout }
+  })
+}
+
+test "the coloring begins with a dark square in my drawing's row 1, column 1" with scenarios {
+  stdout = """
+    The board has 4 squares.
+
+    piece  copies  squares  orientations
+    D           2        2             2
+
+    Impossible: colored like a checkerboard, the board's squares are 1 dark and 3 light.
+    However the pieces lie, the dark squares under them come to at least 2.
+
+    """
+
+  with_tool(() => {
+    expect run_command("", input: "board\n....\n###.\n.#..\npiece D x2\n##\n")
+      == CommandResult { exit_code: 1, stdout }
+  })
+}
+
 test "the exit code tells solved, impossible and incomplete apart" with scenarios {
   with_tool(() => {
     expect run_command("", input: "board\n##\npiece A\n##").exit_code == 0
