@@ -191,12 +191,7 @@ test "a negative option is refused" with scenarios {
 
 // Runs the command on a random puzzle, and returns what it printed.
 fn expect_model_output(edit rng: random.Rng) -> Text {
-  sample = match rng.below(3) {
-    0 => samples.small_puzzle(edit rng)
-    1 => samples.large_puzzle(edit rng)
-    else => samples.ragged_puzzle(edit rng)
-  }
-
+  sample = samples.with_borders(samples.any_puzzle(edit rng), edit rng)
   steps = if rng.chance(0.3) { rng.below(30) } else { 1_000_000 }
   show = [0, 1, 3, 20][rng.below(4)]
   run = run_command("--steps {steps} --show {show}", input: samples.text_of(sample, edit rng))
@@ -237,5 +232,26 @@ test "all that's printed agrees with a plain model, on new puzzles" (seed: u64) 
   with_tool(() => {
     var rng = random.new(seed)
     _ = expect_model_output(edit rng)
+  })
+}
+
+// Drops the end of a reason whose numbers follow the drawing. The model checks those.
+fn without_numbering(stdout: Str) -> Text {
+  stdout.cut_text("the square in row").0.cut_text("the board's squares are").0
+}
+
+test "a border of gaps changes nothing but a reason's numbering" (seed: u64) with scenarios {
+  set_time_limit(120s)
+  with_tool(() => {
+    var rng = random.new(seed)
+    sample = samples.any_puzzle(edit rng)
+    options = "--steps {if rng.chance(0.3) { rng.below(30) } else { 1_000_000 }}"
+    plain = run_command(options, input: samples.text_of(sample, edit rng))
+    bordered_sample = samples.with_borders(sample, edit rng)
+    bordered = run_command(options, input: samples.text_of(bordered_sample, edit rng))
+
+    expect plain.stderr == "" and bordered.stderr == ""
+    expect bordered.exit_code == plain.exit_code
+    expect without_numbering(bordered.stdout) == without_numbering(plain.stdout)
   })
 }

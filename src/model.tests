@@ -9,6 +9,10 @@ pub type Tiling = List<Region>  // So are these.
 
 pub fn cells(squares: [Square]) -> List<Cell> { squares.map(square => (square.row, square.column)) }
 
+pub fn without_border(squares: [Square]) -> List<Square> {
+  tidied([cells(squares)])[0].map(((row, column)) => Square { row, column })
+}
+
 pub fn are_neighbors(a: Cell, b: Cell) -> Bool { (a.0 - b.0).abs() + (a.1 - b.1).abs() == 1 }
 
 pub fn all_tilings(puzzle: Puzzle) -> Set<Tiling> {

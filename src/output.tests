@@ -7,11 +7,13 @@ import ./puzzle { Puzzle }
 type Output { puzzle: Puzzle, sections: Deque<Text> }
 
 // Expects the whole of `stdout`, and returns the exit code that goes with it.
-pub fn expect_report(puzzle: Puzzle, stdout: Str, steps: Int, show: Int) -> Int {
+pub fn expect_report(as_drawn: Puzzle, stdout: Str, steps: Int, show: Int) -> Int {
+  // Only a reason counts a border of gaps.
+  puzzle = Puzzle { ..as_drawn, board: model.without_border(as_drawn.board) }
   var output = Output { puzzle, sections: sections_of(stdout) }
   output.expect_summary()
   tilings = model.tilings_in_order(puzzle)
-  if model.simple_reason(puzzle) is some(reason) {
+  if model.simple_reason(as_drawn) is some(reason) {
     expect tilings.is_empty()
     expect output.next() == "Impossible: {reason}" and output.sections.is_empty()
     return 1

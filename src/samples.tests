@@ -78,24 +78,54 @@ pub fn ragged_puzzle(edit rng: random.Rng) -> Puzzle {
   Puzzle { ..puzzle_of("", bag), board: geometry.in_corner(board.sorted()) }
 }
 
+// Any one of the three kinds above.
+pub fn any_puzzle(edit rng: random.Rng) -> Puzzle {
+  match rng.below(3) {
+    0 => small_puzzle(edit rng)
+    1 => large_puzzle(edit rng)
+    else => ragged_puzzle(edit rng)
+  }
+}
+
+// Leaves up to two rows of gaps above each drawing, and up to two columns to its left.
+pub fn with_borders(take puzzle: Puzzle, edit rng: random.Rng) -> Puzzle {
+  add_border(edit puzzle.board, edit rng)
+  for edit piece in puzzle.pieces { add_border(edit piece.squares, edit rng) }
+  puzzle
+}
+
+fn add_border(edit squares: [Square], edit rng: random.Rng) {
+  (rows, columns) = (rng.below(3), rng.below(3))
+  for edit square in squares { square = square.shifted(rows, columns) }
+}
+
 // Writes a puzzle as a person would, with the board among the pieces and each drawing indented.
 pub fn text_of(puzzle: Puzzle, edit rng: random.Rng) -> Text {
   var sections = List<Text>()
   for piece in puzzle.pieces {
     count = if piece.count == 1 and rng.chance(0.5) { "" } else { " x{piece.count}" }
-    sections.push("piece {piece.name}{count}\n{drawing_of(piece.squares, rng.below(3))}")
+    sections.push("piece {piece.name}{count}\n{drawing_of(piece.squares, edit rng)}")
   }
 
-  sections.insert(rng.below(sections.size + 1), "board\n{drawing_of(puzzle.board, rng.below(3))}")
+  sections.insert(rng.below(sections.size + 1), "board\n{drawing_of(puzzle.board, edit rng)}")
   sections.join(if rng.chance(0.5) { "\n" } else { "" })
 }
 
-fn drawing_of(squares: [Square], indent: Int) -> Text {
+// Draws from row 0 and column 0, and may go on past the squares. A gap is a dot or a space, but
+// there's a # or a dot in every row, and in column 0.
+fn drawing_of(squares: [Square], edit rng: random.Rng) -> Text {
+  rows = (squares.map(square => square.row + 1).max() else 1) + rng.below(2)
+  columns = (squares.map(square => square.column + 1).max() else 1) + rng.below(2)
+  (indent, leftmost_row) = (rng.below(3), rng.below(rows))
+  dot_chance = [0.0, 0.5, 1.0][rng.below(3)]
+
   var drawing = ""
-  for row in 0..=(squares.map(square => square.row).max() else 0) {
+  for row in 0..rows {
     drawing.add(" ".repeat(indent))
-    for column in 0..=(squares.map(square => square.column).max() else 0) {
-      drawing.add(if squares.has(Square { row, column }) { "#" } else { "." })
+    marked_column = if row == leftmost_row { 0 } else { rng.below(columns) }
+    for column in 0..columns {
+      gap = if column == marked_column or rng.chance(dot_chance) { "." } else { " " }
+      drawing.add(if squares.has(Square { row, column }) { "#" } else { gap })
     }
 
     drawing.add("\n")
