@@ -6,8 +6,6 @@
   hint. A symmetric board therefore often has none, even when its solution is unique.
 - **Must every piece be used, and may pieces be flipped?** We say yes to both. A bag with more
   squares than the board is impossible, and a piece is identical to its mirror image.
-- **Should gaps drawn above or to the left of the board count as rows and columns?** We say no. So
-  on a board with a border of dots, a reason's "row 1, column 4" is the drawing's row 2, column 5.
 
 ## Rules that must always hold
 1. Every solution covers each board square exactly once, and uses each piece exactly once.
@@ -21,13 +19,19 @@
 7. The search never takes more steps than I allowed.
 8. A row never joins a drawing across a blank line, or across a comment line that follows one of
    that drawing's rows.
+9. When a reason names a row and a column, I find a `#` there in my drawing, and no piece can
+   cover it.
+10. Adding or removing a border of gaps never changes a verdict or a count.
 
 ## Other rules
 - "Unique" means one solution apart from turning or flipping the board.
 - A board may have holes, or be in several parts. Only turning or flipping the whole drawing counts
   as a symmetry, so moving one part's pieces to another part can make a different solution.
-- Rows and columns are counted from 1, starting at the board's topmost and leftmost squares. The
-  coloring argument calls row 1, column 1 dark, even if the board has a gap there.
+- In a reason, row 1 is the first row of the board's drawing, even if it has only gaps. Column 1 is
+  the leftmost position at which any of the board's rows has a `#` or a `.`. The coloring argument
+  calls row 1, column 1 dark, even if the board has a gap there.
+- So a border of gaps can change a reason's row and column, and its numbers of dark and light
+  squares. It changes nothing else that's printed.
 - Only the first reason that applies is given. The order is area, coloring, a piece that fits
   nowhere, and a square that nothing can cover. They take no steps, so `--steps 0` tries them too.
 - A search that needs exactly the limit's number of steps is finished.

@@ -7,8 +7,9 @@ type Content = off_board | open | piece(Size)
 
 type Canvas { contents: Map<Square, Content>, names: List<Text>, cell_width: Size }
 
-// The board has to be in the corner. Identical pieces get their names in the order of `laid`.
-pub fn draw(board: [Square], problem: Problem, laid: [Size]) -> Text {
+// A border of gaps is left out. Identical pieces get their names in the order of `laid`.
+pub fn draw(drawn_board: [Square], problem: Problem, laid: [Size]) -> Text {
+  board = geometry.in_corner(drawn_board)
   canvas = Canvas(board, problem, laid)
   rows = board.map(square => square.row + 1).max() else 0
   columns = board.map(square => square.column + 1).max() else 0

@@ -1,7 +1,6 @@
 // A puzzle, and how it's read from text.
 import ./geometry { Square }
 import ./lists { has_no_repeats }
-import ./regions
 
 // One drawing from the bag, which holds `count` copies of it.
 pub data Piece { name: Text, count: Count, squares: List<Square> }
@@ -38,7 +37,7 @@ type Section { line_number: Int, heading: Heading, rows: List<Text> = [] }
 const drawing_symbols = ascii_set("#. ")
 const name_symbols = ascii_set_where(c => c.is_letter() or c.is_digit() or c == '-' or c == '_')
 
-// The board and the pieces come back in the corner, with their squares in reading order.
+// Squares come back in reading order, with the rows and columns that they have in their drawings.
 pub fn parse(text: Str) -> Puzzle {
   claim if succeeds { result.is_well_drawn() }
 
@@ -113,14 +112,16 @@ fn parse_count(word: Str) -> Count {
   Count.of(number) else fail Mistake.bad_count
 }
 
+// Row 0 is the first row, and column 0 is the leftmost in which any row has a # or a dot.
 fn drawn_squares(rows: [Text]) -> List<Square> {
   claim has_no_repeats(result)
 
+  indent = rows.map(line => line.bytes.skip(0, " ")).min() else return []
   var squares = List<Square>()
   for row, line in rows {
     invariant has_no_repeats(squares) and every square in squares { square.row < row }
 
-    for column, symbol in line.bytes {
+    for column, symbol in line.bytes[indent..] {
       invariant every square in squares {
         square.row < row or (square.row == row and square.column < column)
       }
@@ -129,11 +130,5 @@ fn drawn_squares(rows: [Text]) -> List<Square> {
     }
   }
 
-  cornered = geometry.in_corner(squares)
-  proof geometry.moving_adds_no_repeats(
-    squares,
-    regions.region_of(squares).corner_pose(regions.no_turn),
-    cornered,
-  )
-  cornered
+  squares
 }

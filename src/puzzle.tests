@@ -18,7 +18,7 @@ test "a board and its pieces are read in any order, however they're indented" {
     """
 
   expect parse(text) == Puzzle {
-    board: drawn("#.#/###"),
+    board: drawn("..../.#.#/.###"),
     pieces: [
       Piece { name: "bar", count: 2, squares: drawn("##") },
       Piece { name: "dot-1", count: 1, squares: drawn("#") },

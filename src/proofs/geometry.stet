@@ -20,14 +20,6 @@ pub proof fn spots_repeat_alike(squares: [Square]) {
   lists.no_repeats_by_position(squares)
 }
 
-pub proof fn moving_adds_no_repeats(squares: [Square], pose: Pose, moved: [Square]) {
-  require has_no_repeats(squares), region_of(moved) == region_of(squares).moved(pose)
-  claim has_no_repeats(moved)
-
-  spots_repeat_alike(squares)
-  regions.moves_keep_repeats(region_of(squares), pose)
-}
-
 proof fn is_corner_pose(region: Region, pose: Pose, moved: Region) {
   require moved == region.moved(pose), moved.is_in_corner()
   claim pose == region.corner_pose(pose.turn)
