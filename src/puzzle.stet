@@ -112,18 +112,24 @@ fn parse_count(word: Str) -> Count {
   Count.of(number) else fail Mistake.bad_count
 }
 
-// Row 0 is the first row, and column 0 is the leftmost in which any row has a # or a dot.
+// Row 0 is the first row, and column 0 is the first after the indent that all rows share.
 fn drawn_squares(rows: [Text]) -> List<Square> {
   claim has_no_repeats(result)
+  claim every square: Square { result.has(square) == is_drawn(square, rows) }
 
-  indent = rows.map(line => line.bytes.skip(0, " ")).min() else return []
+  indent = shared_indent(rows)
   var squares = List<Square>()
   for row, line in rows {
     invariant has_no_repeats(squares) and every square in squares { square.row < row }
+    invariant every square: Square {
+      squares.has(square) == (square.row < row and is_drawn(square, rows))
+    }
 
     for column, symbol in line.bytes[indent..] {
-      invariant every square in squares {
-        square.row < row or (square.row == row and square.column < column)
+      invariant every square: Square {
+        squares.has(square)
+          == (is_drawn(square, rows)
+            and (square.row < row or (square.row == row and square.column < column)))
       }
 
       if symbol == '#' { squares.push(Square { row, column }) }
@@ -131,4 +137,18 @@ fn drawn_squares(rows: [Text]) -> List<Square> {
   }
 
   squares
+}
+
+spec fn is_drawn(square: Square, rows: [Text]) -> Bool {
+  rows.get(square.row) is some(line) and line.bytes.get(shared_indent(rows) + square.column) == '#'
+}
+
+fn shared_indent(rows: [Text]) -> Size {
+  claim every line in rows {
+    result <= line.size and every at in 0..result { line.bytes[at] == ' ' }
+  }
+
+  claim rows.is_empty() or any line in rows { line.bytes.get(result) != ' ' }
+
+  rows.map(line => line.bytes.skip(0, " ")).min() else 0
 }
