@@ -1,11 +1,7 @@
 # Notes
 
 ## Open questions about the spec
-- **Does "common to all of them" include turned and flipped solutions?** We say yes. A placement is
-  reported only if every solution has that shape on those very squares, so it's safe to give as a
-  hint. A symmetric board therefore often has none, even when its solution is unique.
-- **Must every piece be used, and may pieces be flipped?** We say yes to both. A bag with more
-  squares than the board is impossible, and a piece is identical to its mirror image.
+None.
 
 ## Rules that must always hold
 1. Every solution covers each board square exactly once, and uses each piece exactly once.
@@ -25,6 +21,12 @@
 
 ## Other rules
 - "Unique" means one solution apart from turning or flipping the board.
+- Common placements count turned and flipped solutions. A placement is reported only if every
+  solution has that shape on those very squares, so it's safe to give as a hint. A symmetric board
+  therefore often has none, even when its solution is unique.
+- Every piece must be used, and may be flipped. So a bag with more squares than the board is
+  impossible, and a piece is identical to its mirror image.
+- There's no time limit, so that the same puzzle and options always give the same answer.
 - A board may have holes, or be in several parts. Only turning or flipping the whole drawing counts
   as a symmetry, so moving one part's pieces to another part can make a different solution.
 - In a reason, row 1 is the first row of the board's drawing, even if it has only gaps. Column 1 is
@@ -34,6 +36,7 @@
   squares. It changes nothing else that's printed.
 - Only the first reason that applies is given. The order is area, coloring, a piece that fits
   nowhere, and a square that nothing can cover. They take no steps, so `--steps 0` tries them too.
+  They're tried on the whole board, and not on each of its parts.
 - A search that needs exactly the limit's number of steps is finished.
 - A stopped search gives lower bounds for its counts. The one apart from symmetry may be less than
   the number of different solutions that it passed, since it only keeps those that it prints.
