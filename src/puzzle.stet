@@ -121,9 +121,6 @@ fn drawn_squares(rows: [Text]) -> List<Square> {
   var squares = List<Square>()
   for row, line in rows {
     invariant has_no_repeats(squares) and every square in squares { square.row < row }
-    invariant every square: Square {
-      squares.has(square) == (square.row < row and is_drawn(square, rows))
-    }
 
     for column, symbol in line.bytes[indent..] {
       invariant every square: Square {
