@@ -1,23 +1,32 @@
 # Notes
 
 ## Open questions about the spec
-None.
+- A card's text "is indented as the board is". Is that its `clue NAME` lines too? For now only the
+  rows of its drawings are indented. It pastes either way.
+- With clues, should a finished search that finds nothing also speak of "the open squares"? For now
+  it still says "no arrangement of the pieces fills the board", since it isn't one of the reasons.
 
 ## Rules that must always hold
 1. Every solution covers each board square exactly once, and uses each piece exactly once.
 2. Swapping identical pieces never counts as a new solution, however they were named or drawn.
-3. Turning or flipping the board never counts as a different solution, and no other two solutions
-   are counted as one.
+3. A turn or flip that keeps the whole board and takes every clue onto a clue never makes a
+   different solution, and no other two solutions are counted as one.
 4. A reason that says my puzzle is impossible is never wrong.
 5. A puzzle is called unique or impossible only after a proof or a finished search. Any other answer
    is marked incomplete.
 6. A placement that's called common to all solutions is in every one, and none such is left out.
-7. The search never takes more steps than I allowed.
+7. The search never takes more steps than I allowed, and choosing cards never tries more sets of
+   clues than that.
 8. A row never joins a drawing across a blank line, or across a comment line that follows one of
    that drawing's rows.
-9. When a reason names a row and a column, I find a `#` there in my drawing, and no piece can
-   cover it.
-10. Adding or removing a border of gaps never changes a verdict or a count.
+9. When a reason names a row and a column, I find a `#` there in my drawing, no clue covers it, and
+   no remaining piece can.
+10. Adding or removing a border of gaps, on the board and its clues alike, never changes a verdict
+    or a count.
+11. Every solution that's counted or shown has every clue where I drew it, and a finished search
+    misses none that does.
+12. Pasting a card's clues into my puzzle leaves exactly one solution in all, the one printed. No
+    fewer added clues would single out that solution.
 
 ## Other rules
 - "Unique" means one solution apart from turning or flipping the board.
@@ -33,15 +42,29 @@ None.
   the leftmost position at which any of the board's rows has a `#` or a `.`. The coloring argument
   calls row 1, column 1 dark, even if the board has a gap there.
 - So a border of gaps can change a reason's row and column, and its numbers of dark and light
-  squares. It changes nothing else that's printed.
+  squares. A card's text has the border too. It changes nothing else that's printed.
 - Only the first reason that applies is given. The order is area, coloring, a piece that fits
   nowhere, and a square that nothing can cover. They take no steps, so `--steps 0` tries them too.
-  They're tried on the whole board, and not on each of its parts.
+  The area is that of the whole board and bag. The others are tried on the remaining pieces and all
+  the open squares at once, and not on each of their parts.
 - A search that needs exactly the limit's number of steps is finished.
 - A stopped search gives lower bounds for its counts. The one apart from symmetry may be less than
   the number of different solutions that it passed, since it only keeps those that it prints.
 - No two printed solutions are the same one turned or flipped.
-- Pieces that have one shape but different names share their places. In pictures, their names go to
-  the common placements first.
+- Pieces that have one shape but different names share their places. In pictures, a clue keeps its
+  name, and the names that are left go to the common placements first. A card's solution has the
+  names that it would have once the card was pasted.
 - A puzzle with no board, no pieces, an empty drawing, a repeated name or a piece that isn't joined
   edge to edge is bad input, and isn't called impossible.
+- A clue uses up a copy of the piece that it names, and never one of another name with that shape.
+- Clues are checked from the top down, once the rest of the puzzle has been read. One with several
+  faults is refused for the first of these: its indent, its name, no copy left, its shape, leaving
+  the board, and an overlap.
+- Cards that add as many clues are ordered by those clues. Each card's are listed by first square in
+  reading order, and they're compared in turn, square by square. One that runs out first comes first.
+- A card's added clues are printed in that order, with no blank line between. Each takes the first
+  name of its shape that has a copy left.
+- A set of clues counts once against `--steps`, when it's first tried. Adding no clues isn't a try,
+  since the search has already counted those solutions.
+- The cards are complete once there are as many as I asked for, or one for each solution apart from
+  symmetry, even if that took exactly the limit's number of tries.
