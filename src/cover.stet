@@ -3,7 +3,7 @@
 import ./cuts { Cut }
 import ./geometry { Square, are_indexes, are_orientations }
 import ./lists { has_no_repeats }
-import ./puzzle { Piece, Puzzle, is_drawing }
+import ./puzzle { Piece, Placed, Puzzle, is_drawing }
 import ./regions { Pose, Region, no_turn, region_of }
 import ./tilings { copies_of, is_tiled_by }
 
@@ -249,6 +249,22 @@ fn squares_under(
   in_order = squares.sorted()
   proof order_keeps_region(unsorted, in_order, board)
   in_order
+}
+
+// Puts a piece on each placement. Identical pieces get their names in the order of `laid`.
+pub fn Problem.placed(self, laid: [Size], board: [Square]) -> List<Placed> {
+  var pieces = List<Placed>(), copies_used = List.filled(@kinds.size, 0)
+  for index in laid {
+    placement = @placements[index]
+    pieces.push(Placed {
+      name: @kinds[placement.kind].names[copies_used[placement.kind]],
+      squares: placement.squares.map(square => board[square]),
+    })
+
+    copies_used[placement.kind] += 1
+  }
+
+  pieces
 }
 
 // Finds a kind of piece that fits nowhere, even on the empty board.

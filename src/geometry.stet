@@ -30,14 +30,29 @@ fn Square.turned(self, turn: Turn) -> Square {
   }
 }
 
+// Where the topmost square's row meets the leftmost one's column.
+pub fn corner(squares: [Square]) -> Square {
+  Square {
+    row: squares.map(square => square.row).min() else 0,
+    column: squares.map(square => square.column).min() else 0,
+  }
+}
+
+// Where the lowest square's row meets the rightmost one's column.
+pub fn far_corner(squares: [Square]) -> Square {
+  Square {
+    row: squares.map(square => square.row).max() else 0,
+    column: squares.map(square => square.column).max() else 0,
+  }
+}
+
 // Slides the squares until the topmost is in row 0 and the leftmost is in column 0.
 pub fn in_corner(squares: [Square]) -> List<Square> {
   spec region = region_of(squares)
   claim region_of(result) == region.moved(region.corner_pose(no_turn))
 
-  top = squares.map(square => square.row).min() else return []
-  left = squares.map(square => square.column).min() else return []
-  squares.map(square => square.shifted(-top, -left))
+  first = corner(squares)
+  squares.map(square => square.shifted(-first.row, -first.column))
 }
 
 // Returns where each square ends up when the drawing is turned and then slid into the corner.

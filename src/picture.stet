@@ -1,18 +1,17 @@
 // Draws a board with pieces on it. Each piece has an outline, so that copies can be told apart.
-import ./cover { Problem }
 import ./geometry { Square }
+import ./puzzle { Placed }
 
 // A piece is its position among those that are drawn.
 type Content = off_board | open | piece(Size)
 
-type Canvas { contents: Map<Square, Content>, names: List<Text>, cell_width: Size }
+// Its rows and columns count from `corner`, which leaves a border of gaps out.
+type Canvas { contents: Map<Square, Content>, corner: Square, names: List<Text>, cell_width: Size }
 
-// A border of gaps is left out. Identical pieces get their names in the order of `laid`.
-pub fn draw(drawn_board: [Square], problem: Problem, laid: [Size]) -> Text {
-  board = geometry.in_corner(drawn_board)
-  canvas = Canvas(board, problem, laid)
-  rows = board.map(square => square.row + 1).max() else 0
-  columns = board.map(square => square.column + 1).max() else 0
+pub fn draw(board: [Square], pieces: [Placed]) -> Text {
+  canvas = Canvas(board, pieces)
+  last = geometry.far_corner(board)
+  (rows, columns) = (last.row - canvas.corner.row + 1, last.column - canvas.corner.column + 1)
 
   var picture = ""
   for row in 0..=rows {
@@ -25,22 +24,19 @@ pub fn draw(drawn_board: [Square], problem: Problem, laid: [Size]) -> Text {
   picture
 }
 
-fn Canvas.new(board: [Square], problem: Problem, laid: [Size]) -> Canvas {
+fn Canvas.new(board: [Square], pieces: [Placed]) -> Canvas {
   var contents = Map.of(board, square => (square, Content.open))
-  var names = List<Text>(), copies_drawn = List.filled(problem.kinds.size, 0)
-  for at, index in laid {
-    placement = problem.placements[index]
-    for square in placement.squares { contents[board[square]] = :piece(at) }
-    names.push(problem.kinds[placement.kind].names[copies_drawn[placement.kind]])
-    copies_drawn[placement.kind] += 1
+  for at, piece in pieces {
+    for square in piece.squares { contents[square] = :piece(at) }
   }
 
+  names = pieces.map(piece => piece.name)
   longest_name = names.map(name => name.size).max() else 1
-  Canvas { contents, names, cell_width: longest_name + 2 }
+  Canvas { contents, corner: geometry.corner(board), names, cell_width: longest_name + 2 }
 }
 
 fn Canvas.content(self, row: Int, column: Int) -> Content {
-  @contents.get(Square { row, column }) else :off_board
+  @contents.get(@corner.shifted(row, column)) else :off_board
 }
 
 fn Canvas.has_wall_above(self, row: Int, column: Int) -> Bool {

@@ -1,12 +1,15 @@
+import ./cover { Problem }
 import ./drawings { puzzle_of }
 import ./puzzle { Puzzle }
 
 // Draws the placements that have these squares.
 fn picture_of(puzzle: Puzzle, pieces: [List<Size>]) -> Text {
   problem = Problem.of(puzzle)
-  draw(puzzle.board, problem, pieces.map(squares => {
+  laid: List<Size> = pieces.map(squares => {
     problem.placements.find_where(placement => placement.squares == squares) else panic("no fit")
-  }))
+  })
+
+  draw(puzzle.board, problem.placed(laid, puzzle.board))
 }
 
 test "copies are outlined apart, and a hole is blank" {

@@ -7,6 +7,9 @@ pub data Piece { name: Text, count: Count, squares: List<Square> }
 
 pub type Count = Int where it >= 1
 
+// One copy of a piece, lying on these board squares.
+pub data Placed { name: Text, squares: List<Square> }
+
 pub data Puzzle { board: List<Square>, pieces: List<Piece> }
 
 pub spec fn Puzzle.is_well_drawn(self) -> Bool {

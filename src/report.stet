@@ -36,7 +36,9 @@ fn solutions(board: [Square], findings: Findings) -> List<Text> {
   for at, laid in findings.examples {
     // Common placements come first, so that they get the same names in every picture.
     ordered = laid.sorted_by(index => (not common.has(index), index))
-    sections.push("Solution {at + 1}:\n{picture.draw(board, findings.problem, ordered)}")
+    sections.push(
+      "Solution {at + 1}:\n{picture.draw(board, findings.problem.placed(ordered, board))}"
+    )
   }
 
   if 0 < findings.examples.size < findings.distinct {
@@ -121,7 +123,7 @@ fn common_placements(board: [Square], findings: Findings) -> Text {
     "Placements common to the solutions found so far (incomplete):"
   }
 
-  "{heading}\n{picture.draw(board, findings.problem, findings.common)}"
+  "{heading}\n{picture.draw(board, findings.problem.placed(findings.common, board))}"
 }
 
 fn squares(count: Int) -> Text { count.with_noun("square", "squares") }

@@ -119,9 +119,9 @@ proof fn some_orientation_slides(shapes: [List<Square>], piece: Region, region: 
     prove every shape in shapes {
       if is_view(shape, piece, pose.turn) { region.is_slid_from(region_of(shape)) }
     } by {
-      corner = piece.corner_pose(pose.turn)
-      regions.landing_is_undone(piece, corner, region_of(shape))
-      regions.landings_chain(region_of(shape), corner.undone(), piece, pose, region)
+      to_corner = piece.corner_pose(pose.turn)
+      regions.landing_is_undone(piece, to_corner, region_of(shape))
+      regions.landings_chain(region_of(shape), to_corner.undone(), piece, pose, region)
     }
   }
 }
