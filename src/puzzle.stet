@@ -10,7 +10,7 @@ pub type Count = Int where it >= 1
 // One copy of a piece, lying on these board squares.
 pub data Placed { name: Text, squares: List<Square> }
 
-pub data Puzzle { board: List<Square>, pieces: List<Piece> }
+pub data Puzzle { board: List<Square>, pieces: List<Piece>, clues: List<Placed> = [] }
 
 pub spec fn Puzzle.is_well_drawn(self) -> Bool {
   is_drawing(@board) and every piece in @pieces { is_drawing(piece.squares) }
@@ -30,6 +30,11 @@ pub table Mistake | message: LogLine {
   repeated_name   | "another piece has this name"
   no_squares      | "the drawing below this line has no squares"
   not_joined      | "this piece's squares aren't all joined edge to edge"
+  unknown_piece   | "this clue names no piece"
+  no_copy_left    | "this clue's piece has no copy left"
+  wrong_shape     | "this clue isn't its piece's shape"
+  off_board       | "this clue leaves the board"
+  overlap         | "this clue overlaps an earlier clue"
 }
 
 type Heading = board | piece(name: Text, count: Count)
