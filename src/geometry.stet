@@ -11,6 +11,11 @@ pub Square is Ordered
 // One of the eight ways to turn or flip a drawing. Rows and columns are swapped first.
 pub data Turn { swaps_axes: Bool, flips_rows: Bool, flips_columns: Bool }
 
+// A turn or a flip, and then a slide.
+pub data Move { turn: Turn, rows: Int, columns: Int }
+
+pub spec fn Move.pose(self) -> Pose { Pose { turn: @turn, rows: @rows, columns: @columns } }
+
 // The first one leaves a drawing as it is.
 pub const all_turns: List<Turn> = List.filled_by(8, bits => Turn {
   swaps_axes: (bits & 4) != 0,
@@ -28,6 +33,16 @@ fn Square.turned(self, turn: Turn) -> Square {
     row: if turn.flips_rows { -row } else { row },
     column: if turn.flips_columns { -column } else { column },
   }
+}
+
+pub fn Square.moved(self, move: Move) -> Square {
+  @turned(move.turn).shifted(move.rows, move.columns)
+}
+
+// The move that turns a drawing, and leaves its top and its left side where they were.
+pub fn move_in_place(squares: [Square], turn: Turn) -> Move {
+  (from, to) = (corner(squares.map(square => square.turned(turn))), corner(squares))
+  Move { turn, rows: to.row - from.row, columns: to.column - from.column }
 }
 
 // Where the topmost square's row meets the leftmost one's column.

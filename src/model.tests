@@ -1,7 +1,7 @@
 // A slow, plain solver that's written from the spec and calls none of the real one. It treats every
 // copy of a piece as different, tries each everywhere, and only then merges equal results.
 import ./geometry { Square }
-import ./puzzle { Puzzle }
+import ./puzzle { Piece, Puzzle }
 
 pub type Cell = (Int, Int)
 pub type Region = List<Cell>    // These are sorted.
@@ -35,7 +35,32 @@ pub fn all_tilings(puzzle: Puzzle) -> Set<Tiling> {
   }
 
   partial.retain(tiling => tiling.sum(region => region.size) == board.size)
+  partial.retain(tiling => has_regions(tiling, clue_regions(puzzle)))
   partial
+}
+
+pub fn clue_regions(puzzle: Puzzle) -> List<Region> {
+  puzzle.clues.map(clue => cells(clue.squares))
+}
+
+// The name of each copy that has this region's shape and isn't a clue, in the bag's order.
+pub fn names_left(puzzle: Puzzle, region: Region) -> List<Text> {
+  var names = List<Text>()
+  for piece in puzzle.pieces {
+    if shape_of(cells(piece.squares)) == shape_of(region) {
+      names.grow_by(copies_left(puzzle, piece), piece.name)
+    }
+  }
+
+  names
+}
+
+fn copies_left(puzzle: Puzzle, piece: Piece) -> Int {
+  piece.count - puzzle.clues.count(clue => clue.name == piece.name)
+}
+
+pub fn has_regions(tiling: Tiling, regions: [Region]) -> Bool {
+  regions.all(region => tiling.has(region))
 }
 
 // Finds the same tilings, on boards that are too large for `all_tilings`. It always fills the first
@@ -55,6 +80,7 @@ pub fn tilings_in_order(puzzle: Puzzle) -> List<Tiling> {
   }
 
   ways_to_fill(board.sorted(), bag.values(), starting_at)
+    .filter(tiling => has_regions(tiling, clue_regions(puzzle)))
 }
 
 fn ways_to_fill(
@@ -80,7 +106,7 @@ fn ways_to_fill(
 // This is the same for a region however it's turned, flipped or slid.
 pub fn shape_of(region: Region) -> Region { views([region]).sorted()[0][0] }
 
-fn regions_for(piece: Region, board: Set<Cell>) -> Set<Region> {
+pub fn regions_for(piece: Region, board: Set<Cell>) -> Set<Region> {
   var regions = Set<Region>()
   for view in views([piece]) {
     for (down, right) in bounding_box(board) {
@@ -119,8 +145,14 @@ fn tidied(tiling: Tiling) -> Tiling {
   tiling.map(region => region.map(((row, column)) => (row - top, column - left)).sorted()).sorted()
 }
 
-pub fn count_distinct(tilings: [Tiling]) -> Int {
-  Set.of(tilings.map(tiling => views(tiling).sorted()[0])).size
+// This is the same for two tilings if they count as one. It lists each clue twice, so that a view
+// only matches if it has clues where the other does.
+pub fn likeness(tiling: Tiling, puzzle: Puzzle) -> Tiling {
+  views(tiling + clue_regions(puzzle)).sorted()[0]
+}
+
+pub fn count_distinct(tilings: [Tiling], puzzle: Puzzle) -> Int {
+  Set.of(tilings.map(tiling => likeness(tiling, puzzle))).size
 }
 
 pub fn common_regions(tilings: [Tiling]) -> List<Region> {

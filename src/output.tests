@@ -27,9 +27,9 @@ pub fn expect_report(as_drawn: Puzzle, stdout: Str, steps: Int, show: Int) -> In
   verdict = output.next()
   is_finished = not verdict.starts_with("Incomplete")
   (distinct, total) = if is_finished {
-    expect_finished(verdict, tilings, steps)
+    expect_finished(verdict, puzzle, tilings, steps)
   } else {
-    expect_stopped(verdict, tilings, steps)
+    expect_stopped(verdict, puzzle, tilings, steps)
   }
 
   expect solutions.size == min(show, distinct)
@@ -82,7 +82,8 @@ fn Output.read_solutions(edit self, tilings: [Tiling]) -> List<List<Patch>> {
     solutions.push(patches)
   }
 
-  expect model.count_distinct(solutions.map(patches => regions_of(patches))) == solutions.size
+  expect model.count_distinct(solutions.map(patches => regions_of(patches)), @puzzle)
+    == solutions.size
   solutions
 }
 
@@ -109,8 +110,8 @@ fn Output.picture_in(self, section: Str, heading: Str) -> List<Patch> {
 const apart = "apart from turning or flipping the board"
 
 // This and the next return the counts apart from symmetry and in all.
-fn expect_finished(verdict: Str, tilings: [Tiling], step_limit: Int) -> (Int, Int) {
-  distinct = model.count_distinct(tilings)
+fn expect_finished(verdict: Str, puzzle: Puzzle, tilings: [Tiling], step_limit: Int) -> (Int, Int) {
+  distinct = model.count_distinct(tilings, puzzle)
   counts = "{apart}, and {tilings.size.with_commas()} in all."
   answer = match distinct {
     0 => "Impossible: no arrangement of the pieces fills the board."
@@ -124,7 +125,7 @@ fn expect_finished(verdict: Str, tilings: [Tiling], step_limit: Int) -> (Int, In
   (distinct, tilings.size)
 }
 
-fn expect_stopped(verdict: Str, tilings: [Tiling], step_limit: Int) -> (Int, Int) {
+fn expect_stopped(verdict: Str, puzzle: Puzzle, tilings: [Tiling], step_limit: Int) -> (Int, Int) {
   stop = "Incomplete: the search stopped at its limit of {step_limit.with_noun("step", "steps")}. "
     + "To go further, raise --steps."
   [_, distinct, total] = numbers_in(verdict) else {
@@ -139,7 +140,8 @@ fn expect_stopped(verdict: Str, tilings: [Tiling], step_limit: Int) -> (Int, Int
   }
 
   expect verdict == "{stop}\nThere {some_of} {apart}, and at least {total.with_commas()} in all."
-  expect 1 <= distinct <= model.count_distinct(tilings) and distinct <= total <= tilings.size
+  expect 1 <= distinct <= model.count_distinct(tilings, puzzle)
+    and distinct <= total <= tilings.size
   (distinct, total)
 }
 

@@ -3,7 +3,7 @@ import random
 import ./drawings { drawn, puzzle_of }
 import ./geometry { Square }
 import ./model { Cell, Region }
-import ./puzzle { Count, Piece, Puzzle }
+import ./puzzle { Count, Piece, Placed, Puzzle }
 
 // Some shapes are here twice, turned or flipped, so that identical pieces get different names.
 const shapes: List<Text> = [
@@ -85,6 +85,28 @@ pub fn any_puzzle(edit rng: random.Rng) -> Puzzle {
     1 => large_puzzle(edit rng)
     else => ragged_puzzle(edit rng)
   }
+}
+
+// Adds some clues. They're mostly from one solution, and otherwise lie wherever they fit.
+pub fn with_clues(take puzzle: Puzzle, edit rng: random.Rng) -> Puzzle {
+  board = Set.of(model.cells(puzzle.board))
+  var regions =
+    puzzle.pieces.flat_map(piece => model.regions_for(model.cells(piece.squares), board).keys())
+  if rng.chance(0.7) and rng.choice(model.tilings_in_order(puzzle)) is some(tiling) {
+    regions = tiling
+  }
+
+  rng.shuffle(edit regions)
+  wanted = [1, 1, 1, 2, 2, 3, board.size][rng.below(7)]
+  for region in regions {
+    is_open = not model.clue_regions(puzzle).flatten().any(cell => region.has(cell))
+    name = rng.choice(model.names_left(puzzle, region)) else continue
+    if is_open and puzzle.clues.size < wanted {
+      puzzle.clues.push(Placed { name, squares: squares_of(region) })
+    }
+  }
+
+  puzzle
 }
 
 // Leaves up to two rows of gaps above each drawing, and up to two columns to its left.

@@ -45,6 +45,8 @@ pub type Search {
   candidates: List<Size>,
   // A list takes the place of recursion, since there's a level for each piece in the bag.
   choices: List<Choice>,
+  // A board with no squares is full before any step, and `find_next` still has to say so once.
+  has_unreported_solution: Bool = false,
   pub readonly step_limit: StepLimit,
   pub readonly steps: Int = 0,
   pub readonly found: ProofOnly<List<List<Size>>> = proof_only([]),
@@ -70,7 +72,6 @@ pub proof fn finds_each_once(search: Search, solution: [Size]) {
 
 // The pieces must have the same area as the board.
 pub fn Search.new(problem: Problem, step_limit: StepLimit) -> Search {
-  require problem.square_count > 0
   proved require problem.is_well_formed()
   claim result.step_limit == step_limit and result.steps == 0
   claim result.problem() == problem and result.found.is_empty()
@@ -79,6 +80,16 @@ pub fn Search.new(problem: Problem, step_limit: StepLimit) -> Search {
   var position = Position(problem)
   var candidates = List.filled_by(problem.placements.size, index => Size(index))
   proof all_placements_are_enough(problem, candidates)
+  if position.is_full() {
+    return Search {
+      position,
+      candidates,
+      choices: [no_options],
+      has_unreported_solution: true,
+      step_limit,
+    }
+  }
+
   choice = position.choose(edit candidates)
   proof first_choice_leads_everywhere(problem, choice, candidates)
   Search { position, candidates, choices: [choice], step_limit }
@@ -98,6 +109,12 @@ pub fn Search.find_next(edit self) -> Bool {
   claim @found == if result { old @found + [@laid()] } else { old @found }
   claim result or @progress().is_finished or @steps == @step_limit
   claim Position.lay.calls.size == @steps - old @steps
+
+  if @has_unreported_solution {
+    @has_unreported_solution = false
+    @found = proof_only(@found + [@position.laid])
+    return true
+  }
 
   spec problem = @position.problem
   while @choices.last() is some(choice) {

@@ -40,3 +40,8 @@ test "a dead end at the start takes no steps" {
   expect count_solutions(puzzle_of("##/##", [("####", 1)]), 0)
     == (0, Progress { steps: 0, is_finished: true })
 }
+
+test "a board with no squares has one solution, which takes no steps" {
+  expect count_solutions(puzzle_of("", []), each(0, 1))
+    == (1, Progress { steps: 0, is_finished: true })
+}

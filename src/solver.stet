@@ -1,5 +1,6 @@
 // Tries the simple arguments, and then the search, and decides what may be said of the puzzle.
 import ./area
+import ./clues
 import ./coloring
 import ./common { Common }
 import ./cover { Problem }
@@ -26,8 +27,10 @@ pub type Reason =
   | unplaceable_piece(name: Text)
   | unreachable_square(Square)
 
-// If the search didn't finish, these only cover the solutions that it found.
+// If the search didn't finish, these only cover the solutions that it found. They leave out the
+// clues, which every solution has.
 pub data Findings {
+  rest: Puzzle,  // What the clues leave, which is what `problem` is made from.
   problem: Problem,
   progress: Progress,
   found: ProofOnly<List<Cut>>,
@@ -134,43 +137,46 @@ pub fn solve(puzzle: Puzzle, step_limit: StepLimit, max_examples: Int) -> Answer
     == if result is :searched(findings) { findings.progress.steps } else { 0 }
 
   if area.mismatch(puzzle) is some(mismatch) { return :ruled_out(:area(mismatch)) }
-  if coloring.mismatch(puzzle) is some(mismatch) { return :ruled_out(:coloring(mismatch)) }
 
-  problem = Problem.of(puzzle)
+  rest = clues.remainder(puzzle)
+  if coloring.mismatch(rest) is some(mismatch) { return :ruled_out(:coloring(mismatch)) }
+
+  problem = Problem.of(rest)
   if problem.unplaceable_kind() is some(kind) {
-    proof cover.unplaceable_kind_rules_out(problem, puzzle, kind)
+    proof cover.unplaceable_kind_rules_out(problem, rest, kind)
     return :ruled_out(:unplaceable_piece(problem.kinds[kind].names[0]))
   }
 
   if problem.unreachable_square() is some(square) {
-    proof cover.unreachable_square_rules_out(problem, puzzle, square)
-    return :ruled_out(:unreachable_square(puzzle.board[square]))
+    proof cover.unreachable_square_rules_out(problem, rest, square)
+    return :ruled_out(:unreachable_square(rest.board[square]))
   }
 
-  findings = search_for_solutions(puzzle, problem, step_limit, max_examples)
+  findings = search_for_solutions(puzzle, rest, problem, step_limit, max_examples)
   proof if findings.progress.is_finished { count_decides_verdict(findings.found, puzzle) }
   :searched(findings)
 }
 
 fn search_for_solutions(
   puzzle: Puzzle,
+  rest: Puzzle,
   take problem: Problem,
   step_limit: StepLimit,
   max_examples: Int,
 ) -> Findings {
-  proved require problem.models(puzzle)
+  proved require problem.models(rest)
   claim result.lists_tilings_of(puzzle) and result.has_common_placements(puzzle)
   claim result.has_distinct_count(puzzle) and result.has_examples(puzzle, max_examples)
   claim result.progress.steps <= step_limit
     and (result.progress.is_finished or result.progress.steps == step_limit)
   claim search.Position.lay.calls.size == result.progress.steps
 
-  proof cover.model_is_well_formed(problem, puzzle)
-  var tally = Tally(Symmetries.of(puzzle, problem), max_examples), common = Common()
+  proof cover.model_is_well_formed(problem, rest)
+  var tally = Tally(Symmetries.of(puzzle, rest, problem), max_examples), common = Common()
   var searcher = Search(problem, step_limit)
   while searcher.find_next() {
     invariant searcher.problem() == problem and searcher.step_limit == step_limit
-    invariant tally.symmetries.problem == problem and tally.symmetries.puzzle == puzzle
+    invariant tally.symmetries.problem == problem and tally.symmetries.puzzle == rest
     invariant tally.max_examples == max_examples
     invariant search.Position.lay.calls.size == searcher.steps
     invariant tally.solutions == searcher.found and common.solutions == searcher.found
@@ -184,15 +190,16 @@ fn search_for_solutions(
   }
 
   proof {
-    search_lists_tilings(searcher, puzzle)
+    search_lists_tilings(searcher, rest)
     tally_has_each_once(tally, searcher.progress().is_finished)
-    common_placements_are_shared_regions(problem, puzzle, common)
+    common_placements_are_shared_regions(problem, rest, common)
   }
 
   Findings {
+    rest,
     problem,
     progress: searcher.progress(),
-    found: proof_only(problem.cuts_by(searcher.found, puzzle.board)),
+    found: proof_only(problem.cuts_by(searcher.found, rest.board)),
     total: tally.total,
     distinct: tally.distinct(),
     examples: tally.examples(),

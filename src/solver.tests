@@ -1,5 +1,5 @@
 import random
-import ./drawings { pentomino_puzzle, puzzle_of }
+import ./drawings { pentomino_puzzle, puzzle_of, with_clues }
 import ./model
 import ./samples
 
@@ -32,9 +32,9 @@ test "counts apart from symmetry agree with the published ones" {
   expect findings_of(pentomino_puzzle("###/".repeat(20))).distinct == 2
 }
 
-fn as_tiling(puzzle: Puzzle, problem: Problem, laid: [Size]) -> model.Tiling {
-  cells = puzzle.board.map(square => (square.row, square.column))
-  laid.map(index => problem.placements[index].squares.map(square => cells[square])).sorted()
+fn as_tiling(puzzle: Puzzle, findings: Findings, laid: [Size]) -> model.Tiling {
+  pieces = puzzle.clues + findings.problem.placed(laid, findings.rest.board)
+  pieces.map(piece => model.cells(piece.squares)).sorted()
 }
 
 fn expect_model_answer(puzzle: Puzzle, step_limit: StepLimit, max_examples: Int) -> Verdict {
@@ -49,7 +49,7 @@ fn expect_answer(
   step_limit: StepLimit,
   max_examples: Int,
 ) -> Verdict {
-  distinct = model.count_distinct(tilings)
+  distinct = model.count_distinct(tilings, puzzle)
   answer = solve(puzzle, step_limit, max_examples)
   match answer.verdict() {
     :impossible => expect distinct == 0
@@ -59,14 +59,15 @@ fn expect_answer(
   }
 
   :searched(findings) = answer else return answer.verdict()
-  examples = findings.examples.map(laid => as_tiling(puzzle, findings.problem, laid))
-  common = as_tiling(puzzle, findings.problem, findings.common)
+  examples = findings.examples.map(laid => as_tiling(puzzle, findings, laid))
+  common = as_tiling(puzzle, findings, findings.common)
   expect examples.all(example => tilings.has(example))
-  expect model.count_distinct(examples) == examples.size
+  expect model.count_distinct(examples, puzzle) == examples.size
+  expect findings.total > 0 or findings.common.is_empty()
   if findings.progress.is_finished {
     expect findings.total == tilings.size and findings.distinct == distinct
     expect examples.size == min(max_examples, distinct)
-    expect common == model.common_regions(tilings)
+    expect findings.total == 0 or common == model.common_regions(tilings)
   } else {
     expect findings.distinct <= distinct and findings.distinct <= findings.total <= tilings.size
     expect (findings.distinct == 0) == (findings.total == 0)
@@ -125,4 +126,31 @@ test "answers agree with a plain model, on new larger boards" (seed: u64, step_l
   puzzle = samples.large_puzzle(edit rng)
   limit = step_limit.map(n => Int(n)) else no_limit
   _ = expect_answer(puzzle, model.tilings_in_order(puzzle), limit, 3)
+}
+
+test "clues that fill the board are unique in no steps" {
+  puzzle = with_clues(puzzle_of("##/##", [("##", 2)]), [("A", "##"), ("A", "/##")])
+  expect solve(puzzle, 0, 1).verdict() == :unique
+  expect findings_of(puzzle).progress.steps == 0
+}
+
+test "with clues, answers agree with a plain model" {
+  set_time_limit(120s)
+  var rng = random.new(4), verdicts = Map<Verdict, Int>(), with_symmetry = 0
+  for round in 0..600 {
+    step_limit = if round % 3 == 0 { rng.below(10) } else { no_limit }
+    puzzle = samples.with_clues(samples.any_puzzle(edit rng), edit rng)
+    tilings = model.tilings_in_order(puzzle)
+    verdicts.increment(expect_answer(puzzle, tilings, step_limit, [0, 2, no_limit][rng.below(3)]))
+    with_symmetry += Int(model.count_distinct(tilings, puzzle) < tilings.size)
+  }
+
+  expect Verdict.all.all(verdict => (verdicts.get(verdict) else 0) >= 30)
+  expect with_symmetry >= 10
+}
+
+test "with clues, answers agree with a plain model on new puzzles" (seed: u64, step_limit: u8?) {
+  var rng = random.new(seed)
+  puzzle = samples.with_clues(samples.small_puzzle(edit rng), edit rng)
+  _ = expect_model_answer(puzzle, step_limit.map(n => Int(n)) else no_limit, 3)
 }

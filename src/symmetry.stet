@@ -1,9 +1,10 @@
-// The turns and flips that leave a board looking the same, and what they do to its solutions.
+// The turns and flips that leave a board and its clues looking the same, and what they do to its
+// solutions.
 import bitset { BitSet }
 import ./cover { Problem }
 import ./cuts { Cut, are_alike, are_symmetries, is_symmetry, ways_between }
-import ./geometry { Square, Turn, all_turns, are_indexes }
-import ./puzzle { Puzzle }
+import ./geometry { Move, Square, Turn, all_turns, are_indexes }
+import ./puzzle { Placed, Puzzle }
 import ./regions { Pose, Region, no_turn, region_of }
 
 part proofs/symmetry
@@ -24,12 +25,13 @@ pub spec fn Symmetries.board(self) -> Region { region_of(@puzzle.board) }
 
 pub spec fn Symmetries.cut_by(self, laid: [Size]) -> Cut { @problem.cut_by(laid, @puzzle.board) }
 
-pub fn Symmetries.of(puzzle: Puzzle, problem: Problem) -> Symmetries {
-  proved require problem.models(puzzle)
-  claim result.puzzle == puzzle and result.problem == problem
+// `problem` is that of `rest`, which is what the puzzle's clues leave.
+pub fn Symmetries.of(puzzle: Puzzle, rest: Puzzle, problem: Problem) -> Symmetries {
+  proved require problem.models(rest)
+  claim result.puzzle == rest and result.problem == problem
 
-  proof cover.model_is_well_formed(problem, puzzle)
-  square_indexes = geometry.indexes(geometry.in_corner(puzzle.board))
+  proof cover.model_is_well_formed(problem, rest)
+  square_indexes = geometry.indexes(rest.board)
   placement_indexes = indexes_by_squares(problem)
 
   spec board = region_of(puzzle.board)
@@ -38,23 +40,20 @@ pub fn Symmetries.of(puzzle: Puzzle, problem: Problem) -> Symmetries {
   for at, turn in all_turns {
     invariant poses == symmetries_among(all_turns[..at], board)
 
-    moved = moved_squares(puzzle.board, turn, square_indexes) else continue
+    // A move that keeps both the clues and the open squares keeps the whole board.
+    move = geometry.move_in_place(puzzle.board, turn)
+    if not keeps_clues(puzzle.clues, move) { continue }
+    moved = moved_squares(rest.board, move, square_indexes) else continue
     images.push(
-      image_of(
-        problem,
-        moved,
-        placement_indexes,
-        proof_only(puzzle.board),
-        proof_only(pose_in_place(board, turn)),
-      )
+      image_of(problem, moved, placement_indexes, proof_only(rest.board), proof_only(move.pose()))
     )
-    spec poses = poses + [pose_in_place(board, turn)]
+    spec poses = poses + [move.pose()]
   }
 
   proof all_symmetries_are_found(board)
   Symmetries {
     images,
-    puzzle: proof_only(puzzle),
+    puzzle: proof_only(rest),
     problem: proof_only(problem),
     poses: proof_only(poses),
   }
@@ -68,21 +67,26 @@ fn indexes_by_squares(problem: Problem) -> Map<List<Size>, Size> {
   indexes
 }
 
-// Returns the square that each square becomes, or none if the turn changes the board's outline.
-fn moved_squares(board: [Square], turn: Turn, square_indexes: Map<Square, Size>) -> List<Size>? {
-  spec pose = pose_in_place(region_of(board), turn)
-  proved require lists.has_no_repeats(board), are_corner_indexes(square_indexes, board)
+// Says whether the move takes every clue onto a clue, whatever their names.
+fn keeps_clues(clues: [Placed], move: Move) -> Bool {
+  before = clues.map(clue => clue.squares.sorted())
+  after = clues.map(clue => clue.squares.map(square => square.moved(move)).sorted())
+  after.sorted() == before.sorted()
+}
+
+// Returns the square that each square becomes, or none if the move changes the board's outline.
+fn moved_squares(board: [Square], move: Move, square_indexes: Map<Square, Size>) -> List<Size>? {
+  spec pose = move.pose()
+  proved require lists.has_no_repeats(board), are_indexes(square_indexes, board)
   claim (result is not none) == is_symmetry(pose, region_of(board))
   claim if result is some(moved) { are_moved_squares(moved, board, pose) }
 
-  turned = geometry.turned(board, turn)
   var moved = List<Size>()
-  for at, square in turned {
+  for at, square in board {
     invariant moved.size == at
       and every done, index in moved { is_moved_square(done, index, board, pose) }
 
-    proof looking_up_finds_moved_square(board, turn, square_indexes, turned, at)
-    moved.push(try square_indexes.get(square))
+    moved.push(try square_indexes.get(square.moved(move)))
   }
 
   proof staying_on_board_is_symmetry(moved, board, pose)

@@ -9,7 +9,7 @@ const domino_at_right: List<Size> = [2, 3, 4]
 
 fn tally_of(solutions: [List<Size>], max_examples: Int) -> Tally {
   problem = Problem.of(strip)
-  var tally = Tally(Symmetries.of(strip, problem), max_examples)
+  var tally = Tally(Symmetries.of(strip, strip, problem), max_examples)
   for laid in solutions { tally.add(problem, laid) }
   tally
 }

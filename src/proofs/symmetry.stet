@@ -51,14 +51,6 @@ proof fn all_symmetries_are_found(board: Region) {
   }
 }
 
-spec fn are_corner_indexes(indexes: Map<Square, Size>, board: [Square]) -> Bool {
-  opaque
-  any cornered: List<Square> {
-    region_of(cornered) == region_of(board).moved(region_of(board).corner_pose(no_turn))
-      and are_indexes(indexes, cornered)
-  }
-}
-
 spec fn is_moved_square(from: Int, to: Int, board: [Square], pose: Pose) -> Bool {
   board.get(from) is some(start)
     and board.get(to) is some(end)
@@ -67,42 +59,6 @@ spec fn is_moved_square(from: Int, to: Int, board: [Square], pose: Pose) -> Bool
 
 spec fn are_moved_squares(moved: [Size], board: [Square], pose: Pose) -> Bool {
   moved.size == board.size and every from, to in moved { is_moved_square(from, to, board, pose) }
-}
-
-spec fn is_lookup_right(found: Size?, from: Int, board: [Square], pose: Pose) -> Bool {
-  if found is some(to) {
-    is_moved_square(from, to, board, pose)
-  } else {
-    not is_symmetry(pose, region_of(board))
-  }
-}
-
-proof fn looking_up_finds_moved_square(
-  board: [Square],
-  turn: Turn,
-  indexes: Map<Square, Size>,
-  turned: [Square],
-  at: Int,
-) {
-  spec region = region_of(board)
-  spec pose = pose_in_place(region, turn)
-
-  require are_corner_indexes(indexes, board), 0 <= at < turned.size
-  require region_of(turned) == region.moved(region.corner_pose(turn))
-
-  claim is_lookup_right(indexes.get(turned[at]), at, board, pose)
-
-  prove every cornered: List<Square> {
-    if region_of(cornered) == region.moved(region.corner_pose(no_turn))
-        and are_indexes(indexes, cornered) {
-      is_lookup_right(indexes.get(turned[at]), at, board, pose)
-    }
-  } by {
-    prove turned.size == board.size == cornered.size
-    if indexes.get(turned[at]) is none {
-      prove every to in 0..board.size { region.spots[to] != region.moved(pose).spots[at] }
-    }
-  }
 }
 
 proof fn staying_on_board_is_symmetry(moved: [Size], board: [Square], pose: Pose) {
