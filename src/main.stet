@@ -10,6 +10,7 @@ import ./solver { Verdict }
 
 // Fits pieces made of joined squares into a board. Draw the board below a line that says `board`,
 // and each piece below `piece NAME` or `piece NAME xCOUNT`, with # for a square and . for a gap.
+// To fix a piece in place, draw its squares of the board below `clue NAME`.
 data Options {
   file: cli.FileOrDash?,          // the puzzle, if it isn't on standard input
   steps: StepLimit = 10_000_000,  // give up after laying N pieces

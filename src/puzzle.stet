@@ -1,4 +1,5 @@
 // A puzzle, and how it's read from text.
+import ./clues { Setup }
 import ./geometry { Square }
 import ./lists { has_no_repeats }
 
@@ -21,15 +22,17 @@ pub spec fn is_drawing(squares: [Square]) -> Bool { squares.size > 0 and has_no_
 pub type ParseError = no_board | no_pieces | on_line(Int, Mistake)
 
 pub table Mistake | message: LogLine {
-  unknown_line    | "expected `board`, `piece NAME` or a row of #, . and spaces"
+  unknown_line    | "expected `board`, `piece NAME`, `clue NAME` or a row of #, . and spaces"
   bad_heading     | "expected `piece NAME`, or with a count, as in `piece NAME x3`"
+  bad_clue        | "expected `clue NAME`"
   bad_name        | "a name can only have ASCII letters, digits, - and _"
   bad_count       | "expected a count from x1 to x9223372036854775807"
-  stray_row       | "this row needs `board` or `piece NAME` above it, with no blank line between; a comment line ends a drawing too"
+  stray_row       | "this row needs `board`, `piece NAME` or `clue NAME` above it, with no blank line between; a comment line ends a drawing too"
   second_board    | "there's a board already"
   repeated_name   | "another piece has this name"
   no_squares      | "the drawing below this line has no squares"
   not_joined      | "this piece's squares aren't all joined edge to edge"
+  wrong_indent    | "this clue isn't indented as the board is: draw its leading gaps with dots"
   unknown_piece   | "this clue names no piece"
   no_copy_left    | "this clue's piece has no copy left"
   wrong_shape     | "this clue isn't its piece's shape"
@@ -37,10 +40,13 @@ pub table Mistake | message: LogLine {
   overlap         | "this clue overlaps an earlier clue"
 }
 
-type Heading = board | piece(name: Text, count: Count)
+type Heading = board | piece(name: Text, count: Count) | clue(name: Text)
 
 // A heading, and the rows that are drawn below it.
 type Section { line_number: Int, heading: Heading, rows: List<Text> = [] }
+
+// A clue may come before the board or its piece, so it's only checked at the end.
+type DrawnClue { line_number: Int, indent: Size, clue: Placed }
 
 const drawing_symbols = ascii_set("#. ")
 const name_symbols = ascii_set_where(c => c.is_letter() or c.is_digit() or c == '-' or c == '_')
@@ -50,6 +56,7 @@ pub fn parse(text: Str) -> Puzzle {
   claim if succeeds { result.is_well_drawn() }
 
   var board: List<Square>? = none, pieces = List<Piece>(), names = Set<Text>()
+  var indent: Size = 0, drawn_clues = List<DrawnClue>()
   for section in split_sections(text) {
     invariant if board is some(drawn) { is_drawing(drawn) }
     invariant every piece in pieces { is_drawing(piece.squares) }
@@ -62,18 +69,31 @@ pub fn parse(text: Str) -> Puzzle {
       :board => {
         if board is not none { fail ParseError.on_line(at, :second_board) }
         board = squares
+        indent = shared_indent(section.rows)
       }
       :piece(name, count) => {
         if not names.add(name) { fail ParseError.on_line(at, :repeated_name) }
         if not geometry.is_joined(squares) { fail ParseError.on_line(at, :not_joined) }
         pieces.push(Piece { name, count, squares })
       }
+      :clue(name) => drawn_clues.push(DrawnClue {
+        line_number: at,
+        indent: shared_indent(section.rows),
+        clue: Placed { name, squares },
+      })
     }
   }
 
   squares = board else fail ParseError.no_board
   if pieces.is_empty() { fail ParseError.no_pieces }
-  Puzzle { board: squares, pieces }
+  puzzle = Puzzle { board: squares, pieces, clues: drawn_clues.map(drawn => drawn.clue) }
+  var setup = Setup(puzzle)
+  for drawn in drawn_clues {
+    if drawn.indent != indent { fail ParseError.on_line(drawn.line_number, :wrong_indent) }
+    setup.lay(drawn.clue) catch mistake { fail ParseError.on_line(drawn.line_number, mistake) }
+  }
+
+  puzzle
 }
 
 fn split_sections(text: Str) -> List<Section> {
@@ -105,6 +125,8 @@ fn parse_heading(line: Str) -> Heading {
     ["piece", name] => :piece(parse_name(name), 1)
     ["piece", name, count] => :piece(parse_name(name), parse_count(count))
     ["piece", ..] => fail Mistake.bad_heading
+    ["clue", name] => :clue(parse_name(name))
+    ["clue", ..] => fail Mistake.bad_clue
     else => fail Mistake.unknown_line
   }
 }

@@ -57,6 +57,26 @@ test "each mistake is reported with its line" {
   expect parse("board\n##\npiece a\n#.\n.#") fails :on_line(3, :not_joined)
 }
 
+test "a clue may come before its piece and the board, and is numbered as the board is" {
+  expect parse("clue a\n  .\n   ##\npiece a x2\n#\n#\nboard\n  .##\n   ##").clues
+    == [Placed { name: "a", squares: drawn("/.##") }]
+}
+
+test "a bad clue is reported with its heading's line" {
+  start = "board\n ###\n ##\npiece a\n##\npiece b x2\n##\nclue a\n ##\n"
+  expect parse(start + each("clue", "clue b x2")) fails :on_line(10, :bad_clue)
+  expect parse(start + "clue b\n ..") fails :on_line(10, :no_squares)
+  expect parse(start + each("clue b\n.\n##", "clue b\n  .\n  ##", "clue z\n#")) fails :on_line(
+    10,
+    :wrong_indent,
+  )
+  expect parse(start + "clue B\n .\n ##") fails :on_line(10, :unknown_piece)
+  expect parse(start + "clue a\n .\n ##") fails :on_line(10, :no_copy_left)
+  expect parse(start + "clue b\n ..#\n .#") fails :on_line(10, :wrong_shape)
+  expect parse(start + "clue b\n .\n .##") fails :on_line(10, :off_board)
+  expect parse(start + "clue b\n .##\nclue b\n#") fails :on_line(10, :overlap)
+}
+
 const blank_lines: List<Text> = ["", "  ", "\t"]
 const comments: List<Text> = ["//", "// a note", "  // piece Z", "\t// board", "// ##", "//."]
 

@@ -2,17 +2,17 @@
 import bitset { BitSet }
 import unicode
 import ./coloring
-import ./geometry { Square }
 import ./picture
 import ./puzzle { Puzzle }
 import ./solver { Answer, Findings, Reason, Verdict }
+import ./geometry
 
 pub fn describe(puzzle: Puzzle, answer: Answer) -> Text {
   var sections: List<Text> = [summary(puzzle)]
-  if answer is :searched(findings) { sections.append(solutions(puzzle.board, findings)) }
-  sections.push("{verdict_word(answer.verdict())}: {explanation(answer)}\n")
+  if answer is :searched(findings) { sections.append(solutions(puzzle, findings)) }
+  sections.push("{verdict_word(answer.verdict())}: {explanation(puzzle, answer)}\n")
   if answer is :searched(findings) and findings.total > 0 {
-    sections.push(common_placements(puzzle.board, findings))
+    sections.push(common_placements(puzzle, findings))
   }
 
   sections.join("\n")
@@ -26,19 +26,19 @@ fn summary(puzzle: Puzzle) -> Text {
     rows.push([piece.name, "{piece.count}", "{piece.squares.size}", "{orientations}"])
   }
 
-  "The board has {squares(puzzle.board.size)}.\n\n"
+  covered = puzzle.clues.sum(clue => clue.squares.size)
+  under_clues = if covered == 0 { "" } else { ", with {covered.with_commas()} under clues" }
+  "The board has {squares(puzzle.board.size)}{under_clues}.\n\n"
     + unicode.format_table(rows, [:left, :right, :right, :right])
 }
 
-fn solutions(board: [Square], findings: Findings) -> List<Text> {
+fn solutions(puzzle: Puzzle, findings: Findings) -> List<Text> {
   var sections = List<Text>()
   common = BitSet.of(findings.common)
   for at, laid in findings.examples {
     // Common placements come first, so that they get the same names in every picture.
     ordered = laid.sorted_by(index => (not common.has(index), index))
-    sections.push(
-      "Solution {at + 1}:\n{picture.draw(board, findings.problem.placed(ordered, board))}"
-    )
+    sections.push("Solution {at + 1}:\n{picture_of(puzzle, findings, ordered)}")
   }
 
   if 0 < findings.examples.size < findings.distinct {
@@ -48,6 +48,11 @@ fn solutions(board: [Square], findings: Findings) -> List<Text> {
   sections
 }
 
+// Draws the clues, and these placements.
+fn picture_of(puzzle: Puzzle, findings: Findings, laid: [Size]) -> Text {
+  picture.draw(puzzle.board, puzzle.clues + findings.problem.placed(laid, findings.rest.board))
+}
+
 table verdict_word(verdict: Verdict) -> Str {
   :impossible => "Impossible"
   :unique     => "Unique"
@@ -55,26 +60,36 @@ table verdict_word(verdict: Verdict) -> Str {
   :incomplete => "Incomplete"
 }
 
-fn explanation(answer: Answer) -> Text {
+fn explanation(puzzle: Puzzle, answer: Answer) -> Text {
   match answer {
-    :ruled_out(reason) => reason_text(reason)
+    :ruled_out(reason) => reason_text(reason, Terms.of(puzzle))
     :searched(findings) if findings.progress.is_finished => finished_search(findings)
     :searched(findings) => stopped_search(findings)
   }
 }
 
-fn reason_text(reason: Reason) -> Text {
+// What a reason calls the squares and the pieces that it was tried on.
+table Terms   | board: Str         | squares: Str          | no_piece: Str {
+  whole       | "the board"        | "the board's squares" | "no piece"
+  after_clues | "the open squares" | "the open squares"    | "no remaining piece"
+}
+
+fn Terms.of(puzzle: Puzzle) -> Terms {
+  if puzzle.clues.is_empty() { :whole } else { :after_clues }
+}
+
+fn reason_text(reason: Reason, terms: Terms) -> Text {
   match reason {
     :area(mismatch) =>
       "the board has {squares(mismatch.board)}, but the pieces have {mismatch.pieces}."
-    :coloring(mismatch) => coloring_text(mismatch)
-    :unplaceable_piece(name) => "piece {name} doesn't fit anywhere on the board."
-    :unreachable_square(square) =>
-      "no piece can cover the square in row {square.row + 1}, column {square.column + 1}."
+    :coloring(mismatch) => coloring_text(mismatch, terms)
+    :unplaceable_piece(name) => "piece {name} doesn't fit anywhere on {terms.board}."
+    :unreachable_square(square) => "{terms.no_piece} can cover the square in row {square.row + 1}, "
+      + "column {square.column + 1}."
   }
 }
 
-fn coloring_text(mismatch: coloring.Mismatch) -> Text {
+fn coloring_text(mismatch: coloring.Mismatch, terms: Terms) -> Text {
   var bounds = List<Text>()
   if mismatch.coverable.last_where(total => total < mismatch.dark) is some(total) {
     bounds.push("at most {total}")
@@ -84,7 +99,7 @@ fn coloring_text(mismatch: coloring.Mismatch) -> Text {
     bounds.push("at least {total}")
   }
 
-  "colored like a checkerboard, the board's squares are {mismatch.dark} dark and "
+  "colored like a checkerboard, {terms.squares} are {mismatch.dark} dark and "
     + "{mismatch.light} light.\nHowever the pieces lie, the dark squares under them come to "
     + "{bounds.join(" or ")}."
 }
@@ -111,9 +126,9 @@ fn stopped_search(findings: Findings) -> Text {
   "the search stopped at its limit of {steps(findings)}. To go further, raise --steps.\n{found}"
 }
 
-fn common_placements(board: [Square], findings: Findings) -> Text {
+fn common_placements(puzzle: Puzzle, findings: Findings) -> Text {
   // More solutions could only take common placements away, so this holds for a stopped search too.
-  if findings.common.is_empty() {
+  if puzzle.clues.is_empty() and findings.common.is_empty() {
     return "No placement is common to all solutions, counting turned and flipped ones.\n"
   }
 
@@ -123,7 +138,7 @@ fn common_placements(board: [Square], findings: Findings) -> Text {
     "Placements common to the solutions found so far (incomplete):"
   }
 
-  "{heading}\n{picture.draw(board, findings.problem.placed(findings.common, board))}"
+  "{heading}\n{picture_of(puzzle, findings, findings.common)}"
 }
 
 fn squares(count: Int) -> Text { count.with_noun("square", "squares") }
