@@ -2,6 +2,7 @@
 import random
 import server/scenarios { CommandResult, run_command }
 import ./output
+import ./puzzle { Puzzle }
 import ./samples
 
 const three_dominoes = "board\n###\n###\n\npiece D x3\n##\n"
@@ -293,9 +294,14 @@ test "a clue that overlaps an earlier one is bad input" with scenarios {
   })
 }
 
+fn random_puzzle(has_clues: Bool, edit rng: random.Rng) -> Puzzle {
+  sample = samples.any_puzzle(edit rng)
+  if has_clues { samples.with_clues(sample, edit rng) } else { sample }
+}
+
 // Runs the command on a random puzzle, and returns what it printed.
-fn expect_model_output(edit rng: random.Rng) -> Text {
-  sample = samples.with_borders(samples.any_puzzle(edit rng), edit rng)
+fn expect_model_output(has_clues: Bool, edit rng: random.Rng) -> Text {
+  sample = samples.with_borders(random_puzzle(has_clues, edit rng), edit rng)
   steps = if rng.chance(0.3) { rng.below(30) } else { 1_000_000 }
   show = [0, 1, 3, 20][rng.below(4)]
   run = run_command("--steps {steps} --show {show}", input: samples.text_of(sample, edit rng))
@@ -308,7 +314,7 @@ test "all that's printed agrees with a plain model, for every kind of answer" wi
   set_time_limit(120s)
   with_tool(() => {
     var rng = random.new(3), outputs = List<Text>()
-    for _ in 0..600 { outputs.push(expect_model_output(edit rng)) }
+    for _ in 0..600 { outputs.push(expect_model_output(false, edit rng)) }
 
     for phrase in [
       "but the pieces have",
@@ -331,24 +337,48 @@ test "all that's printed agrees with a plain model, for every kind of answer" wi
   })
 }
 
+test "with clues, all that's printed agrees with a plain model" with scenarios {
+  set_time_limit(120s)
+  with_tool(() => {
+    var rng = random.new(5), outputs = List<Text>()
+    for _ in 0..600 { outputs.push(expect_model_output(true, edit rng)) }
+
+    for phrase in [
+      "but the pieces have",
+      "the open squares are",
+      "anywhere on the open squares",
+      "no remaining piece",
+      "no arrangement",
+      "Unique:",
+      "Solved:",
+      "finished in 0 steps",
+      "It found no solution",
+      "found so far",
+    ] {
+      expect outputs.count(stdout => stdout.contains("under clues") and stdout.contains(phrase))
+        >= 3
+    }
+  })
+}
+
 test "all that's printed agrees with a plain model, on new puzzles" (seed: u64) with scenarios {
   set_time_limit(120s)
   with_tool(() => {
     var rng = random.new(seed)
-    _ = expect_model_output(edit rng)
+    _ = expect_model_output(each(false, true), edit rng)
   })
 }
 
 // Drops the end of a reason whose numbers follow the drawing. The model checks those.
 fn without_numbering(stdout: Str) -> Text {
-  stdout.cut_text("the square in row").0.cut_text("the board's squares are").0
+  stdout.cut_text("the square in row").0.cut_text("squares are").0
 }
 
 test "a border of gaps changes nothing but a reason's numbering" (seed: u64) with scenarios {
   set_time_limit(120s)
   with_tool(() => {
     var rng = random.new(seed)
-    sample = samples.any_puzzle(edit rng)
+    sample = random_puzzle(each(false, true), edit rng)
     options = "--steps {if rng.chance(0.3) { rng.below(30) } else { 1_000_000 }}"
     plain = run_command(options, input: samples.text_of(sample, edit rng))
     bordered_sample = samples.with_borders(sample, edit rng)

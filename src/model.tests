@@ -9,8 +9,20 @@ pub type Tiling = List<Region>  // So are these.
 
 pub fn cells(squares: [Square]) -> List<Cell> { squares.map(square => (square.row, square.column)) }
 
-pub fn without_border(squares: [Square]) -> List<Square> {
-  tidied([cells(squares)])[0].map(((row, column)) => Square { row, column })
+// Slides the board and its clues.
+pub fn slid(take puzzle: Puzzle, rows: Int, columns: Int) -> Puzzle {
+  for edit square in puzzle.board { square = square.shifted(rows, columns) }
+  for edit clue in puzzle.clues {
+    for edit square in clue.squares { square = square.shifted(rows, columns) }
+  }
+
+  puzzle
+}
+
+pub fn without_border(puzzle: Puzzle) -> Puzzle {
+  top = puzzle.board.map(square => square.row).min() else 0
+  left = puzzle.board.map(square => square.column).min() else 0
+  slid(puzzle, -top, -left)
 }
 
 pub fn are_neighbors(a: Cell, b: Cell) -> Bool { (a.0 - b.0).abs() + (a.1 - b.1).abs() == 1 }
@@ -168,33 +180,41 @@ pub fn simple_reason(puzzle: Puzzle) -> Text? {
     return "the board has {board.size.with_noun("square", "squares")}, but the pieces have {area}."
   }
 
-  if coloring_reason(puzzle) is some(reason) { return reason }
+  under_clues = clue_regions(puzzle).flatten()
+  open = board.filter(cell => not under_clues.has(cell))
+  if coloring_reason(puzzle, open) is some(reason) { return reason }
+
+  (where_to, remaining) = if puzzle.clues.is_empty() {
+    ("the board", "")
+  } else {
+    ("the open squares", "remaining ")
+  }
 
   var reached = Set<Cell>()
-  for piece in puzzle.pieces {
-    regions = regions_for(cells(piece.squares), Set.of(board))
+  for piece in puzzle.pieces.filter(piece => copies_left(puzzle, piece) > 0) {
+    regions = regions_for(cells(piece.squares), Set.of(open))
     if regions.is_empty() {
-      return "piece {piece.name} doesn't fit anywhere on the board."
+      return "piece {piece.name} doesn't fit anywhere on {where_to}."
     }
 
     for region in regions { reached.extend(region) }
   }
 
-  (row, column) = try board.first_where(cell => not reached.has(cell))
-  "no piece can cover the square in row {row + 1}, column {column + 1}."
+  (row, column) = try open.first_where(cell => not reached.has(cell))
+  "no {remaining}piece can cover the square in row {row + 1}, column {column + 1}."
 }
 
-fn coloring_reason(puzzle: Puzzle) -> Text? {
+fn coloring_reason(puzzle: Puzzle, open: Region) -> Text? {
   var totals = Set.of([0])
   for piece in puzzle.pieces {
     on_dark = dark_cells(cells(piece.squares))
     on_light = piece.squares.size - on_dark
-    for _ in 0..piece.count {
+    for _ in 0..copies_left(puzzle, piece) {
       totals = Set.of(totals.map(total => total + on_dark) + totals.map(total => total + on_light))
     }
   }
 
-  dark = dark_cells(cells(puzzle.board))
+  dark = dark_cells(open)
   if totals.has(dark) { return none }
 
   var bounds = List<Text>()
@@ -206,7 +226,8 @@ fn coloring_reason(puzzle: Puzzle) -> Text? {
     bounds.push("at least {least}")
   }
 
-  "colored like a checkerboard, the board's squares are {dark} dark and {puzzle.board.size - dark} "
+  which = if puzzle.clues.is_empty() { "board's" } else { "open" }
+  "colored like a checkerboard, the {which} squares are {dark} dark and {open.size - dark} "
     + "light.\nHowever the pieces lie, the dark squares under them come to {bounds.join(" or ")}."
 }
 

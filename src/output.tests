@@ -9,7 +9,7 @@ type Output { puzzle: Puzzle, sections: Deque<Text> }
 // Expects the whole of `stdout`, and returns the exit code that goes with it.
 pub fn expect_report(as_drawn: Puzzle, stdout: Str, steps: Int, show: Int) -> Int {
   // Only a reason counts a border of gaps.
-  puzzle = Puzzle { ..as_drawn, board: model.without_border(as_drawn.board) }
+  puzzle = model.without_border(as_drawn)
   var output = Output { puzzle, sections: sections_of(stdout) }
   output.expect_summary()
   tilings = model.tilings_in_order(puzzle)
@@ -57,7 +57,9 @@ fn sections_of(stdout: Str) -> Deque<Text> {
 fn Output.next(edit self) -> Text { @sections.pop_front() else panic("the output ends too soon") }
 
 fn Output.expect_summary(edit self) {
-  expect @next() == "The board has {@puzzle.board.size.with_noun("square", "squares")}."
+  covered = model.clue_regions(@puzzle).flatten().size
+  ending = if @puzzle.clues.is_empty() { "." } else { ", with {covered} under clues." }
+  expect @next() == "The board has {@puzzle.board.size.with_noun("square", "squares")}{ending}"
 
   rows = @puzzle.pieces.map(piece => {
     orientations = Set.of(model.views([model.cells(piece.squares)])).size
@@ -88,6 +90,7 @@ fn Output.read_solutions(edit self, tilings: [Tiling]) -> List<List<Patch>> {
 }
 
 // Returns the named patches. With the dots they make up the board, and each has its piece's shape.
+// The clues are among them, with their own names.
 fn Output.picture_in(self, section: Str, heading: Str) -> List<Patch> {
   (first_line, picture) = section.cut('\n')
   expect first_line == heading
@@ -102,6 +105,10 @@ fn Output.picture_in(self, section: Str, heading: Str) -> List<Patch> {
       @puzzle.pieces.first_where(piece => piece.name == patch.label) else panic("no such piece")
     expect model.shape_of(patch.region) == model.shape_of(model.cells(piece.squares))
     expect named.count(other => other.label == piece.name) <= piece.count
+  }
+
+  for clue in @puzzle.clues {
+    expect named.has(Patch { label: clue.name, region: model.cells(clue.squares) })
   }
 
   named
@@ -121,7 +128,12 @@ fn expect_finished(verdict: Str, puzzle: Puzzle, tilings: [Tiling], step_limit: 
 
   steps = numbers_in(verdict).last() else panic("there's no number of steps")
   expect verdict == "{answer}\nThe search finished in {steps.with_noun("step", "steps")}."
-  expect tilings.size <= steps <= step_limit
+  if model.clue_regions(puzzle).flatten().size == puzzle.board.size {
+    expect steps == 0
+  } else {
+    expect tilings.size <= steps <= step_limit
+  }
+
   (distinct, tilings.size)
 }
 

@@ -82,7 +82,9 @@ const comments: List<Text> = ["//", "// a note", "  // piece Z", "\t// board", "
 
 // A random puzzle's headings and rows, with nothing between them.
 fn sample_lines(edit rng: random.Rng) -> List<Text> {
-  text = samples.text_of(samples.with_borders(samples.small_puzzle(edit rng), edit rng), edit rng)
+  var sample = samples.small_puzzle(edit rng)
+  if rng.chance(0.5) { sample = samples.with_clues(sample, edit rng) }
+  text = samples.text_of(samples.with_borders(sample, edit rng), edit rng)
   text.lines().filter(line => not line.is_blank()).map(line => "{line}")
 }
 

@@ -109,9 +109,10 @@ pub fn with_clues(take puzzle: Puzzle, edit rng: random.Rng) -> Puzzle {
   puzzle
 }
 
-// Leaves up to two rows of gaps above each drawing, and up to two columns to its left.
+// Leaves up to two rows of gaps above each drawing, and up to two columns to its left. The
+// clues get the board's border.
 pub fn with_borders(take puzzle: Puzzle, edit rng: random.Rng) -> Puzzle {
-  add_border(edit puzzle.board, edit rng)
+  puzzle = model.slid(puzzle, rng.below(3), rng.below(3))
   for edit piece in puzzle.pieces { add_border(edit piece.squares, edit rng) }
   puzzle
 }
@@ -121,24 +122,34 @@ fn add_border(edit squares: [Square], edit rng: random.Rng) {
   for edit square in squares { square = square.shifted(rows, columns) }
 }
 
-// Writes a puzzle as a person would, with the board among the pieces and each drawing indented.
+// Writes a puzzle as a person would, with the board and the clues among the pieces and each drawing
+// indented.
 pub fn text_of(puzzle: Puzzle, edit rng: random.Rng) -> Text {
   var sections = List<Text>()
   for piece in puzzle.pieces {
     count = if piece.count == 1 and rng.chance(0.5) { "" } else { " x{piece.count}" }
-    sections.push("piece {piece.name}{count}\n{drawing_of(piece.squares, edit rng)}")
+    sections.push("piece {piece.name}{count}\n{drawing_of(piece.squares, rng.below(3), edit rng)}")
   }
 
-  sections.insert(rng.below(sections.size + 1), "board\n{drawing_of(puzzle.board, edit rng)}")
+  indent = rng.below(3)
+  for clue in puzzle.clues {
+    drawing = drawing_of(clue.squares, indent, edit rng)
+    sections.insert(rng.below(sections.size + 1), "clue {clue.name}\n{drawing}")
+  }
+
+  sections.insert(
+    rng.below(sections.size + 1),
+    "board\n{drawing_of(puzzle.board, indent, edit rng)}",
+  )
   sections.join(if rng.chance(0.5) { "\n" } else { "" })
 }
 
 // Draws from row 0 and column 0, and may go on past the squares. A gap is a dot or a space, but
 // there's a # or a dot in every row, and in column 0.
-fn drawing_of(squares: [Square], edit rng: random.Rng) -> Text {
+fn drawing_of(squares: [Square], indent: Int, edit rng: random.Rng) -> Text {
   rows = (squares.map(square => square.row + 1).max() else 1) + rng.below(2)
   columns = (squares.map(square => square.column + 1).max() else 1) + rng.below(2)
-  (indent, leftmost_row) = (rng.below(3), rng.below(rows))
+  leftmost_row = rng.below(rows)
   dot_chance = [0.0, 0.5, 1.0][rng.below(3)]
 
   var drawing = ""
