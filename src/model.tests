@@ -172,6 +172,44 @@ pub fn common_regions(tilings: [Tiling]) -> List<Region> {
   first.filter(region => tilings.all(tiling => tiling.has(region)))
 }
 
+// The added clues are sorted, and the solution has the puzzle's own clues too.
+pub data Card { added: List<Region>, solution: Tiling }
+
+// All of a puzzle's cards in order, given all its tilings.
+pub fn cards(puzzle: Puzzle, tilings: [Tiling]) -> List<Card> {
+  var found = List<Card>(), singled_out = Set<Tiling>(), size = 0
+  while singled_out.size < tilings.size {
+    var solutions_with = Map<List<Region>, List<Size>>()
+    for at, tiling in tilings {
+      open = tiling.filter(region => not clue_regions(puzzle).has(region))
+      for added in subsets_of(open, size) { solutions_with.get_or_insert(added, []).push(at) }
+    }
+
+    for added, solutions in solutions_with {
+      [only] = solutions else continue
+      found.push(Card { added, solution: tilings[only] })
+      singled_out.add(tilings[only])
+    }
+
+    size += 1
+  }
+
+  likenesses = Map.of(tilings, tiling => (tiling, likeness(tiling, puzzle)))
+  var seen = Set<Tiling>(), kept = List<Card>()
+  for card in found.sorted_by(card => (card.added.size, card.added[..])) {
+    if seen.add(likenesses[card.solution]) { kept.push(card) }
+  }
+
+  kept
+}
+
+fn subsets_of(regions: [Region], size: Int) -> List<List<Region>> {
+  if size == 0 { return [[]] }
+  first = regions.first() else return []
+  subsets_of(regions[1..], size - 1).map(others => [first] + others)
+    + subsets_of(regions[1..], size)
+}
+
 // The first simple argument that rules a puzzle out, in the words that the command uses.
 pub fn simple_reason(puzzle: Puzzle) -> Text? {
   board = cells(puzzle.board)

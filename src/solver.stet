@@ -1,5 +1,6 @@
 // Tries the simple arguments, and then the search, and decides what may be said of the puzzle.
 import ./area
+import ./cards { Deck }
 import ./clues
 import ./coloring
 import ./common { Common }
@@ -8,6 +9,7 @@ import ./cuts { Cut, are_alike, count_distinct, times_among }
 import ./geometry { Square }
 import ./puzzle { Puzzle }
 import ./regions { Region, region_of }
+import ./roster { Roster }
 import ./search { Progress, Search, StepLimit }
 import ./symmetry { Symmetries }
 import ./tally { Tally, are_examples }
@@ -38,6 +40,7 @@ pub data Findings {
   distinct: Int,               // This doesn't. It's a lower bound if the search didn't finish.
   examples: List<List<Size>>,  // Some distinct solutions.
   common: List<Size>,
+  deck: Deck,  // This is complete and empty if no cards were asked for.
 }
 
 // `found` has only tilings and has none twice. If the search finished, it has them all.
@@ -88,7 +91,12 @@ pub fn Answer.verdict(self) -> Verdict {
   }
 }
 
-pub fn solve(puzzle: Puzzle, step_limit: StepLimit, max_examples: Int) -> Answer {
+pub fn solve(
+  puzzle: Puzzle,
+  step_limit: StepLimit,
+  max_examples: Int,
+  max_cards: Int = 0,
+) -> Answer {
   proved require puzzle.is_well_drawn()
 
   // A puzzle that has a solution is never ruled out.
@@ -152,7 +160,7 @@ pub fn solve(puzzle: Puzzle, step_limit: StepLimit, max_examples: Int) -> Answer
     return :ruled_out(:unreachable_square(rest.board[square]))
   }
 
-  findings = search_for_solutions(puzzle, rest, problem, step_limit, max_examples)
+  findings = search_for_solutions(puzzle, rest, problem, step_limit, max_examples, max_cards)
   proof if findings.progress.is_finished { count_decides_verdict(findings.found, puzzle) }
   :searched(findings)
 }
@@ -163,6 +171,7 @@ fn search_for_solutions(
   take problem: Problem,
   step_limit: StepLimit,
   max_examples: Int,
+  max_cards: Int,
 ) -> Findings {
   proved require problem.models(rest)
   claim result.lists_tilings_of(puzzle) and result.has_common_placements(puzzle)
@@ -173,6 +182,7 @@ fn search_for_solutions(
 
   proof cover.model_is_well_formed(problem, rest)
   var tally = Tally(Symmetries.of(puzzle, rest, problem), max_examples), common = Common()
+  var roster = Roster(if max_cards > 0 { problem.placements.size } else { 0 })
   var searcher = Search(problem, step_limit)
   while searcher.find_next() {
     invariant searcher.problem() == problem and searcher.step_limit == step_limit
@@ -187,12 +197,19 @@ fn search_for_solutions(
     // allow(slow-guard): every solution is meant to be checked before it's counted.
     tally.add(problem, laid)
     common.add(laid)
+    if max_cards > 0 { roster.add(laid) }
   }
 
   proof {
     search_lists_tilings(searcher, rest)
     tally_has_each_once(tally, searcher.progress().is_finished)
     common_placements_are_shared_regions(problem, rest, common)
+  }
+
+  deck = if max_cards > 0 and searcher.progress().is_finished {
+    cards.choose(roster, problem, tally.symmetries, min(max_cards, tally.distinct()), step_limit)
+  } else {
+    Deck { is_complete: max_cards <= 0 }
   }
 
   Findings {
@@ -204,5 +221,6 @@ fn search_for_solutions(
     distinct: tally.distinct(),
     examples: tally.examples(),
     common: common.placements else [],
+    deck,
   }
 }
