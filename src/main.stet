@@ -1,4 +1,4 @@
-// squarefit [--steps N] [--show N] [FILE]
+// squarefit [--steps N] [--show N] [--cards N] [FILE]
 //
 // Reads a puzzle, and prints what can be said about its solutions.
 import cli
@@ -13,8 +13,9 @@ import ./solver { Verdict }
 // To fix a piece in place, draw its squares of the board below `clue NAME`.
 data Options {
   file: cli.FileOrDash?,          // the puzzle, if it isn't on standard input
-  steps: StepLimit = 10_000_000,  // give up after laying N pieces
+  steps: StepLimit = 10_000_000,  // give up after laying N pieces, or trying N sets of clues
   show: ShownCount = 3,           // print up to N different solutions
+  cards: ShownCount = 0,          // print up to N challenge cards
 }
 
 Options is cli.Cli { file as "FILE" }
@@ -45,9 +46,13 @@ fn main() -> u8 {
     })
   }
 
-  answer = solver.solve(parsed, options.steps, options.show)
+  answer = solver.solve(parsed, options.steps, options.show, options.cards)
   io.with_stdout(add => add("{report.describe(parsed, answer).trim_end()}\n")) catch e {
     return io.report(lost_output, "squarefit: the report couldn't be written: {e}")
+  }
+
+  if answer is :searched(findings) and not findings.deck.is_complete {
+    return exit_code(:incomplete)
   }
 
   exit_code(answer.verdict())

@@ -186,7 +186,9 @@ test "--show limits the pictures and not the count" with scenarios {
 
 test "a negative option is refused" with scenarios {
   with_tool(() => {
-    expect run_command(each("dominoes --steps -1", "dominoes --show -1")).exit_code == 2
+    expect run_command(
+      each("dominoes --steps -1", "dominoes --show -1", "dominoes --cards -1")
+    ).exit_code == 2
   })
 }
 
@@ -294,6 +296,165 @@ test "a clue that overlaps an earlier one is bad input" with scenarios {
   })
 }
 
+test "there are at most as many cards as solutions apart from symmetry" with scenarios {
+  input = "board\n###\n###\npiece D x3\n##\n"
+  stdout = """
+    The board has 6 squares.
+
+    piece  copies  squares  orientations
+    D           3        2             2
+
+    Solved: 2 solutions apart from turning or flipping the board, and 3 in all.
+    The search finished in 8 steps.
+
+    No placement is common to all solutions, counting turned and flipped ones.
+
+    Card 1 adds 1 clue:
+    ┌───────┬───┐
+    │ D   D │ . │
+    ├───────┘   │
+    │ .   .   . │
+    └───────────┘
+    clue D
+    ##
+
+    Its solution:
+    ┌───────┬───┐
+    │ D   D │ D │
+    ├───────┤   │
+    │ D   D │ D │
+    └───────┴───┘
+
+    Card 2 adds 1 clue:
+    ┌───┬───┬───┐
+    │ . │ D │ . │
+    │   │   │   │
+    │ . │ D │ . │
+    └───┴───┴───┘
+    clue D
+    .#
+    .#
+
+    Its solution:
+    ┌───┬───┬───┐
+    │ D │ D │ D │
+    │   │   │   │
+    │ D │ D │ D │
+    └───┴───┴───┘
+
+    """
+
+  with_tool(() => {
+    expect run_command("--show 0 --cards 5", input: input) == CommandResult { stdout }
+  })
+}
+
+test "a card adds no clues if mine leave one solution" with scenarios {
+  input = "board\n###\n###\npiece L x2\n##\n#.\nclue L\n.##\n..#\n"
+  stdout = """
+    The board has 6 squares, with 3 under clues.
+
+    piece  copies  squares  orientations
+    L           2        3             4
+
+    Solution 1:
+    ┌───┬───────┐
+    │ L │ L   L │
+    │   └───┐   │
+    │ L   L │ L │
+    └───────┴───┘
+
+    Unique: 1 solution apart from turning or flipping the board, and 1 in all.
+    The search finished in 1 step.
+
+    Placements common to all solutions:
+    ┌───┬───────┐
+    │ L │ L   L │
+    │   └───┐   │
+    │ L   L │ L │
+    └───────┴───┘
+
+    Card 1 adds 0 clues:
+    ┌───┬───────┐
+    │ . │ L   L │
+    │   └───┐   │
+    │ .   . │ L │
+    └───────┴───┘
+
+    Its solution:
+    ┌───┬───────┐
+    │ L │ L   L │
+    │   └───┐   │
+    │ L   L │ L │
+    └───────┴───┘
+
+    """
+
+  with_tool(() => {
+    expect run_command("--cards 2", input: input) == CommandResult { stdout }
+  })
+}
+
+test "cards need a finished search" with scenarios {
+  input = "board\n###\n###\npiece D x3\n##\n"
+  stdout = """
+    The board has 6 squares.
+
+    piece  copies  squares  orientations
+    D           3        2             2
+
+    Incomplete: the search stopped at its limit of 2 steps. To go further, raise --steps.
+    It found no solution, but there may be some.
+
+    The cards are incomplete. To go further, raise --steps.
+
+    """
+
+  with_tool(() => {
+    expect run_command("--steps 2 --cards 1", input: input)
+      == CommandResult { exit_code: 3, stdout }
+  })
+}
+
+test "a card's text has the board's indent and border, in reading order" with scenarios {
+  input = "board\n  .....\n  .####\n  .####\npiece A\n#\npiece B\n#\npiece C x3\n##\n"
+  ending = """
+    Card 2 adds 2 clues:
+    ┌───┬───────────┐
+    │ A │ .   .   . │
+    ├───┼───────┐   │
+    │ . │ C   C │ . │
+    └───┴───────┴───┘
+    clue A
+      ..
+      .#
+    clue C
+      ....
+      ....
+      ..##
+
+    Its solution:
+    ┌───┬───────┬───┐
+    │ A │ C   C │ C │
+    ├───┼───────┤   │
+    │ B │ C   C │ C │
+    └───┴───────┴───┘
+
+    """
+
+  with_tool(() => {
+    expect run_command("--cards 2", input: input).stdout.ends_with(ending)
+  })
+}
+
+test "an impossible puzzle says nothing of cards" with scenarios {
+  input = each("board\n##\npiece A\n#", "board\n###\n###\n###\npiece L x3\n##\n#")
+  with_tool(() => {
+    run = run_command("--cards 1", input: input)
+    expect run.exit_code == 1 and run == run_command("", input: input)
+  })
+}
+
 fn random_puzzle(has_clues: Bool, edit rng: random.Rng) -> Puzzle {
   sample = samples.any_puzzle(edit rng)
   if has_clues { samples.with_clues(sample, edit rng) } else { sample }
@@ -366,6 +527,63 @@ test "all that's printed agrees with a plain model, on new puzzles" (seed: u64) 
   with_tool(() => {
     var rng = random.new(seed)
     _ = expect_model_output(each(false, true), edit rng)
+  })
+}
+
+// Asks for a random puzzle's cards, and pastes each one into it. Returns what was printed.
+fn expect_model_cards(edit rng: random.Rng) -> Text {
+  var sample = samples.small_puzzle(edit rng)
+  if rng.chance(0.4) { sample = samples.with_clues(sample, edit rng) }
+  sample = samples.with_borders(sample, edit rng)
+  input = samples.text_of(sample, edit rng)
+  options = "--steps {if rng.chance(0.4) { rng.below(60) } else { 1_000_000 }}"
+  wanted = [1, 3, 10][rng.below(3)]
+
+  usual = run_command(options, input: input)
+  run = run_command("{options} --cards {wanted}", input: input)
+  added = run.stdout.strip_prefix(usual.stdout) else panic("the usual report has changed")
+  (cards, is_complete) = output.expect_cards(sample, added, wanted)
+  expect run.stderr == "" and run.exit_code == if is_complete { usual.exit_code } else { 3 }
+  if usual.exit_code == 3 { expect cards.is_empty() and not is_complete }
+  if options == "--steps 1000000" { expect is_complete }
+
+  for card in cards {
+    pasted = run_command("", input: input + card.to_paste)
+    expect pasted.stdout.contains("Solution 1:\n{card.solution}\n\nUnique: ")
+    expect pasted.stdout.contains(", and 1 in all.")
+  }
+
+  run.stdout
+}
+
+test "printed cards agree with a plain model, and each leaves its one solution" with scenarios {
+  set_time_limit(120s)
+  with_tool(() => {
+    var rng = random.new(7), outputs = List<Text>()
+    for _ in 0..600 { outputs.push(expect_model_cards(edit rng)) }
+
+    for phrase in [
+      "adds 0 clues",
+      "adds 1 clue:",
+      "adds 3 clues",
+      "Card 10",
+      "cards are incomplete",
+    ] {
+      expect outputs.count(stdout => stdout.contains(phrase)) >= 3
+    }
+
+    // The search finished, and then the tries ran out.
+    expect outputs.any(
+      stdout => stdout.contains("Card 1") and stdout.contains("cards are incomplete")
+    )
+  })
+}
+
+test "printed cards agree with a plain model, on new puzzles" (seed: u64) with scenarios {
+  set_time_limit(120s)
+  with_tool(() => {
+    var rng = random.new(seed)
+    _ = expect_model_cards(edit rng)
   })
 }
 

@@ -151,7 +151,7 @@ pub fn views(tiling: Tiling) -> List<Tiling> {
   seen
 }
 
-fn tidied(tiling: Tiling) -> Tiling {
+pub fn tidied(tiling: Tiling) -> Tiling {
   top = tiling.flatten().map(cell => cell.0).min() else 0
   left = tiling.flatten().map(cell => cell.1).min() else 0
   tiling.map(region => region.map(((row, column)) => (row - top, column - left)).sorted()).sorted()

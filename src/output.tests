@@ -1,7 +1,8 @@
 // Says what the command has to print for a puzzle, going by the model and not by the solver.
+import ./geometry { Square }
 import ./model { Region, Tiling }
 import ./printed { Patch }
-import ./puzzle { Puzzle }
+import ./puzzle { Placed, Puzzle }
 
 // What's left to read of the output.
 type Output { puzzle: Puzzle, sections: Deque<Text> }
@@ -180,6 +181,69 @@ fn Output.expect_common(edit self, tilings: [Tiling], solutions: [List<Patch>], 
 
   // Each has the same name in every picture.
   for solution in solutions { expect patches.all(patch => solution.has(patch)) }
+}
+
+// A card's text, and the picture of its solution.
+pub data PrintedCard { to_paste: Text, solution: Text }
+
+// Expects all that follows the usual report. Returns the cards, and whether they're complete.
+pub fn expect_cards(puzzle: Puzzle, text: Str, wanted: Int) -> (List<PrintedCard>, Bool) {
+  expected = model.cards(puzzle, model.tilings_in_order(puzzle)).first_items(wanted)
+  if text.is_empty() {
+    expect expected.is_empty()
+    return ([], true)
+  }
+
+  var sections = sections_of(text.strip_prefix("\n") else panic("there's no empty line"))
+  is_complete = sections.last() != "The cards are incomplete. To go further, raise --steps."
+  if not is_complete { _ = sections.pop_back() }
+  expect sections.size % 2 == 0 and is_complete == (0 < expected.size == sections.size / 2)
+
+  cards = List.filled_by(sections.size / 2, at => {
+    expect_card(puzzle, at + 1, expected[at], sections[2 * at], sections[2 * at + 1])
+  })
+
+  (cards, is_complete)
+}
+
+fn expect_card(
+  puzzle: Puzzle,
+  number: Int,
+  card: model.Card,
+  front: Str,
+  back: Str,
+) -> PrintedCard {
+  var pasted = copy puzzle, lines = List<Text>()
+  for region in card.added {
+    name = model.names_left(pasted, region)[0]
+    pasted.clues.push(Placed {
+      name,
+      squares: region.map(((row, column)) => Square { row, column }),
+    })
+
+    lines.append(["clue {name}"] + rows_of(region))
+  }
+
+  // Pasting the text will check its indent.
+  (picture, after) = front.cut_text("\nclue ")
+  to_paste = if after is some(text) { "clue {text}\n" } else { "" }
+  expect to_paste.lines().map(line => "{line.trim_start()}") == lines
+
+  // Both pictures have all the clues, by name.
+  output = Output { puzzle: model.without_border(pasted), sections: Deque() }
+  heading = "Card {number} adds {card.added.size.with_noun("clue", "clues")}:"
+  expect output.picture_in(picture, heading).size == pasted.clues.size
+  expect regions_of(output.picture_in(back, "Its solution:")) == model.tidied(card.solution)
+  PrintedCard { to_paste, solution: back.trim_prefix("Its solution:\n") }
+}
+
+fn rows_of(region: Region) -> List<Text> {
+  (rows, columns) = (region.map(cell => cell.0 + 1).max(), region.map(cell => cell.1 + 1).max())
+  List.filled_by(rows else 0, row => {
+    List
+      .filled_by(columns else 0, column => if region.has((row, column)) { "#" } else { "." })
+      .join("")
+  })
 }
 
 fn regions_of(patches: [Patch]) -> List<Region> { patches.map(patch => patch.region).sorted() }

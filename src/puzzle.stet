@@ -11,7 +11,12 @@ pub type Count = Int where it >= 1
 // One copy of a piece, lying on these board squares.
 pub data Placed { name: Text, squares: List<Square> }
 
-pub data Puzzle { board: List<Square>, pieces: List<Piece>, clues: List<Placed> = [] }
+pub data Puzzle {
+  board: List<Square>,
+  pieces: List<Piece>,
+  clues: List<Placed> = [],
+  indent: Size = 0,  // That of the board's drawing, which a clue's has to match.
+}
 
 pub spec fn Puzzle.is_well_drawn(self) -> Bool {
   is_drawing(@board) and every piece in @pieces { is_drawing(piece.squares) }
@@ -86,7 +91,7 @@ pub fn parse(text: Str) -> Puzzle {
 
   squares = board else fail ParseError.no_board
   if pieces.is_empty() { fail ParseError.no_pieces }
-  puzzle = Puzzle { board: squares, pieces, clues: drawn_clues.map(drawn => drawn.clue) }
+  puzzle = Puzzle { board: squares, pieces, clues: drawn_clues.map(drawn => drawn.clue), indent }
   var setup = Setup(puzzle)
   for drawn in drawn_clues {
     if drawn.indent != indent { fail ParseError.on_line(drawn.line_number, :wrong_indent) }
@@ -94,6 +99,22 @@ pub fn parse(text: Str) -> Puzzle {
   }
 
   puzzle
+}
+
+// Writes a clue so that it can be pasted into a puzzle whose board has this indent.
+pub fn clue_text(clue: Placed, indent: Size) -> Text {
+  (last, squares) = (geometry.far_corner(clue.squares), Set.of(clue.squares))
+  var text = "clue {clue.name}\n"
+  for row in 0..=last.row {
+    text.add(" ".repeat(indent))
+    for column in 0..=last.column {
+      text.push(if squares.has(Square { row, column }) { '#' } else { '.' })
+    }
+
+    text.push('\n')
+  }
+
+  text
 }
 
 fn split_sections(text: Str) -> List<Section> {

@@ -1,9 +1,10 @@
 // The words that the command prints.
 import bitset { BitSet }
 import unicode
+import ./cards { Card }
 import ./coloring
 import ./picture
-import ./puzzle { Puzzle }
+import ./puzzle { Puzzle, clue_text }
 import ./solver { Answer, Findings, Reason, Verdict }
 import ./geometry
 
@@ -15,6 +16,7 @@ pub fn describe(puzzle: Puzzle, answer: Answer) -> Text {
     sections.push(common_placements(puzzle, findings))
   }
 
+  if answer is :searched(findings) { sections.append(card_sections(puzzle, findings)) }
   sections.join("\n")
 }
 
@@ -139,6 +141,29 @@ fn common_placements(puzzle: Puzzle, findings: Findings) -> Text {
   }
 
   "{heading}\n{picture_of(puzzle, findings, findings.common)}"
+}
+
+fn card_sections(puzzle: Puzzle, findings: Findings) -> List<Text> {
+  var sections = List<Text>()
+  for at, card in findings.deck.cards {
+    sections.push("Card {at + 1} {card_text(puzzle, findings, card)}")
+  }
+
+  if not findings.deck.is_complete {
+    sections.push("The cards are incomplete. To go further, raise --steps.\n")
+  }
+
+  sections
+}
+
+fn card_text(puzzle: Puzzle, findings: Findings, card: Card) -> Text {
+  added = findings.problem.placed(card.clues, findings.rest.board)
+  to_paste = added.map(clue => clue_text(clue, puzzle.indent)).join("")
+
+  // The added clues come first, so that they keep their names.
+  solution = card.clues + card.solution.filter(index => not card.clues.has(index))
+  "adds {added.size.with_noun("clue", "clues")}:\n{picture_of(puzzle, findings, card.clues)}"
+    + "{to_paste}\nIts solution:\n{picture_of(puzzle, findings, solution)}"
 }
 
 fn squares(count: Int) -> Text { count.with_noun("square", "squares") }
