@@ -21,6 +21,7 @@ type Chooser {
   keys: Set<List<Size>> = Set(),  // Those of the cards' solutions.
   cards: List<Card> = [],
 }
+  claim @roster.holders.size == @symmetries.problem.placements.size
 
 // The roster has to have every solution, and at least `wanted` that differ beyond symmetry.
 pub fn choose(
@@ -30,6 +31,8 @@ pub fn choose(
   wanted: Int,
   try_limit: StepLimit,
 ) -> Deck {
+  proved require problem == symmetries.problem, roster.holders.size == problem.placements.size
+
   var chooser = Chooser {
     roster,
     symmetries,

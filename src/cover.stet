@@ -23,7 +23,7 @@ pub data Problem { square_count: Size, kinds: List<Kind>, placements: List<Place
 // board.
 pub spec fn Problem.models(self, puzzle: Puzzle) -> Bool {
   opaque
-  puzzle.is_well_drawn()
+  puzzle.is_searchable()
     and @square_count == puzzle.board.size
     and are_kinds_of(@kinds, puzzle.pieces)
     and (every placement in @placements {
@@ -100,7 +100,7 @@ spec fn kinds_shaped_like(region: Region, kinds: [Kind]) -> Int {
 
 // This takes memory for each copy of a piece, so compare the areas first.
 pub fn Problem.of(puzzle: Puzzle) -> Problem {
-  proved require puzzle.is_well_drawn()
+  proved require puzzle.is_searchable()
   claim result.models(puzzle)
 
   indexes = geometry.indexes(puzzle.board)

@@ -31,23 +31,30 @@ pub spec fn Cut.moved(self, pose: Pose) -> Cut {
   Cut { regions: @regions.map(region => region.moved(pose)) }
 }
 
-pub spec fn is_symmetry(pose: Pose, board: Region) -> Bool { board.moved(pose).is_same(board) }
+pub spec fn Cut.plus(self, other: Cut) -> Cut { Cut { regions: @regions + other.regions } }
+
+// What a turn or a flip has to leave looking the same.
+pub spec data Frame { board: Region, clues: Cut }
+
+pub spec fn is_symmetry(pose: Pose, frame: Frame) -> Bool {
+  frame.board.is_kept_by(pose) and frame.clues.moved(pose).is_same(frame.clues)
+}
 
 // Says whether turning or flipping the board makes one cut into the other.
-pub spec fn are_alike(a: Cut, b: Cut, board: Region) -> Bool {
+pub spec fn are_alike(a: Cut, b: Cut, frame: Frame) -> Bool {
   opaque
-  any pose: Pose { is_symmetry(pose, board) and a.moved(pose).is_same(b) }
+  any pose: Pose { is_symmetry(pose, frame) and a.moved(pose).is_same(b) }
 }
 
 // The count apart from symmetry, which leaves out each cut that's like an earlier one.
-pub spec fn count_distinct(cuts: [Cut], board: Region) -> Int {
+pub spec fn count_distinct(cuts: [Cut], frame: Frame) -> Int {
   claim min(cuts.size, 1) <= result <= cuts.size
 
   last = cuts.last() else return 0
   earlier = cuts[..cuts.size - 1]
-  count_distinct(earlier, board) + Int(not has_one_like(last, earlier, board))
+  count_distinct(earlier, frame) + Int(not has_one_like(last, earlier, frame))
 }
 
-pub spec fn has_one_like(cut: Cut, cuts: [Cut], board: Region) -> Bool {
-  any other in cuts { are_alike(other, cut, board) }
+pub spec fn has_one_like(cut: Cut, cuts: [Cut], frame: Frame) -> Bool {
+  any other in cuts { are_alike(other, cut, frame) }
 }

@@ -36,11 +36,15 @@ fn Square.turned(self, turn: Turn) -> Square {
 }
 
 pub fn Square.moved(self, move: Move) -> Square {
+  claim regions.spot_of(result) == regions.landing(self, move.pose())
+
   @turned(move.turn).shifted(move.rows, move.columns)
 }
 
 // The move that turns a drawing, and leaves its top and its left side where they were.
 pub fn move_in_place(squares: [Square], turn: Turn) -> Move {
+  claim result.pose() == region_of(squares).pose_in_place(turn)
+
   (from, to) = (corner(squares.map(square => square.turned(turn))), corner(squares))
   Move { turn, rows: to.row - from.row, columns: to.column - from.column }
 }

@@ -19,7 +19,12 @@ pub data Puzzle {
 }
 
 pub spec fn Puzzle.is_well_drawn(self) -> Bool {
-  is_drawing(@board) and every piece in @pieces { is_drawing(piece.squares) }
+  @board.size > 0 and @is_searchable() and every clue in @clues { is_drawing(clue.squares) }
+}
+
+// This allows a board with no squares, which is what some clues leave.
+pub spec fn Puzzle.is_searchable(self) -> Bool {
+  has_no_repeats(@board) and every piece in @pieces { is_drawing(piece.squares) }
 }
 
 pub spec fn is_drawing(squares: [Square]) -> Bool { squares.size > 0 and has_no_repeats(squares) }
@@ -65,6 +70,7 @@ pub fn parse(text: Str) -> Puzzle {
   for section in split_sections(text) {
     invariant if board is some(drawn) { is_drawing(drawn) }
     invariant every piece in pieces { is_drawing(piece.squares) }
+    invariant every drawn in drawn_clues { is_drawing(drawn.clue.squares) }
 
     at = section.line_number
     squares = drawn_squares(section.rows)

@@ -37,6 +37,8 @@ pub spec fn Region.moved(self, pose: Pose) -> Region {
 // The order of the spots doesn't matter.
 pub spec fn Region.is_same(self, other: Region) -> Bool { is_permutation(@spots, other.spots) }
 
+pub spec fn Region.is_kept_by(self, pose: Pose) -> Bool { @moved(pose).is_same(self) }
+
 pub spec fn Region.is_inside(self, other: Region) -> Bool {
   every spot in @spots { other.spots.has(spot) }
 }
@@ -70,6 +72,13 @@ pub spec fn Region.corner_pose(self, turn: Turn) -> Pose {
     rows: -least(spots.map(spot => spot.row)),
     columns: -least(spots.map(spot => spot.column)),
   }
+}
+
+// The pose that turns a region, and leaves its top and its left side where they were.
+pub spec fn Region.pose_in_place(self, turn: Turn) -> Pose {
+  claim result.turn == turn
+
+  @corner_pose(turn).then(@corner_pose(no_turn).undone())
 }
 
 spec fn least(numbers: [Int]) -> Int {

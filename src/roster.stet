@@ -12,10 +12,14 @@ pub type Roster {
 }
 
 pub fn Roster.new(placement_count: Size) -> Roster {
+  claim result.holders.size == placement_count
+
   Roster { holders: List.filled(placement_count, Marks(false)) }
 }
 
 pub fn Roster.add(edit self, laid: [Size]) {
+  claim @holders.size == old @holders.size
+
   if @count == 0 {
     for index in laid { @holders[index] = Marks(true) }
     @first = laid
@@ -30,6 +34,8 @@ pub fn Roster.add(edit self, laid: [Size]) {
 
 // Returns a solution's placements in rising order.
 pub fn Roster.solution(self, number: Size) -> List<Size> {
+  claim every index in result { index < @holders.size }
+
   var laid = List<Size>()
   for index, marks in @holders {
     if marks.has(number) { laid.push(index) }

@@ -55,7 +55,14 @@ pub type Search {
   claim are_candidates(@position.problem, @candidates)
   claim is_trail(@position.problem, @choices, @position.laid, @candidates)
   // Each solution has been found once, or else just one of the untried options leads to it.
-  claim is_each_accounted_for(@position.problem, @found, @choices, @position.laid, @candidates)
+  claim is_each_accounted_for(
+    @position.problem,
+    if @has_unreported_solution { @found + [@position.laid] } else { @found },
+    @choices,
+    @position.laid,
+    @candidates,
+  )
+  claim not (@has_unreported_solution and @choices.is_empty())
 
 pub spec fn Search.problem(self) -> Problem { @position.problem }
 
@@ -81,6 +88,7 @@ pub fn Search.new(problem: Problem, step_limit: StepLimit) -> Search {
   var candidates = List.filled_by(problem.placements.size, index => Size(index))
   proof all_placements_are_enough(problem, candidates)
   if position.is_full() {
+    proof empty_board_is_found_once(problem, candidates)
     return Search {
       position,
       candidates,

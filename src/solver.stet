@@ -14,8 +14,8 @@ import ./search { Progress, Search, StepLimit }
 import ./symmetry { Symmetries }
 import ./tally { Tally, are_examples }
 import ./tilings {
-  Layout, has_different_solutions, has_piece_that_fits_nowhere, has_solution,
-  has_square_out_of_reach, is_tiled_by, is_tiling,
+  frame_of, has_different_solutions, has_piece_that_fits_nowhere, has_solution,
+  has_square_out_of_reach, is_completed_by, is_remainder_of, is_tiled_by,
 }
 
 part proofs/solver
@@ -43,30 +43,31 @@ pub data Findings {
   deck: Deck,  // This is complete and empty if no cards were asked for.
 }
 
-// `found` has only tilings and has none twice. If the search finished, it has them all.
+// `found` has only ways to complete the clues, and has none twice. If the search finished, it has
+// them all.
 pub spec fn Findings.lists_tilings_of(self, puzzle: Puzzle) -> Bool {
   @total == @found.size and are_tilings(@found, puzzle, @progress.is_finished)
 }
 
 pub spec fn are_tilings(found: [Cut], puzzle: Puzzle, is_complete: Bool) -> Bool {
-  (every cut in found { is_tiled_by(puzzle, cut) }) and every cut: Cut {
-    if is_tiled_by(puzzle, cut) { Int(is_complete) <= times_among(cut, found) <= 1 }
+  (every cut in found { is_completed_by(puzzle, cut) }) and every cut: Cut {
+    if is_completed_by(puzzle, cut) { Int(is_complete) <= times_among(cut, found) <= 1 }
   }
 }
 
 // The count apart from symmetry is that of `found`, or a lower bound if the search didn't finish.
 pub spec fn Findings.has_distinct_count(self, puzzle: Puzzle) -> Bool {
-  exact = count_distinct(@found, region_of(puzzle.board))
+  exact = count_distinct(@found, frame_of(puzzle))
   if @progress.is_finished { @distinct == exact } else { min(exact, 1) <= @distinct <= exact }
 }
 
 pub spec fn Findings.has_examples(self, puzzle: Puzzle, limit: Int) -> Bool {
-  are_examples(@problem.cuts_by(@examples, puzzle.board), limit, @found, region_of(puzzle.board))
+  are_examples(@problem.cuts_by(@examples, @rest.board), limit, @found, frame_of(puzzle))
 }
 
 // The common placements are the regions that every tiling in `found` has.
-pub spec fn Findings.has_common_placements(self, puzzle: Puzzle) -> Bool {
-  is_shared_by(@problem.cut_by(@common, puzzle.board), @found)
+pub spec fn Findings.has_common_placements(self) -> Bool {
+  is_shared_by(@problem.cut_by(@common, @rest.board), @found)
 }
 
 pub spec fn is_shared_by(common: Cut, found: [Cut]) -> Bool {
@@ -100,17 +101,19 @@ pub fn solve(
   proved require puzzle.is_well_drawn()
 
   // A puzzle that has a solution is never ruled out.
-  claim every layout: Layout {
-    if is_tiling(puzzle, layout.poses) { result is not :ruled_out(_) }
-  }
+  claim if has_solution(puzzle) { result is not :ruled_out(_) }
 
-  // The piece or the square that a reason names really is at fault.
+  // The piece or the square that a reason names really is at fault, given the clues.
   claim if result is :ruled_out(:unplaceable_piece(name)) {
-    has_piece_that_fits_nowhere(puzzle, name)
+    any left: Puzzle {
+      is_remainder_of(left, puzzle) and has_piece_that_fits_nowhere(left, name)
+    }
   }
 
   claim if result is :ruled_out(:unreachable_square(square)) {
-    has_square_out_of_reach(puzzle, square)
+    any left: Puzzle {
+      is_remainder_of(left, puzzle) and has_square_out_of_reach(left, square)
+    }
   }
 
   // The verdict is true of the puzzle as it was drawn.
@@ -131,7 +134,7 @@ pub fn solve(
   claim if result is :searched(findings) {
     findings.has_distinct_count(puzzle)
       and findings.has_examples(puzzle, max_examples)
-      and findings.has_common_placements(puzzle)
+      and findings.has_common_placements()
   }
 
   // The search keeps to the limit, and only gives up once it has reached it.
@@ -147,6 +150,7 @@ pub fn solve(
   if area.mismatch(puzzle) is some(mismatch) { return :ruled_out(:area(mismatch)) }
 
   rest = clues.remainder(puzzle)
+  proof tilings.completions_tile_the_rest(puzzle, rest)
   if coloring.mismatch(rest) is some(mismatch) { return :ruled_out(:coloring(mismatch)) }
 
   problem = Problem.of(rest)
@@ -173,8 +177,8 @@ fn search_for_solutions(
   max_examples: Int,
   max_cards: Int,
 ) -> Findings {
-  proved require problem.models(rest)
-  claim result.lists_tilings_of(puzzle) and result.has_common_placements(puzzle)
+  proved require problem.models(rest), is_remainder_of(rest, puzzle), puzzle.board.size > 0
+  claim result.lists_tilings_of(puzzle) and result.has_common_placements()
   claim result.has_distinct_count(puzzle) and result.has_examples(puzzle, max_examples)
   claim result.progress.steps <= step_limit
     and (result.progress.is_finished or result.progress.steps == step_limit)
@@ -187,7 +191,7 @@ fn search_for_solutions(
   while searcher.find_next() {
     invariant searcher.problem() == problem and searcher.step_limit == step_limit
     invariant tally.symmetries.problem == problem and tally.symmetries.puzzle == rest
-    invariant tally.max_examples == max_examples
+    invariant tally.symmetries.frame == frame_of(puzzle) and tally.max_examples == max_examples
     invariant search.Position.lay.calls.size == searcher.steps
     invariant tally.solutions == searcher.found and common.solutions == searcher.found
     invariant every laid in searcher.found { problem.is_solved_by(laid) }
@@ -201,8 +205,8 @@ fn search_for_solutions(
   }
 
   proof {
-    search_lists_tilings(searcher, rest)
-    tally_has_each_once(tally, searcher.progress().is_finished)
+    search_lists_tilings(searcher, puzzle, rest)
+    tally_has_each_once(tally, puzzle, searcher.progress().is_finished)
     common_placements_are_shared_regions(problem, rest, common)
   }
 

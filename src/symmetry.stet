@@ -2,10 +2,11 @@
 // solutions.
 import bitset { BitSet }
 import ./cover { Problem }
-import ./cuts { Cut, are_alike, are_symmetries, is_symmetry, ways_between }
+import ./cuts { Cut, Frame, are_alike, are_symmetries, is_symmetry, ways_between }
 import ./geometry { Move, Square, Turn, all_turns, are_indexes }
 import ./puzzle { Placed, Puzzle }
 import ./regions { Pose, Region, no_turn, region_of }
+import ./tilings { cut_under, frame_of, is_remainder_of }
 
 part proofs/symmetry
 
@@ -15,33 +16,33 @@ pub type Symmetries {
   images: List<List<Size>>,
   pub readonly puzzle: ProofOnly<Puzzle>,
   pub readonly problem: ProofOnly<Problem>,
+  pub readonly frame: ProofOnly<Frame>,
   pub readonly poses: ProofOnly<List<Pose>>,
 }
   claim @problem.models(@puzzle)
-  claim are_symmetries(@poses, region_of(@puzzle.board))
+  claim are_symmetries(@poses, @frame)
   claim are_images(@images, @poses, @problem, @puzzle.board)
-
-pub spec fn Symmetries.board(self) -> Region { region_of(@puzzle.board) }
 
 pub spec fn Symmetries.cut_by(self, laid: [Size]) -> Cut { @problem.cut_by(laid, @puzzle.board) }
 
 // `problem` is that of `rest`, which is what the puzzle's clues leave.
 pub fn Symmetries.of(puzzle: Puzzle, rest: Puzzle, problem: Problem) -> Symmetries {
-  proved require problem.models(rest)
-  claim result.puzzle == rest and result.problem == problem
+  proved require problem.models(rest), is_remainder_of(rest, puzzle), puzzle.board.size > 0
+  claim result.puzzle == rest and result.problem == problem and result.frame == frame_of(puzzle)
 
   proof cover.model_is_well_formed(problem, rest)
   square_indexes = geometry.indexes(rest.board)
   placement_indexes = indexes_by_squares(problem)
 
-  spec board = region_of(puzzle.board)
+  spec frame = frame_of(puzzle)
   spec var poses = List<Pose>()
   var images = List<List<Size>>()
   for at, turn in all_turns {
-    invariant poses == symmetries_among(all_turns[..at], board)
+    invariant poses == symmetries_among(all_turns[..at], frame)
 
     // A move that keeps both the clues and the open squares keeps the whole board.
     move = geometry.move_in_place(puzzle.board, turn)
+    proof tilings.symmetry_keeps_the_rest(puzzle, rest, move.pose())
     if not keeps_clues(puzzle.clues, move) { continue }
     moved = moved_squares(rest.board, move, square_indexes) else continue
     images.push(
@@ -50,11 +51,12 @@ pub fn Symmetries.of(puzzle: Puzzle, rest: Puzzle, problem: Problem) -> Symmetri
     spec poses = poses + [move.pose()]
   }
 
-  proof all_symmetries_are_found(board)
+  proof all_symmetries_are_found(frame)
   Symmetries {
     images,
     puzzle: proof_only(rest),
     problem: proof_only(problem),
+    frame: proof_only(frame),
     poses: proof_only(poses),
   }
 }
@@ -69,16 +71,49 @@ fn indexes_by_squares(problem: Problem) -> Map<List<Size>, Size> {
 
 // Says whether the move takes every clue onto a clue, whatever their names.
 fn keeps_clues(clues: [Placed], move: Move) -> Bool {
-  before = clues.map(clue => clue.squares.sorted())
-  after = clues.map(clue => clue.squares.map(square => square.moved(move)).sorted())
-  after.sorted() == before.sorted()
+  claim result == cut_under(clues).moved(move.pose()).is_same(cut_under(clues))
+
+  var before = List<List<Square>>(), after = List<List<Square>>()
+  for at, clue in clues {
+    invariant are_drawings_of(before, cut_under(clues[..at]))
+    invariant are_drawings_of(after, cut_under(clues[..at]).moved(move.pose()))
+
+    before.push(in_reading_order(clue.squares))
+    moved = clue.squares.map(square => square.moved(move))
+    prove region_of(moved) == region_of(clue.squares).moved(move.pose())
+    after.push(in_reading_order(moved))
+  }
+
+  proof same_drawings_are_same_cut(
+    after,
+    cut_under(clues).moved(move.pose()),
+    before,
+    cut_under(clues),
+  )
+  have_same_items(after, before)
+}
+
+fn have_same_items(a: [List<Square>], b: [List<Square>]) -> Bool {
+  claim result == is_permutation(a, b)
+
+  (first, second) = (a.sorted(), b.sorted())
+  proof if is_permutation(a, b) { drawings_have_one_order(first, second) }
+  first == second
+}
+
+fn in_reading_order(squares: [Square]) -> List<Square> {
+  claim is_drawing_of(result, region_of(squares))
+
+  in_order = squares.sorted()
+  proof geometry.same_squares_are_same_region(in_order, squares)
+  in_order
 }
 
 // Returns the square that each square becomes, or none if the move changes the board's outline.
 fn moved_squares(board: [Square], move: Move, square_indexes: Map<Square, Size>) -> List<Size>? {
   spec pose = move.pose()
   proved require lists.has_no_repeats(board), are_indexes(square_indexes, board)
-  claim (result is not none) == is_symmetry(pose, region_of(board))
+  claim (result is not none) == region_of(board).is_kept_by(pose)
   claim if result is some(moved) { are_moved_squares(moved, board, pose) }
 
   var moved = List<Size>()
@@ -86,6 +121,7 @@ fn moved_squares(board: [Square], move: Move, square_indexes: Map<Square, Size>)
     invariant moved.size == at
       and every done, index in moved { is_moved_square(done, index, board, pose) }
 
+    proof missing_square_is_no_symmetry(board, pose, at)
     moved.push(try square_indexes.get(square.moved(move)))
   }
 
@@ -164,5 +200,5 @@ pub spec fn Symmetries.is_key_of(self, key: List<Size>, cut: Cut) -> Bool {
 spec fn Symmetries.is_view_of(self, view: [Size], cut: Cut) -> Bool {
   @problem.has_placements(view)
     and view.sorted((a, b) => a < b)
-    and are_alike(cut, @cut_by(view), @board())
+    and are_alike(cut, @cut_by(view), @frame)
 }

@@ -1,7 +1,6 @@
 // Sums up solutions as they're found. There can be millions, so only a few are kept.
 import ./cover { Problem }
-import ./cuts { Cut, are_alike, count_distinct, has_forms_of, weight_of }
-import ./regions { Region }
+import ./cuts { Cut, Frame, are_alike, count_distinct, has_forms_of, weight_of }
 import ./symmetry { Symmetries }
 
 part proofs/tally
@@ -71,7 +70,7 @@ pub fn Tally.add(edit self, problem: Problem, laid: [Size]) {
 // The number of solutions that differ beyond turning or flipping the board. It's exact once every
 // solution has been added, and until then it's a lower bound.
 pub fn Tally.distinct(self) -> Int {
-  spec exact = count_distinct(@cuts(), @symmetries.board())
+  spec exact = count_distinct(@cuts(), @symmetries.frame)
   claim if @has_each_once(true) { result == exact }
   claim if @has_each_once(false) { min(exact, 1) <= result <= exact }
 
@@ -81,19 +80,19 @@ pub fn Tally.distinct(self) -> Int {
 
 // The first solutions that were added, leaving out any that's an earlier one turned or flipped.
 pub fn Tally.examples(self) -> List<List<Size>> {
-  claim are_examples(cuts_of(result, @symmetries), @max_examples, @cuts(), @symmetries.board())
+  claim are_examples(cuts_of(result, @symmetries), @max_examples, @cuts(), @symmetries.frame)
 
   proof keyed_examples_differ(self)
   @examples_by_key.values()
 }
 
 // Each is one of the cuts, no two are alike, and there are as many as there can be up to the limit.
-pub spec fn are_examples(examples: [Cut], limit: Int, cuts: [Cut], board: Region) -> Bool {
-  examples.size == min(max(limit, 0), count_distinct(cuts, board))
+pub spec fn are_examples(examples: [Cut], limit: Int, cuts: [Cut], frame: Frame) -> Bool {
+  examples.size == min(max(limit, 0), count_distinct(cuts, frame))
     and (every example in examples {
       any cut in cuts { cut.is_same(example) }
     })
     and every later in 0..examples.size {
-      every at in 0..later { not are_alike(examples[at], examples[later], board) }
+      every at in 0..later { not are_alike(examples[at], examples[later], frame) }
     }
 }

@@ -1,30 +1,64 @@
 // What it means to solve a puzzle, in terms of the drawings alone. Only claims use this module, and
 // it calls none of the solver's code.
-import ./cuts { Cut, are_alike }
+import ./cuts { Cut, Frame, are_alike }
 import ./geometry { Square, Turn }
-import ./puzzle { Piece, Puzzle }
+import ./puzzle { Piece, Placed, Puzzle }
 import ./regions { Pose, Spot, Region, landing, region_of, spot_of }
 
-part proofs/tilings
+part proofs/remainders, proofs/tilings
 
 pub spec data Layout { poses: List<List<Pose>> }
 
 pub spec fn has_solution(puzzle: Puzzle) -> Bool {
-  any cut: Cut { is_tiled_by(puzzle, cut) }
+  any cut: Cut { is_completed_by(puzzle, cut) }
 }
 
 // Says whether two solutions differ beyond turning or flipping the board.
 pub spec fn has_different_solutions(puzzle: Puzzle) -> Bool {
   any a: Cut {
     any b: Cut {
-      is_tiled_by(puzzle, a)
-        and is_tiled_by(puzzle, b)
-        and not are_alike(a, b, region_of(puzzle.board))
+      is_completed_by(puzzle, a)
+        and is_completed_by(puzzle, b)
+        and not are_alike(a, b, frame_of(puzzle))
     }
   }
 }
 
-// Says whether the pieces can be laid so that they solve the puzzle, and cut the board this way.
+pub spec fn frame_of(puzzle: Puzzle) -> Frame {
+  Frame { board: region_of(puzzle.board), clues: cut_under(puzzle.clues) }
+}
+
+pub spec fn cut_under(clues: [Placed]) -> Cut {
+  Cut { regions: clues.map(clue => region_of(clue.squares)) }
+}
+
+// Says whether a solution has every clue where it was drawn, and cuts the open squares this way.
+pub spec fn is_completed_by(puzzle: Puzzle, cut: Cut) -> Bool {
+  opaque
+  is_tiled_by(puzzle, cut_under(puzzle.clues).plus(cut))
+}
+
+// `rest` has just the squares that no clue covers, and just the copies that no clue uses.
+pub spec fn is_remainder_of(rest: Puzzle, puzzle: Puzzle) -> Bool {
+  opaque
+  clues = cut_under(puzzle.clues)
+  (every spot: Spot {
+    region_of(puzzle.board).spots.count_of(spot)
+      == clues.times_covering(spot) + region_of(rest.board).spots.count_of(spot)
+  })
+    and (every shape: Region {
+      copies_of(shape, puzzle.pieces)
+        == clues.count_shaped_like(shape) + copies_of(shape, rest.pieces)
+    })
+    and every piece in rest.pieces { is_from_bag(piece, puzzle.pieces) }
+}
+
+pub spec fn is_from_bag(piece: Piece, pieces: [Piece]) -> Bool {
+  any drawn in pieces { drawn.name == piece.name and drawn.squares == piece.squares }
+}
+
+// Says whether the pieces can be laid so that they fill the board, and cut it this way. This and
+// the terms below take no notice of clues.
 pub spec fn is_tiled_by(puzzle: Puzzle, cut: Cut) -> Bool {
   opaque
   any layout: Layout {

@@ -4,9 +4,9 @@ part of cuts
 
 import ../lists { has_all, has_no_repeats }
 
-pub spec fn are_symmetries(poses: [Pose], board: Region) -> Bool {
+pub spec fn are_symmetries(poses: [Pose], frame: Frame) -> Bool {
   opaque
-  has_no_repeats(poses) and every pose: Pose { poses.has(pose) == is_symmetry(pose, board) }
+  has_no_repeats(poses) and every pose: Pose { poses.has(pose) == is_symmetry(pose, frame) }
 }
 
 // How many of the poses take one cut to the other.
@@ -23,15 +23,15 @@ pub spec fn has_forms_of(cut: Cut, cuts: [Cut], poses: [Pose], is_complete: Bool
   every pose in poses { Int(is_complete) <= times_among(cut.moved(pose), cuts) <= 1 }
 }
 
-proof fn one_symmetry_reorders_the_rest(first: Pose, poses: [Pose], board: Region) {
-  require are_symmetries(poses, board), is_symmetry(first, board)
+proof fn one_symmetry_reorders_the_rest(first: Pose, poses: [Pose], frame: Frame) {
+  require are_symmetries(poses, frame), is_symmetry(first, frame)
   claim is_permutation(poses.map(next => first.then(next)), poses)
 
   chained = poses.map(next => first.then(next))
   prove every at, next in poses {
     poses.has(chained[at]) and first.undone().then(chained[at]) == next
   } by {
-    regions.landings_chain(board, first, board, next, board)
+    symmetries_chain(first, next, frame)
   }
 
   lists.no_repeats_by_position(poses)
@@ -39,13 +39,13 @@ proof fn one_symmetry_reorders_the_rest(first: Pose, poses: [Pose], board: Regio
 }
 
 // There are as many ways to get to a like cut as there are to keep it.
-proof fn ways_to_a_form(a: Cut, b: Cut, poses: [Pose], board: Region) {
-  require are_symmetries(poses, board)
+proof fn ways_to_a_form(a: Cut, b: Cut, poses: [Pose], frame: Frame) {
+  require are_symmetries(poses, frame)
   claim ways_between(a, b, poses)
-    == if are_alike(a, b, board) { ways_between(b, b, poses) } else { 0 }
+    == if are_alike(a, b, frame) { ways_between(b, b, poses) } else { 0 }
 
   if poses.first_where(pose => a.moved(pose).is_same(b)) is some(first) {
-    one_symmetry_reorders_the_rest(first, poses, board)
+    one_symmetry_reorders_the_rest(first, poses, frame)
     prove every next in poses {
       a.moved(first.then(next)).is_same(b) == b.moved(next).is_same(b)
     } by {
@@ -71,23 +71,23 @@ proof fn forms_add_up(cut: Cut, cuts: [Cut], poses: [Pose], is_complete: Bool) {
   )
 }
 
-spec fn weight_if_like(cut: Cut, chosen: [Cut], poses: [Pose], board: Region) -> Int {
-  if has_one_like(cut, chosen, board) { ways_between(cut, cut, poses) } else { 0 }
+spec fn weight_if_like(cut: Cut, chosen: [Cut], poses: [Pose], frame: Frame) -> Int {
+  if has_one_like(cut, chosen, frame) { ways_between(cut, cut, poses) } else { 0 }
 }
 
-proof fn choosing_one_more(cut: Cut, chosen: [Cut], last: Cut, poses: [Pose], board: Region) {
-  require are_symmetries(poses, board)
-  claim weight_if_like(cut, chosen + [last], poses, board)
-    == weight_if_like(cut, chosen, poses, board)
-      + if has_one_like(last, chosen, board) { 0 } else { ways_between(last, cut, poses) }
+proof fn choosing_one_more(cut: Cut, chosen: [Cut], last: Cut, poses: [Pose], frame: Frame) {
+  require are_symmetries(poses, frame)
+  claim weight_if_like(cut, chosen + [last], poses, frame)
+    == weight_if_like(cut, chosen, poses, frame)
+      + if has_one_like(last, chosen, frame) { 0 } else { ways_between(last, cut, poses) }
 
-  ways_to_a_form(last, cut, poses, board)
-  if are_alike(last, cut, board) {
-    likeness_is_mutual(last, cut, board)
+  ways_to_a_form(last, cut, poses, frame)
+  if are_alike(last, cut, frame) {
+    likeness_is_mutual(last, cut, frame)
     prove every other in chosen {
-      are_alike(other, last, board) == are_alike(other, cut, board)
+      are_alike(other, last, frame) == are_alike(other, cut, frame)
     } by {
-      if are_alike(other, last, board) { likeness_passes_on(other, last, cut, board) }
+      if are_alike(other, last, frame) { likeness_passes_on(other, last, cut, frame) }
     }
   }
 }
@@ -96,55 +96,58 @@ proof fn chosen_forms_add_up(
   chosen: [Cut],
   cuts: [Cut],
   poses: [Pose],
-  board: Region,
+  frame: Frame,
   is_complete: Bool,
 ) {
-  require are_symmetries(poses, board),
+  require are_symmetries(poses, frame),
     every cut in chosen { has_forms_of(cut, cuts, poses, is_complete) }
 
-  spec weight = cuts.sum(cut => weight_if_like(cut, chosen, poses, board))
-  spec expected = count_distinct(chosen, board) * poses.size
+  spec weight = cuts.sum(cut => weight_if_like(cut, chosen, poses, frame))
+  spec expected = count_distinct(chosen, frame) * poses.size
   claim if is_complete { weight == expected } else { weight <= expected }
 
   if chosen.last() is some(last) {
     earlier = chosen[..chosen.size - 1]
-    is_new = not has_one_like(last, earlier, board)
-    chosen_forms_add_up(earlier, cuts, poses, board, is_complete)
+    is_new = not has_one_like(last, earlier, frame)
+    chosen_forms_add_up(earlier, cuts, poses, frame, is_complete)
     forms_add_up(last, cuts, poses, is_complete)
     prove every cut in cuts {
-      weight_if_like(cut, chosen, poses, board)
-        == weight_if_like(cut, earlier, poses, board)
+      weight_if_like(cut, chosen, poses, frame)
+        == weight_if_like(cut, earlier, poses, frame)
           + if is_new { ways_between(last, cut, poses) } else { 0 }
     } by {
-      choosing_one_more(cut, earlier, last, poses, board)
+      choosing_one_more(cut, earlier, last, poses, frame)
     }
   }
 }
 
-pub proof fn burnside(cuts: [Cut], poses: [Pose], board: Region, is_complete: Bool) {
-  require are_symmetries(poses, board),
+pub proof fn burnside(cuts: [Cut], poses: [Pose], frame: Frame, is_complete: Bool) {
+  require are_symmetries(poses, frame),
     every cut in cuts { has_forms_of(cut, cuts, poses, is_complete) }
 
-  spec expected = count_distinct(cuts, board) * poses.size
+  spec expected = count_distinct(cuts, frame) * poses.size
   claim if is_complete {
     weight_of(cuts, poses) == expected
   } else {
     weight_of(cuts, poses) <= expected
   }
 
-  chosen_forms_add_up(cuts, cuts, poses, board, is_complete)
+  chosen_forms_add_up(cuts, cuts, poses, frame, is_complete)
   prove every cut in cuts {
-    weight_if_like(cut, cuts, poses, board) == ways_between(cut, cut, poses)
+    weight_if_like(cut, cuts, poses, frame) == ways_between(cut, cut, poses)
   } by {
     // Each cut is like itself, so choosing them all leaves no weight out.
-    same_cuts_are_alike(cut, cut, board)
+    same_cuts_are_alike(cut, cut, frame)
   }
 }
 
 // The turn that does nothing keeps every cut.
-pub proof fn each_cut_has_weight(cuts: [Cut], poses: [Pose], board: Region) {
-  require are_symmetries(poses, board)
+pub proof fn each_cut_has_weight(cuts: [Cut], poses: [Pose], frame: Frame) {
+  require are_symmetries(poses, frame)
   claim poses.size > 0 and weight_of(cuts, poses) >= cuts.size
 
+  regions.unmoved_stays(frame.board)
+  unmoved_cut_stays(frame.clues)
+  prove is_symmetry(regions.unmoved(), frame)
   prove every cut in cuts { ways_between(cut, cut, poses) >= 1 } by { unmoved_cut_stays(cut) }
 }

@@ -72,6 +72,16 @@ pub proof fn moved_cut_has_moved_regions(cut: Cut, pose: Pose, region: Region) {
   }
 }
 
+pub proof fn moved_cut_covers_moved_spots(cut: Cut, pose: Pose, spot: Spot) {
+  claim cut.moved(pose).times_covering(spot.moved(pose)) == cut.times_covering(spot)
+
+  prove every region in cut.regions {
+    region.moved(pose).spots.count_of(spot.moved(pose)) == region.spots.count_of(spot)
+  } by {
+    regions.moved_region_has_moved_spots(region, pose, spot)
+  }
+}
+
 pub proof fn moves_keep_cuts_same(a: Cut, b: Cut, pose: Pose) {
   require a.is_same(b)
   claim a.moved(pose).is_same(b.moved(pose))
@@ -96,69 +106,94 @@ pub proof fn cut_moves_chain(a: Cut, first: Pose, b: Cut, next: Pose, c: Cut) {
   moves_keep_cuts_same(a.moved(first), b, next)
 }
 
-pub proof fn moving_makes_alike(a: Cut, pose: Pose, b: Cut, board: Region) {
-  require is_symmetry(pose, board), a.moved(pose).is_same(b)
-  claim are_alike(a, b, board) and are_alike(b, a, board)
+proof fn symmetries_chain(first: Pose, next: Pose, frame: Frame) {
+  require is_symmetry(first, frame), is_symmetry(next, frame)
+  claim is_symmetry(first.then(next), frame)
+
+  regions.landings_chain(frame.board, first, frame.board, next, frame.board)
+  cut_moves_chain(frame.clues, first, frame.clues, next, frame.clues)
+}
+
+proof fn cut_move_is_undone(a: Cut, pose: Pose, b: Cut) {
+  require a.moved(pose).is_same(b)
+  claim b.moved(pose.undone()).is_same(a)
 
   prove a.moved(pose).moved(pose.undone()) == a
 
   moves_keep_cuts_same(a.moved(pose), b, pose.undone())
-  regions.landing_is_undone(board, pose, board)
+}
+
+proof fn symmetry_is_undone(pose: Pose, frame: Frame) {
+  require is_symmetry(pose, frame)
+  claim is_symmetry(pose.undone(), frame)
+
+  regions.landing_is_undone(frame.board, pose, frame.board)
+  cut_move_is_undone(frame.clues, pose, frame.clues)
+}
+
+pub proof fn moving_makes_alike(a: Cut, pose: Pose, b: Cut, frame: Frame) {
+  require is_symmetry(pose, frame), a.moved(pose).is_same(b)
+  claim are_alike(a, b, frame) and are_alike(b, a, frame)
+
+  cut_move_is_undone(a, pose, b)
+  symmetry_is_undone(pose, frame)
 }
 
 proof fn unmoved_cut_stays(cut: Cut) { claim cut.moved(regions.unmoved()) == cut }
 
-pub proof fn same_cuts_are_alike(a: Cut, b: Cut, board: Region) {
+pub proof fn same_cuts_are_alike(a: Cut, b: Cut, frame: Frame) {
   require a.is_same(b)
-  claim are_alike(a, b, board) and are_alike(b, a, board)
+  claim are_alike(a, b, frame) and are_alike(b, a, frame)
 
-  regions.unmoved_stays(board)
+  regions.unmoved_stays(frame.board)
+  unmoved_cut_stays(frame.clues)
+  cut_is_itself(frame.clues)
   unmoved_cut_stays(a)
 }
 
-pub proof fn likeness_is_mutual(a: Cut, b: Cut, board: Region) {
-  require are_alike(a, b, board)
-  claim are_alike(b, a, board)
+pub proof fn likeness_is_mutual(a: Cut, b: Cut, frame: Frame) {
+  require are_alike(a, b, frame)
+  claim are_alike(b, a, frame)
 
   prove every pose: Pose {
-    if is_symmetry(pose, board) and a.moved(pose).is_same(b) { are_alike(b, a, board) }
+    if is_symmetry(pose, frame) and a.moved(pose).is_same(b) { are_alike(b, a, frame) }
   } by {
-    moving_makes_alike(a, pose, b, board)
+    moving_makes_alike(a, pose, b, frame)
   }
 }
 
-pub proof fn likeness_passes_on(a: Cut, b: Cut, c: Cut, board: Region) {
-  require are_alike(a, b, board), are_alike(b, c, board)
-  claim are_alike(a, c, board)
+pub proof fn likeness_passes_on(a: Cut, b: Cut, c: Cut, frame: Frame) {
+  require are_alike(a, b, frame), are_alike(b, c, frame)
+  claim are_alike(a, c, frame)
 
   prove every first: Pose {
-    if is_symmetry(first, board) and a.moved(first).is_same(b) { are_alike(a, c, board) }
+    if is_symmetry(first, frame) and a.moved(first).is_same(b) { are_alike(a, c, frame) }
   } by {
     prove every next: Pose {
-      if is_symmetry(next, board) and b.moved(next).is_same(c) { are_alike(a, c, board) }
+      if is_symmetry(next, frame) and b.moved(next).is_same(c) { are_alike(a, c, frame) }
     } by {
-      regions.landings_chain(board, first, board, next, board)
+      symmetries_chain(first, next, frame)
       cut_moves_chain(a, first, b, next, c)
     }
   }
 }
 
-pub proof fn one_distinct_means_all_alike(cuts: [Cut], board: Region) {
+pub proof fn one_distinct_means_all_alike(cuts: [Cut], frame: Frame) {
   require cuts.size > 0
-  claim (count_distinct(cuts, board) == 1) == every cut in cuts { are_alike(cuts[0], cut, board) }
+  claim (count_distinct(cuts, frame) == 1) == every cut in cuts { are_alike(cuts[0], cut, frame) }
 
   earlier = cuts[..cuts.size - 1]
   last = cuts[cuts.size - 1]
   if earlier.size == 0 {
     cut_is_itself(last)
   } else {
-    one_distinct_means_all_alike(earlier, board)
+    one_distinct_means_all_alike(earlier, frame)
     prove every cut in earlier {
-      if are_alike(cuts[0], cut, board) and are_alike(cut, last, board) {
-        are_alike(cuts[0], last, board)
+      if are_alike(cuts[0], cut, frame) and are_alike(cut, last, frame) {
+        are_alike(cuts[0], last, frame)
       }
     } by {
-      likeness_passes_on(cuts[0], cut, last, board)
+      likeness_passes_on(cuts[0], cut, last, frame)
     }
   }
 }

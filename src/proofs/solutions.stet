@@ -7,7 +7,7 @@ import ../tilings { has_shapes_of, is_exact_cover }
 pub proof fn model_is_well_formed(problem: Problem, puzzle: Puzzle) {
   require problem.models(puzzle)
   claim problem.is_well_formed() and problem.square_count == puzzle.board.size
-  claim puzzle.is_well_drawn()
+  claim puzzle.is_searchable()
 
   prove every placement in problem.placements {
     placement.squares.size > 0 and has_no_repeats(placement.squares)

@@ -1,31 +1,31 @@
 // Puts what the search, the tally and the common placements say in terms of the drawings.
 part of solver
 
-proof fn search_lists_tilings(searcher: Search, puzzle: Puzzle) {
+proof fn search_lists_tilings(searcher: Search, puzzle: Puzzle, rest: Puzzle) {
   spec problem = searcher.problem()
-  spec found = problem.cuts_by(searcher.found, puzzle.board)
+  spec found = problem.cuts_by(searcher.found, rest.board)
 
-  require problem.models(puzzle), every laid in searcher.found { problem.is_solved_by(laid) }
+  require problem.models(rest), every laid in searcher.found { problem.is_solved_by(laid) }
+  require is_remainder_of(rest, puzzle)
 
   claim are_tilings(found, puzzle, searcher.progress().is_finished)
 
-  prove every laid in searcher.found {
-    is_tiled_by(puzzle, problem.cut_by(laid, puzzle.board))
-  } by {
-    cover.solutions_are_tilings(problem, puzzle, laid)
+  tilings.completions_tile_the_rest(puzzle, rest)
+  prove every laid in searcher.found { is_tiled_by(rest, problem.cut_by(laid, rest.board)) } by {
+    cover.solutions_are_tilings(problem, rest, laid)
   }
 
   prove every cut: Cut {
-    if is_tiled_by(puzzle, cut) {
+    if is_tiled_by(rest, cut) {
       Int(searcher.progress().is_finished) <= times_among(cut, found) <= 1
     }
   } by {
-    solution = problem.laid_for(cut, puzzle.board)
-    cover.tilings_are_solutions(problem, puzzle, cut)
+    solution = problem.laid_for(cut, rest.board)
+    cover.tilings_are_solutions(problem, rest, cut)
 
     // The tiling is one of the problem's solutions, and the search finds each of those once.
     search.finds_each_once(searcher, solution)
-    finding_a_cut_is_finding_its_solution(problem, puzzle, searcher.found, cut, solution)
+    finding_a_cut_is_finding_its_solution(problem, rest, searcher.found, cut, solution)
   }
 }
 
@@ -72,55 +72,59 @@ proof fn common_placements_are_shared_regions(problem: Problem, puzzle: Puzzle, 
   }
 }
 
-proof fn tally_has_each_once(tally: Tally, is_complete: Bool) {
-  spec puzzle = tally.symmetries.puzzle
+proof fn tally_has_each_once(tally: Tally, puzzle: Puzzle, is_complete: Bool) {
+  spec rest = tally.symmetries.puzzle
 
   require are_tilings(tally.cuts(), puzzle, is_complete)
+  require is_remainder_of(rest, puzzle), tally.symmetries.frame == frame_of(puzzle)
 
   claim tally.has_each_once(is_complete) and tally.has_each_once(false)
 
+  tilings.completions_tile_the_rest(puzzle, rest)
   prove every cut in tally.cuts() {
-    every pose in tally.symmetries.poses { is_tiled_by(puzzle, cut.moved(pose)) }
+    every pose in tally.symmetries.poses { is_completed_by(puzzle, cut.moved(pose)) }
   } by {
-    tilings.symmetry_keeps_tilings(puzzle, cut, pose)
+    prove cuts.is_symmetry(pose, frame_of(puzzle))
+    tilings.symmetry_keeps_the_rest(puzzle, rest, pose)
+    tilings.symmetry_keeps_tilings(rest, cut, pose)
   }
 }
 
 proof fn tiling_is_like_the_first(found: [Cut], puzzle: Puzzle, cut: Cut) {
-  spec board = region_of(puzzle.board)
+  spec frame = frame_of(puzzle)
 
-  require are_tilings(found, puzzle, true), is_tiled_by(puzzle, cut)
-  require every other in found { are_alike(found[0], other, board) }
+  require are_tilings(found, puzzle, true), is_completed_by(puzzle, cut)
+  require every other in found { are_alike(found[0], other, frame) }
 
-  claim found.size > 0 and are_alike(found[0], cut, board) and are_alike(cut, found[0], board)
+  claim found.size > 0 and are_alike(found[0], cut, frame) and are_alike(cut, found[0], frame)
 
   prove times_among(cut, found) == 1
   if found.find_where(other => cut.is_same(other)) is some(at) {
-    cuts.same_cuts_are_alike(cut, found[at], board)
-    cuts.likeness_passes_on(found[0], found[at], cut, board)
-    cuts.likeness_is_mutual(found[0], cut, board)
+    cuts.same_cuts_are_alike(cut, found[at], frame)
+    cuts.likeness_passes_on(found[0], found[at], cut, frame)
+    cuts.likeness_is_mutual(found[0], cut, frame)
   }
 }
 
 proof fn count_decides_verdict(found: [Cut], puzzle: Puzzle) {
-  spec board = region_of(puzzle.board)
+  spec frame = frame_of(puzzle)
 
   require are_tilings(found, puzzle, true)
 
   claim has_solution(puzzle) == (found.size > 0)
-  claim has_different_solutions(puzzle) == (count_distinct(found, board) > 1)
+  claim has_different_solutions(puzzle) == (count_distinct(found, frame) > 1)
 
   if found.size == 0 { return }
 
-  cuts.one_distinct_means_all_alike(found, board)
-  if count_distinct(found, board) == 1 {
+  cuts.one_distinct_means_all_alike(found, frame)
+  if count_distinct(found, frame) == 1 {
     prove every a: Cut {
       every b: Cut {
-        if is_tiled_by(puzzle, a) and is_tiled_by(puzzle, b) { are_alike(a, b, board) }
+        if is_completed_by(puzzle, a) and is_completed_by(puzzle, b) { are_alike(a, b, frame) }
       }
     } by {
       tiling_is_like_the_first(found, puzzle, a)
-      cuts.likeness_passes_on(a, found[0], b, board)
+      cuts.likeness_passes_on(a, found[0], b, frame)
     }
   }
 }

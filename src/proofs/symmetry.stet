@@ -5,23 +5,16 @@ import ../cover { region_at }
 import ../lists { has_all, has_no_repeats }
 import ../regions { spot_of }
 
-// The pose that turns a board, and leaves its top and its left side where they were.
-spec fn pose_in_place(board: Region, turn: Turn) -> Pose {
-  claim result.turn == turn
-
-  board.corner_pose(turn).then(board.corner_pose(no_turn).undone())
-}
-
-spec fn symmetries_among(turns: [Turn], board: Region) -> [Pose] {
+spec fn symmetries_among(turns: [Turn], frame: Frame) -> [Pose] {
   last = turns.last() else return []
-  earlier = symmetries_among(turns[..turns.size - 1], board)
-  pose = pose_in_place(board, last)
-  if is_symmetry(pose, board) { earlier + [pose] } else { earlier }
+  earlier = symmetries_among(turns[..turns.size - 1], frame)
+  pose = frame.board.pose_in_place(last)
+  if is_symmetry(pose, frame) { earlier + [pose] } else { earlier }
 }
 
 proof fn symmetry_is_in_place(pose: Pose, board: Region) {
-  require board.spots.size > 0, is_symmetry(pose, board)
-  claim pose == pose_in_place(board, pose.turn)
+  require board.spots.size > 0, board.is_kept_by(pose)
+  claim pose == board.pose_in_place(pose.turn)
 
   slide = board.corner_pose(no_turn)
   regions.corner_pose_reaches_corner(board, no_turn)
@@ -29,25 +22,88 @@ proof fn symmetry_is_in_place(pose: Pose, board: Region) {
   regions.corner_decides_pose(board, pose.then(slide), board.corner_pose(pose.turn))
 }
 
-proof fn symmetries_follow_turns(turns: [Turn], board: Region, pose: Pose) {
-  require board.spots.size > 0
-  claim symmetries_among(turns, board).count_of(pose)
-    == if is_symmetry(pose, board) { turns.count_of(pose.turn) } else { 0 }
+proof fn symmetries_follow_turns(turns: [Turn], frame: Frame, pose: Pose) {
+  require frame.board.spots.size > 0
+  claim symmetries_among(turns, frame).count_of(pose)
+    == if is_symmetry(pose, frame) { turns.count_of(pose.turn) } else { 0 }
 
-  if is_symmetry(pose, board) { symmetry_is_in_place(pose, board) }
+  if is_symmetry(pose, frame) { symmetry_is_in_place(pose, frame.board) }
   if turns.size > 0 {
-    symmetries_follow_turns(turns[..turns.size - 1], board, pose)
+    symmetries_follow_turns(turns[..turns.size - 1], frame, pose)
   }
 }
 
-proof fn all_symmetries_are_found(board: Region) {
-  require board.spots.size > 0
-  claim are_symmetries(symmetries_among(all_turns, board), board)
+proof fn all_symmetries_are_found(frame: Frame) {
+  require frame.board.spots.size > 0
+  claim are_symmetries(symmetries_among(all_turns, frame), frame)
 
   prove every pose: Pose {
-    symmetries_among(all_turns, board).count_of(pose) == Int(is_symmetry(pose, board))
+    symmetries_among(all_turns, frame).count_of(pose) == Int(is_symmetry(pose, frame))
   } by {
-    symmetries_follow_turns(all_turns, board, pose)
+    symmetries_follow_turns(all_turns, frame, pose)
+  }
+}
+
+// Each drawing is in reading order, and has the squares of the cut's region at its position.
+spec fn are_drawings_of(drawings: [List<Square>], cut: Cut) -> Bool {
+  drawings.size == cut.regions.size
+    and every at, squares in drawings { is_drawing_of(squares, cut.regions[at]) }
+}
+
+spec fn is_drawing_of(squares: [Square], region: Region) -> Bool {
+  squares.sorted((a, b) => a < b) and region_of(squares).is_same(region)
+}
+
+proof fn cut_has_its_drawings(
+  drawings: [List<Square>],
+  cut: Cut,
+  squares: List<Square>,
+  region: Region,
+) {
+  require are_drawings_of(drawings, cut), is_drawing_of(squares, region)
+  claim cut.times_has(region) == drawings.count_of(squares)
+
+  prove every at, other in drawings { cut.regions[at].is_same(region) == (other == squares) } by {
+    geometry.same_squares_are_same_region(other, squares)
+    if is_permutation(other, squares) { permutation_sorted(other, squares, (a, b) => a < b) }
+  }
+}
+
+proof fn drawings_never_tie(a: List<Square>, b: List<Square>) {
+  claim a < b or b < a or identical(a, b)
+}
+
+proof fn drawings_have_one_order(a: [List<Square>], b: [List<Square>]) {
+  require is_permutation(a, b), a.sorted((x, y) => x < y), b.sorted((x, y) => x < y)
+  claim a == b
+
+  prove every at in 1..b.size { b[at - 1] < b[at] or identical(b[at - 1], b[at]) } by {
+    drawings_never_tie(b[at - 1], b[at])
+  }
+
+  permutation_sorted(a, b, (x, y) => x < y)
+}
+
+proof fn same_drawings_are_same_cut(a: [List<Square>], of_a: Cut, b: [List<Square>], of_b: Cut) {
+  require are_drawings_of(a, of_a), are_drawings_of(b, of_b)
+  claim is_permutation(a, b) == of_a.is_same(of_b)
+
+  if of_a.is_same(of_b) {
+    prove every squares in a + b { a.count_of(squares) == b.count_of(squares) } by {
+      cut_has_its_drawings(a, of_a, squares, region_of(squares))
+      cut_has_its_drawings(b, of_b, squares, region_of(squares))
+    }
+  }
+
+  if is_permutation(a, b) {
+    (cut_a, cut_b) = (
+      Cut { regions: a.map(squares => region_of(squares)) },
+      Cut { regions: b.map(squares => region_of(squares)) },
+    )
+    cuts.matching_regions_make_same_cut(cut_a, of_a)
+    cuts.matching_regions_make_same_cut(cut_b, of_b)
+    permutation_map(a, b, squares => region_of(squares))
+    prove cut_a.is_same(cut_b)
   }
 }
 
@@ -61,9 +117,18 @@ spec fn are_moved_squares(moved: [Size], board: [Square], pose: Pose) -> Bool {
   moved.size == board.size and every from, to in moved { is_moved_square(from, to, board, pose) }
 }
 
+proof fn missing_square_is_no_symmetry(board: [Square], pose: Pose, at: Int) {
+  require 0 <= at < board.size
+  claim if region_of(board).is_kept_by(pose) {
+    any square in board { spot_of(square) == spot_of(board[at]).moved(pose) }
+  }
+
+  prove region_of(board).moved(pose).spots[at] == spot_of(board[at]).moved(pose)
+}
+
 proof fn staying_on_board_is_symmetry(moved: [Size], board: [Square], pose: Pose) {
   require has_no_repeats(board), are_moved_squares(moved, board, pose)
-  claim is_symmetry(pose, region_of(board))
+  claim region_of(board).is_kept_by(pose)
 
   region = region_of(board)
   geometry.spots_repeat_alike(board)
@@ -189,14 +254,14 @@ proof fn least_view_is_key(
   require views.has(key), every view in views { not (view < key) }
   claim symmetries.is_key_of(key, symmetries.cut_by(laid))
 
-  (cut, board) = (symmetries.cut_by(laid), symmetries.board())
+  (cut, frame) = (symmetries.cut_by(laid), symmetries.frame)
   prove every at, view in views { symmetries.problem.has_placements(view) } by {
     prove symmetries.problem.has_placements(images_of(laid, symmetries.images[at]))
   }
 
   if views.find(key) is some(at) {
     images_make_moved_cut(symmetries, at, laid, key)
-    cuts.moving_makes_alike(cut, symmetries.poses[at], symmetries.cut_by(key), board)
+    cuts.moving_makes_alike(cut, symmetries.poses[at], symmetries.cut_by(key), frame)
   }
 
   prove every view: List<Size> {
@@ -218,20 +283,20 @@ pub proof fn keys_tell_solutions_apart(
   key_b: List<Size>,
 ) {
   require symmetries.is_key_of(key_a, a), symmetries.is_key_of(key_b, b)
-  claim (key_a == key_b) == are_alike(a, b, symmetries.board())
+  claim (key_a == key_b) == are_alike(a, b, symmetries.frame)
 
-  board = symmetries.board()
+  frame = symmetries.frame
   unfold symmetries.is_key_of(key_a, a)
   unfold symmetries.is_key_of(key_b, b)
   if key_a == key_b {
-    cuts.likeness_is_mutual(b, symmetries.cut_by(key_b), board)
-    cuts.likeness_passes_on(a, symmetries.cut_by(key_b), b, board)
+    cuts.likeness_is_mutual(b, symmetries.cut_by(key_b), frame)
+    cuts.likeness_passes_on(a, symmetries.cut_by(key_b), b, frame)
   }
 
-  if are_alike(a, b, board) {
-    cuts.likeness_is_mutual(a, b, board)
-    cuts.likeness_passes_on(a, b, symmetries.cut_by(key_b), board)
-    cuts.likeness_passes_on(b, a, symmetries.cut_by(key_a), board)
+  if are_alike(a, b, frame) {
+    cuts.likeness_is_mutual(a, b, frame)
+    cuts.likeness_passes_on(a, b, symmetries.cut_by(key_b), frame)
+    cuts.likeness_passes_on(b, a, symmetries.cut_by(key_a), frame)
     prove symmetries.is_view_of(key_b, a) and symmetries.is_view_of(key_a, b)
     prove not (key_a < key_b) and not (key_b < key_a)
   }
@@ -241,7 +306,7 @@ pub proof fn same_cuts_share_a_key(symmetries: Symmetries, key: List<Size>, a: C
   require symmetries.is_key_of(key, a), a.is_same(b)
   claim symmetries.is_key_of(key, b)
 
-  board = symmetries.board()
-  cuts.same_cuts_are_alike(a, b, board)
-  cuts.likeness_passes_on(b, a, symmetries.cut_by(key), board)
+  frame = symmetries.frame
+  cuts.same_cuts_are_alike(a, b, frame)
+  cuts.likeness_passes_on(b, a, symmetries.cut_by(key), frame)
 }

@@ -28,7 +28,7 @@ spec fn are_keyed_examples(
   cuts: [Cut],
   symmetries: Symmetries,
 ) -> Bool {
-  examples.size == min(max(limit, 0), count_distinct(cuts, symmetries.board()))
+  examples.size == min(max(limit, 0), count_distinct(cuts, symmetries.frame))
     and (every key, example in examples { is_keyed_example(key, example, cuts, symmetries) })
     and (examples.size >= limit or every cut in cuts { has_key_of(examples, cut, symmetries) })
 }
@@ -57,27 +57,27 @@ proof fn example_is_new_if_key_is(
   prove every other_key, _ in before {
     every other in earlier {
       if symmetries.is_key_of(other_key, other) {
-        (other_key == key) == are_alike(other, cut, symmetries.board())
+        (other_key == key) == are_alike(other, cut, symmetries.frame)
       }
     }
   } by {
     symmetry.keys_tell_solutions_apart(symmetries, other, other_key, cut, key)
   }
 
-  prove before.has(key) == has_one_like(cut, earlier, symmetries.board())
+  prove before.has(key) == has_one_like(cut, earlier, symmetries.frame)
 }
 
 proof fn keyed_examples_differ(tally: Tally) {
   spec (entries, symmetries) = (tally.examples_by_key.entry_list(), tally.symmetries)
   spec shown = cuts_of(entries.map(entry => entry.value), symmetries)
-  claim are_examples(shown, tally.max_examples, tally.cuts(), symmetries.board())
+  claim are_examples(shown, tally.max_examples, tally.cuts(), symmetries.frame)
 
   prove every key, example in tally.examples_by_key {
     is_keyed_example(key, example, tally.cuts(), symmetries)
   }
 
   prove every later in 0..shown.size {
-    every at in 0..later { not are_alike(shown[at], shown[later], symmetries.board()) }
+    every at in 0..later { not are_alike(shown[at], shown[later], symmetries.frame) }
   } by {
     symmetry.keys_tell_solutions_apart(
       symmetries,
@@ -90,13 +90,13 @@ proof fn keyed_examples_differ(tally: Tally) {
 }
 
 proof fn weight_gives_count(tally: Tally) {
-  spec (poses, board) = (tally.symmetries.poses, tally.symmetries.board())
-  spec exact = count_distinct(tally.cuts(), board)
+  spec (poses, frame) = (tally.symmetries.poses, tally.symmetries.frame)
+  spec exact = count_distinct(tally.cuts(), frame)
   claim poses.size > 0 and tally.weight >= min(exact, 1)
   claim if tally.has_each_once(true) { tally.weight == exact * poses.size }
   claim if tally.has_each_once(false) { tally.weight <= exact * poses.size }
 
-  if tally.has_each_once(true) { cuts.burnside(tally.cuts(), poses, board, true) }
-  if tally.has_each_once(false) { cuts.burnside(tally.cuts(), poses, board, false) }
-  cuts.each_cut_has_weight(tally.cuts(), poses, board)
+  if tally.has_each_once(true) { cuts.burnside(tally.cuts(), poses, frame, true) }
+  if tally.has_each_once(false) { cuts.burnside(tally.cuts(), poses, frame, false) }
+  cuts.each_cut_has_weight(tally.cuts(), poses, frame)
 }

@@ -176,7 +176,7 @@ proof fn one_more_is_laid(pieces: [Piece], rest: [List<Pose>], pose: Pose, cut: 
 pub proof fn symmetry_keeps_tilings(puzzle: Puzzle, cut: Cut, pose: Pose) {
   spec board = region_of(puzzle.board)
 
-  require is_tiled_by(puzzle, cut), cuts.is_symmetry(pose, board)
+  require is_tiled_by(puzzle, cut), board.is_kept_by(pose)
 
   claim is_tiled_by(puzzle, cut.moved(pose))
 
@@ -198,12 +198,7 @@ pub proof fn symmetry_keeps_tilings(puzzle: Puzzle, cut: Cut, pose: Pose) {
   } by {
     source = spot.moved(pose.undone())
     regions.moved_region_has_moved_spots(board, pose, source)
-    prove every region in cut.regions {
-      region.moved(pose).spots.count_of(spot) == region.spots.count_of(source)
-    } by {
-      regions.moved_region_has_moved_spots(region, pose, source)
-    }
-
+    cuts.moved_cut_covers_moved_spots(cut, pose, source)
     prove cut.moved(pose).times_covering(spot) == cut.times_covering(source)
   }
 }
