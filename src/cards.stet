@@ -2,26 +2,58 @@
 // that cards are printed in. So every card that it finds is the next one, however soon it's
 // stopped.
 import ./cover { Problem }
+import ./lists { has_no_repeats }
 import ./roster { Roster }
 import ./search { StepLimit }
 import ./subsets { Marks, Subset }
 import ./symmetry { Symmetries }
+
+part proofs/cards
 
 // These are placements, and the clues are in reading order.
 pub data Card { clues: List<Size>, solution: List<Size> }
 
 pub data Deck { cards: List<Card> = [], is_complete: Bool }
 
+// The card's clues leave just its solution, and no fewer clues would.
+pub spec fn is_card_among(card: Card, solutions: [List<Size>]) -> Bool {
+  opaque
+  any number in 0..solutions.size { is_card_for(card, number, solutions) }
+}
+
+pub spec fn is_card_for(card: Card, number: Int, solutions: [List<Size>]) -> Bool {
+  singles_out(card.clues, number, solutions)
+    and has_no_repeats(card.solution)
+    and (every index: Size { card.solution.has(index) == solutions[number].has(index) })
+    and every other: Clues {
+      if singles_out(other.placements, number, solutions) {
+        other.placements.size >= card.clues.size
+      }
+    }
+}
+
+pub spec data Clues { placements: List<Size> }
+
+pub spec fn singles_out(clues: [Size], number: Int, solutions: [List<Size>]) -> Bool {
+  0 <= number < solutions.size
+    and every at, laid in solutions { has_each(laid, clues) == (at == number) }
+}
+
+pub spec fn has_each(laid: [Size], clues: [Size]) -> Bool {
+  every index in clues { laid.has(index) }
+}
+
 type Chooser {
   roster: read Roster,
   symmetries: read Symmetries,
   wanted: Int,
-  tries_left: Int,
+  tries_left: StepLimit,
   unsettled: Marks,               // The solutions that no set of clues has singled out yet.
   keys: Set<List<Size>> = Set(),  // Those of the cards' solutions.
   cards: List<Card> = [],
 }
   claim @roster.holders.size == @symmetries.problem.placements.size
+  claim every card in @cards { is_card_among(card, @roster.solutions) }
 
 // The roster has to have every solution, and at least `wanted` that differ beyond symmetry.
 pub fn choose(
@@ -32,6 +64,9 @@ pub fn choose(
   try_limit: StepLimit,
 ) -> Deck {
   proved require problem == symmetries.problem, roster.holders.size == problem.placements.size
+  claim every card in result.cards { is_card_among(card, roster.solutions) }
+  claim result.is_complete == (result.cards.size >= wanted)
+  claim if succeeds { Subset.only_one_in.calls.size <= try_limit }
 
   var chooser = Chooser {
     roster,
@@ -42,13 +77,21 @@ pub fn choose(
   }
 
   if roster.count == 1 { chooser.settle(0, []) }
+  proof no_clues_leave_every_solution(chooser.progress())
 
   all = Subset.below(roster.count)
   placements = List.filled_by(problem.placements.size, index => Size(index))
-  candidates =
-    chooser.useful(placements, all).sorted_by(index => problem.placements[index].squares[..])
-  for size in 1..=candidates.size {
+  candidates = chooser.useful(placements, proof_only([]), all)
+    .sorted_by(index => problem.placements[index].squares[..])
+  spec start = chooser.progress()
+  prove are_useful_ones(start, [], placements, candidates)
+  for size in 1..candidates.size + 1 {
+    invariant chooser.progress().follows(start) and chooser.wanted == wanted
+    invariant chooser.progress().has_settled_below(size)
+    invariant Subset.only_one_in.calls.size == try_limit - chooser.tries_left
+
     if chooser.has_enough() or not chooser.try_sets([], all, candidates, size) { break }
+    proof round_settles_its_size(start, chooser.progress(), placements, candidates, size)
   }
 
   Deck { is_complete: chooser.has_enough(), cards: chooser.cards }
@@ -67,31 +110,71 @@ fn Chooser.try_sets(
   candidates: [Size],
   more: Int,
 ) -> Bool {
+  proved require more >= 1, is_left_by(left, chosen, @roster.solutions)
+  proved require @progress().has_settled_below(chosen.size + more)
+  claim @progress().follows((old self).progress()) and @wanted == old @wanted
+  claim if result { @progress().has_tried(chosen, candidates, more) }
+  claim Subset.only_one_in.calls.size == old @tries_left - @tries_left
+
   if more == 1 { return @try_last_clues(chosen, left, candidates) }
 
-  useful = @useful(candidates, left)
+  spec start = @progress()
+  useful = @useful(candidates, proof_only(chosen), left)
   for at, index in useful {
+    invariant @progress().follows(start) and @wanted == old @wanted
+    invariant @progress().only_needs(useful[at..], chosen, useful, more)
+    invariant Subset.only_one_in.calls.size == old @tries_left - @tries_left
+
+    spec before = @progress()
     fewer = left.narrowed(@roster.holders[index])
+    proof one_more_clue_narrows(@roster, left, chosen, index, fewer)
     if not @try_sets(chosen + [index], fewer, useful[at + 1..], more - 1) { return false }
+    proof one_clue_is_done_with(before, @progress(), chosen, useful, at, more)
+  }
+
+  proof {
+    no_clue_is_left(@progress(), chosen, useful, more)
+    useful_clues_are_enough(start, @progress(), chosen, candidates, useful, more)
   }
 
   true
 }
 
 fn Chooser.try_last_clues(edit self, chosen: [Size], left: Subset, candidates: [Size]) -> Bool {
-  for index in candidates {
+  proved require is_left_by(left, chosen, @roster.solutions)
+  proved require @progress().has_settled_below(chosen.size + 1)
+  claim @progress().follows((old self).progress()) and @wanted == old @wanted
+  claim if result { @progress().has_tried(chosen, candidates, 1) }
+  claim Subset.only_one_in.calls.size == old @tries_left - @tries_left
+
+  spec start = @progress()
+  for at, index in candidates {
+    invariant @progress().follows(start) and @wanted == old @wanted
+    invariant every done in candidates[..at] { @progress().has_settled(chosen + [done]) }
+    invariant Subset.only_one_in.calls.size == old @tries_left - @tries_left
+
     if @tries_left == 0 { return false }
     @tries_left -= 1
+    proof last_clue_singles_out(@roster, left, chosen, index)
     number = left.only_one_in(@roster.holders[index]) else continue
     @settle(number, chosen + [index])
     if @has_enough() { return false }
   }
 
+  proof each_last_clue_is_tried(@progress(), chosen, candidates)
   true
 }
 
 // A clue is no use if it rules out none of these solutions, or all those that are unsettled.
-fn Chooser.useful(self, candidates: [Size], left: Subset) -> List<Size> {
+fn Chooser.useful(
+  self,
+  candidates: [Size],
+  chosen: ProofOnly<List<Size>>,
+  left: Subset,
+) -> List<Size> {
+  proved require is_left_by(left, chosen, @roster.solutions)
+  claim are_useful_ones(@progress(), chosen, candidates, result)
+
   candidates.filter(index => {
     holders = @roster.holders[index]
     left.has_any_in_both(holders, @unsettled) and not left.is_within(holders)
@@ -100,8 +183,15 @@ fn Chooser.useful(self, candidates: [Size], left: Subset) -> List<Size> {
 
 // Makes a card of clues that single out a solution, unless it counts as one with an earlier card's.
 fn Chooser.settle(edit self, number: Size, clues: [Size]) {
+  proved require singles_out(clues, number, @roster.solutions),
+    @progress().has_settled_below(clues.size)
+  claim @progress().follows((old self).progress()) and not @unsettled.has(number)
+  claim @wanted == old @wanted and @tries_left == old @tries_left
+
   if not @unsettled.has(number) { return }
+  spec before = @progress()
   @unsettled.set(number, false)
   solution = @roster.solution(number)
+  proof first_clues_make_a_card(before, clues, solution, number)
   if @keys.add(@symmetries.key(solution)) { @cards.push(Card { clues, solution }) }
 }
