@@ -1,6 +1,6 @@
 // Tries the simple arguments, and then the search, and decides what may be said of the puzzle.
 import ./area
-import ./cards { Deck }
+import ./cards { Card, Deck }
 import ./clues
 import ./coloring
 import ./common { Common }
@@ -15,10 +15,11 @@ import ./symmetry { Symmetries }
 import ./tally { Tally, are_examples }
 import ./tilings {
   frame_of, has_different_solutions, has_piece_that_fits_nowhere, has_solution,
-  has_square_out_of_reach, is_completed_by, is_remainder_of, is_tiled_by,
+  has_square_out_of_reach, is_completed_by, is_fair_card, is_remainder_of, is_tiled_by,
 }
+import ./subsets
 
-part proofs/solver
+part proofs/decks, proofs/solver
 
 pub type Answer = ruled_out(Reason) | searched(Findings)
 
@@ -76,6 +77,21 @@ pub spec fn is_shared_by(common: Cut, found: [Cut]) -> Bool {
     (common.times_has(region) > 0)
       == (found.size > 0 and every cut in found { cut.times_has(region) > 0 })
   }
+}
+
+pub spec fn Findings.has_fair_cards(self, puzzle: Puzzle) -> Bool {
+  every card in @deck.cards {
+    is_fair_card(
+      @problem.cut_by(card.clues, @rest.board),
+      @problem.cut_by(card.solution, @rest.board),
+      puzzle,
+    )
+  }
+}
+
+// Cards need a finished search, and one card for each distinct solution is enough.
+pub spec fn Findings.has_enough_cards(self, limit: Int) -> Bool {
+  limit <= 0 or (@progress.is_finished and @deck.cards.size >= min(limit, @distinct))
 }
 
 pub type Verdict = impossible | unique | several | incomplete
@@ -137,11 +153,20 @@ pub fn solve(
       and findings.has_common_placements()
   }
 
+  // Each card leaves just its solution, with as few clues as can be. Too few cards are incomplete.
+  claim if result is :searched(findings) {
+    findings.has_fair_cards(puzzle)
+      and findings.deck.is_complete == findings.has_enough_cards(max_cards)
+  }
+
   // The search keeps to the limit, and only gives up once it has reached it.
   claim if result is :searched(findings) {
     findings.progress.steps <= step_limit
       and (result.verdict() != :incomplete or findings.progress.steps == step_limit)
   }
+
+  // Choosing cards tries no more sets of clues than the limit.
+  claim if succeeds { subsets.Subset.only_one_in.calls.size <= step_limit }
 
   // The steps that it reports are the pieces that it laid.
   claim search.Position.lay.calls.size
@@ -180,9 +205,12 @@ fn search_for_solutions(
   proved require problem.models(rest), is_remainder_of(rest, puzzle), puzzle.board.size > 0
   claim result.lists_tilings_of(puzzle) and result.has_common_placements()
   claim result.has_distinct_count(puzzle) and result.has_examples(puzzle, max_examples)
+  claim result.has_fair_cards(puzzle)
+    and result.deck.is_complete == result.has_enough_cards(max_cards)
   claim result.progress.steps <= step_limit
     and (result.progress.is_finished or result.progress.steps == step_limit)
   claim search.Position.lay.calls.size == result.progress.steps
+  claim if succeeds { subsets.Subset.only_one_in.calls.size <= step_limit }
 
   proof cover.model_is_well_formed(problem, rest)
   var tally = Tally(Symmetries.of(puzzle, rest, problem), max_examples), common = Common()
@@ -194,6 +222,8 @@ fn search_for_solutions(
     invariant tally.symmetries.frame == frame_of(puzzle) and tally.max_examples == max_examples
     invariant search.Position.lay.calls.size == searcher.steps
     invariant tally.solutions == searcher.found and common.solutions == searcher.found
+    invariant max_cards <= 0
+      or (roster.solutions == searcher.found and roster.holders.size == problem.placements.size)
     invariant every laid in searcher.found { problem.is_solved_by(laid) }
 
     laid = searcher.laid()
@@ -214,6 +244,16 @@ fn search_for_solutions(
     cards.choose(roster, problem, tally.symmetries, min(max_cards, tally.distinct()), step_limit)
   } else {
     Deck { is_complete: max_cards <= 0 }
+  }
+
+  prove every card in deck.cards {
+    is_fair_card(
+      problem.cut_by(card.clues, rest.board),
+      problem.cut_by(card.solution, rest.board),
+      puzzle,
+    )
+  } by {
+    card_is_fair(card, searcher.found, problem, puzzle, rest)
   }
 
   Findings {

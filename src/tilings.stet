@@ -38,6 +38,22 @@ pub spec fn is_completed_by(puzzle: Puzzle, cut: Cut) -> Bool {
   is_tiled_by(puzzle, cut_under(puzzle.clues).plus(cut))
 }
 
+// With these clues added to the puzzle's own, this solution is left and no other is.
+pub spec fn is_only_solution_with(added: Cut, solution: Cut, puzzle: Puzzle) -> Bool {
+  opaque
+  is_completed_by(puzzle, solution) and every cut: Cut {
+    if is_completed_by(puzzle, cut) { cut.has_all(added) == cut.is_same(solution) }
+  }
+}
+
+// The added clues leave just this solution, and no fewer would.
+pub spec fn is_fair_card(added: Cut, solution: Cut, puzzle: Puzzle) -> Bool {
+  opaque
+  is_only_solution_with(added, solution, puzzle) and every others: Cut {
+    if is_only_solution_with(others, solution, puzzle) { others.regions.size >= added.regions.size }
+  }
+}
+
 // `rest` has just the squares that no clue covers, and just the copies that no clue uses.
 pub spec fn is_remainder_of(rest: Puzzle, puzzle: Puzzle) -> Bool {
   opaque
