@@ -84,11 +84,11 @@ pub fn choose(
   candidates = chooser.useful(placements, proof_only([]), all)
     .sorted_by(index => problem.placements[index].squares[..])
   spec start = chooser.progress()
-  prove are_useful_ones(start, [], placements, candidates)
   for size in 1..candidates.size + 1 {
     invariant chooser.progress().follows(start) and chooser.wanted == wanted
+
+    // The earlier rounds have settled every solution that fewer clues single out.
     invariant chooser.progress().has_settled_below(size)
-    invariant Subset.only_one_in.calls.size == try_limit - chooser.tries_left
 
     if chooser.has_enough() or not chooser.try_sets([], all, candidates, size) { break }
     proof round_settles_its_size(start, chooser.progress(), placements, candidates, size)
@@ -121,13 +121,11 @@ fn Chooser.try_sets(
   spec start = @progress()
   useful = @useful(candidates, proof_only(chosen), left)
   for at, index in useful {
-    invariant @progress().follows(start) and @wanted == old @wanted
+    // No set that has one of the clues before this one can settle anything more.
     invariant @progress().only_needs(useful[at..], chosen, useful, more)
-    invariant Subset.only_one_in.calls.size == old @tries_left - @tries_left
 
     spec before = @progress()
     fewer = left.narrowed(@roster.holders[index])
-    proof one_more_clue_narrows(@roster, left, chosen, index, fewer)
     if not @try_sets(chosen + [index], fewer, useful[at + 1..], more - 1) { return false }
     proof one_clue_is_done_with(before, @progress(), chosen, useful, at, more)
   }
@@ -147,12 +145,7 @@ fn Chooser.try_last_clues(edit self, chosen: [Size], left: Subset, candidates: [
   claim if result { @progress().has_tried(chosen, candidates, 1) }
   claim Subset.only_one_in.calls.size == old @tries_left - @tries_left
 
-  spec start = @progress()
-  for at, index in candidates {
-    invariant @progress().follows(start) and @wanted == old @wanted
-    invariant every done in candidates[..at] { @progress().has_settled(chosen + [done]) }
-    invariant Subset.only_one_in.calls.size == old @tries_left - @tries_left
-
+  for index in candidates {
     if @tries_left == 0 { return false }
     @tries_left -= 1
     proof last_clue_singles_out(@roster, left, chosen, index)
@@ -189,9 +182,7 @@ fn Chooser.settle(edit self, number: Size, clues: [Size]) {
   claim @wanted == old @wanted and @tries_left == old @tries_left
 
   if not @unsettled.has(number) { return }
-  spec before = @progress()
   @unsettled.set(number, false)
   solution = @roster.solution(number)
-  proof first_clues_make_a_card(before, clues, solution, number)
   if @keys.add(@symmetries.key(solution)) { @cards.push(Card { clues, solution }) }
 }

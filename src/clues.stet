@@ -68,11 +68,7 @@ fn have_one_shape(a: [Square], b: [Square]) -> Bool {
 fn cover_each(edit is_open: Map<Square, Bool>, squares: [Square]) {
   claim are_covered(old is_open, is_open, squares)
 
-  for at, square in squares {
-    invariant are_covered(old is_open, is_open, squares[..at])
-
-    is_open[square] = false
-  }
+  for square in squares { is_open[square] = false }
 }
 
 // Returns a puzzle that has just the open squares and the remaining pieces, which may be none. Its
@@ -107,8 +103,6 @@ fn pieces_left(stocks: [Stock]) -> List<Piece> {
     invariant every shape: Region {
       copies_of(shape, pieces) == copies_in_stock(shape, stocks[..at])
     }
-
-    invariant every piece in pieces { is_from_stock(piece, stocks) }
 
     if stock.copies_left > 0 {
       pieces.push(Piece { ..stock.piece, count: stock.copies_left })

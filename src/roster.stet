@@ -84,7 +84,6 @@ pub fn Roster.solution(self, number: Size) -> List<Size> {
 
   var laid = List<Size>()
   for index, marks in @holders {
-    invariant has_no_repeats(laid)
     invariant every other: Size {
       laid.has(other) == (other < index and @solutions[number].has(other))
     }

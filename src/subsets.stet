@@ -89,7 +89,6 @@ pub fn Subset.narrowed(self, marks: Marks) -> Subset {
 
   var blocks = List<Block>()
   for at, block in @blocks {
-    invariant are_in_order(blocks)
     invariant every kept in blocks {
       every later in @blocks[at..] { kept.at < later.at }
     }
@@ -136,16 +135,12 @@ pub fn Subset.only_one_in(self, marks: Marks) -> Size? {
     shared = block.narrowed(marks)
     if shared.bits == 0 { continue }
     least = shared.least()
-    prove @has(least) and marks.has(least)
     if found is some(earlier) {
       prove @has(earlier) and marks.has(earlier) and earlier != least
       return none
     }
 
-    if shared.has_several() {
-      prove any other: Size { other != least and @has(other) and marks.has(other) }
-      return none
-    }
+    if shared.has_several() { return none }
 
     found = least
   }

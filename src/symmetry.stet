@@ -104,9 +104,7 @@ fn have_same_items(a: [List<Square>], b: [List<Square>]) -> Bool {
 fn in_reading_order(squares: [Square]) -> List<Square> {
   claim is_drawing_of(result, region_of(squares))
 
-  in_order = squares.sorted()
-  proof geometry.same_squares_are_same_region(in_order, squares)
-  in_order
+  squares.sorted()
 }
 
 // Returns the square that each square becomes, or none if the move changes the board's outline.
@@ -121,7 +119,6 @@ fn moved_squares(board: [Square], move: Move, square_indexes: Map<Square, Size>)
     invariant moved.size == at
       and every done, index in moved { is_moved_square(done, index, board, pose) }
 
-    proof missing_square_is_no_symmetry(board, pose, at)
     moved.push(try square_indexes.get(square.moved(move)))
   }
 

@@ -147,7 +147,5 @@ pub proof fn each_cut_has_weight(cuts: [Cut], poses: [Pose], frame: Frame) {
   claim poses.size > 0 and weight_of(cuts, poses) >= cuts.size
 
   regions.unmoved_stays(frame.board)
-  unmoved_cut_stays(frame.clues)
-  prove is_symmetry(regions.unmoved(), frame)
   prove every cut in cuts { ways_between(cut, cut, poses) >= 1 } by { unmoved_cut_stays(cut) }
 }

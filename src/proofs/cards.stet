@@ -107,39 +107,11 @@ spec fn Goal.without(self, index: Size) -> Goal {
 proof fn fewer_clues_miss_nothing(progress: Progress, chosen: [Size], goal: Goal, size: Int) {
   require progress.has_settled_below(size), chosen.size + goal.clues.size < size
   claim not progress.misses(goal, chosen)
-
-  whole = Goal { clues: chosen + goal.clues, number: goal.number }
-  prove not (singles_out(whole.clues, whole.number, progress.solutions)
-    and progress.unsettled.has(whole.number))
 }
 
 proof fn no_clues_leave_every_solution(progress: Progress) {
   require progress.solutions.size != 1 or not progress.unsettled.has(0)
   claim progress.has_settled_below(1)
-
-  prove every goal: Goal {
-    if goal.clues.size < 1 and singles_out(goal.clues, goal.number, progress.solutions) {
-      progress.solutions.size == 1
-    }
-  } by {
-    prove has_each(progress.solutions[0], goal.clues)
-    prove has_each(progress.solutions[progress.solutions.size - 1], goal.clues)
-  }
-}
-
-proof fn one_more_clue_narrows(
-  roster: Roster,
-  left: Subset,
-  chosen: [Size],
-  index: Size,
-  fewer: Subset,
-) {
-  require is_left_by(left, chosen, roster.solutions), index < roster.holders.size
-  require every number: Size {
-    fewer.has(number) == (left.has(number) and roster.holders[index].has(number))
-  }
-
-  claim is_left_by(fewer, chosen + [index], roster.solutions)
 }
 
 proof fn last_clue_singles_out(roster: Roster, left: Subset, chosen: [Size], index: Size) {
@@ -162,19 +134,6 @@ proof fn each_last_clue_is_tried(progress: Progress, chosen: [Size], candidates:
   require progress.has_settled_below(chosen.size + 1)
   require every index in candidates { progress.has_settled(chosen + [index]) }
   claim progress.has_tried(chosen, candidates, 1)
-
-  prove every goal: Goal {
-    if goal.clues.size <= 1 and has_each(candidates, goal.clues) {
-      not progress.misses(goal, chosen)
-    }
-  } by {
-    if goal.clues.size == 0 {
-      fewer_clues_miss_nothing(progress, chosen, goal, chosen.size + 1)
-    } else {
-      prove goal.clues == [goal.clues[0]]
-      prove progress.has_settled(chosen + [goal.clues[0]])
-    }
-  }
 }
 
 proof fn one_clue_is_done_with(
@@ -196,15 +155,12 @@ proof fn one_clue_is_done_with(
     }
   } by {
     prove before.misses(goal, chosen)
-    prove has_each(useful[at..], goal.clues)
     if goal.clues.has(useful[at]) {
       others = goal.without(useful[at])
       prove has_each(useful[at + 1..], others.clues)
       prove every laid in after.solutions {
         has_each(laid, chosen + [useful[at]] + others.clues) == has_each(laid, chosen + goal.clues)
       }
-
-      prove after.misses(others, chosen + [useful[at]])
     }
   }
 }
@@ -214,16 +170,6 @@ proof fn no_clue_is_left(progress: Progress, chosen: [Size], useful: [Size], mor
     progress.has_settled_below(chosen.size + more),
     progress.only_needs([], chosen, useful, more)
   claim progress.has_tried(chosen, useful, more)
-
-  prove every goal: Goal {
-    if goal.clues.size <= more and has_each(useful, goal.clues) {
-      not progress.misses(goal, chosen)
-    }
-  } by {
-    if goal.clues.size == 0 {
-      fewer_clues_miss_nothing(progress, chosen, goal, chosen.size + more)
-    }
-  }
 }
 
 // A set that had a useless clue would single out a solution that's settled, or do so without it.
@@ -245,15 +191,8 @@ proof fn useful_clues_are_enough(
     }
   } by {
     prove every index in goal.clues { useful.has(index) } by {
-      prove has_each(now.solutions[goal.number], chosen) and now.solutions[goal.number].has(index)
-      prove not start.leaves_none_unsettled(index, chosen)
       others = goal.without(index)
       fewer_clues_miss_nothing(now, chosen, others, chosen.size + more)
-      if rules_out_none(index, chosen, now.solutions) {
-        prove every laid in now.solutions {
-          has_each(laid, chosen + others.clues) == has_each(laid, chosen + goal.clues)
-        }
-      }
     }
   }
 }
@@ -284,31 +223,5 @@ proof fn round_settles_its_size(
       prove now.solutions[goal.number].has(index)
       prove placements[index] == index
     }
-
-    prove not now.misses(goal, [])
   }
-}
-
-proof fn first_clues_make_a_card(
-  progress: Progress,
-  clues: List<Size>,
-  solution: List<Size>,
-  number: Size,
-) {
-  require progress.has_settled_below(clues.size), progress.unsettled.has(number)
-  require singles_out(clues, number, progress.solutions), has_no_repeats(solution)
-  require every index: Size { solution.has(index) == progress.solutions[number].has(index) }
-  claim is_card_among(Card { clues, solution }, progress.solutions)
-
-  prove every other: Clues {
-    if singles_out(other.placements, number, progress.solutions) {
-      other.placements.size >= clues.size
-    }
-  } by {
-    if other.placements.size < clues.size {
-      fewer_clues_miss_nothing(progress, [], Goal { clues: other.placements, number }, clues.size)
-    }
-  }
-
-  prove is_card_for(Card { clues, solution }, number, progress.solutions)
 }

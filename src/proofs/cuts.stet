@@ -145,10 +145,7 @@ pub proof fn same_cuts_are_alike(a: Cut, b: Cut, frame: Frame) {
   require a.is_same(b)
   claim are_alike(a, b, frame) and are_alike(b, a, frame)
 
-  regions.unmoved_stays(frame.board)
   unmoved_cut_stays(frame.clues)
-  cut_is_itself(frame.clues)
-  unmoved_cut_stays(a)
 }
 
 pub proof fn likeness_is_mutual(a: Cut, b: Cut, frame: Frame) {

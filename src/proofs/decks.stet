@@ -17,19 +17,9 @@ proof fn only_solution_is_only_one_found(
   claim is_only_solution_with(added, solution, puzzle)
     == every at, cut in found { cut.has_all(added) == (at == number) }
 
-  prove every at, cut in found { cut.is_same(solution) == (at == number) } by {
-    lists.two_that_pass(found, at, number, other => solution.is_same(other))
-  }
-
   if every at, cut in found { cut.has_all(added) == (at == number) } {
     prove every cut: Cut {
       if is_completed_by(puzzle, cut) { cut.has_all(added) == cut.is_same(solution) }
-    } by {
-      prove times_among(cut, found) == 1
-      if found.find_where(other => cut.is_same(other)) is some(at) {
-        prove cut.has_all(added) == found[at].has_all(added)
-        prove cut.is_same(solution) == found[at].is_same(solution)
-      }
     }
   }
 }
@@ -92,8 +82,6 @@ proof fn card_is_fair(
     cover.model_is_well_formed(problem, rest)
     cover.no_overlap_means_no_repeats(problem, holder)
     lists.same_members_are_permutation(holder, card.solution)
-    prove problem.has_placements(card.solution) and problem.has_placements(card.clues)
-    cover.cut_decides_placements(problem, rest, holder, card.solution)
     prove found[number].is_same(solution)
     tilings.completions_tile_the_rest(puzzle, rest)
     prove is_completed_by(puzzle, found[number])
@@ -107,17 +95,12 @@ proof fn card_is_fair(
     prove every others: Cut {
       if is_only_solution_with(others, solution, puzzle) { others.regions.size >= card.clues.size }
     } by {
-      only_solution_is_only_one_found(found, puzzle, number, others, solution)
       other_clues = Clues { placements: problem.laid_for(others, rest.board) }
       prove every at, laid in solutions {
         has_each(laid, other_clues.placements) == (at == number)
       } by {
-        prove found[number].has_all(others)
         regions_are_placements(problem, rest, holder, laid, others)
-        prove found[at].has_all(others) == (at == number)
       }
-
-      prove singles_out(other_clues.placements, number, solutions)
     }
   }
 }

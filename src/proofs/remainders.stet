@@ -6,7 +6,6 @@ pub proof fn completions_tile_the_rest(puzzle: Puzzle, rest: Puzzle) {
   claim every cut: Cut { is_completed_by(puzzle, cut) == is_tiled_by(rest, cut) } by {
     completion_covers_the_rest(puzzle, rest, cut)
     tilings_are_exact_covers(puzzle, cut_under(puzzle.clues).plus(cut))
-    tilings_are_exact_covers(rest, cut)
   }
 }
 
@@ -15,18 +14,6 @@ proof fn completion_covers_the_rest(puzzle: Puzzle, rest: Puzzle, cut: Cut) {
 
   spec clues = cut_under(puzzle.clues)
   claim is_exact_cover(puzzle, clues.plus(cut)) == is_exact_cover(rest, cut)
-
-  unfold is_remainder_of(rest, puzzle)
-  unfold is_exact_cover(puzzle, clues.plus(cut))
-  unfold is_exact_cover(rest, cut)
-  prove every shape: Region {
-    clues.plus(cut).count_shaped_like(shape)
-      == clues.count_shaped_like(shape) + cut.count_shaped_like(shape)
-  }
-
-  prove every spot: Spot {
-    clues.plus(cut).times_covering(spot) == clues.times_covering(spot) + cut.times_covering(spot)
-  }
 }
 
 // A pose that keeps the clues keeps the whole board exactly when it keeps the open squares.
@@ -40,13 +27,11 @@ pub proof fn symmetry_keeps_the_rest(puzzle: Puzzle, rest: Puzzle, pose: Pose) {
 
   (board, open) = (region_of(puzzle.board), region_of(rest.board))
   if clues.moved(pose).is_same(clues) {
-    unfold is_remainder_of(rest, puzzle)
     prove every spot: Spot {
       board.moved(pose).spots.count_of(spot) - board.spots.count_of(spot)
         == open.moved(pose).spots.count_of(spot) - open.spots.count_of(spot)
     } by {
       source = spot.moved(pose.undone())
-      prove source.moved(pose) == spot
       regions.moved_region_has_moved_spots(board, pose, source)
       regions.moved_region_has_moved_spots(open, pose, source)
       cuts.moved_cut_covers_moved_spots(clues, pose, source)

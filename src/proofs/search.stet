@@ -89,12 +89,6 @@ proof fn empty_board_is_found_once(problem: Problem, candidates: [Size]) {
   require problem.is_well_formed(), problem.square_count == 0
   claim is_trail(problem, [no_options], [], candidates)
     and is_each_accounted_for(problem, [[]], [no_options], [], candidates)
-
-  prove problem.placements.size == 0 by {
-    if problem.placements.size > 0 {
-      prove problem.placements[0].squares[0] < problem.square_count
-    }
-  }
 }
 
 proof fn backing_up_loses_nothing(

@@ -84,7 +84,6 @@ proof fn tally_has_each_once(tally: Tally, puzzle: Puzzle, is_complete: Bool) {
   prove every cut in tally.cuts() {
     every pose in tally.symmetries.poses { is_completed_by(puzzle, cut.moved(pose)) }
   } by {
-    prove cuts.is_symmetry(pose, frame_of(puzzle))
     tilings.symmetry_keeps_the_rest(puzzle, rest, pose)
     tilings.symmetry_keeps_tilings(rest, cut, pose)
   }

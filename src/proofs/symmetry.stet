@@ -65,7 +65,6 @@ proof fn cut_has_its_drawings(
 
   prove every at, other in drawings { cut.regions[at].is_same(region) == (other == squares) } by {
     geometry.same_squares_are_same_region(other, squares)
-    if is_permutation(other, squares) { permutation_sorted(other, squares, (a, b) => a < b) }
   }
 }
 
@@ -80,8 +79,6 @@ proof fn drawings_have_one_order(a: [List<Square>], b: [List<Square>]) {
   prove every at in 1..b.size { b[at - 1] < b[at] or identical(b[at - 1], b[at]) } by {
     drawings_never_tie(b[at - 1], b[at])
   }
-
-  permutation_sorted(a, b, (x, y) => x < y)
 }
 
 proof fn same_drawings_are_same_cut(a: [List<Square>], of_a: Cut, b: [List<Square>], of_b: Cut) {
@@ -91,7 +88,6 @@ proof fn same_drawings_are_same_cut(a: [List<Square>], of_a: Cut, b: [List<Squar
   if of_a.is_same(of_b) {
     prove every squares in a + b { a.count_of(squares) == b.count_of(squares) } by {
       cut_has_its_drawings(a, of_a, squares, region_of(squares))
-      cut_has_its_drawings(b, of_b, squares, region_of(squares))
     }
   }
 
@@ -102,8 +98,6 @@ proof fn same_drawings_are_same_cut(a: [List<Square>], of_a: Cut, b: [List<Squar
     )
     cuts.matching_regions_make_same_cut(cut_a, of_a)
     cuts.matching_regions_make_same_cut(cut_b, of_b)
-    permutation_map(a, b, squares => region_of(squares))
-    prove cut_a.is_same(cut_b)
   }
 }
 
@@ -115,15 +109,6 @@ spec fn is_moved_square(from: Int, to: Int, board: [Square], pose: Pose) -> Bool
 
 spec fn are_moved_squares(moved: [Size], board: [Square], pose: Pose) -> Bool {
   moved.size == board.size and every from, to in moved { is_moved_square(from, to, board, pose) }
-}
-
-proof fn missing_square_is_no_symmetry(board: [Square], pose: Pose, at: Int) {
-  require 0 <= at < board.size
-  claim if region_of(board).is_kept_by(pose) {
-    any square in board { spot_of(square) == spot_of(board[at]).moved(pose) }
-  }
-
-  prove region_of(board).moved(pose).spots[at] == spot_of(board[at]).moved(pose)
 }
 
 proof fn staying_on_board_is_symmetry(moved: [Size], board: [Square], pose: Pose) {
