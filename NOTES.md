@@ -52,8 +52,9 @@
   the number of different solutions that it passed, since it only keeps those that it prints.
 - No two printed solutions are the same one turned or flipped.
 - Pieces that have one shape but different names share their places. In pictures, a clue keeps its
-  name, and the names that are left go to the common placements first. A card's solution has the
-  names that it would have once the card was pasted.
+  name, and the names that are left go to the common placements first. That goes for a card's added
+  clues too, so a common placement may have another name in its solution. Pasting the card may swap
+  the names of identical pieces that aren't clues.
 - A puzzle with no board, no pieces, an empty drawing, a repeated name or a piece that isn't joined
   edge to edge is bad input, and isn't called impossible.
 - A clue uses up a copy of the piece that it names, and never one of another name with that shape.
@@ -61,7 +62,8 @@
   faults is refused for the first of these: its indent, its name, no copy left, its shape, leaving
   the board, and an overlap.
 - Cards that add as many clues are ordered by those clues. Each card's are listed by first square in
-  reading order, and they're compared in turn, square by square. One that runs out first comes first.
+  reading order, and they're compared in turn, square by square. One that runs out first comes
+  first.
 - A card's added clues are printed in that order, with no blank line between. Each takes the first
   name of its shape that has a copy left.
 - A set of clues counts once against `--steps`, when it's first tried. Adding no clues isn't a try,

@@ -36,10 +36,8 @@ fn summary(puzzle: Puzzle) -> Text {
 
 fn solutions(puzzle: Puzzle, findings: Findings) -> List<Text> {
   var sections = List<Text>()
-  common = BitSet.of(findings.common)
   for at, laid in findings.examples {
-    // Common placements come first, so that they get the same names in every picture.
-    ordered = laid.sorted_by(index => (not common.has(index), index))
+    ordered = common_first(laid, findings)
     sections.push("Solution {at + 1}:\n{picture_of(puzzle, findings, ordered)}")
   }
 
@@ -48,6 +46,12 @@ fn solutions(puzzle: Puzzle, findings: Findings) -> List<Text> {
   }
 
   sections
+}
+
+// Common placements come first, so that they get the same names in every picture.
+fn common_first(laid: [Size], findings: Findings) -> List<Size> {
+  common = BitSet.of(findings.common)
+  laid.sorted_by(index => (not common.has(index), index))
 }
 
 // Draws the clues, and these placements.
@@ -161,7 +165,8 @@ fn card_text(puzzle: Puzzle, findings: Findings, card: Card) -> Text {
   to_paste = added.map(clue => clue_text(clue, puzzle.indent)).join("")
 
   // The added clues come first, so that they keep their names.
-  solution = card.clues + card.solution.filter(index => not card.clues.has(index))
+  others = card.solution.filter(index => not card.clues.has(index))
+  solution = card.clues + common_first(others, findings)
   "adds {added.size.with_noun("clue", "clues")}:\n{picture_of(puzzle, findings, card.clues)}"
     + "{to_paste}\nIts solution:\n{picture_of(puzzle, findings, solution)}"
 }

@@ -82,3 +82,10 @@ test "a common placement has the same name in every picture" {
     └───────┘   └───────┘
     """)
 }
+
+test "in a card's solution, the names that are left go to the common placements first" {
+  puzzle = puzzle_of("###.##", [("#", 1), ("##", 1), ("##", 1)])
+  report = describe(puzzle, solver.solve(puzzle, 1000, 0, 1))
+  expect report.contains("│ .   .   . │   │ B   B │")
+  expect report.contains("│ A │ C   C │   │ B   B │")
+}
