@@ -1,10 +1,12 @@
 # Notes
 
 ## Open questions about the spec
-- A card's text "is indented as the board is". Is that its `clue NAME` lines too? For now only the
-  rows of its drawings are indented. It pastes either way.
-- With clues, should a finished search that finds nothing also speak of "the open squares"? For now
-  it still says "no arrangement of the pieces fills the board", since it isn't one of the reasons.
+- How does `--steps` apply to `--blame`? The ticket doesn't say. For now each clue's search gets the
+  whole limit, as it would if I deleted that clue and ran it again. So all the searches together
+  can take more steps than that.
+- What should a clue's line say if its search reaches the limit with no solution? Neither of the
+  ticket's lines would be known to be true. For now it says that the answer is incomplete, as rule 5
+  asks, and the exit code is still 1.
 
 ## Rules that must always hold
 1. Every solution covers each board square exactly once, and uses each piece exactly once.
@@ -16,7 +18,7 @@
    is marked incomplete.
 6. A placement that's called common to all solutions is in every one, and none such is left out.
 7. The search never takes more steps than I allowed, and choosing cards never tries more sets of
-   clues than that.
+   clues than that. Nor does any one of `--blame`'s searches take more.
 8. A row never joins a drawing across a blank line, or across a comment line that follows one of
    that drawing's rows.
 9. When a reason names a row and a column, I find a `#` there in my drawing, no clue covers it, and
@@ -27,6 +29,8 @@
     misses none that does.
 12. Pasting a card's clues into my puzzle leaves exactly one solution in all, the one printed. No
     fewer added clues would single out that solution.
+13. Each line that `--blame` adds is true of my puzzle with just that clue deleted.
+14. `--blame` only adds lines at the end, and never changes what comes before them.
 
 ## Other rules
 - "Unique" means one solution apart from turning or flipping the board.
@@ -48,6 +52,8 @@
   The area is that of the whole board and bag. The others are tried on the remaining pieces and all
   the open squares at once, and not on each of their parts.
 - A search that needs exactly the limit's number of steps is finished.
+- A finished search that finds nothing speaks of "the remaining pieces" and "the open squares" if
+  there are clues, and otherwise of "the pieces" and "the board".
 - A stopped search gives lower bounds for its counts. The one apart from symmetry may be less than
   the number of different solutions that it passed, since it only keeps those that it prints.
 - No two printed solutions are the same one turned or flipped.
@@ -65,8 +71,12 @@
   reading order, and they're compared in turn, square by square. One that runs out first comes
   first.
 - A card's added clues are printed in that order, with no blank line between. Each takes the first
-  name of its shape that has a copy left.
+  name of its shape that has a copy left. Its rows are indented as the board is, and its `clue NAME`
+  line isn't indented.
 - A set of clues counts once against `--steps`, when it's first tried. Adding no clues isn't a try,
   since the search has already counted those solutions.
 - The cards are complete once there are as many as I asked for, or one for each solution apart from
   symmetry, even if that took exactly the limit's number of tries.
+- `--blame` tries the simple reasons on each puzzle before it searches, so `--steps 0` can settle a
+  clue. If the areas differ, every line says that it's still impossible.
+- The report is written before `--blame` begins, and each line as soon as it's known.
