@@ -286,6 +286,28 @@ test "a clue can put a square out of reach" with scenarios {
   })
 }
 
+const bar_in_the_middle =
+  "board\n####\n####\n####\n\npiece I x2\n###\n\npiece L x2\n##\n#.\n\nclue I\n.\n###\n"
+
+const bar_in_the_middle_report = """
+  The board has 12 squares, with 3 under clues.
+
+  piece  copies  squares  orientations
+  I           2        3             2
+  L           2        3             4
+
+  Impossible: no arrangement of the remaining pieces fills the open squares.
+  The search finished in 1 step.
+
+  """
+
+test "with clues, a search that finds nothing speaks of what they leave" with scenarios {
+  with_tool(() => {
+    expect run_command("", input: bar_in_the_middle)
+      == CommandResult { exit_code: 1, stdout: bar_in_the_middle_report }
+  })
+}
+
 test "a clue that overlaps an earlier one is bad input" with scenarios {
   input = "board\n###\n###\nclue L\n##\n#.\npiece L x2\n##\n#.\nclue L\n.##\n..#\n"
   with_tool(() => {

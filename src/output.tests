@@ -122,7 +122,8 @@ fn expect_finished(verdict: Str, puzzle: Puzzle, tilings: [Tiling], step_limit: 
   distinct = model.count_distinct(tilings, puzzle)
   counts = "{apart}, and {tilings.size.with_commas()} in all."
   answer = match distinct {
-    0 => "Impossible: no arrangement of the pieces fills the board."
+    0 if puzzle.clues.is_empty() => "Impossible: no arrangement of the pieces fills the board."
+    0 => "Impossible: no arrangement of the remaining pieces fills the open squares."
     1 => "Unique: 1 solution {counts}"
     else => "Solved: {distinct.with_commas()} solutions {counts}"
   }

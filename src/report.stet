@@ -67,17 +67,18 @@ table verdict_word(verdict: Verdict) -> Str {
 }
 
 fn explanation(puzzle: Puzzle, answer: Answer) -> Text {
+  terms = Terms.of(puzzle)
   match answer {
-    :ruled_out(reason) => reason_text(reason, Terms.of(puzzle))
-    :searched(findings) if findings.progress.is_finished => finished_search(findings)
+    :ruled_out(reason) => reason_text(reason, terms)
+    :searched(findings) if findings.progress.is_finished => finished_search(findings, terms)
     :searched(findings) => stopped_search(findings)
   }
 }
 
-// What a reason calls the squares and the pieces that it was tried on.
-table Terms   | board: Str         | squares: Str          | no_piece: Str {
-  whole       | "the board"        | "the board's squares" | "no piece"
-  after_clues | "the open squares" | "the open squares"    | "no remaining piece"
+// What a reason or a search calls the squares and the pieces that it was tried on.
+table Terms   | board: Str         | squares: Str          | piece: Str {
+  whole       | "the board"        | "the board's squares" | "piece"
+  after_clues | "the open squares" | "the open squares"    | "remaining piece"
 }
 
 fn Terms.of(puzzle: Puzzle) -> Terms {
@@ -90,7 +91,7 @@ fn reason_text(reason: Reason, terms: Terms) -> Text {
       "the board has {squares(mismatch.board)}, but the pieces have {mismatch.pieces}."
     :coloring(mismatch) => coloring_text(mismatch, terms)
     :unplaceable_piece(name) => "piece {name} doesn't fit anywhere on {terms.board}."
-    :unreachable_square(square) => "{terms.no_piece} can cover the square in row {square.row + 1}, "
+    :unreachable_square(square) => "no {terms.piece} can cover the square in row {square.row + 1}, "
       + "column {square.column + 1}."
   }
 }
@@ -110,10 +111,10 @@ fn coloring_text(mismatch: coloring.Mismatch, terms: Terms) -> Text {
     + "{bounds.join(" or ")}."
 }
 
-fn finished_search(findings: Findings) -> Text {
+fn finished_search(findings: Findings, terms: Terms) -> Text {
   ending = "The search finished in {steps(findings)}."
   if findings.total == 0 {
-    return "no arrangement of the pieces fills the board.\n{ending}"
+    return "no arrangement of the {terms.piece}s fills {terms.board}.\n{ending}"
   }
 
   "{solution_count(findings.distinct)} apart from turning or flipping the board, and "
