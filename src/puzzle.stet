@@ -15,7 +15,8 @@ pub data Puzzle {
   board: List<Square>,
   pieces: List<Piece>,
   clues: List<Placed> = [],
-  indent: Size = 0,  // That of the board's drawing, which a clue's has to match.
+  clue_lines: List<Int> = [],  // The line number of each clue's heading.
+  indent: Size = 0,            // That of the board's drawing, which a clue's has to match.
 }
 
 pub spec fn Puzzle.is_well_drawn(self) -> Bool {
@@ -63,7 +64,9 @@ const name_symbols = ascii_set_where(c => c.is_letter() or c.is_digit() or c == 
 
 // Squares come back in reading order, with the rows and columns that they have in their drawings.
 pub fn parse(text: Str) -> Puzzle {
-  claim if succeeds { result.is_well_drawn() }
+  claim if succeeds {
+    result.is_well_drawn() and result.clue_lines.size == result.clues.size
+  }
 
   var board: List<Square>? = none, pieces = List<Piece>(), names = Set<Text>()
   var indent: Size = 0, drawn_clues = List<DrawnClue>()
@@ -97,7 +100,14 @@ pub fn parse(text: Str) -> Puzzle {
 
   squares = board else fail ParseError.no_board
   if pieces.is_empty() { fail ParseError.no_pieces }
-  puzzle = Puzzle { board: squares, pieces, clues: drawn_clues.map(drawn => drawn.clue), indent }
+  puzzle = Puzzle {
+    board: squares,
+    pieces,
+    clues: drawn_clues.map(drawn => drawn.clue),
+    clue_lines: drawn_clues.map(drawn => drawn.line_number),
+    indent,
+  }
+
   var setup = Setup(puzzle)
   for drawn in drawn_clues {
     if drawn.indent != indent { fail ParseError.on_line(drawn.line_number, :wrong_indent) }

@@ -62,6 +62,11 @@ test "a clue may come before its piece and the board, and is numbered as the boa
     == [Placed { name: "a", squares: drawn("/.##") }]
 }
 
+test "each clue has its heading's line number, counting blank and comment lines" {
+  text = "// A note.\nclue a\n#\n\nboard\n##\npiece a x2\n#\n\n\nclue a\n// Another.\n.#"
+  expect parse(text.replace("\n", each("\n", "\r\n"))).clue_lines == [2, 11]
+}
+
 test "a bad clue is reported with its heading's line" {
   start = "board\n ###\n ##\npiece a\n##\npiece b x2\n##\nclue a\n ##\n"
   expect parse(start + each("clue", "clue b x2")) fails :on_line(10, :bad_clue)
@@ -93,6 +98,7 @@ fn is_row(line: Str) -> Bool { line.has('#') or line.has('.') }
 test "lines put into a puzzle leave it as it was, or the row they cut off is refused" (seed: u64) {
   var rng = random.new(seed)
   lines = sample_lines(edit rng)
+  before = parse(lines.join("\n"))
   for at in 0..=lines.size {
     added = rng.sample(blank_lines + comments, 1 + rng.below(3))
     text = (lines[..at] + added + lines[at..]).join("\n")
@@ -101,7 +107,9 @@ test "lines put into a puzzle leave it as it was, or the row they cut off is ref
       row_number = at + added.size + 1
       expect parse(text) fails :on_line(number, :stray_row) and number == row_number
     } else {
-      expect parse(text) == parse(lines.join("\n"))
+      moved =
+        before.clue_lines.map(number => if number > at { number + added.size } else { number })
+      expect parse(text) == Puzzle { ..before, clue_lines: moved }
     }
   }
 }
