@@ -172,6 +172,39 @@ pub fn solve(
   claim search.Position.lay.calls.size
     == if result is :searched(findings) { findings.progress.steps } else { 0 }
 
+  (rest, problem) = match take try_reasons(puzzle) {
+    :ruled_out(reason) => return :ruled_out(reason)
+    :needs_search(rest, problem) => (rest, problem)
+  }
+
+  findings = search_for_solutions(puzzle, rest, problem, step_limit, max_examples, max_cards)
+  proof if findings.progress.is_finished { count_decides_verdict(findings.found, puzzle) }
+  :searched(findings)
+}
+
+pub type Solvability = solvable | impossible | incomplete
+
+// Says whether there's any solution. It takes the steps that `solve` would, up to the first one.
+pub fn solvability(puzzle: Puzzle, step_limit: StepLimit) -> Solvability {
+  proved require puzzle.is_well_drawn()
+
+  :needs_search(rest, problem) = try_reasons(puzzle) else return :impossible
+  proof cover.model_is_well_formed(problem, rest)
+  var searcher = Search(problem, step_limit)
+  if not searcher.find_next() {
+    return if searcher.progress().is_finished { :impossible } else { :incomplete }
+  }
+
+  if not problem.is_solution(searcher.laid()) { panic("the search only finds solutions") }
+  :solvable
+}
+
+// `problem` is that of `rest`, which is what the clues leave.
+type Screening = ruled_out(Reason) | needs_search(rest: Puzzle, problem: Problem)
+
+fn try_reasons(puzzle: Puzzle) -> Screening {
+  proved require puzzle.is_well_drawn()
+
   if area.mismatch(puzzle) is some(mismatch) { return :ruled_out(:area(mismatch)) }
 
   rest = clues.remainder(puzzle)
@@ -189,9 +222,7 @@ pub fn solve(
     return :ruled_out(:unreachable_square(rest.board[square]))
   }
 
-  findings = search_for_solutions(puzzle, rest, problem, step_limit, max_examples, max_cards)
-  proof if findings.progress.is_finished { count_decides_verdict(findings.found, puzzle) }
-  :searched(findings)
+  :needs_search(rest, problem)
 }
 
 fn search_for_solutions(

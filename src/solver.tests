@@ -26,6 +26,20 @@ test "a search that's cut short is incomplete, even if it has found no solution 
   expect solve(puzzle_of("##/##", [("##", 2)]), each(0..4), 9).verdict() == :incomplete
 }
 
+test "one solution is enough to tell that a puzzle is solvable" {
+  expect solvability(puzzle_of("##/##", [("##", 2)]), 1) == :incomplete
+  expect solvability(puzzle_of("##/##", [("##", 2)]), 2) == :solvable
+
+  // There are far too many to count.
+  expect solvability(puzzle_of("############/".repeat(12), [("##", 72)]), no_limit) == :solvable
+}
+
+test "only a reason or a finished search shows that a puzzle isn't solvable" {
+  expect solvability(puzzle_of("###/.#.", [("##", 2)]), 0) == :impossible
+  expect solvability(puzzle_of("###/###/###", [("##/#", 3)]), 3) == :incomplete
+  expect solvability(puzzle_of("###/###/###", [("##/#", 3)]), 4) == :impossible
+}
+
 test "counts apart from symmetry agree with the published ones" {
   expect findings_of(puzzle_of("####/".repeat(4), [("##", 8)])).distinct == 9
   expect findings_of(puzzle_of("######/".repeat(6), [("##", 18)])).distinct == 930
@@ -56,6 +70,11 @@ fn expect_answer(
     :unique => expect distinct == 1
     :several => expect distinct > 1
     :incomplete => {}
+  }
+
+  expect solvability(puzzle, step_limit) == match answer {
+    :searched(findings) if findings.total > 0 => :solvable
+    else => if answer.verdict() == :impossible { :impossible } else { :incomplete }
   }
 
   :searched(findings) = answer else return answer.verdict()
