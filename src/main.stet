@@ -1,9 +1,9 @@
-// squarefit [--steps N] [--show N] [--cards N] [FILE]
+// squarefit [--steps N] [--show N] [--cards N] [--blame] [FILE]
 //
 // Reads a puzzle, and prints what can be said about its solutions.
 import cli
 import io
-import ./puzzle
+import ./puzzle { Puzzle }
 import ./report
 import ./search { StepLimit }
 import ./solver { Verdict }
@@ -16,6 +16,7 @@ data Options {
   steps: StepLimit = 10_000_000,  // give up after laying N pieces, or trying N sets of clues
   show: ShownCount = 3,           // print up to N different solutions
   cards: ShownCount = 0,          // print up to N challenge cards
+  blame: Bool,                    // if it's impossible, try it without each clue in turn
 }
 
 Options is cli.Cli { file as "FILE" }
@@ -47,7 +48,10 @@ fn main() -> u8 {
   }
 
   answer = solver.solve(parsed, options.steps, options.show, options.cards)
-  io.with_stdout(add => add("{report.describe(parsed, answer).trim_end()}\n")) catch e {
+  {
+    print("{report.describe(parsed, answer).trim_end()}\n")
+    if options.blame and answer.verdict() == :impossible { print_blame(parsed, options.steps) }
+  } catch e {
     return io.report(lost_output, "squarefit: the report couldn't be written: {e}")
   }
 
@@ -57,3 +61,16 @@ fn main() -> u8 {
 
   exit_code(answer.verdict())
 }
+
+// Each clue may need a long search, so its line is printed as soon as it's known.
+fn print_blame(parsed: Puzzle, step_limit: StepLimit) {
+  proved require parsed.is_well_drawn()
+
+  if not parsed.clues.is_empty() { print("\n") }
+  for clue in 0..parsed.clues.size {
+    solvability = solver.solvability_without(parsed, clue, step_limit)
+    print(report.blame_line(parsed, clue, solvability, step_limit))
+  }
+}
+
+fn print(text: Str) { io.with_stdout(add => add(text)) }

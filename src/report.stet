@@ -5,7 +5,7 @@ import ./cards { Card }
 import ./coloring
 import ./picture
 import ./puzzle { Puzzle, clue_text }
-import ./solver { Answer, Findings, Reason, Verdict }
+import ./solver { Answer, Findings, Reason, Solvability, Verdict }
 import ./geometry
 
 pub fn describe(puzzle: Puzzle, answer: Answer) -> Text {
@@ -112,7 +112,7 @@ fn coloring_text(mismatch: coloring.Mismatch, terms: Terms) -> Text {
 }
 
 fn finished_search(findings: Findings, terms: Terms) -> Text {
-  ending = "The search finished in {steps(findings)}."
+  ending = "The search finished in {steps(findings.progress.steps)}."
   if findings.total == 0 {
     return "no arrangement of the {terms.piece}s fills {terms.board}.\n{ending}"
   }
@@ -130,7 +130,11 @@ fn stopped_search(findings: Findings) -> Text {
       + "least {findings.total.with_commas()} in all."
   }
 
-  "the search stopped at its limit of {steps(findings)}. To go further, raise --steps.\n{found}"
+  "{stopped_at(findings.progress.steps)}\n{found}"
+}
+
+fn stopped_at(step_limit: Int) -> Text {
+  "the search stopped at its limit of {steps(step_limit)}. To go further, raise --steps."
 }
 
 fn common_placements(puzzle: Puzzle, findings: Findings) -> Text {
@@ -172,8 +176,19 @@ fn card_text(puzzle: Puzzle, findings: Findings, card: Card) -> Text {
     + "{to_paste}\nIts solution:\n{picture_of(puzzle, findings, solution)}"
 }
 
+// Says what became of the puzzle without the clue at this index.
+pub fn blame_line(puzzle: Puzzle, clue: Size, solvability: Solvability, step_limit: Int) -> Text {
+  outcome = match solvability {
+    :solvable => "there's a solution."
+    :impossible => "it's still impossible."
+    :incomplete => "the answer is incomplete: {stopped_at(step_limit)}"
+  }
+
+  "Without clue {puzzle.clues[clue].name} on line {puzzle.clue_lines[clue]}, {outcome}\n"
+}
+
 fn squares(count: Int) -> Text { count.with_noun("square", "squares") }
 
 fn solution_count(count: Int) -> Text { count.with_noun("solution", "solutions") }
 
-fn steps(findings: Findings) -> Text { findings.progress.steps.with_noun("step", "steps") }
+fn steps(count: Int) -> Text { count.with_noun("step", "steps") }

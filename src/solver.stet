@@ -199,6 +199,15 @@ pub fn solvability(puzzle: Puzzle, step_limit: StepLimit) -> Solvability {
   :solvable
 }
 
+// Says whether there's any solution once the clue at this index has been taken back.
+pub fn solvability_without(puzzle: Puzzle, clue: Size, step_limit: StepLimit) -> Solvability {
+  proved require puzzle.is_well_drawn(), clue < puzzle.clues.size
+
+  var others = copy puzzle.clues
+  _ = others.remove(clue)
+  solvability(Puzzle { board: puzzle.board, pieces: puzzle.pieces, clues: others }, step_limit)
+}
+
 // `problem` is that of `rest`, which is what the clues leave.
 type Screening = ruled_out(Reason) | needs_search(rest: Puzzle, problem: Problem)
 
