@@ -1,6 +1,7 @@
 // These tests run the real main on a simulated machine.
 import random
 import server/scenarios { CommandResult, run_command }
+import ./model
 import ./output
 import ./puzzle { Puzzle }
 import ./samples
@@ -754,6 +755,75 @@ test "printed cards agree with a plain model, on new puzzles" (seed: u64) with s
   with_tool(() => {
     var rng = random.new(seed)
     _ = expect_model_cards(edit rng)
+  })
+}
+
+// Deletes the heading at this index, and the rows below it.
+fn without_drawing(lines: [Str], at: Size) -> Text {
+  below = lines[at + 1..]
+  next_heading = below.find_where(line => line.bytes.any(symbol => symbol.is_letter()))
+  (lines[..at] + below[(next_heading else below.size)..]).join("\n")
+}
+
+// What a clue's line has to end with, going by a plain run on the puzzle without that clue.
+fn outcome_by_hand(input: Str, steps: Int) -> Text {
+  run = run_command("--steps {steps} --show 1", input: input)
+  is_solvable = not model.tilings_in_order(puzzle.parse(input)).is_empty()
+  if run.stdout.contains("Solution 1:") {
+    expect is_solvable
+    "there's a solution."
+  } else if run.exit_code == 1 {
+    expect not is_solvable
+    "it's still impossible."
+  } else {
+    expect run.exit_code == 3
+    "the answer is incomplete: the search stopped at its limit of "
+      + "{steps.with_noun("step", "steps")}. To go further, raise --steps."
+  }
+}
+
+// Runs a random puzzle with and without --blame, and returns what that added.
+fn expect_model_blame(edit rng: random.Rng) -> Text {
+  var sample = samples.any_puzzle(edit rng)
+  sample = samples.with_borders(samples.with_clues(sample, edit rng, fair_chance: 0.1), edit rng)
+  input = samples.text_of(sample, edit rng)
+  steps = if rng.chance(0.4) { rng.below(8) } else { 1_000_000 }
+  options = "--steps {steps} --show {rng.below(3)} --cards {rng.below(2)}"
+  usual = run_command(options, input: input)
+
+  var added = ""
+  lines = input.lines()
+  for at, line in lines {
+    if usual.exit_code == 1 and line.starts_with("clue ") {
+      outcome = outcome_by_hand(without_drawing(lines, at), steps)
+      added.add("Without {line} on line {at + 1}, {outcome}\n")
+    }
+  }
+
+  stdout = if added.is_empty() { usual.stdout } else { "{usual.stdout}\n{added}" }
+  expect run_command("{options} --blame", input: input) == CommandResult { ..usual, stdout }
+  added
+}
+
+test "--blame only adds what I'd learn by deleting each clue, as the model does" with scenarios {
+  set_time_limit(120s)
+  with_tool(() => {
+    var rng = random.new(8), outputs = List<Text>()
+    for _ in 0..600 { outputs.push(expect_model_blame(edit rng)) }
+
+    expect outputs.count(added => added.is_empty()) >= 50
+    for phrase in ["there's a solution", "incomplete"] {
+      expect outputs.count(added => added.contains(phrase) and added.contains("impossible")) >= 3
+    }
+  })
+}
+
+test "--blame only adds what I'd learn by deleting each clue, on new puzzles" (seed: u64)
+    with scenarios {
+  set_time_limit(120s)
+  with_tool(() => {
+    var rng = random.new(seed)
+    _ = expect_model_blame(edit rng)
   })
 }
 

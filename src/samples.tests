@@ -87,12 +87,12 @@ pub fn any_puzzle(edit rng: random.Rng) -> Puzzle {
   }
 }
 
-// Adds some clues. They're mostly from one solution, and otherwise lie wherever they fit.
-pub fn with_clues(take puzzle: Puzzle, edit rng: random.Rng) -> Puzzle {
+// Adds some clues. With this chance they're from one solution, and otherwise lie wherever they fit.
+pub fn with_clues(take puzzle: Puzzle, edit rng: random.Rng, fair_chance: F64 = 0.7) -> Puzzle {
   board = Set.of(model.cells(puzzle.board))
   var regions =
     puzzle.pieces.flat_map(piece => model.regions_for(model.cells(piece.squares), board).keys())
-  if rng.chance(0.7) and rng.choice(model.tilings_in_order(puzzle)) is some(tiling) {
+  if rng.chance(fair_chance) and rng.choice(model.tilings_in_order(puzzle)) is some(tiling) {
     regions = tiling
   }
 
