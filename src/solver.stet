@@ -184,24 +184,52 @@ pub fn solve(
 
 pub type Solvability = solvable | impossible | incomplete
 
+pub spec fn Solvability.is_true_of(self, puzzle: Puzzle) -> Bool {
+  match self {
+    :solvable => has_solution(puzzle)
+    :impossible => not has_solution(puzzle)
+    :incomplete => true
+  }
+}
+
 // Says whether there's any solution. It takes the steps that `solve` would, up to the first one.
 pub fn solvability(puzzle: Puzzle, step_limit: StepLimit) -> Solvability {
   proved require puzzle.is_well_drawn()
+  claim result.is_true_of(puzzle)
+  claim search.Position.lay.calls.size <= step_limit
+  claim if result == :incomplete { search.Position.lay.calls.size == step_limit }
 
   :needs_search(rest, problem) = try_reasons(puzzle) else return :impossible
   proof cover.model_is_well_formed(problem, rest)
   var searcher = Search(problem, step_limit)
   if not searcher.find_next() {
+    proof search_lists_tilings(searcher, puzzle, rest)
     return if searcher.progress().is_finished { :impossible } else { :incomplete }
   }
 
   if not problem.is_solution(searcher.laid()) { panic("the search only finds solutions") }
+  proof {
+    cover.solutions_are_tilings(problem, rest, searcher.laid())
+    tilings.completions_tile_the_rest(puzzle, rest)
+  }
+
   :solvable
 }
 
 // Says whether there's any solution once the clue at this index has been taken back.
 pub fn solvability_without(puzzle: Puzzle, clue: Size, step_limit: StepLimit) -> Solvability {
   proved require puzzle.is_well_drawn(), clue < puzzle.clues.size
+
+  // The answer is true of the same board and bag, with every other clue where it was drawn.
+  claim result.is_true_of(Puzzle {
+    board: puzzle.board,
+    pieces: puzzle.pieces,
+    clues: puzzle.clues[..clue] + puzzle.clues[clue + 1..],
+  })
+
+  // The search keeps to the limit, and only gives up once it has reached it.
+  claim search.Position.lay.calls.size <= step_limit
+  claim if result == :incomplete { search.Position.lay.calls.size == step_limit }
 
   var others = copy puzzle.clues
   _ = others.remove(clue)
@@ -213,6 +241,10 @@ type Screening = ruled_out(Reason) | needs_search(rest: Puzzle, problem: Problem
 
 fn try_reasons(puzzle: Puzzle) -> Screening {
   proved require puzzle.is_well_drawn()
+  claim match result {
+    :ruled_out(_) => not has_solution(puzzle)
+    :needs_search(rest, problem) => problem.models(rest) and is_remainder_of(rest, puzzle)
+  }
 
   if area.mismatch(puzzle) is some(mismatch) { return :ruled_out(:area(mismatch)) }
 
