@@ -24,3 +24,15 @@ expect_loss_reported 0 "$examples/small.txt" --steps 3
 # It's cut off among the solutions, before the line that marks them incomplete.
 expect_loss_reported 2 "$examples/pentominoes.txt" --steps 100000 --show 10
 grep -q '^Solution 1:' out
+
+# It's cut off among the lines of --blame, one for each of 100 clues.
+awk 'BEGIN {
+  for (clue = 0; clue < 100; clue++) {
+    print "clue A\n" gaps "#"
+    gaps = gaps "."
+    row = row "#"
+  }
+  print "board\n" row "\npiece A x101\n#"
+}' > crowded
+expect_loss_reported 2 crowded --blame
+grep -q '^Without clue A on line 1,' out
