@@ -21,8 +21,8 @@ What I tried, in the built program:
 These all follow README.md and NOTES.md, but could hurt a user.
 
 1. **Clues that wall off a hopeless corner may never be called impossible, so `--blame` adds
-   nothing.** Take 50 dominoes on 10 by 10, with four clues lying as the letters do here, at the
-   bottom right. They shut in 9 squares, which dominoes can't fill.
+   nothing.** Take 50 dominoes on 10 by 10, with four clues lying as the letters do in these last
+   five rows. They shut in 9 squares, which dominoes can't fill.
 
    ```text
    ..........
@@ -40,8 +40,8 @@ These all follow README.md and NOTES.md, but could hurt a user.
    the ticket asks, but it reads just as if the board and the bag were at fault. Should it also say
    whether there's a solution with no clues at all?
 3. **Commenting out a clue's first row moves the clue, with no warning.** With three dominoes on 3
-   rows of 2, `clue D`, `..`, `##` has one solution. With `// ..` in place of `..`, the clue is a row
-   higher and there are two. Commenting out a middle row is refused. Should this be too?
+   rows of 2, `clue D`, `..`, `##` has one solution. With `// ..` in place of `..`, the clue is a
+   row higher and there are two. Commenting out a middle row is refused. Should this be too?
 4. **A long search is silent.** On 20 by 20, cut into 14 pieces, 10,000 steps took 11 s, so the
    default limit would take about 3 hours, with nothing printed until the end. `--blame` may then
    take the whole limit again for each clue, which is already a question in NOTES.md. Should a long
