@@ -46,3 +46,34 @@ These all follow README.md and NOTES.md, but could hurt a user.
    default limit would take about 3 hours, with nothing printed until the end. `--blame` may then
    take the whole limit again for each clue, which is already a question in NOTES.md. Should a long
    search say how far it has got, on standard error?
+
+## 2027-01-07, a second review of the same code (65db23d)
+**No bug found.**
+
+What I tried, in the built program, where the first review didn't look:
+- 833 puzzles on boards of up to 90 squares, against a new solver. Each was cut from a known
+  solution, and some had clues moved afterwards. They had ring-shaped pieces, and names such as
+  `board`, `clue`, `x2`, `-` and one of 70 letters. The counts, the pictures' walls and names, the
+  common placements, 15,610 cards with their order and text, and 1,129 `--blame` lines all agreed.
+- The pentominoes on 3 by 20, 4 by 15, 5 by 12, 6 by 10, and 8 by 8 with a hole, which gave the
+  published counts. With one to four random clues, `--blame` answered each of 1,621 impossible ones
+  in at most about 0.1 s.
+- The time that cards take, on about 430 puzzles with up to 2.2 million solutions, many with a lot
+  of identical pieces. Choosing them added at most 14 s.
+- 2,000 solvable puzzles of a few large pieces among dominoes. The search found a solution to each.
+- Typing a puzzle at a terminal, named and non-blocking pipes, input and output that stall for over
+  five minutes, stopping and resuming, and odd file names. Nothing was lost. An interrupt ends the
+  program at once, and one during `--blame` leaves the report whole.
+
+### For the owner to decide
+Both follow README.md and are marked incomplete, but could hurt a user. The four above still stand.
+
+5. **A small puzzle can get no card at all.** Take 20 L-shaped pieces of three squares on 2 by 30.
+   The search finds all 1,024 solutions in 5,115 steps, but `--cards 1` prints no card, since each
+   needs 10 clues. `--steps 100000000` gives one, but on 2 by 36, with 4,096 solutions, even that
+   gives none. Dominoes on 2 by 26 get none at the default limit either. Should the last line say
+   how many clues a card needs at least, so that you know to add some of your own?
+6. **Large pieces that can't both fit may not be called impossible, if small ones fill the rest.**
+   Take two 6 by 6 squares, 10 dominoes and 8 single squares on 10 by 10. The two large squares
+   overlap wherever they lie. The answer is "Incomplete" after 17 s, and "Impossible" takes 73 s
+   with `--steps 100000000`. Should two pieces that can't lie together be a simple reason?
