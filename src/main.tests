@@ -557,6 +557,65 @@ test "a clue's line is incomplete if its search reaches the limit" with scenario
   })
 }
 
+// What a line of --blame ends with if the steps run out.
+fn out_of_steps(limit: Int) -> Text {
+  "the answer is incomplete: the search stopped at its limit of "
+    + "{limit.with_noun("step", "steps")}. To go further, raise --steps."
+}
+
+test "the lines of --blame share one limit, and may use all of it" with scenarios {
+  input = "board\n####\n####\n####\n####\npiece D x8\n##\nclue D\n.##\nclue D\n.\n##\n"
+  (steps, outcome) = each((13, out_of_steps(13)), (14, "there's a solution."))
+  stdout = """
+    The board has 16 squares, with 4 under clues.
+
+    piece  copies  squares  orientations
+    D           8        2             2
+
+    Impossible: no remaining piece can cover the square in row 1, column 1.
+
+    Without clue D on line 8, there's a solution.
+    Without clue D on line 10, {outcome}
+
+    """
+
+  with_tool(() => {
+    expect run_command("--blame --steps {steps}", input: input)
+      == CommandResult { exit_code: 1, stdout }
+  })
+}
+
+test "--blame only gets the steps that the report's search left" with scenarios {
+  input = "board\n####\n####\n####\npiece I x2\n###\npiece L x2\n##\n#.\nclue I\n.\n###\n"
+  (steps, outcome) = each((4, out_of_steps(4)), (5, "there's a solution."))
+  stdout = "{bar_in_the_middle_report}\nWithout clue I on line 10, {outcome}\n"
+  with_tool(() => {
+    expect run_command("--blame --steps {steps}", input: input)
+      == CommandResult { exit_code: 1, stdout }
+  })
+}
+
+test "a simple reason settles a line of --blame when no steps are left" with scenarios {
+  input = "board\n####\n####\npiece L x2\n##\n#.\npiece D\n##\nclue D\n..#\n..#\nclue L\n##\n#.\n"
+  stdout = """
+    The board has 8 squares, with 5 under clues.
+
+    piece  copies  squares  orientations
+    L           2        3             4
+    D           1        2             2
+
+    Impossible: piece L doesn't fit anywhere on the open squares.
+
+    Without clue D on line 9, {out_of_steps(1)}
+    Without clue L on line 12, it's still impossible.
+
+    """
+
+  with_tool(() => {
+    expect run_command("--blame --steps 1", input: input) == CommandResult { exit_code: 1, stdout }
+  })
+}
+
 test "if the areas differ, no clue is at fault, however large the bag" with scenarios {
   input = "{"\n".repeat(999)}clue A\n#\nboard\n##\npiece A x9223372036854775807\n#\n"
   with_tool(() => {
