@@ -33,6 +33,19 @@ table exit_code(verdict: Verdict) -> u8 {
 }
 
 fn main() -> u8 {
+  // A whole run never lays more pieces than --steps, whichever searches lay them.
+  claim every cli.read<Options>(_, _, _, _, _) returned options {
+    search.Position.lay.calls.size <= options.steps
+  }
+
+  // A line of --blame gives the user's limit, and only gives up once that many have been laid.
+  claim before report.blame_line(_, _, solvability, limit) {
+    any cli.read<Options>(_, _, _, _, _) returned options {
+      limit == options.steps
+        and (solvability != :incomplete or search.Position.lay.calls.size == limit)
+    }
+  }
+
   options = cli.read<Options>("squarefit") catch e { return cli.report(e) }
   input = io.reader_or_stdin(options.file?.path()).read_all() catch e {
     return io.report(bad_input, "squarefit: {e}")

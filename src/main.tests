@@ -824,56 +824,80 @@ fn without_drawing(lines: [Str], at: Size) -> Text {
   (lines[..at] + below[(next_heading else below.size)..]).join("\n")
 }
 
-// What a clue's line has to end with, going by a plain run on the puzzle without that clue.
-fn outcome_by_hand(input: Str, steps: Int) -> Text {
-  run = run_command("--steps {steps} --show 1", input: input)
+// What a clue's line has to end with, going by plain runs on the puzzle without that clue. It uses
+// up the fewest steps that settle such a run. Returns none if those that are left don't.
+fn outcome_by_hand(input: Str, edit steps_left: Int) -> Text? {
   is_solvable = not model.tilings_in_order(puzzle.parse(input)).is_empty()
-  if run.stdout.contains("Solution 1:") {
-    expect is_solvable
-    "there's a solution."
-  } else if run.exit_code == 1 {
-    expect not is_solvable
-    "it's still impossible."
-  } else {
+  for steps in 0..=steps_left {
+    run = run_command("--steps {steps} --show 1", input: input)
+    has_solution = run.stdout.contains("Solution 1:")
+    if has_solution or run.exit_code == 1 {
+      expect has_solution == is_solvable
+      steps_left -= steps
+      return if is_solvable { "there's a solution." } else { "it's still impossible." }
+    }
+
     expect run.exit_code == 3
-    "the answer is incomplete: the search stopped at its limit of "
-      + "{steps.with_noun("step", "steps")}. To go further, raise --steps."
   }
+
+  steps_left = 0
+  none
 }
 
-// Runs a random puzzle with and without --blame, and returns what that added.
-fn expect_model_blame(edit rng: random.Rng) -> Text {
-  var sample = samples.any_puzzle(edit rng)
-  sample = samples.with_borders(samples.with_clues(sample, edit rng, fair_chance: 0.1), edit rng)
-  input = samples.text_of(sample, edit rng)
-  steps = if rng.chance(0.4) { rng.below(8) } else { 1_000_000 }
+// The steps that a report says its search finished in, or 0 if it says nothing of that.
+fn steps_reported(stdout: Str) -> Int {
+  ending = stdout.cut_text("The search finished in ").1 else return 0
+  ending.cut(' ').0.replace(",", "").to_int() else panic("there's no number of steps")
+}
+
+// Runs a puzzle with and without --blame. Returns what that added, and the steps taken in all.
+fn expect_blame_by_hand(input: Str, steps: Int, edit rng: random.Rng) -> (Text, Int) {
   options = "--steps {steps} --show {rng.below(3)} --cards {rng.below(2)}"
   usual = run_command(options, input: input)
 
-  var added = ""
+  var added = "", steps_left = steps - steps_reported(usual.stdout)
   lines = input.lines()
   for at, line in lines {
     if usual.exit_code == 1 and line.starts_with("clue ") {
-      outcome = outcome_by_hand(without_drawing(lines, at), steps)
+      outcome =
+        outcome_by_hand(without_drawing(lines, at), edit steps_left) else out_of_steps(steps)
       added.add("Without {line} on line {at + 1}, {outcome}\n")
     }
   }
 
   stdout = if added.is_empty() { usual.stdout } else { "{usual.stdout}\n{added}" }
   expect run_command("{options} --blame", input: input) == CommandResult { ..usual, stdout }
-  added
+  (added, steps - steps_left)
+}
+
+// Tries a random puzzle, and then again with just the steps that it took, and with too few. Returns
+// what --blame added each time.
+fn expect_model_blame(edit rng: random.Rng) -> List<Text> {
+  var sample = samples.any_puzzle(edit rng)
+  sample = samples.with_borders(samples.with_clues(sample, edit rng, fair_chance: 0.1), edit rng)
+  input = samples.text_of(sample, edit rng)
+  steps = if rng.chance(0.4) { rng.below(8) } else { 1_000_000 }
+  (added, taken) = expect_blame_by_hand(input, steps, edit rng)
+  if added.is_empty() or taken == 0 { return [added] }
+
+  tight_limits = [taken, taken - 1, rng.below(taken)]
+  [added] + tight_limits.map(limit => expect_blame_by_hand(input, limit, edit rng).0)
 }
 
 test "--blame only adds what I'd learn by deleting each clue, as the model does" with scenarios {
   set_time_limit(120s)
   with_tool(() => {
     var rng = random.new(8), outputs = List<Text>()
-    for _ in 0..600 { outputs.push(expect_model_blame(edit rng)) }
+    for _ in 0..600 { outputs.append(expect_model_blame(edit rng)) }
 
     expect outputs.count(added => added.is_empty()) >= 50
     for phrase in ["there's a solution", "incomplete"] {
       expect outputs.count(added => added.contains(phrase) and added.contains("impossible")) >= 3
     }
+
+    // An earlier line used up steps that a later one needed.
+    expect outputs.count(added => added.contains("a solution") and added.contains("incomplete"))
+      >= 3
   })
 }
 
