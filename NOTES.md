@@ -1,12 +1,7 @@
 # Notes
 
 ## Open questions about the spec
-- How does `--steps` apply to `--blame`? The ticket doesn't say. For now each clue's search gets the
-  whole limit, as it would if I deleted that clue and ran it again. So all the searches together
-  can take more steps than that.
-- What should a clue's line say if its search reaches the limit with no solution? Neither of the
-  ticket's lines would be known to be true. For now it says that the answer is incomplete, as rule 5
-  asks, and the exit code is still 1.
+None.
 
 ## Rules that must always hold
 1. Every solution covers each board square exactly once, and uses each piece exactly once.
@@ -17,8 +12,8 @@
 5. A puzzle is called unique or impossible only after a proof or a finished search. Any other answer
    is marked incomplete.
 6. A placement that's called common to all solutions is in every one, and none such is left out.
-7. The search never takes more steps than I allowed, and choosing cards never tries more sets of
-   clues than that. Nor does any one of `--blame`'s searches take more.
+7. A whole run never lays more pieces than `--steps`, with or without `--blame`, and only gives up
+   once it has laid that many. Choosing cards never tries more sets of clues than that.
 8. A row never joins a drawing across a blank line, or across a comment line that follows one of
    that drawing's rows.
 9. When a reason names a row and a column, I find a `#` there in my drawing, no clue covers it, and
@@ -51,7 +46,7 @@
   nowhere, and a square that nothing can cover. They take no steps, so `--steps 0` tries them too.
   The area is that of the whole board and bag. The others are tried on the remaining pieces and all
   the open squares at once, and not on each of their parts.
-- A search that needs exactly the limit's number of steps is finished.
+- A search that needs exactly the steps that are left is settled.
 - A finished search that finds nothing speaks of "the remaining pieces" and "the open squares" if
   there are clues, and otherwise of "the pieces" and "the board".
 - A stopped search gives lower bounds for its counts. The one apart from symmetry may be less than
@@ -77,6 +72,6 @@
   since the search has already counted those solutions.
 - The cards are complete once there are as many as I asked for, or one for each solution apart from
   symmetry, even if that took exactly the limit's number of tries.
-- `--blame` tries the simple reasons on each puzzle before it searches, so `--steps 0` can settle a
-  clue. If the areas differ, every line says that it's still impossible.
+- `--blame` tries the simple reasons on each puzzle before it searches. If the areas differ, every
+  line says that it's still impossible.
 - The report is written before `--blame` begins, and each line as soon as it's known.

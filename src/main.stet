@@ -63,7 +63,9 @@ fn main() -> u8 {
   answer = solver.solve(parsed, options.steps, options.show, options.cards)
   {
     print("{report.describe(parsed, answer).trim_end()}\n")
-    if options.blame and answer.verdict() == :impossible { print_blame(parsed, options.steps) }
+    if options.blame and answer.verdict() == :impossible {
+      print_blame(parsed, options.steps, answer.steps())
+    }
   } catch e {
     return io.report(lost_output, "squarefit: the report couldn't be written: {e}")
   }
@@ -75,13 +77,17 @@ fn main() -> u8 {
   exit_code(answer.verdict())
 }
 
-// Each clue may need a long search, so its line is printed as soon as it's known.
-fn print_blame(parsed: Puzzle, step_limit: StepLimit) {
+// Each clue may need a long search, so its line is printed as soon as it's known. The searches
+// share what the report's search left of the limit.
+fn print_blame(parsed: Puzzle, step_limit: StepLimit, steps_taken: Int) {
   proved require parsed.is_well_drawn()
 
   if not parsed.clues.is_empty() { print("\n") }
+  var steps_left: StepLimit = step_limit - steps_taken
   for clue in 0..parsed.clues.size {
-    solvability = solver.solvability_without(parsed, clue, step_limit)
+    invariant search.Position.lay.calls.size == step_limit - steps_taken - steps_left
+
+    solvability = solver.solvability_without(parsed, clue, edit steps_left)
     print(report.blame_line(parsed, clue, solvability, step_limit))
   }
 }

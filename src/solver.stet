@@ -108,6 +108,10 @@ pub fn Answer.verdict(self) -> Verdict {
   }
 }
 
+pub fn Answer.steps(self) -> Int {
+  if self is :searched(findings) { findings.progress.steps } else { 0 }
+}
+
 pub fn solve(
   puzzle: Puzzle,
   step_limit: StepLimit,
@@ -169,8 +173,8 @@ pub fn solve(
   claim if succeeds { subsets.Subset.only_one_in.calls.size <= step_limit }
 
   // The steps that it reports are the pieces that it laid.
-  claim search.Position.lay.calls.size
-    == if result is :searched(findings) { findings.progress.steps } else { 0 }
+  claim search.Position.lay.calls.size == result.steps()
+  claim search.Position.lay.calls.size <= step_limit
 
   (rest, problem) = match take try_reasons(puzzle) {
     :ruled_out(reason) => return :ruled_out(reason)
@@ -193,16 +197,19 @@ pub spec fn Solvability.is_true_of(self, puzzle: Puzzle) -> Bool {
 }
 
 // Says whether there's any solution. It takes the steps that `solve` would, up to the first one.
-pub fn solvability(puzzle: Puzzle, step_limit: StepLimit) -> Solvability {
+pub fn solvability(puzzle: Puzzle, edit steps_left: StepLimit) -> Solvability {
   proved require puzzle.is_well_drawn()
   claim result.is_true_of(puzzle)
-  claim search.Position.lay.calls.size <= step_limit
-  claim if result == :incomplete { search.Position.lay.calls.size == step_limit }
+  claim search.Position.lay.calls.size <= old steps_left
+  claim search.Position.lay.calls.size == old steps_left - steps_left
+  claim if result == :incomplete { steps_left == 0 }
 
   :needs_search(rest, problem) = try_reasons(puzzle) else return :impossible
   proof cover.model_is_well_formed(problem, rest)
-  var searcher = Search(problem, step_limit)
-  if not searcher.find_next() {
+  var searcher = Search(problem, steps_left)
+  has_found_one = searcher.find_next()
+  steps_left -= searcher.steps
+  if not has_found_one {
     proof search_lists_tilings(searcher, puzzle, rest)
     return if searcher.progress().is_finished { :impossible } else { :incomplete }
   }
@@ -217,7 +224,7 @@ pub fn solvability(puzzle: Puzzle, step_limit: StepLimit) -> Solvability {
 }
 
 // Says whether there's any solution once the clue at this index has been taken back.
-pub fn solvability_without(puzzle: Puzzle, clue: Size, step_limit: StepLimit) -> Solvability {
+pub fn solvability_without(puzzle: Puzzle, clue: Size, edit steps_left: StepLimit) -> Solvability {
   proved require puzzle.is_well_drawn(), clue < puzzle.clues.size
 
   // The answer is true of the same board and bag, with every other clue where it was drawn.
@@ -227,13 +234,14 @@ pub fn solvability_without(puzzle: Puzzle, clue: Size, step_limit: StepLimit) ->
     clues: puzzle.clues[..clue] + puzzle.clues[clue + 1..],
   })
 
-  // The search keeps to the limit, and only gives up once it has reached it.
-  claim search.Position.lay.calls.size <= step_limit
-  claim if result == :incomplete { search.Position.lay.calls.size == step_limit }
+  // Each piece that it lays uses up a step, and it only gives up once none are left.
+  claim search.Position.lay.calls.size <= old steps_left
+  claim search.Position.lay.calls.size == old steps_left - steps_left
+  claim if result == :incomplete { steps_left == 0 }
 
   var others = copy puzzle.clues
   _ = others.remove(clue)
-  solvability(Puzzle { board: puzzle.board, pieces: puzzle.pieces, clues: others }, step_limit)
+  solvability(Puzzle { board: puzzle.board, pieces: puzzle.pieces, clues: others }, edit steps_left)
 }
 
 // `problem` is that of `rest`, which is what the clues leave.

@@ -10,6 +10,10 @@ fn findings_of(puzzle: Puzzle) -> Findings {
   findings
 }
 
+fn solvability_within(puzzle: Puzzle, take step_limit: StepLimit) -> Solvability {
+  solvability(puzzle, edit step_limit)
+}
+
 test "the area is tried first, and then the coloring" {
   expect solve(puzzle_of("###/.#.", [("##", 3)]), 0, 0) is :ruled_out(:area(_))
   expect solve(puzzle_of("###/.#.", [("##", 2)]), 0, 0) is :ruled_out(:coloring(_))
@@ -27,17 +31,18 @@ test "a search that's cut short is incomplete, even if it has found no solution 
 }
 
 test "one solution is enough to tell that a puzzle is solvable" {
-  expect solvability(puzzle_of("##/##", [("##", 2)]), 1) == :incomplete
-  expect solvability(puzzle_of("##/##", [("##", 2)]), 2) == :solvable
+  expect solvability_within(puzzle_of("##/##", [("##", 2)]), 1) == :incomplete
+  expect solvability_within(puzzle_of("##/##", [("##", 2)]), 2) == :solvable
 
   // There are far too many to count.
-  expect solvability(puzzle_of("############/".repeat(12), [("##", 72)]), no_limit) == :solvable
+  expect solvability_within(puzzle_of("############/".repeat(12), [("##", 72)]), no_limit)
+    == :solvable
 }
 
 test "only a reason or a finished search shows that a puzzle isn't solvable" {
-  expect solvability(puzzle_of("###/.#.", [("##", 2)]), 0) == :impossible
-  expect solvability(puzzle_of("###/###/###", [("##/#", 3)]), 3) == :incomplete
-  expect solvability(puzzle_of("###/###/###", [("##/#", 3)]), 4) == :impossible
+  expect solvability_within(puzzle_of("###/.#.", [("##", 2)]), 0) == :impossible
+  expect solvability_within(puzzle_of("###/###/###", [("##/#", 3)]), 3) == :incomplete
+  expect solvability_within(puzzle_of("###/###/###", [("##/#", 3)]), 4) == :impossible
 }
 
 test "counts apart from symmetry agree with the published ones" {
@@ -72,7 +77,7 @@ fn expect_answer(
     :incomplete => {}
   }
 
-  expect solvability(puzzle, step_limit) == match answer {
+  expect solvability_within(puzzle, step_limit) == match answer {
     :searched(findings) if findings.total > 0 => :solvable
     else => if answer.verdict() == :impossible { :impossible } else { :incomplete }
   }
