@@ -725,9 +725,9 @@ fn random_puzzle(has_clues: Bool, edit rng: random.Rng) -> Puzzle {
   if has_clues { samples.with_clues(sample, edit rng) } else { sample }
 }
 
-// Runs the command on a random puzzle, and returns what it printed.
-fn expect_model_output(has_clues: Bool, edit rng: random.Rng) -> Text {
-  sample = samples.with_borders(random_puzzle(has_clues, edit rng), edit rng)
+// Runs the command on a puzzle, with random borders and options, and returns what it printed.
+fn expect_model_output(unbordered: Puzzle, edit rng: random.Rng) -> Text {
+  sample = samples.with_borders(unbordered, edit rng)
   steps = if rng.chance(0.3) { rng.below(30) } else { 1_000_000 }
   show = [0, 1, 3, 20][rng.below(4)]
   run = run_command("--steps {steps} --show {show}", input: samples.text_of(sample, edit rng))
@@ -740,7 +740,9 @@ test "all that's printed agrees with a plain model, for every kind of answer" wi
   set_time_limit(120s)
   with_tool(() => {
     var rng = random.new(3), outputs = List<Text>()
-    for _ in 0..600 { outputs.push(expect_model_output(false, edit rng)) }
+    for _ in 0..600 {
+      outputs.push(expect_model_output(random_puzzle(false, edit rng), edit rng))
+    }
 
     for phrase in [
       "but the pieces have",
@@ -767,7 +769,9 @@ test "with clues, all that's printed agrees with a plain model" with scenarios {
   set_time_limit(120s)
   with_tool(() => {
     var rng = random.new(5), outputs = List<Text>()
-    for _ in 0..600 { outputs.push(expect_model_output(true, edit rng)) }
+    for _ in 0..600 {
+      outputs.push(expect_model_output(random_puzzle(true, edit rng), edit rng))
+    }
 
     for phrase in [
       "but the pieces have",
@@ -791,7 +795,43 @@ test "all that's printed agrees with a plain model, on new puzzles" (seed: u64) 
   set_time_limit(120s)
   with_tool(() => {
     var rng = random.new(seed)
-    _ = expect_model_output(each(false, true), edit rng)
+    _ = expect_model_output(random_puzzle(each(false, true), edit rng), edit rng)
+  })
+}
+
+// Half of these have clues, which often wall off more parts.
+fn random_walled_puzzle(edit rng: random.Rng) -> Puzzle {
+  sample = samples.walled_puzzle(edit rng)
+  if rng.chance(0.5) { samples.with_clues(sample, edit rng, fair_chance: 0.3) } else { sample }
+}
+
+test "on boards with parts, all that's printed agrees with a plain model" with scenarios {
+  set_time_limit(120s)
+  with_tool(() => {
+    var rng = random.new(9), outputs = List<Text>(), faults = List<List<model.Region>>()
+    for _ in 0..1000 {
+      sample = random_walled_puzzle(edit rng)
+      stdout = expect_model_output(sample, edit rng)
+      if stdout.contains("separate part") { faults.push(model.parts_at_fault(sample)) }
+      outputs.push(stdout)
+    }
+
+    for phrase in ["choice of the pieces", "choice of the remaining", "no arrangement", "Solved:"] {
+      expect outputs.count(stdout => stdout.contains(phrase)) >= 5
+    }
+
+    // The part that was named came after a larger one at fault, or was as small as another.
+    expect faults.count(parts => parts.any(part => part[0] < parts[0][0])) >= 5
+    expect faults.count(parts => parts[1..].any(part => part.size == parts[0].size)) >= 5
+  })
+}
+
+test "on new boards with parts, all that's printed agrees with a plain model" (seed: u64)
+    with scenarios {
+  set_time_limit(120s)
+  with_tool(() => {
+    var rng = random.new(seed)
+    _ = expect_model_output(random_walled_puzzle(edit rng), edit rng)
   })
 }
 

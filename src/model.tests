@@ -238,8 +238,42 @@ pub fn simple_reason(puzzle: Puzzle) -> Text? {
     for region in regions { reached.extend(region) }
   }
 
-  (row, column) = try open.first_where(cell => not reached.has(cell))
-  "no {remaining}piece can cover the square in row {row + 1}, column {column + 1}."
+  if open.first_where(cell => not reached.has(cell)) is some((row, column)) {
+    return "no {remaining}piece can cover the square in row {row + 1}, column {column + 1}."
+  }
+
+  part = try parts_at_fault(puzzle).first()
+  (row, column) = part[0]
+  "the separate part at row {row + 1}, column {column + 1} has {part.size} squares, but no choice "
+    + "of the {remaining}pieces adds up to that."
+}
+
+// The parts that no choice of the remaining pieces adds up to, smallest first and then in reading
+// order.
+pub fn parts_at_fault(puzzle: Puzzle) -> List<Region> {
+  var totals = Set.of([0])
+  for piece in puzzle.pieces {
+    for _ in 0..copies_left(puzzle, piece) {
+      totals.extend(totals.map(total => total + piece.squares.size))
+    }
+  }
+
+  under_clues = clue_regions(puzzle).flatten()
+  parts_of(cells(puzzle.board).filter(cell => not under_clues.has(cell)))
+    .filter(part => not totals.has(part.size))
+    .sorted_by(part => (part.size, part[0]))
+}
+
+// Each cell joins up all the groups that it touches.
+pub fn parts_of(open: Region) -> List<Region> {
+  var groups = List<Region>()
+  for cell in open {
+    touched = groups.filter(group => group.any(other => are_neighbors(cell, other)))
+    groups.retain(group => not touched.has(group))
+    groups.push((touched.flatten() + [cell]).sorted())
+  }
+
+  groups.sorted()
 }
 
 fn coloring_reason(puzzle: Puzzle, open: Region) -> Text? {

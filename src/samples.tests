@@ -78,7 +78,28 @@ pub fn ragged_puzzle(edit rng: random.Rng) -> Puzzle {
   Puzzle { ..puzzle_of("", bag), board: geometry.in_corner(board.sorted()) }
 }
 
-// Any one of the three kinds above.
+// The board is 6 by 6, less a row and a column that may have doors in them, and a few more squares.
+// The bag has small pieces of the same area. So it's common for a part to have the wrong size.
+pub fn walled_puzzle(edit rng: random.Rng) -> Puzzle {
+  var bag = List<(Str, Count)>(), area = 0
+  smaller = shapes.filter(shape => 2 <= shape.count("#") <= 4)
+  while area < 22 {
+    (shape, count) = (smaller[rng.below(smaller.size)][..], 1 + rng.below(5))
+    if area + shape.count("#") * count > 24 { continue }
+    bag.push((shape, count))
+    area += shape.count("#") * count
+  }
+
+  (wall_row, wall_column) = (2 + rng.below(2), 2 + rng.below(2))
+  var board = drawn("######/".repeat(6)).filter(square => {
+    (square.row != wall_row and square.column != wall_column) or rng.chance(0.15)
+  })
+
+  while board.size > area { board.remove(rng.below(board.size)) }
+  Puzzle { ..puzzle_of("", bag), board: geometry.in_corner(board) }
+}
+
+// A small, a large or a ragged puzzle.
 pub fn any_puzzle(edit rng: random.Rng) -> Puzzle {
   match rng.below(3) {
     0 => small_puzzle(edit rng)
