@@ -147,16 +147,33 @@ pub spec fn are_indexes(positions: Map<Square, Size>, squares: [Square]) -> Bool
 }
 
 // Says whether the squares hold together edge to edge. Touching at a corner isn't enough.
-pub fn is_joined(squares: [Square]) -> Bool {
-  first = squares.first() else return true
-  var unreached = Set.of(squares), frontier: List<Square> = [first]
-  _ = unreached.swap_remove(first)
-  while frontier.pop() is some(square) {
-    for (rows, columns) in [(-1, 0), (1, 0), (0, -1), (0, 1)] {
-      neighbor = square.shifted(rows, columns)
-      if unreached.swap_remove(neighbor) { frontier.push(neighbor) }
-    }
+pub fn is_joined(squares: [Square]) -> Bool { parts(squares).size <= 1 }
+
+// Splits the squares into whole groups that are joined edge to edge. Each begins with the square
+// that it has earliest in the list, and they come in the order of those.
+pub fn parts(squares: [Square]) -> List<List<Square>> {
+  var unreached = Set.of(squares), found = List<List<Square>>()
+  for square in squares {
+    if unreached.swap_remove(square) { found.push(spread_from(square, edit unreached)) }
   }
 
-  unreached.is_empty()
+  found
+}
+
+// Returns `first` and the unreached squares that are joined to it, which it takes out of the set.
+fn spread_from(first: Square, edit unreached: Set<Square>) -> List<Square> {
+  var part: List<Square> = [first], visited: Size = 0
+  while visited < part.size {
+    for neighbor in part[visited].neighbors() {
+      if unreached.swap_remove(neighbor) { part.push(neighbor) }
+    }
+
+    visited += 1
+  }
+
+  part
+}
+
+fn Square.neighbors(self) -> [Square; 4] {
+  [@shifted(-1, 0), @shifted(1, 0), @shifted(0, -1), @shifted(0, 1)]
 }
