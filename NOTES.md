@@ -16,8 +16,9 @@ None.
    once it has laid that many. Choosing cards never tries more sets of clues than that.
 8. A row never joins a drawing across a blank line, or across a comment line that follows one of
    that drawing's rows.
-9. When a reason names a row and a column, I find a `#` there in my drawing, no clue covers it, and
-   no remaining piece can.
+9. When a reason names a row and a column, I find a `#` there in my drawing, and no clue covers it.
+   If it names a square, no remaining piece can cover that. If it names a part, that part is there
+   in my drawing, with that many squares.
 10. Adding or removing a border of gaps, on the board and its clues alike, never changes a verdict
     or a count.
 11. Every solution that's counted or shown has every clue where I drew it, and a finished search
@@ -43,9 +44,11 @@ None.
 - So a border of gaps can change a reason's row and column, and its numbers of dark and light
   squares. A card's text has the border too. It changes nothing else that's printed.
 - Only the first reason that applies is given. The order is area, coloring, a piece that fits
-  nowhere, and a square that nothing can cover. They take no steps, so `--steps 0` tries them too.
-  The area is that of the whole board and bag. The others are tried on the remaining pieces and all
-  the open squares at once, and not on each of their parts.
+  nowhere, a square that nothing can cover, and a part that no choice of pieces adds up to. They
+  take no steps, so `--steps 0` tries them too. The area is that of the whole board and bag. The
+  next three are tried on the remaining pieces and all the open squares at once, and not on each of
+  their parts.
+- Two pieces that can't lie together are left to the search.
 - A search that needs exactly the steps that are left is settled.
 - A finished search that finds nothing speaks of "the remaining pieces" and "the open squares" if
   there are clues, and otherwise of "the pieces" and "the board".

@@ -995,8 +995,12 @@ test "--blame only adds what I'd learn by deleting each clue, on new puzzles" (s
   })
 }
 
-// Drops the end of a reason whose numbers follow the drawing. The model checks those.
+// Drops a reason's numbers that follow the drawing, and may drop its end. The model checks those.
 fn without_numbering(stdout: Str) -> Text {
+  if stdout.cut_text("part at row") is (before, some(after)) {
+    return before + (after.cut_text(" has ").1 else panic("the part has no size"))
+  }
+
   stdout.cut_text("the square in row").0.cut_text("squares are").0
 }
 

@@ -6,7 +6,7 @@ import ./coloring
 import ./picture
 import ./puzzle { Puzzle, clue_text }
 import ./solver { Answer, Findings, Reason, Solvability, Verdict }
-import ./geometry
+import ./geometry { Square }
 
 pub fn describe(puzzle: Puzzle, answer: Answer) -> Text {
   var sections: List<Text> = [summary(puzzle)]
@@ -91,10 +91,13 @@ fn reason_text(reason: Reason, terms: Terms) -> Text {
       "the board has {squares(mismatch.board)}, but the pieces have {mismatch.pieces}."
     :coloring(mismatch) => coloring_text(mismatch, terms)
     :unplaceable_piece(name) => "piece {name} doesn't fit anywhere on {terms.board}."
-    :unreachable_square(square) => "no {terms.piece} can cover the square in row {square.row + 1}, "
-      + "column {square.column + 1}."
+    :unreachable_square(square) => "no {terms.piece} can cover the square in {position(square)}."
+    :unfillable_part(part) => "the separate part at {position(part.first)} has "
+      + "{squares(part.size)}, but no choice of the {terms.piece}s adds up to that."
   }
 }
+
+fn position(square: Square) -> Text { "row {square.row + 1}, column {square.column + 1}" }
 
 fn coloring_text(mismatch: coloring.Mismatch, terms: Terms) -> Text {
   var bounds = List<Text>()

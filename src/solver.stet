@@ -7,6 +7,7 @@ import ./common { Common }
 import ./cover { Problem }
 import ./cuts { Cut, are_alike, count_distinct, times_among }
 import ./geometry { Square }
+import ./parts
 import ./puzzle { Puzzle }
 import ./regions { Region, region_of }
 import ./roster { Roster }
@@ -29,6 +30,7 @@ pub type Reason =
   | coloring(coloring.Mismatch)
   | unplaceable_piece(name: Text)
   | unreachable_square(Square)
+  | unfillable_part(parts.Mismatch)
 
 // If the search didn't finish, these only cover the solutions that it found. They leave out the
 // clues, which every solution has.
@@ -270,6 +272,8 @@ fn try_reasons(puzzle: Puzzle) -> Screening {
     proof cover.unreachable_square_rules_out(problem, rest, square)
     return :ruled_out(:unreachable_square(rest.board[square]))
   }
+
+  if parts.mismatch(rest) is some(mismatch) { return :ruled_out(:unfillable_part(mismatch)) }
 
   :needs_search(rest, problem)
 }
