@@ -532,11 +532,65 @@ test "--blame may find that no one clue is at fault" with scenarios {
 
     Without clue D on line 7, it's still impossible.
     Without clue D on line 10, it's still impossible.
+    Without any clues, there's a solution.
 
     """
 
   with_tool(() => {
     expect run_command("--blame", input: input) == CommandResult { exit_code: 1, stdout }
+  })
+}
+
+test "with two mistakes, --blame says if the board and bag are fine, in the steps that are left"
+    with scenarios {
+  input = "board\n####\n####\n####\n####\npiece D x8\n##\nclue D\n.##\nclue D\n.\n#\n#\n"
+    + "clue D\n...\n...\n...\n.##\nclue D\n....\n...#\n...#\n"
+  (options, outcome) = each(
+    ("--blame", "there's a solution."),
+    ("--blame --steps 8", "there's a solution."),
+    ("--blame --steps 7", out_of_steps(7)),
+  )
+  stdout = """
+    The board has 16 squares, with 8 under clues.
+
+    piece  copies  squares  orientations
+    D           8        2             2
+
+    Impossible: no remaining piece can cover the square in row 1, column 1.
+
+    Without clue D on line 8, it's still impossible.
+    Without clue D on line 10, it's still impossible.
+    Without clue D on line 14, it's still impossible.
+    Without clue D on line 19, it's still impossible.
+    Without any clues, {outcome}
+
+    """
+
+  with_tool(() => {
+    expect run_command(options, input: input) == CommandResult { exit_code: 1, stdout }
+  })
+}
+
+test "--blame says if the board and bag are at fault, which a part shows in no steps"
+    with scenarios {
+  input = "board\n#####..#####\npiece D x3\n##\npiece I\n####\nclue D\n##\nclue D\n.......##\n"
+  stdout = """
+    The board has 10 squares, with 4 under clues.
+
+    piece  copies  squares  orientations
+    D           3        2             2
+    I           1        4             2
+
+    Impossible: piece I doesn't fit anywhere on the open squares.
+
+    Without clue D on line 7, it's still impossible.
+    Without clue D on line 9, it's still impossible.
+    Without any clues, it's still impossible.
+
+    """
+
+  with_tool(() => {
+    expect run_command("--blame --steps 0", input: input) == CommandResult { exit_code: 1, stdout }
   })
 }
 
