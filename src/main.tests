@@ -963,8 +963,14 @@ fn without_drawing(lines: [Str], at: Size) -> Text {
   (lines[..at] + below[(next_heading else below.size)..]).join("\n")
 }
 
-// What a clue's line has to end with, going by plain runs on the puzzle without that clue. It uses
-// up the fewest steps that settle such a run. Returns none if those that are left don't.
+fn without_clues(input: Str) -> Text {
+  lines = input.lines()
+  at = lines.find_where(line => line.starts_with("clue ")) else return input
+  without_clues(without_drawing(lines, at))
+}
+
+// What a line has to end with, going by plain runs on the puzzle without the clues that it names.
+// It uses up the fewest steps that settle such a run. Returns none if those that are left don't.
 fn outcome_by_hand(input: Str, edit steps_left: Int) -> Text? {
   is_solvable = not model.tilings_in_order(puzzle.parse(input)).is_empty()
   for steps in 0..=steps_left {
@@ -1004,6 +1010,11 @@ fn expect_blame_by_hand(input: Str, steps: Int, edit rng: random.Rng) -> (Text, 
     }
   }
 
+  if added.lines().size >= 2 and added.lines().all(line => line.ends_with("still impossible.")) {
+    outcome = outcome_by_hand(without_clues(input), edit steps_left) else out_of_steps(steps)
+    added.add("Without any clues, {outcome}\n")
+  }
+
   stdout = if added.is_empty() { usual.stdout } else { "{usual.stdout}\n{added}" }
   expect run_command("{options} --blame", input: input) == CommandResult { ..usual, stdout }
   (added, steps - steps_left)
@@ -1012,7 +1023,12 @@ fn expect_blame_by_hand(input: Str, steps: Int, edit rng: random.Rng) -> (Text, 
 // Tries a random puzzle, and then again with just the steps that it took, and with too few. Returns
 // what --blame added each time.
 fn expect_model_blame(edit rng: random.Rng) -> List<Text> {
-  var sample = samples.any_puzzle(edit rng)
+  var sample = if rng.chance(0.25) {
+    samples.walled_puzzle(edit rng)
+  } else {
+    samples.any_puzzle(edit rng)
+  }
+
   sample = samples.with_borders(samples.with_clues(sample, edit rng, fair_chance: 0.1), edit rng)
   input = samples.text_of(sample, edit rng)
   steps = if rng.chance(0.4) { rng.below(8) } else { 1_000_000 }
@@ -1027,11 +1043,15 @@ test "--blame only adds what I'd learn by deleting each clue, as the model does"
   set_time_limit(120s)
   with_tool(() => {
     var rng = random.new(8), outputs = List<Text>()
-    for _ in 0..600 { outputs.append(expect_model_blame(edit rng)) }
+    for _ in 0..800 { outputs.append(expect_model_blame(edit rng)) }
 
     expect outputs.count(added => added.is_empty()) >= 50
     for phrase in ["there's a solution", "incomplete"] {
       expect outputs.count(added => added.contains(phrase) and added.contains("impossible")) >= 3
+    }
+
+    for outcome in ["there's a solution", "it's still impossible", "the answer is incomplete"] {
+      expect outputs.count(added => added.contains("Without any clues, {outcome}")) >= 3
     }
 
     // An earlier line used up steps that a later one needed.
