@@ -25,7 +25,7 @@ None.
     misses none that does.
 12. Pasting a card's clues into my puzzle leaves exactly one solution in all, the one printed. No
     fewer added clues would single out that solution.
-13. Each line that `--blame` adds is true of my puzzle with just that clue deleted.
+13. Each line that `--blame` adds is true of my puzzle with just the clues that it names deleted.
 14. `--blame` only adds lines at the end, and never changes what comes before them.
 
 ## Other rules

@@ -82,13 +82,25 @@ fn main() -> u8 {
 fn print_blame(parsed: Puzzle, step_limit: StepLimit, steps_taken: Int) {
   proved require parsed.is_well_drawn()
 
+  // Each line is true of the puzzle with just the clues that it names deleted.
+  claim before report.blame_line(named, taken_back, solvability, _) {
+    named == parsed and solvability.is_true_of(solver.without(taken_back, parsed))
+  }
+
   if not parsed.clues.is_empty() { print("\n") }
-  var steps_left: StepLimit = step_limit - steps_taken
-  for clue in 0..parsed.clues.size {
+  var steps_left: StepLimit = step_limit - steps_taken, are_all_impossible = true
+  for index in 0..parsed.clues.size {
     invariant search.Position.lay.calls.size == step_limit - steps_taken - steps_left
 
-    solvability = solver.solvability_without(parsed, clue, edit steps_left)
-    print(report.blame_line(parsed, clue, solvability, step_limit))
+    solvability = solver.solvability_without(parsed, :one_clue(index), edit steps_left)
+    print(report.blame_line(parsed, :one_clue(index), solvability, step_limit))
+    if solvability != :impossible { are_all_impossible = false }
+  }
+
+  // Those lines alone can't tell several bad clues from a bad board or bag.
+  if parsed.clues.size >= 2 and are_all_impossible {
+    solvability = solver.solvability_without(parsed, :all_clues, edit steps_left)
+    print(report.blame_line(parsed, :all_clues, solvability, step_limit))
   }
 }
 

@@ -5,7 +5,7 @@ import ./cards { Card }
 import ./coloring
 import ./picture
 import ./puzzle { Puzzle, clue_text }
-import ./solver { Answer, Findings, Reason, Solvability, Verdict }
+import ./solver { Answer, Findings, Reason, Solvability, TakenBack, Verdict }
 import ./geometry { Square }
 
 pub fn describe(puzzle: Puzzle, answer: Answer) -> Text {
@@ -179,15 +179,25 @@ fn card_text(puzzle: Puzzle, findings: Findings, card: Card) -> Text {
     + "{to_paste}\nIts solution:\n{picture_of(puzzle, findings, solution)}"
 }
 
-// Says what became of the puzzle without the clue at this index.
-pub fn blame_line(puzzle: Puzzle, clue: Size, solvability: Solvability, step_limit: Int) -> Text {
+// Says what became of the puzzle without these clues.
+pub fn blame_line(
+  puzzle: Puzzle,
+  taken_back: TakenBack,
+  solvability: Solvability,
+  step_limit: Int,
+) -> Text {
+  clues = match taken_back {
+    :one_clue(index) => "clue {puzzle.clues[index].name} on line {puzzle.clue_lines[index]}"
+    :all_clues => "any clues"
+  }
+
   outcome = match solvability {
     :solvable => "there's a solution."
     :impossible => "it's still impossible."
     :incomplete => "the answer is incomplete: {stopped_at(step_limit)}"
   }
 
-  "Without clue {puzzle.clues[clue].name} on line {puzzle.clue_lines[clue]}, {outcome}\n"
+  "Without {clues}, {outcome}\n"
 }
 
 fn squares(count: Int) -> Text { count.with_noun("square", "squares") }
