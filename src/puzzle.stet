@@ -2,6 +2,7 @@
 import ./clues { Setup }
 import ./geometry { Square }
 import ./lists { has_no_repeats }
+import ./regions { region_of }
 
 // One drawing from the bag, which holds `count` copies of it.
 pub data Piece { name: Text, count: Count, squares: List<Square> }
@@ -20,7 +21,10 @@ pub data Puzzle {
 }
 
 pub spec fn Puzzle.is_well_drawn(self) -> Bool {
-  @board.size > 0 and @is_searchable() and every clue in @clues { is_drawing(clue.squares) }
+  @board.size > 0
+    and @is_searchable()
+    and are_joined(@pieces)
+    and every clue in @clues { is_drawing(clue.squares) }
 }
 
 // This allows a board with no squares, which is what some clues leave.
@@ -29,6 +33,10 @@ pub spec fn Puzzle.is_searchable(self) -> Bool {
 }
 
 pub spec fn is_drawing(squares: [Square]) -> Bool { squares.size > 0 and has_no_repeats(squares) }
+
+pub spec fn are_joined(pieces: [Piece]) -> Bool {
+  every piece in pieces { region_of(piece.squares).is_joined() }
+}
 
 pub type ParseError = no_board | no_pieces | on_line(Int, Mistake)
 
@@ -72,7 +80,7 @@ pub fn parse(text: Str) -> Puzzle {
   var indent: Size = 0, drawn_clues = List<DrawnClue>()
   for section in split_sections(text) {
     invariant if board is some(drawn) { is_drawing(drawn) }
-    invariant every piece in pieces { is_drawing(piece.squares) }
+    invariant are_joined(pieces) and every piece in pieces { is_drawing(piece.squares) }
     invariant every drawn in drawn_clues { is_drawing(drawn.clue.squares) }
 
     at = section.line_number

@@ -1,6 +1,7 @@
 // Sets of squares on an endless grid, and what it is for two of them to have one shape. Only claims
 // use this module, and it calls none of the solver's code.
 import ./geometry { Square, Turn }
+import ./lists { has_no_repeats }
 
 part proofs/regions
 
@@ -51,6 +52,40 @@ pub spec fn Region.has_shape_of(self, other: Region) -> Bool {
 pub spec fn Region.is_slid_from(self, other: Region) -> Bool {
   opaque
   any pose: Pose { pose.turn == no_turn and other.moved(pose).is_same(self) }
+}
+
+pub spec fn Spot.touches(self, other: Spot) -> Bool {
+  (@row - other.row).abs() + (@column - other.column).abs() == 1
+}
+
+// Its spots hold together edge to edge.
+pub spec fn Region.is_joined(self) -> Bool {
+  opaque
+  any chain: Region {
+    chain.is_chain() and chain.is_inside(self) and @is_inside(chain)
+  }
+}
+
+// Each spot after the first touches an earlier one.
+pub spec fn Region.is_chain(self) -> Bool {
+  every at in 1..@spots.size {
+    any earlier in 0..at { @spots[earlier].touches(@spots[at]) }
+  }
+}
+
+// It touches none of the rest of the board.
+pub spec fn Region.is_cut_off_on(self, board: Region) -> Bool {
+  every spot in @spots {
+    every other in board.spots {
+      if spot.touches(other) { @spots.has(other) }
+    }
+  }
+}
+
+// It's a whole group of the board's spots that are joined edge to edge.
+pub spec fn Region.is_part_of(self, board: Region) -> Bool {
+  opaque
+  has_no_repeats(@spots) and @is_inside(board) and @is_joined() and @is_cut_off_on(board)
 }
 
 // Its topmost spot is in row 0, and its leftmost is in column 0.

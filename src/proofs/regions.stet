@@ -1,8 +1,6 @@
 // Poses can be chained and undone, so having one shape is an equivalence.
 part of regions
 
-import ../lists { has_no_repeats }
-
 pub spec fn unmoved() -> Pose { Pose { turn: no_turn, rows: 0, columns: 0 } }
 
 pub spec fn turn_then(first: Turn, next: Turn) -> Turn {
@@ -213,4 +211,9 @@ pub proof fn moved_region_has_moved_spots(region: Region, pose: Pose, spot: Spot
       spot,
     )
   }
+}
+
+pub proof fn chain_is_joined(chain: Region) {
+  require chain.is_chain()
+  claim chain.is_joined()
 }
