@@ -2,6 +2,9 @@
 // the pieces has to have just as many squares as each part.
 import ./geometry { Square }
 import ./puzzle { Piece, Puzzle }
+import ./tilings { can_add_up_to }
+
+part proofs/totals
 
 pub data Mismatch { first: Square, size: Size }
 
@@ -16,25 +19,40 @@ pub fn mismatch(puzzle: Puzzle) -> Mismatch? {
 // Says of each number of squares, from 0 to `most`, whether some choice of the pieces has that
 // many. It makes one pass for each size of piece, however many names and copies have that size.
 fn totals_up_to(most: Size, pieces: [Piece]) -> List<Bool> {
+  claim result.size == most + 1
+  claim every total, is_marked in result { is_marked or not can_add_up_to(total, pieces) }
+
+  sizes = Set.of(pieces.map(piece => piece.squares.size)).keys()
   var is_total = List.filled_by(most + 1, total => total == 0)
-  for size in Set.of(pieces.map(piece => piece.squares.size)) {
+  for at, size in sizes {
+    invariant is_total.size == most + 1 and marks_choices(is_total, pieces, sizes[..at])
+
     copies = pieces.sum(piece => if piece.squares.size == size { piece.count } else { 0 })
+    spec before = is_total
     is_total = with_copies(is_total, size, copies)
+    proof one_more_size(before, is_total, pieces, sizes[..at], size)
   }
 
+  proof all_sizes_mark_all_choices(is_total, pieces, sizes)
   is_total
 }
 
-// Marks the totals that can be reached by adding up to this many pieces of one size to a marked
-// one.
+// Marks each total that adds up to this many pieces of one size to a total that's marked already.
 fn with_copies(is_total: [Bool], size: Size, copies: Int) -> List<Bool> {
-  // For each total, this is the most copies that are left once it's reached, or -1 if it can't be.
+  proved require copies >= 0
+  claim adds_copies(is_total, result, size, copies)
+
+  // For each total, this is the most copies that are left once it's reached. It's negative if the
+  // total can't be reached.
   var spare = List<Int>()
   for total, is_marked in is_total {
-    spare.push(
-      if is_marked { copies } else if total >= size { max(spare[total - size] - 1, -1) } else { -1 }
-    )
+    invariant spare.size == total and are_spare(spare, is_total, size, copies)
+
+    by_adding_one = if total >= size { spare[total - size] - 1 } else { -1 }
+    spare.push(if is_marked { copies } else { by_adding_one })
   }
 
-  spare.map(left => left >= 0)
+  marks = spare.map(left => left >= 0)
+  proof spare_copies_mark_totals(spare, is_total, marks, size, copies)
+  marks
 }

@@ -136,6 +136,22 @@ pub spec fn copies_of(shape: Region, pieces: [Piece]) -> Int {
   pieces.sum(piece => if region_of(piece.squares).has_shape_of(shape) { piece.count } else { 0 })
 }
 
+// Some pieces, of which only the sizes count.
+pub spec data Choice { sizes: List<Int> }
+
+pub spec fn Choice.is_from(self, pieces: [Piece]) -> Bool {
+  every size in @sizes { @sizes.count_of(size) <= copies_sized(size, pieces) }
+}
+
+pub spec fn copies_sized(size: Int, pieces: [Piece]) -> Int {
+  pieces.sum(piece => if piece.squares.size == size { piece.count } else { 0 })
+}
+
+// Says whether some choice of the pieces has exactly this many squares.
+pub spec fn can_add_up_to(total: Int, pieces: [Piece]) -> Bool {
+  any choice: Choice { choice.is_from(pieces) and choice.sizes.sum() == total }
+}
+
 // If nothing were a tiling, any argument that a puzzle has none would be proved, right or wrong.
 pub proof fn turned_domino_is_tiling(puzzle: Puzzle, pose: Pose) {
   require puzzle.board == [Square { row: 3, column: 5 }, Square { row: 2, column: 5 }]
