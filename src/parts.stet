@@ -1,18 +1,27 @@
 // The argument about parts. No piece can lie in two separate parts of the board, so some choice of
 // the pieces has to have just as many squares as each part.
 import ./geometry { Square }
-import ./puzzle { Piece, Puzzle }
-import ./tilings { can_add_up_to }
+import ./lists { has_no_repeats }
+import ./puzzle { Piece, Puzzle, are_joined }
+import ./regions { region_of }
+import ./tilings { Layout, can_add_up_to, has_unfillable_part, is_tiling }
 
-part proofs/totals
+part proofs/parts, proofs/totals
 
 pub data Mismatch { first: Square, size: Size }
 
 // Finds the smallest part that's at fault, and among equals the first on the board.
 pub fn mismatch(puzzle: Puzzle) -> Mismatch? {
+  proved require has_no_repeats(puzzle.board), are_joined(puzzle.pieces)
+  claim if result is some(fault) { has_unfillable_part(puzzle, fault.first, fault.size) }
+  claim every layout: Layout {
+    if is_tiling(puzzle, layout.poses) { result is none }
+  }
+
   is_total = totals_up_to(puzzle.board.size, puzzle.pieces)
   at_fault = geometry.parts(puzzle.board).filter(part => not is_total[part.size])
   part = try at_fault.min_by(part => part.size)
+  proof unfillable_part_rules_out(puzzle, region_of(part), part[0])
   Mismatch { first: part[0], size: part.size }
 }
 

@@ -16,7 +16,8 @@ import ./symmetry { Symmetries }
 import ./tally { Tally, are_examples }
 import ./tilings {
   frame_of, has_different_solutions, has_piece_that_fits_nowhere, has_solution,
-  has_square_out_of_reach, is_completed_by, is_fair_card, is_remainder_of, is_tiled_by,
+  has_square_out_of_reach, has_unfillable_part, is_completed_by, is_fair_card, is_remainder_of,
+  is_tiled_by,
 }
 import ./subsets
 
@@ -125,7 +126,7 @@ pub fn solve(
   // A puzzle that has a solution is never ruled out.
   claim if has_solution(puzzle) { result is not :ruled_out(_) }
 
-  // The piece or the square that a reason names really is at fault, given the clues.
+  // The piece, the square or the part that a reason names really is at fault, given the clues.
   claim if result is :ruled_out(:unplaceable_piece(name)) {
     any left: Puzzle {
       is_remainder_of(left, puzzle) and has_piece_that_fits_nowhere(left, name)
@@ -135,6 +136,12 @@ pub fn solve(
   claim if result is :ruled_out(:unreachable_square(square)) {
     any left: Puzzle {
       is_remainder_of(left, puzzle) and has_square_out_of_reach(left, square)
+    }
+  }
+
+  claim if result is :ruled_out(:unfillable_part(part)) {
+    any left: Puzzle {
+      is_remainder_of(left, puzzle) and has_unfillable_part(left, part.first, part.size)
     }
   }
 

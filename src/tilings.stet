@@ -152,6 +152,15 @@ pub spec fn can_add_up_to(total: Int, pieces: [Piece]) -> Bool {
   any choice: Choice { choice.is_from(pieces) and choice.sizes.sum() == total }
 }
 
+// The board has a part of this size with this square in it, which no choice of pieces adds up to.
+pub spec fn has_unfillable_part(puzzle: Puzzle, square: Square, size: Int) -> Bool {
+  not can_add_up_to(size, puzzle.pieces) and any part: Region {
+    part.is_part_of(region_of(puzzle.board))
+      and part.spots.has(spot_of(square))
+      and part.spots.size == size
+  }
+}
+
 // If nothing were a tiling, any argument that a puzzle has none would be proved, right or wrong.
 pub proof fn turned_domino_is_tiling(puzzle: Puzzle, pose: Pose) {
   require puzzle.board == [Square { row: 3, column: 5 }, Square { row: 2, column: 5 }]
