@@ -150,9 +150,7 @@ pub spec fn are_indexes(positions: Map<Square, Size>, squares: [Square]) -> Bool
 pub fn is_joined(squares: [Square]) -> Bool {
   claim if result { region_of(squares).is_joined() }
 
-  found = parts(squares)
-  proof if found.size <= 1 { only_part_is_joined(found.first() else [], squares) }
-  found.size <= 1
+  parts(squares).size <= 1
 }
 
 // Splits the squares into whole groups that are joined edge to edge. Each begins with the square
@@ -169,15 +167,10 @@ pub fn parts(squares: [Square]) -> List<List<Square>> {
   var unreached = Set.of(squares), found = List<List<Square>>()
   for at, square in squares {
     invariant are_unreached(unreached, squares)
-    invariant every part in found {
-      part.size > 0 and region_of(part).is_part_of(region_of(squares))
-    }
-
+    invariant every done in squares[..at] { not unreached.has(done) }
     invariant every other in squares {
       unreached.has(other) or any part in found { part.has(other) }
     }
-
-    invariant every done in squares[..at] { not unreached.has(done) }
 
     spec before = unreached
     if not unreached.swap_remove(square) { continue }

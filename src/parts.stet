@@ -55,6 +55,7 @@ fn with_copies(is_total: [Bool], size: Size, copies: Int) -> List<Bool> {
   // total can't be reached.
   var spare = List<Int>()
   for total, is_marked in is_total {
+    // Going up by `size` uses at most one more copy.
     invariant spare.size == total and are_spare(spare, is_total, size, copies)
 
     by_adding_one = if total >= size { spare[total - size] - 1 } else { -1 }

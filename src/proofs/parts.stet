@@ -55,7 +55,6 @@ proof fn piece_is_in_or_out(part: Region, board: Region, piece: Region, pose: Po
       laid.is_inside(part) or every spot in laid.spots { not part.spots.has(spot) }
     }
   } by {
-    prove chain.moved(pose).is_inside(board)
     prove every at, spot in chain.spots {
       part.spots.has(spot.moved(pose)) == part.spots.has(chain.spots[0].moved(pose))
     } by {
@@ -122,7 +121,6 @@ proof fn tiling_fills_the_part(puzzle: Puzzle, poses: [List<Pose>], part: Region
   geometry.spots_repeat_alike(puzzle.board)
   bag_adds_up(part, board, puzzle.pieces, poses)
   board_has_the_part_once(part, board)
-  prove choice.is_from(puzzle.pieces) and choice.sizes.sum() == part.spots.size
 }
 
 proof fn unfillable_part_rules_out(puzzle: Puzzle, part: Region, square: Square) {

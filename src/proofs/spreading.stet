@@ -37,10 +37,6 @@ spec fn is_spread(part: [Square], first: Square, before: Set<Square>, after: Set
 proof fn neighbor_extends_chain(part: [Square], from: Int, neighbor: Square) {
   require region_of(part).is_chain(), 0 <= from < part.size, touch(part[from], neighbor)
   claim region_of(part + [neighbor]).is_chain()
-
-  spots = region_of(part + [neighbor]).spots
-  prove spots[from].touches(spots[part.size])
-  prove every at, spot in region_of(part).spots { spots[at] == spot }
 }
 
 proof fn spreading_finds_a_part(
@@ -61,16 +57,4 @@ proof fn spreading_finds_a_part(
 
   spots_repeat_alike(part)
   regions.chain_is_joined(region_of(part))
-}
-
-proof fn only_part_is_joined(part: [Square], squares: [Square]) {
-  require part.is_empty() or region_of(part).is_part_of(region_of(squares))
-  require every square in squares { part.has(square) }
-  claim region_of(squares).is_joined()
-
-  if part.is_empty() {
-    regions.chain_is_joined(region_of(squares))
-  } else {
-    prove region_of(squares).is_inside(region_of(part))
-  }
 }

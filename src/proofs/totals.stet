@@ -103,7 +103,6 @@ proof fn one_more_size(before: [Bool], after: [Bool], pieces: [Piece], sizes: [S
     others = Choice { sizes: choice.sizes.filter(other => other != size) }
     size_is_taken_out(choice.sizes, size)
     prove is_made_of(others, pieces, sizes)
-    prove 0 <= choice.sizes.count_of(size) <= copies_sized(size, pieces)
     copies_are_added(
       before,
       after,
@@ -119,14 +118,4 @@ proof fn all_sizes_mark_all_choices(is_total: [Bool], pieces: [Piece], sizes: [S
   require marks_choices(is_total, pieces, sizes),
     every piece in pieces { sizes.has(piece.squares.size) }
   claim every total, is_marked in is_total { is_marked or not can_add_up_to(total, pieces) }
-
-  prove every choice: Choice {
-    if choice.is_from(pieces) { is_made_of(choice, pieces, sizes) }
-  } by {
-    prove every size in choice.sizes {
-      any piece in pieces { piece.squares.size == size }
-    } by {
-      prove copies_sized(size, pieces) > 0
-    }
-  }
 }
