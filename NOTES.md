@@ -35,7 +35,8 @@ None.
   therefore often has none, even when its solution is unique.
 - Every piece must be used, and may be flipped. So a bag with more squares than the board is
   impossible, and a piece is identical to its mirror image.
-- There's no time limit, so that the same puzzle and options always give the same answer.
+- There's no time limit, so that the same puzzle and options always give the same answer. A long
+  search prints nothing of how far it has got.
 - A board may have holes, or be in several parts. Only turning or flipping the whole drawing counts
   as a symmetry, so moving one part's pieces to another part can make a different solution.
 - In a reason, row 1 is the first row of the board's drawing, even if it has only gaps. Column 1 is

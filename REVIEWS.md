@@ -1,4 +1,5 @@
 # Reviews
+The owner has settled questions 1 to 6 below. README.md and NOTES.md give the rules as they are now.
 
 ## 2027-01-07, after `--blame` (7279f69)
 **No bug found.**

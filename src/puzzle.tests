@@ -67,6 +67,12 @@ test "each clue has its heading's line number, counting blank and comment lines"
   expect parse(text.replace("\n", each("\n", "\r\n"))).clue_lines == [2, 11]
 }
 
+test "commenting out a clue's first row is deleting it, which moves the clue up" {
+  start = "board\n##\n##\n##\npiece a x3\n##\nclue a\n"
+  expect parse(start + "..\n##").clues[0].squares == drawn("/##")
+  expect parse(start + each("// ..\n##", "##")).clues[0].squares == drawn("##")
+}
+
 test "a bad clue is reported with its heading's line" {
   start = "board\n ###\n ##\npiece a\n##\npiece b x2\n##\nclue a\n ##\n"
   expect parse(start + each("clue", "clue b x2")) fails :on_line(10, :bad_clue)
