@@ -8,7 +8,9 @@ None.
 2. Swapping identical pieces never counts as a new solution, however they were named or drawn.
 3. A turn or flip that keeps the whole board and takes every clue onto a clue never makes a
    different solution, and no other two solutions are counted as one.
-4. A reason that says my puzzle is impossible is never wrong.
+4. A reason that says my puzzle is impossible is never wrong. When it names a row and a column, I
+   find a `#` there in my drawing, and no clue covers it. If it names a square, no remaining piece
+   can cover that. If it names a part, that part is there, with that many squares.
 5. A puzzle is called unique or impossible only after a proof or a finished search. Any other answer
    is marked incomplete.
 6. A placement that's called common to all solutions is in every one, and none such is left out.
@@ -16,66 +18,51 @@ None.
    once it has laid that many. Choosing cards never tries more sets of clues than that.
 8. A row never joins a drawing across a blank line, or across a comment line that follows one of
    that drawing's rows.
-9. When a reason names a row and a column, I find a `#` there in my drawing, and no clue covers it.
-   If it names a square, no remaining piece can cover that. If it names a part, that part is there
-   in my drawing, with that many squares.
-10. Adding or removing a border of gaps, on the board and its clues alike, never changes a verdict
-    or a count.
-11. Every solution that's counted or shown has every clue where I drew it, and a finished search
+9. Adding or removing a border of gaps, on the board and its clues alike, never changes a verdict or
+   a count. All that it can change is a card's text, and a reason's row, column and numbers of dark
+   and light squares. That's because row 1 is the first row of the board's drawing, even if it has
+   only gaps, and column 1 is the leftmost position at which any of those rows has a `#` or a `.`.
+   The coloring calls row 1, column 1 dark, even if the board has a gap there.
+10. Every solution that's counted or shown has every clue where I drew it, and a finished search
     misses none that does.
-12. Pasting a card's clues into my puzzle leaves exactly one solution in all, the one printed. No
+11. Pasting a card's clues into my puzzle leaves exactly one solution in all, the one printed. No
     fewer added clues would single out that solution.
-13. Each line that `--blame` adds is true of my puzzle with just the clues that it names deleted.
-14. `--blame` only adds lines at the end, and never changes what comes before them.
+12. `--blame` only adds lines at the end, and never changes what comes before them. Each line is
+    true of my puzzle with just the clues that it names deleted.
 
 ## Other rules
-- "Unique" means one solution apart from turning or flipping the board.
-- Common placements count turned and flipped solutions. A placement is reported only if every
-  solution has that shape on those very squares, so it's safe to give as a hint. A symmetric board
-  therefore often has none, even when its solution is unique.
-- Every piece must be used, and may be flipped. So a bag with more squares than the board is
-  impossible, and a piece is identical to its mirror image.
-- There's no time limit, so that the same puzzle and options always give the same answer. A long
-  search prints nothing of how far it has got.
-- A board may have holes, or be in several parts. Only turning or flipping the whole drawing counts
-  as a symmetry, so moving one part's pieces to another part can make a different solution.
-- In a reason, row 1 is the first row of the board's drawing, even if it has only gaps. Column 1 is
-  the leftmost position at which any of the board's rows has a `#` or a `.`. The coloring argument
-  calls row 1, column 1 dark, even if the board has a gap there.
-- So a border of gaps can change a reason's row and column, and its numbers of dark and light
-  squares. A card's text has the border too. It changes nothing else that's printed.
-- Only the first reason that applies is given. The order is area, coloring, a piece that fits
-  nowhere, a square that nothing can cover, and a part that no choice of pieces adds up to. They
-  take no steps, so `--steps 0` tries them too. The area is that of the whole board and bag. The
-  next three are tried on the remaining pieces and all the open squares at once, and not on each of
-  their parts.
-- Two pieces that can't lie together are left to the search.
-- A search that needs exactly the steps that are left is settled.
-- A finished search that finds nothing speaks of "the remaining pieces" and "the open squares" if
-  there are clues, and otherwise of "the pieces" and "the board".
-- A stopped search gives lower bounds for its counts. The one apart from symmetry may be less than
-  the number of different solutions that it passed, since it only keeps those that it prints.
-- No two printed solutions are the same one turned or flipped.
-- Pieces that have one shape but different names share their places. In pictures, a clue keeps its
-  name, and the names that are left go to the common placements first. That goes for a card's added
-  clues too, so a common placement may have another name in its solution. Pasting the card may swap
-  the names of identical pieces that aren't clues.
 - A puzzle with no board, no pieces, an empty drawing, a repeated name or a piece that isn't joined
   edge to edge is bad input, and isn't called impossible.
 - A clue uses up a copy of the piece that it names, and never one of another name with that shape.
 - Clues are checked from the top down, once the rest of the puzzle has been read. One with several
   faults is refused for the first of these: its indent, its name, no copy left, its shape, leaving
   the board, and an overlap.
-- Cards that add as many clues are ordered by those clues. Each card's are listed by first square in
-  reading order, and they're compared in turn, square by square. One that runs out first comes
-  first.
-- A card's added clues are printed in that order, with no blank line between. Each takes the first
-  name of its shape that has a copy left. Its rows are indented as the board is, and its `clue NAME`
-  line isn't indented.
+- A board may have holes, or be in several parts. Only turning or flipping the whole drawing counts
+  as a symmetry, so moving one part's pieces to another part can make a different solution.
+- Only the first reason that applies is given. The order is area, coloring, a piece that fits
+  nowhere, a square that nothing can cover, and a part that no choice of pieces adds up to.
+- The reasons about coloring, a piece and a square are tried on all the open squares at once, and
+  not on each of their parts.
+- The same puzzle and options always give the same answer.
+- A long search prints nothing of how far it has got. The report is written before `--blame` begins,
+  and each of its lines as soon as it's known.
+- A search, or the choosing of cards, is complete even if it needs exactly the steps or the tries
+  that are left.
+- A finished search that finds nothing speaks of "the remaining pieces" and "the open squares" if
+  there are clues, and otherwise of "the pieces" and "the board".
+- A stopped search's count apart from symmetry may be less than the number of different solutions
+  that it passed, since it only keeps those that it prints.
+- Common placements count turned and flipped solutions. A placement is reported only if every
+  solution has that shape on those very squares, so it's safe to give as a hint. A symmetric board
+  therefore often has none, even when its solution is unique.
+- Pieces that have one shape but different names share their places. In pictures, a clue keeps its
+  name, and the names that are left go to the common placements first. That goes for a card's added
+  clues too, so a common placement may have another name in its solution. Pasting the card may swap
+  the names of identical pieces that aren't clues.
+- A card's added clues are printed by first square in reading order, with no blank line between.
+  Each takes the first name of its shape that has a copy left. Its rows are indented as the board
+  is, and its `clue NAME` line isn't indented.
+- Cards that add as many clues are ordered by those clues, which are compared in turn, square by
+  square. One that runs out first comes first.
 - A set of clues counts once against `--steps`, when it's first tried. Adding no clues isn't a try,
   since the search has already counted those solutions.
-- The cards are complete once there are as many as I asked for, or one for each solution apart from
-  symmetry, even if that took exactly the limit's number of tries.
-- `--blame` tries the simple reasons on each puzzle before it searches. If the areas differ, every
-  line says that it's still impossible.
-- The report is written before `--blame` begins, and each line as soon as it's known.
