@@ -4,22 +4,12 @@ import ./model
 import ./puzzle { Puzzle }
 import ./samples
 import ./solver { Findings }
-
-const no_limit = Int.max_value()
-
-fn findings_of(puzzle: Puzzle, step_limit: Int, max_cards: Int) -> Findings? {
-  :searched(findings) = solver.solve(puzzle, step_limit, 0, max_cards) else return none
-  findings
-}
-
-fn regions_of(laid: [Size], findings: Findings) -> List<model.Region> {
-  findings.problem.placed(laid, findings.rest.board).map(piece => model.cells(piece.squares))
-}
+import ./solving { findings_of, no_limit, regions_and_clues, regions_of }
 
 fn cards_of(puzzle: Puzzle, findings: Findings) -> List<model.Card> {
   findings.deck.cards.map(card => model.Card {
     added: regions_of(card.clues, findings),
-    solution: (model.clue_regions(puzzle) + regions_of(card.solution, findings)).sorted(),
+    solution: regions_and_clues(puzzle, card.solution, findings),
   })
 }
 
@@ -37,7 +27,7 @@ fn expect_model_cards(puzzle: Puzzle, max_cards: Int) -> (List<model.Card>, Bool
 }
 
 fn expect_random_cards(take puzzle: Puzzle, edit rng: random.Rng) -> (List<model.Card>, Bool) {
-  if rng.chance(0.3) { puzzle = samples.with_clues(puzzle, edit rng) }
+  if rng.chance(0.3) { puzzle = samples.with_random_clues(puzzle, edit rng) }
   expect_model_cards(puzzle, [1, 3, no_limit][rng.below(3)])
 }
 
@@ -83,7 +73,7 @@ test "a search that's stopped gives no cards, even if it has found solutions" {
 test "each set of clues takes one try, and the limit may be used up" {
   // Either domino in the top left corner leaves two solutions, and the third in order leaves one.
   puzzle = puzzle_of("###/###/##.", [("##", 4)])
-  findings = findings_of(puzzle, no_limit, 0) else panic("it was ruled out")
+  findings = findings_of(puzzle) else panic("it was ruled out")
   problem = findings.problem
   var roster = Roster(problem.placements.size), searcher = search.Search(problem, no_limit)
   while searcher.find_next() { roster.add(searcher.laid()) }

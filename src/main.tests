@@ -776,7 +776,7 @@ test "the first of the smallest parts at fault is named, in no steps" with scena
 
 fn random_puzzle(has_clues: Bool, edit rng: random.Rng) -> Puzzle {
   sample = samples.any_puzzle(edit rng)
-  if has_clues { samples.with_clues(sample, edit rng) } else { sample }
+  if has_clues { samples.with_random_clues(sample, edit rng) } else { sample }
 }
 
 // Runs the command on a puzzle, with random borders and options, and returns what it printed.
@@ -856,7 +856,11 @@ test "all that's printed agrees with a plain model, on new puzzles" (seed: u64) 
 // Half of these have clues, which often wall off more parts.
 fn random_walled_puzzle(edit rng: random.Rng) -> Puzzle {
   sample = samples.walled_puzzle(edit rng)
-  if rng.chance(0.5) { samples.with_clues(sample, edit rng, fair_chance: 0.3) } else { sample }
+  if rng.chance(0.5) {
+    samples.with_random_clues(sample, edit rng, fair_chance: 0.3)
+  } else {
+    sample
+  }
 }
 
 test "on boards with parts, all that's printed agrees with a plain model" with scenarios {
@@ -900,9 +904,9 @@ fn unnamed(text: Str) -> Text {
 }
 
 // Asks for a random puzzle's cards, and pastes each one into it. Returns what was printed.
-fn expect_model_cards(edit rng: random.Rng) -> Text {
+fn expect_pasted_cards(edit rng: random.Rng) -> Text {
   var sample = samples.small_puzzle(edit rng)
-  if rng.chance(0.4) { sample = samples.with_clues(sample, edit rng) }
+  if rng.chance(0.4) { sample = samples.with_random_clues(sample, edit rng) }
   sample = samples.with_borders(sample, edit rng)
   input = samples.text_of(sample, edit rng)
   options = "--steps {if rng.chance(0.4) { rng.below(60) } else { 1_000_000 }}"
@@ -929,7 +933,7 @@ test "printed cards agree with a plain model, and each leaves its one solution" 
   set_time_limit(120s)
   with_tool(() => {
     var rng = random.new(7), outputs = List<Text>()
-    for _ in 0..600 { outputs.push(expect_model_cards(edit rng)) }
+    for _ in 0..600 { outputs.push(expect_pasted_cards(edit rng)) }
 
     for phrase in [
       "adds 0 clues",
@@ -952,7 +956,7 @@ test "printed cards agree with a plain model, on new puzzles" (seed: u64) with s
   set_time_limit(120s)
   with_tool(() => {
     var rng = random.new(seed)
-    _ = expect_model_cards(edit rng)
+    _ = expect_pasted_cards(edit rng)
   })
 }
 
@@ -1029,7 +1033,8 @@ fn expect_model_blame(edit rng: random.Rng) -> List<Text> {
     samples.any_puzzle(edit rng)
   }
 
-  sample = samples.with_borders(samples.with_clues(sample, edit rng, fair_chance: 0.1), edit rng)
+  sample =
+    samples.with_borders(samples.with_random_clues(sample, edit rng, fair_chance: 0.1), edit rng)
   input = samples.text_of(sample, edit rng)
   steps = if rng.chance(0.4) { rng.below(8) } else { 1_000_000 }
   (added, taken) = expect_blame_by_hand(input, steps, edit rng)

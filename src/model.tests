@@ -9,6 +9,10 @@ pub type Tiling = List<Region>  // So are these.
 
 pub fn cells(squares: [Square]) -> List<Cell> { squares.map(square => (square.row, square.column)) }
 
+pub fn squares_of(region: Region) -> List<Square> {
+  region.map(((row, column)) => Square { row, column })
+}
+
 // Slides the board and its clues.
 pub fn slid(take puzzle: Puzzle, rows: Int, columns: Int) -> Puzzle {
   for edit square in puzzle.board { square = square.shifted(rows, columns) }

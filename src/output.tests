@@ -1,5 +1,4 @@
 // Says what the command has to print for a puzzle, going by the model and not by the solver.
-import ./geometry { Square }
 import ./model { Region, Tiling }
 import ./printed { Patch }
 import ./puzzle { Placed, Puzzle }
@@ -77,7 +76,7 @@ fn Output.read_solutions(edit self, tilings: [Tiling]) -> List<List<Patch>> {
   var solutions = List<List<Patch>>()
   while @sections.first() is some(section) and section.starts_with("Solution") {
     patches = @picture_in(@next(), "Solution {solutions.size + 1}:")
-    expect tilings.has(regions_of(patches))
+    expect tilings.has(regions_in(patches))
     for piece in @puzzle.pieces {
       expect patches.count(patch => patch.label == piece.name) == piece.count
     }
@@ -85,7 +84,7 @@ fn Output.read_solutions(edit self, tilings: [Tiling]) -> List<List<Patch>> {
     solutions.push(patches)
   }
 
-  expect model.count_distinct(solutions.map(patches => regions_of(patches)), @puzzle)
+  expect model.count_distinct(solutions.map(patches => regions_in(patches)), @puzzle)
     == solutions.size
   solutions
 }
@@ -98,7 +97,7 @@ fn Output.picture_in(self, section: Str, heading: Str) -> List<Patch> {
 
   board = model.cells(@puzzle.board)
   patches = printed.patches(picture else "", board.map(cell => cell.1 + 1).max() else 0)
-  expect regions_of(patches).flatten().sorted() == board
+  expect regions_in(patches).flatten().sorted() == board
 
   named = patches.filter(patch => patch.label != ".")
   for patch in named {
@@ -177,8 +176,8 @@ fn Output.expect_common(edit self, tilings: [Tiling], solutions: [List<Patch>], 
   )
 
   expect not patches.is_empty()
-  expect common.all(region => regions_of(patches).has(region))
-  expect not is_finished or regions_of(patches) == common
+  expect common.all(region => regions_in(patches).has(region))
+  expect not is_finished or regions_in(patches) == common
 
   // Each has the same name in every picture.
   for solution in solutions { expect patches.all(patch => solution.has(patch)) }
@@ -217,11 +216,7 @@ fn expect_card(
   var pasted = copy puzzle, lines = List<Text>()
   for region in card.added {
     name = model.names_left(pasted, region)[0]
-    pasted.clues.push(Placed {
-      name,
-      squares: region.map(((row, column)) => Square { row, column }),
-    })
-
+    pasted.clues.push(Placed { name, squares: model.squares_of(region) })
     lines.append(["clue {name}"] + rows_of(region))
   }
 
@@ -234,7 +229,7 @@ fn expect_card(
   output = Output { puzzle: model.without_border(pasted), sections: Deque() }
   heading = "Card {number} adds {card.added.size.with_noun("clue", "clues")}:"
   expect output.picture_in(picture, heading).size == pasted.clues.size
-  expect regions_of(output.picture_in(back, "Its solution:")) == model.tidied(card.solution)
+  expect regions_in(output.picture_in(back, "Its solution:")) == model.tidied(card.solution)
   PrintedCard { to_paste, solution: back.trim_prefix("Its solution:\n") }
 }
 
@@ -247,7 +242,7 @@ fn rows_of(region: Region) -> List<Text> {
   })
 }
 
-fn regions_of(patches: [Patch]) -> List<Region> { patches.map(patch => patch.region).sorted() }
+fn regions_in(patches: [Patch]) -> List<Region> { patches.map(patch => patch.region).sorted() }
 
 fn numbers_in(text: Str) -> List<Int> {
   text.replace(",", "").words().filter_map(word => word.to_int())

@@ -94,7 +94,7 @@ const comments: List<Text> = ["//", "// a note", "  // piece Z", "\t// board", "
 // A random puzzle's headings and rows, with nothing between them.
 fn sample_lines(edit rng: random.Rng) -> List<Text> {
   var sample = samples.small_puzzle(edit rng)
-  if rng.chance(0.5) { sample = samples.with_clues(sample, edit rng) }
+  if rng.chance(0.5) { sample = samples.with_random_clues(sample, edit rng) }
   text = samples.text_of(samples.with_borders(sample, edit rng), edit rng)
   text.lines().filter(line => not line.is_blank()).map(line => "{line}")
 }

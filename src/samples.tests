@@ -2,7 +2,7 @@
 import random
 import ./drawings { drawn, puzzle_of }
 import ./geometry { Square }
-import ./model { Cell, Region }
+import ./model { Cell, Region, squares_of }
 import ./puzzle { Count, Piece, Placed, Puzzle }
 
 // Some shapes are here twice, turned or flipped, so that identical pieces get different names.
@@ -109,7 +109,11 @@ pub fn any_puzzle(edit rng: random.Rng) -> Puzzle {
 }
 
 // Adds some clues. With this chance they're from one solution, and otherwise lie wherever they fit.
-pub fn with_clues(take puzzle: Puzzle, edit rng: random.Rng, fair_chance: F64 = 0.7) -> Puzzle {
+pub fn with_random_clues(
+  take puzzle: Puzzle,
+  edit rng: random.Rng,
+  fair_chance: F64 = 0.7,
+) -> Puzzle {
   board = Set.of(model.cells(puzzle.board))
   var regions =
     puzzle.pieces.flat_map(piece => model.regions_for(model.cells(piece.squares), board).keys())
@@ -229,8 +233,4 @@ fn cut_up(board: Region, edit rng: random.Rng) -> List<Region> {
   }
 
   regions
-}
-
-fn squares_of(region: Region) -> List<Square> {
-  region.map(((row, column)) => Square { row, column })
 }

@@ -1,8 +1,9 @@
 import ./drawings { pentomino_puzzle, puzzle_of }
 import ./puzzle { Puzzle }
+import ./solving { no_limit }
 
 // Also checks that each solution is valid, and that none is found twice.
-fn count_solutions(puzzle: Puzzle, step_limit: StepLimit = Int.max_value()) -> (Int, Progress) {
+fn count_solutions(puzzle: Puzzle, step_limit: StepLimit = no_limit) -> (Int, Progress) {
   problem = Problem.of(puzzle)
   var found = Set<List<Size>>(), search = Search(problem, step_limit)
   while search.find_next() {

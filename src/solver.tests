@@ -2,13 +2,7 @@ import random
 import ./drawings { pentomino_puzzle, puzzle_of, with_clues }
 import ./model
 import ./samples
-
-const no_limit = Int.max_value()
-
-fn findings_of(puzzle: Puzzle) -> Findings {
-  :searched(findings) = solve(puzzle, no_limit, 0) else panic("the puzzle was ruled out")
-  findings
-}
+import ./solving { findings_of, no_limit, regions_and_clues }
 
 fn solvability_within(puzzle: Puzzle, take step_limit: StepLimit) -> Solvability {
   solvability(puzzle, edit step_limit)
@@ -46,14 +40,9 @@ test "only a reason or a finished search shows that a puzzle isn't solvable" {
 }
 
 test "counts apart from symmetry agree with the published ones" {
-  expect findings_of(puzzle_of("####/".repeat(4), [("##", 8)])).distinct == 9
-  expect findings_of(puzzle_of("######/".repeat(6), [("##", 18)])).distinct == 930
-  expect findings_of(pentomino_puzzle("###/".repeat(20))).distinct == 2
-}
-
-fn as_tiling(puzzle: Puzzle, findings: Findings, laid: [Size]) -> model.Tiling {
-  pieces = puzzle.clues + findings.problem.placed(laid, findings.rest.board)
-  pieces.map(piece => model.cells(piece.squares)).sorted()
+  expect findings_of(puzzle_of("####/".repeat(4), [("##", 8)]))?.distinct == 9
+  expect findings_of(puzzle_of("######/".repeat(6), [("##", 18)]))?.distinct == 930
+  expect findings_of(pentomino_puzzle("###/".repeat(20)))?.distinct == 2
 }
 
 fn expect_model_answer(puzzle: Puzzle, step_limit: StepLimit, max_examples: Int) -> Verdict {
@@ -83,8 +72,8 @@ fn expect_answer(
   }
 
   :searched(findings) = answer else return answer.verdict()
-  examples = findings.examples.map(laid => as_tiling(puzzle, findings, laid))
-  common = as_tiling(puzzle, findings, findings.common)
+  examples = findings.examples.map(laid => regions_and_clues(puzzle, laid, findings))
+  common = regions_and_clues(puzzle, findings.common, findings)
   expect examples.all(example => tilings.has(example))
   expect model.count_distinct(examples, puzzle) == examples.size
   expect findings.total > 0 or findings.common.is_empty()
@@ -155,7 +144,7 @@ test "answers agree with a plain model, on new larger boards" (seed: u64, step_l
 test "clues that fill the board are unique in no steps" {
   puzzle = with_clues(puzzle_of("##/##", [("##", 2)]), [("A", "##"), ("A", "/##")])
   expect solve(puzzle, 0, 1).verdict() == :unique
-  expect findings_of(puzzle).progress.steps == 0
+  expect findings_of(puzzle)?.progress.steps == 0
 }
 
 test "with clues, answers agree with a plain model" {
@@ -163,7 +152,7 @@ test "with clues, answers agree with a plain model" {
   var rng = random.new(4), verdicts = Map<Verdict, Int>(), with_symmetry = 0
   for round in 0..600 {
     step_limit = if round % 3 == 0 { rng.below(10) } else { no_limit }
-    puzzle = samples.with_clues(samples.any_puzzle(edit rng), edit rng)
+    puzzle = samples.with_random_clues(samples.any_puzzle(edit rng), edit rng)
     tilings = model.tilings_in_order(puzzle)
     verdicts.increment(expect_answer(puzzle, tilings, step_limit, [0, 2, no_limit][rng.below(3)]))
     with_symmetry += Int(model.count_distinct(tilings, puzzle) < tilings.size)
@@ -175,6 +164,6 @@ test "with clues, answers agree with a plain model" {
 
 test "with clues, answers agree with a plain model on new puzzles" (seed: u64, step_limit: u8?) {
   var rng = random.new(seed)
-  puzzle = samples.with_clues(samples.small_puzzle(edit rng), edit rng)
+  puzzle = samples.with_random_clues(samples.small_puzzle(edit rng), edit rng)
   _ = expect_model_answer(puzzle, step_limit.map(n => Int(n)) else no_limit, 3)
 }

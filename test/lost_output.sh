@@ -2,7 +2,7 @@
 # The built program, $PROGRAM, has to say when its report couldn't be written, whatever the verdict.
 set -eu
 
-examples="$(dirname "$0")/../examples"
+. "$(dirname "$0")/helpers"
 
 # Takes the most blocks that a file may have, and then the program's arguments.
 expect_loss_reported() {
