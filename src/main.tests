@@ -2,7 +2,7 @@
 import random
 import server/scenarios { CommandResult, run_command }
 import ./model
-import ./output
+import ./output { out_of_steps }
 import ./puzzle { Puzzle }
 import ./samples
 
@@ -320,7 +320,6 @@ test "a clue that overlaps an earlier one is bad input" with scenarios {
 }
 
 test "there are at most as many cards as solutions apart from symmetry" with scenarios {
-  input = "board\n###\n###\npiece D x3\n##\n"
   stdout = """
     The board has 6 squares.
 
@@ -368,7 +367,7 @@ test "there are at most as many cards as solutions apart from symmetry" with sce
     """
 
   with_tool(() => {
-    expect run_command("--show 0 --cards 5", input: input) == CommandResult { stdout }
+    expect run_command("--show 0 --cards 5", input: three_dominoes) == CommandResult { stdout }
   })
 }
 
@@ -419,7 +418,6 @@ test "a card adds no clues if mine leave one solution" with scenarios {
 }
 
 test "cards need a finished search" with scenarios {
-  input = "board\n###\n###\npiece D x3\n##\n"
   stdout = """
     The board has 6 squares.
 
@@ -434,7 +432,7 @@ test "cards need a finished search" with scenarios {
     """
 
   with_tool(() => {
-    expect run_command("--steps 2 --cards 1", input: input)
+    expect run_command("--steps 2 --cards 1", input: three_dominoes)
       == CommandResult { exit_code: 3, stdout }
   })
 }
@@ -603,18 +601,11 @@ test "--blame follows a search too, whatever --cards and --show say" with scenar
 }
 
 test "a clue's line is incomplete if its search reaches the limit" with scenarios {
-  stdout = "{bar_in_the_middle_report}\nWithout clue I on line 13, the answer is incomplete: the "
-    + "search stopped at its limit of 1 step. To go further, raise --steps.\n"
+  stdout = "{bar_in_the_middle_report}\nWithout clue I on line 13, {out_of_steps(1)}\n"
   with_tool(() => {
     expect run_command("--blame --steps 1", input: bar_in_the_middle)
       == CommandResult { exit_code: 1, stdout }
   })
-}
-
-// What a line of --blame ends with if the steps run out.
-fn out_of_steps(limit: Int) -> Text {
-  "the answer is incomplete: the search stopped at its limit of "
-    + "{limit.with_noun("step", "steps")}. To go further, raise --steps."
 }
 
 test "the lines of --blame share one limit, and may use all of it" with scenarios {
@@ -640,11 +631,10 @@ test "the lines of --blame share one limit, and may use all of it" with scenario
 }
 
 test "--blame only gets the steps that the report's search left" with scenarios {
-  input = "board\n####\n####\n####\npiece I x2\n###\npiece L x2\n##\n#.\nclue I\n.\n###\n"
   (steps, outcome) = each((4, out_of_steps(4)), (5, "there's a solution."))
-  stdout = "{bar_in_the_middle_report}\nWithout clue I on line 10, {outcome}\n"
+  stdout = "{bar_in_the_middle_report}\nWithout clue I on line 13, {outcome}\n"
   with_tool(() => {
-    expect run_command("--blame --steps {steps}", input: input)
+    expect run_command("--blame --steps {steps}", input: bar_in_the_middle)
       == CommandResult { exit_code: 1, stdout }
   })
 }
@@ -960,68 +950,14 @@ test "printed cards agree with a plain model, on new puzzles" (seed: u64) with s
   })
 }
 
-// Deletes the heading at this index, and the rows below it.
-fn without_drawing(lines: [Str], at: Size) -> Text {
-  below = lines[at + 1..]
-  next_heading = below.find_where(line => line.bytes.any(symbol => symbol.is_letter()))
-  (lines[..at] + below[(next_heading else below.size)..]).join("\n")
-}
-
-fn without_clues(input: Str) -> Text {
-  lines = input.lines()
-  at = lines.find_where(line => line.starts_with("clue ")) else return input
-  without_clues(without_drawing(lines, at))
-}
-
-// What a line has to end with, going by plain runs on the puzzle without the clues that it names.
-// It uses up the fewest steps that settle such a run. Returns none if those that are left don't.
-fn outcome_by_hand(input: Str, edit steps_left: Int) -> Text? {
-  is_solvable = not model.tilings_in_order(puzzle.parse(input)).is_empty()
-  for steps in 0..=steps_left {
-    run = run_command("--steps {steps} --show 1", input: input)
-    has_solution = run.stdout.contains("Solution 1:")
-    if has_solution or run.exit_code == 1 {
-      expect has_solution == is_solvable
-      steps_left -= steps
-      return if is_solvable { "there's a solution." } else { "it's still impossible." }
-    }
-
-    expect run.exit_code == 3
-  }
-
-  steps_left = 0
-  none
-}
-
-// The steps that a report says its search finished in, or 0 if it says nothing of that.
-fn steps_reported(stdout: Str) -> Int {
-  ending = stdout.cut_text("The search finished in ").1 else return 0
-  ending.cut(' ').0.replace(",", "").to_int() else panic("there's no number of steps")
-}
-
 // Runs a puzzle with and without --blame. Returns what that added, and the steps taken in all.
 fn expect_blame_by_hand(input: Str, steps: Int, edit rng: random.Rng) -> (Text, Int) {
   options = "--steps {steps} --show {rng.below(3)} --cards {rng.below(2)}"
   usual = run_command(options, input: input)
-
-  var added = "", steps_left = steps - steps_reported(usual.stdout)
-  lines = input.lines()
-  for at, line in lines {
-    if usual.exit_code == 1 and line.starts_with("clue ") {
-      outcome =
-        outcome_by_hand(without_drawing(lines, at), edit steps_left) else out_of_steps(steps)
-      added.add("Without {line} on line {at + 1}, {outcome}\n")
-    }
-  }
-
-  if added.lines().size >= 2 and added.lines().all(line => line.ends_with("still impossible.")) {
-    outcome = outcome_by_hand(without_clues(input), edit steps_left) else out_of_steps(steps)
-    added.add("Without any clues, {outcome}\n")
-  }
-
+  (added, taken) = output.blame_by_hand(input, usual, steps)
   stdout = if added.is_empty() { usual.stdout } else { "{usual.stdout}\n{added}" }
   expect run_command("{options} --blame", input: input) == CommandResult { ..usual, stdout }
-  (added, steps - steps_left)
+  (added, taken)
 }
 
 // Tries a random puzzle, and then again with just the steps that it took, and with too few. Returns

@@ -1,4 +1,6 @@
-// Says what the command has to print for a puzzle, going by the model and not by the solver.
+// Says what the command has to print for a puzzle. The report and the cards go by the model and not
+// by the solver. The lines of --blame go by plain runs on an edited text, which the model checks.
+import server/scenarios { CommandResult, run_command }
 import ./model { Region, Tiling }
 import ./printed { Patch }
 import ./puzzle { Placed, Puzzle }
@@ -246,4 +248,69 @@ fn regions_in(patches: [Patch]) -> List<Region> { patches.map(patch => patch.reg
 
 fn numbers_in(text: Str) -> List<Int> {
   text.replace(",", "").words().filter_map(word => word.to_int())
+}
+
+// Returns the lines that --blame has to add to this usual run, and the steps that are taken in all.
+pub fn blame_by_hand(input: Str, usual: CommandResult, steps: Int) -> (Text, Int) {
+  var added = "", steps_left = steps - steps_reported(usual.stdout)
+  lines = input.lines()
+  for at, line in lines {
+    if usual.exit_code == 1 and line.starts_with("clue ") {
+      outcome =
+        outcome_by_hand(without_drawing(lines, at), edit steps_left) else out_of_steps(steps)
+      added.add("Without {line} on line {at + 1}, {outcome}\n")
+    }
+  }
+
+  if added.lines().size >= 2 and added.lines().all(line => line.ends_with("still impossible.")) {
+    outcome = outcome_by_hand(without_clues(input), edit steps_left) else out_of_steps(steps)
+    added.add("Without any clues, {outcome}\n")
+  }
+
+  (added, steps - steps_left)
+}
+
+// What a line of --blame ends with if the steps run out.
+pub fn out_of_steps(limit: Int) -> Text {
+  "the answer is incomplete: the search stopped at its limit of "
+    + "{limit.with_noun("step", "steps")}. To go further, raise --steps."
+}
+
+// What a line has to end with, going by plain runs on the puzzle without the clues that it names.
+// It uses up the fewest steps that settle such a run. Returns none if those that are left don't.
+fn outcome_by_hand(input: Str, edit steps_left: Int) -> Text? {
+  is_solvable = not model.tilings_in_order(puzzle.parse(input)).is_empty()
+  for steps in 0..=steps_left {
+    run = run_command("--steps {steps} --show 1", input: input)
+    has_solution = run.stdout.contains("Solution 1:")
+    if has_solution or run.exit_code == 1 {
+      expect has_solution == is_solvable
+      steps_left -= steps
+      return if is_solvable { "there's a solution." } else { "it's still impossible." }
+    }
+
+    expect run.exit_code == 3
+  }
+
+  steps_left = 0
+  none
+}
+
+// The steps that a report says its search finished in, or 0 if it says nothing of that.
+fn steps_reported(stdout: Str) -> Int {
+  ending = stdout.cut_text("The search finished in ").1 else return 0
+  ending.cut(' ').0.replace(",", "").to_int() else panic("there's no number of steps")
+}
+
+// Deletes the heading at this index, and the rows below it.
+fn without_drawing(lines: [Str], at: Size) -> Text {
+  below = lines[at + 1..]
+  next_heading = below.find_where(line => line.bytes.any(symbol => symbol.is_letter()))
+  (lines[..at] + below[(next_heading else below.size)..]).join("\n")
+}
+
+fn without_clues(input: Str) -> Text {
+  lines = input.lines()
+  at = lines.find_where(line => line.starts_with("clue ")) else return input
+  without_clues(without_drawing(lines, at))
 }
