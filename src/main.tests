@@ -1,6 +1,7 @@
 // These tests run the real main on a simulated machine.
 import random
 import server/scenarios { CommandResult, run_command }
+import ./command/trials { expect_phrases, run_trials }
 import ./model
 import ./output { out_of_steps }
 import ./puzzle { Puzzle }
@@ -8,7 +9,7 @@ import ./samples
 
 const three_dominoes = "board\n###\n###\n\npiece D x3\n##\n"
 
-fn with_tool(scene: fn()) {
+pub fn with_tool(scene: fn()) {
   files: [(Str, [u8])] = [("dominoes", three_dominoes)]
   scenarios.run(main, autostart: false, files: files, scene)
 }
@@ -782,65 +783,46 @@ fn expect_model_output(unbordered: Puzzle, edit rng: random.Rng) -> Text {
 
 test "all that's printed agrees with a plain model, for every kind of answer" with scenarios {
   set_time_limit(120s)
-  with_tool(() => {
-    var rng = random.new(3), outputs = List<Text>()
-    for _ in 0..600 {
-      outputs.push(expect_model_output(random_puzzle(false, edit rng), edit rng))
-    }
-
-    for phrase in [
-      "but the pieces have",
-      "like a checkerboard",
-      "doesn't fit anywhere",
-      "no piece can cover",
-      "no arrangement",
-      "Unique:",
-      "Solved:",
-      "It found no solution",
-      "There is at least",
-      "There are at least",
-      "raise --show",
-      "No placement is common",
-      "Placements common to all",
-      "found so far",
-    ] {
-      expect outputs.count(stdout => stdout.contains(phrase)) >= 5
-    }
-  })
+  outputs = run_trials(3, 600, rng => expect_model_output(random_puzzle(false, edit rng), edit rng))
+  expect_phrases(outputs, at_least: 5, phrases: [
+    "but the pieces have",
+    "like a checkerboard",
+    "doesn't fit anywhere",
+    "no piece can cover",
+    "no arrangement",
+    "Unique:",
+    "Solved:",
+    "It found no solution",
+    "There is at least",
+    "There are at least",
+    "raise --show",
+    "No placement is common",
+    "Placements common to all",
+    "found so far",
+  ])
 }
 
 test "with clues, all that's printed agrees with a plain model" with scenarios {
   set_time_limit(120s)
-  with_tool(() => {
-    var rng = random.new(5), outputs = List<Text>()
-    for _ in 0..600 {
-      outputs.push(expect_model_output(random_puzzle(true, edit rng), edit rng))
-    }
-
-    for phrase in [
-      "but the pieces have",
-      "the open squares are",
-      "anywhere on the open squares",
-      "no remaining piece",
-      "no arrangement",
-      "Unique:",
-      "Solved:",
-      "finished in 0 steps",
-      "It found no solution",
-      "found so far",
-    ] {
-      expect outputs.count(stdout => stdout.contains("under clues") and stdout.contains(phrase))
-        >= 3
-    }
-  })
+  outputs = run_trials(5, 600, rng => expect_model_output(random_puzzle(true, edit rng), edit rng))
+  expect_phrases(outputs.filter(stdout => stdout.contains("under clues")), at_least: 3, phrases: [
+    "but the pieces have",
+    "the open squares are",
+    "anywhere on the open squares",
+    "no remaining piece",
+    "no arrangement",
+    "Unique:",
+    "Solved:",
+    "finished in 0 steps",
+    "It found no solution",
+    "found so far",
+  ])
 }
 
 test "all that's printed agrees with a plain model, on new puzzles" (seed: u64) with scenarios {
   set_time_limit(120s)
-  with_tool(() => {
-    var rng = random.new(seed)
-    _ = expect_model_output(random_puzzle(each(false, true), edit rng), edit rng)
-  })
+  has_clues = each(false, true)
+  _ = run_trials(seed, 1, rng => expect_model_output(random_puzzle(has_clues, edit rng), edit rng))
 }
 
 // Half of these have clues, which often wall off more parts.
@@ -855,32 +837,30 @@ fn random_walled_puzzle(edit rng: random.Rng) -> Puzzle {
 
 test "on boards with parts, all that's printed agrees with a plain model" with scenarios {
   set_time_limit(120s)
-  with_tool(() => {
-    var rng = random.new(9), outputs = List<Text>(), faults = List<List<model.Region>>()
-    for _ in 0..1000 {
-      sample = random_walled_puzzle(edit rng)
-      stdout = expect_model_output(sample, edit rng)
-      if stdout.contains("separate part") { faults.push(model.parts_at_fault(sample)) }
-      outputs.push(stdout)
-    }
-
-    for phrase in ["choice of the pieces", "choice of the remaining", "no arrangement", "Solved:"] {
-      expect outputs.count(stdout => stdout.contains(phrase)) >= 5
-    }
-
-    // The part that was named came after a larger one at fault, or was as small as another.
-    expect faults.count(parts => parts.any(part => part[0] < parts[0][0])) >= 5
-    expect faults.count(parts => parts[1..].any(part => part.size == parts[0].size)) >= 5
+  var faults = List<List<model.Region>>()
+  outputs = run_trials(9, 1000, rng => {
+    sample = random_walled_puzzle(edit rng)
+    stdout = expect_model_output(sample, edit rng)
+    if stdout.contains("separate part") { faults.push(model.parts_at_fault(sample)) }
+    stdout
   })
+
+  expect_phrases(outputs, at_least: 5, phrases: [
+    "choice of the pieces",
+    "choice of the remaining",
+    "no arrangement",
+    "Solved:",
+  ])
+
+  // The part that was named came after a larger one at fault, or was as small as another.
+  expect faults.count(parts => parts.any(part => part[0] < parts[0][0])) >= 5
+  expect faults.count(parts => parts[1..].any(part => part.size == parts[0].size)) >= 5
 }
 
 test "on new boards with parts, all that's printed agrees with a plain model" (seed: u64)
     with scenarios {
   set_time_limit(120s)
-  with_tool(() => {
-    var rng = random.new(seed)
-    _ = expect_model_output(random_walled_puzzle(edit rng), edit rng)
-  })
+  _ = run_trials(seed, 1, rng => expect_model_output(random_walled_puzzle(edit rng), edit rng))
 }
 
 // Identical pieces may swap names, so this makes every capital letter the same.
@@ -921,33 +901,24 @@ fn expect_pasted_cards(edit rng: random.Rng) -> Text {
 
 test "printed cards agree with a plain model, and each leaves its one solution" with scenarios {
   set_time_limit(120s)
-  with_tool(() => {
-    var rng = random.new(7), outputs = List<Text>()
-    for _ in 0..600 { outputs.push(expect_pasted_cards(edit rng)) }
+  outputs = run_trials(7, 600, rng => expect_pasted_cards(edit rng))
+  expect_phrases(outputs, at_least: 3, phrases: [
+    "adds 0 clues",
+    "adds 1 clue:",
+    "adds 3 clues",
+    "Card 10",
+    "cards are incomplete",
+  ])
 
-    for phrase in [
-      "adds 0 clues",
-      "adds 1 clue:",
-      "adds 3 clues",
-      "Card 10",
-      "cards are incomplete",
-    ] {
-      expect outputs.count(stdout => stdout.contains(phrase)) >= 3
-    }
-
-    // The search finished, and then the tries ran out.
-    expect outputs.any(
-      stdout => stdout.contains("Card 1") and stdout.contains("cards are incomplete")
-    )
-  })
+  // The search finished, and then the tries ran out.
+  expect outputs.any(
+    stdout => stdout.contains("Card 1") and stdout.contains("cards are incomplete")
+  )
 }
 
 test "printed cards agree with a plain model, on new puzzles" (seed: u64) with scenarios {
   set_time_limit(120s)
-  with_tool(() => {
-    var rng = random.new(seed)
-    _ = expect_pasted_cards(edit rng)
-  })
+  _ = run_trials(seed, 1, rng => expect_pasted_cards(edit rng))
 }
 
 // Runs a puzzle with and without --blame. Returns what that added, and the steps taken in all.
@@ -982,32 +953,27 @@ fn expect_model_blame(edit rng: random.Rng) -> List<Text> {
 
 test "--blame only adds what I'd learn by deleting each clue, as the model does" with scenarios {
   set_time_limit(120s)
-  with_tool(() => {
-    var rng = random.new(8), outputs = List<Text>()
-    for _ in 0..800 { outputs.append(expect_model_blame(edit rng)) }
+  outputs = run_trials(8, 800, rng => expect_model_blame(edit rng)).flatten()
+  expect outputs.count(added => added.is_empty()) >= 50
+  expect_phrases(outputs.filter(added => added.contains("impossible")), at_least: 3, phrases: [
+    "there's a solution",
+    "incomplete",
+  ])
 
-    expect outputs.count(added => added.is_empty()) >= 50
-    for phrase in ["there's a solution", "incomplete"] {
-      expect outputs.count(added => added.contains(phrase) and added.contains("impossible")) >= 3
-    }
+  expect_phrases(outputs, at_least: 3, phrases: [
+    "Without any clues, there's a solution",
+    "Without any clues, it's still impossible",
+    "Without any clues, the answer is incomplete",
+  ])
 
-    for outcome in ["there's a solution", "it's still impossible", "the answer is incomplete"] {
-      expect outputs.count(added => added.contains("Without any clues, {outcome}")) >= 3
-    }
-
-    // An earlier line used up steps that a later one needed.
-    expect outputs.count(added => added.contains("a solution") and added.contains("incomplete"))
-      >= 3
-  })
+  // An earlier line used up steps that a later one needed.
+  expect outputs.count(added => added.contains("a solution") and added.contains("incomplete")) >= 3
 }
 
 test "--blame only adds what I'd learn by deleting each clue, on new puzzles" (seed: u64)
     with scenarios {
   set_time_limit(120s)
-  with_tool(() => {
-    var rng = random.new(seed)
-    _ = expect_model_blame(edit rng)
-  })
+  _ = run_trials(seed, 1, rng => expect_model_blame(edit rng))
 }
 
 // Drops a reason's numbers that follow the drawing, and may drop its end. The model checks those.
