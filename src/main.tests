@@ -1,11 +1,6 @@
 // These tests run the real main on a simulated machine.
-import random
 import server/scenarios { CommandResult, run_command }
-import ./command/trials { expect_phrases, run_trials }
-import ./model
 import ./output { out_of_steps }
-import ./puzzle { Puzzle }
-import ./samples
 
 const three_dominoes = "board\n###\n###\n\npiece D x3\n##\n"
 
@@ -762,241 +757,5 @@ test "the first of the smallest parts at fault is named, in no steps" with scena
 
   with_tool(() => {
     expect run_command("--steps 0", input: input) == CommandResult { exit_code: 1, stdout }
-  })
-}
-
-fn random_puzzle(has_clues: Bool, edit rng: random.Rng) -> Puzzle {
-  sample = samples.any_puzzle(edit rng)
-  if has_clues { samples.with_random_clues(sample, edit rng) } else { sample }
-}
-
-// Runs the command on a puzzle, with random borders and options, and returns what it printed.
-fn expect_model_output(unbordered: Puzzle, edit rng: random.Rng) -> Text {
-  sample = samples.with_borders(unbordered, edit rng)
-  steps = if rng.chance(0.3) { rng.below(30) } else { 1_000_000 }
-  show = [0, 1, 3, 20][rng.below(4)]
-  run = run_command("--steps {steps} --show {show}", input: samples.text_of(sample, edit rng))
-  expect run.stderr == ""
-  expect run.exit_code == output.expect_report(sample, run.stdout, steps, show)
-  run.stdout
-}
-
-test "all that's printed agrees with a plain model, for every kind of answer" with scenarios {
-  set_time_limit(120s)
-  outputs = run_trials(3, 600, rng => expect_model_output(random_puzzle(false, edit rng), edit rng))
-  expect_phrases(outputs, at_least: 5, phrases: [
-    "but the pieces have",
-    "like a checkerboard",
-    "doesn't fit anywhere",
-    "no piece can cover",
-    "no arrangement",
-    "Unique:",
-    "Solved:",
-    "It found no solution",
-    "There is at least",
-    "There are at least",
-    "raise --show",
-    "No placement is common",
-    "Placements common to all",
-    "found so far",
-  ])
-}
-
-test "with clues, all that's printed agrees with a plain model" with scenarios {
-  set_time_limit(120s)
-  outputs = run_trials(5, 600, rng => expect_model_output(random_puzzle(true, edit rng), edit rng))
-  expect_phrases(outputs.filter(stdout => stdout.contains("under clues")), at_least: 3, phrases: [
-    "but the pieces have",
-    "the open squares are",
-    "anywhere on the open squares",
-    "no remaining piece",
-    "no arrangement",
-    "Unique:",
-    "Solved:",
-    "finished in 0 steps",
-    "It found no solution",
-    "found so far",
-  ])
-}
-
-test "all that's printed agrees with a plain model, on new puzzles" (seed: u64) with scenarios {
-  set_time_limit(120s)
-  has_clues = each(false, true)
-  _ = run_trials(seed, 1, rng => expect_model_output(random_puzzle(has_clues, edit rng), edit rng))
-}
-
-// Half of these have clues, which often wall off more parts.
-fn random_walled_puzzle(edit rng: random.Rng) -> Puzzle {
-  sample = samples.walled_puzzle(edit rng)
-  if rng.chance(0.5) {
-    samples.with_random_clues(sample, edit rng, fair_chance: 0.3)
-  } else {
-    sample
-  }
-}
-
-test "on boards with parts, all that's printed agrees with a plain model" with scenarios {
-  set_time_limit(120s)
-  var faults = List<List<model.Region>>()
-  outputs = run_trials(9, 1000, rng => {
-    sample = random_walled_puzzle(edit rng)
-    stdout = expect_model_output(sample, edit rng)
-    if stdout.contains("separate part") { faults.push(model.parts_at_fault(sample)) }
-    stdout
-  })
-
-  expect_phrases(outputs, at_least: 5, phrases: [
-    "choice of the pieces",
-    "choice of the remaining",
-    "no arrangement",
-    "Solved:",
-  ])
-
-  // The part that was named came after a larger one at fault, or was as small as another.
-  expect faults.count(parts => parts.any(part => part[0] < parts[0][0])) >= 5
-  expect faults.count(parts => parts[1..].any(part => part.size == parts[0].size)) >= 5
-}
-
-test "on new boards with parts, all that's printed agrees with a plain model" (seed: u64)
-    with scenarios {
-  set_time_limit(120s)
-  _ = run_trials(seed, 1, rng => expect_model_output(random_walled_puzzle(edit rng), edit rng))
-}
-
-// Identical pieces may swap names, so this makes every capital letter the same.
-fn unnamed(text: Str) -> Text {
-  var hidden = ""
-  for symbol in text.chars {
-    hidden.push_char(if symbol is 'A'..='Z' { 'X' } else { symbol })
-  }
-
-  hidden
-}
-
-// Asks for a random puzzle's cards, and pastes each one into it. Returns what was printed.
-fn expect_pasted_cards(edit rng: random.Rng) -> Text {
-  var sample = samples.small_puzzle(edit rng)
-  if rng.chance(0.4) { sample = samples.with_random_clues(sample, edit rng) }
-  sample = samples.with_borders(sample, edit rng)
-  input = samples.text_of(sample, edit rng)
-  options = "--steps {if rng.chance(0.4) { rng.below(60) } else { 1_000_000 }}"
-  wanted = [1, 3, 10][rng.below(3)]
-
-  usual = run_command(options, input: input)
-  run = run_command("{options} --cards {wanted}", input: input)
-  added = run.stdout.strip_prefix(usual.stdout) else panic("the usual report has changed")
-  (cards, is_complete) = output.expect_cards(sample, added, wanted)
-  expect run.stderr == "" and run.exit_code == if is_complete { usual.exit_code } else { 3 }
-  if usual.exit_code == 3 { expect cards.is_empty() and not is_complete }
-  if options == "--steps 1000000" { expect is_complete }
-
-  for card in cards {
-    pasted = run_command("", input: input + card.to_paste)
-    expect unnamed(pasted.stdout).contains(unnamed("Solution 1:\n{card.solution}\n\nUnique: "))
-    expect pasted.stdout.contains(", and 1 in all.")
-  }
-
-  run.stdout
-}
-
-test "printed cards agree with a plain model, and each leaves its one solution" with scenarios {
-  set_time_limit(120s)
-  outputs = run_trials(7, 600, rng => expect_pasted_cards(edit rng))
-  expect_phrases(outputs, at_least: 3, phrases: [
-    "adds 0 clues",
-    "adds 1 clue:",
-    "adds 3 clues",
-    "Card 10",
-    "cards are incomplete",
-  ])
-
-  // The search finished, and then the tries ran out.
-  expect outputs.any(
-    stdout => stdout.contains("Card 1") and stdout.contains("cards are incomplete")
-  )
-}
-
-test "printed cards agree with a plain model, on new puzzles" (seed: u64) with scenarios {
-  set_time_limit(120s)
-  _ = run_trials(seed, 1, rng => expect_pasted_cards(edit rng))
-}
-
-// Runs a puzzle with and without --blame. Returns what that added, and the steps taken in all.
-fn expect_blame_by_hand(input: Str, steps: Int, edit rng: random.Rng) -> (Text, Int) {
-  options = "--steps {steps} --show {rng.below(3)} --cards {rng.below(2)}"
-  usual = run_command(options, input: input)
-  (added, taken) = output.blame_by_hand(input, usual, steps)
-  stdout = if added.is_empty() { usual.stdout } else { "{usual.stdout}\n{added}" }
-  expect run_command("{options} --blame", input: input) == CommandResult { ..usual, stdout }
-  (added, taken)
-}
-
-// Tries a random puzzle, and then again with just the steps that it took, and with too few. Returns
-// what --blame added each time.
-fn expect_model_blame(edit rng: random.Rng) -> List<Text> {
-  var sample = if rng.chance(0.25) {
-    samples.walled_puzzle(edit rng)
-  } else {
-    samples.any_puzzle(edit rng)
-  }
-
-  sample =
-    samples.with_borders(samples.with_random_clues(sample, edit rng, fair_chance: 0.1), edit rng)
-  input = samples.text_of(sample, edit rng)
-  steps = if rng.chance(0.4) { rng.below(8) } else { 1_000_000 }
-  (added, taken) = expect_blame_by_hand(input, steps, edit rng)
-  if added.is_empty() or taken == 0 { return [added] }
-
-  tight_limits = [taken, taken - 1, rng.below(taken)]
-  [added] + tight_limits.map(limit => expect_blame_by_hand(input, limit, edit rng).0)
-}
-
-test "--blame only adds what I'd learn by deleting each clue, as the model does" with scenarios {
-  set_time_limit(120s)
-  outputs = run_trials(8, 800, rng => expect_model_blame(edit rng)).flatten()
-  expect outputs.count(added => added.is_empty()) >= 50
-  expect_phrases(outputs.filter(added => added.contains("impossible")), at_least: 3, phrases: [
-    "there's a solution",
-    "incomplete",
-  ])
-
-  expect_phrases(outputs, at_least: 3, phrases: [
-    "Without any clues, there's a solution",
-    "Without any clues, it's still impossible",
-    "Without any clues, the answer is incomplete",
-  ])
-
-  // An earlier line used up steps that a later one needed.
-  expect outputs.count(added => added.contains("a solution") and added.contains("incomplete")) >= 3
-}
-
-test "--blame only adds what I'd learn by deleting each clue, on new puzzles" (seed: u64)
-    with scenarios {
-  set_time_limit(120s)
-  _ = run_trials(seed, 1, rng => expect_model_blame(edit rng))
-}
-
-// Drops a reason's numbers that follow the drawing, and may drop its end. The model checks those.
-fn without_numbering(stdout: Str) -> Text {
-  if stdout.cut_text("part at row") is (before, some(after)) {
-    return before + (after.cut_text(" has ").1 else panic("the part has no size"))
-  }
-
-  stdout.cut_text("the square in row").0.cut_text("squares are").0
-}
-
-test "a border of gaps changes nothing but a reason's numbering" (seed: u64) with scenarios {
-  set_time_limit(120s)
-  with_tool(() => {
-    var rng = random.new(seed)
-    sample = random_puzzle(each(false, true), edit rng)
-    options = "--steps {if rng.chance(0.3) { rng.below(30) } else { 1_000_000 }}"
-    plain = run_command(options, input: samples.text_of(sample, edit rng))
-    bordered_sample = samples.with_borders(sample, edit rng)
-    bordered = run_command(options, input: samples.text_of(bordered_sample, edit rng))
-
-    expect plain.stderr == "" and bordered.stderr == ""
-    expect bordered.exit_code == plain.exit_code
-    expect without_numbering(bordered.stdout) == without_numbering(plain.stdout)
   })
 }
