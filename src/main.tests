@@ -1,8 +1,6 @@
 // These tests run the real main on a simulated machine.
 import server/scenarios { CommandResult, run_command }
-import ./output { out_of_steps }
-
-const three_dominoes = "board\n###\n###\n\npiece D x3\n##\n"
+import ./command/puzzles { bar_in_the_middle, bar_in_the_middle_report, three_dominoes }
 
 pub fn with_tool(scene: fn()) {
   files: [(Str, [u8])] = [("dominoes", three_dominoes)]
@@ -283,21 +281,6 @@ test "a clue can put a square out of reach" with scenarios {
   })
 }
 
-const bar_in_the_middle =
-  "board\n####\n####\n####\n\npiece I x2\n###\n\npiece L x2\n##\n#.\n\nclue I\n.\n###\n"
-
-const bar_in_the_middle_report = """
-  The board has 12 squares, with 3 under clues.
-
-  piece  copies  squares  orientations
-  I           2        3             2
-  L           2        3             4
-
-  Impossible: no arrangement of the remaining pieces fills the open squares.
-  The search finished in 1 step.
-
-  """
-
 test "with clues, a search that finds nothing speaks of what they leave" with scenarios {
   with_tool(() => {
     expect run_command("", input: bar_in_the_middle)
@@ -312,406 +295,6 @@ test "a clue that overlaps an earlier one is bad input" with scenarios {
       exit_code: 2,
       stderr: "squarefit: line 10: this clue overlaps an earlier clue\n",
     }
-  })
-}
-
-test "there are at most as many cards as solutions apart from symmetry" with scenarios {
-  stdout = """
-    The board has 6 squares.
-
-    piece  copies  squares  orientations
-    D           3        2             2
-
-    Solved: 2 solutions apart from turning or flipping the board, and 3 in all.
-    The search finished in 8 steps.
-
-    No placement is common to all solutions, counting turned and flipped ones.
-
-    Card 1 adds 1 clue:
-    ┌───────┬───┐
-    │ D   D │ . │
-    ├───────┘   │
-    │ .   .   . │
-    └───────────┘
-    clue D
-    ##
-
-    Its solution:
-    ┌───────┬───┐
-    │ D   D │ D │
-    ├───────┤   │
-    │ D   D │ D │
-    └───────┴───┘
-
-    Card 2 adds 1 clue:
-    ┌───┬───┬───┐
-    │ . │ D │ . │
-    │   │   │   │
-    │ . │ D │ . │
-    └───┴───┴───┘
-    clue D
-    .#
-    .#
-
-    Its solution:
-    ┌───┬───┬───┐
-    │ D │ D │ D │
-    │   │   │   │
-    │ D │ D │ D │
-    └───┴───┴───┘
-
-    """
-
-  with_tool(() => {
-    expect run_command("--show 0 --cards 5", input: three_dominoes) == CommandResult { stdout }
-  })
-}
-
-test "a card adds no clues if mine leave one solution" with scenarios {
-  input = "board\n###\n###\npiece L x2\n##\n#.\nclue L\n.##\n..#\n"
-  stdout = """
-    The board has 6 squares, with 3 under clues.
-
-    piece  copies  squares  orientations
-    L           2        3             4
-
-    Solution 1:
-    ┌───┬───────┐
-    │ L │ L   L │
-    │   └───┐   │
-    │ L   L │ L │
-    └───────┴───┘
-
-    Unique: 1 solution apart from turning or flipping the board, and 1 in all.
-    The search finished in 1 step.
-
-    Placements common to all solutions:
-    ┌───┬───────┐
-    │ L │ L   L │
-    │   └───┐   │
-    │ L   L │ L │
-    └───────┴───┘
-
-    Card 1 adds 0 clues:
-    ┌───┬───────┐
-    │ . │ L   L │
-    │   └───┐   │
-    │ .   . │ L │
-    └───────┴───┘
-
-    Its solution:
-    ┌───┬───────┐
-    │ L │ L   L │
-    │   └───┐   │
-    │ L   L │ L │
-    └───────┴───┘
-
-    """
-
-  with_tool(() => {
-    expect run_command("--cards 2", input: input) == CommandResult { stdout }
-  })
-}
-
-test "cards need a finished search" with scenarios {
-  stdout = """
-    The board has 6 squares.
-
-    piece  copies  squares  orientations
-    D           3        2             2
-
-    Incomplete: the search stopped at its limit of 2 steps. To go further, raise --steps.
-    It found no solution, but there may be some.
-
-    The cards are incomplete. To go further, raise --steps.
-
-    """
-
-  with_tool(() => {
-    expect run_command("--steps 2 --cards 1", input: three_dominoes)
-      == CommandResult { exit_code: 3, stdout }
-  })
-}
-
-test "a card's text has the board's indent and border, in reading order" with scenarios {
-  input = "board\n  .....\n  .####\n  .####\npiece A\n#\npiece B\n#\npiece C x3\n##\n"
-  ending = """
-    Card 2 adds 2 clues:
-    ┌───┬───────────┐
-    │ A │ .   .   . │
-    ├───┼───────┐   │
-    │ . │ C   C │ . │
-    └───┴───────┴───┘
-    clue A
-      ..
-      .#
-    clue C
-      ....
-      ....
-      ..##
-
-    Its solution:
-    ┌───┬───────┬───┐
-    │ A │ C   C │ C │
-    ├───┼───────┤   │
-    │ B │ C   C │ C │
-    └───┴───────┴───┘
-
-    """
-
-  with_tool(() => {
-    expect run_command("--cards 2", input: input).stdout.ends_with(ending)
-  })
-}
-
-test "an impossible puzzle says nothing of cards" with scenarios {
-  input = each("board\n##\npiece A\n#", "board\n###\n###\n###\npiece L x3\n##\n#")
-  with_tool(() => {
-    run = run_command("--cards 1", input: input)
-    expect run.exit_code == 1 and run == run_command("", input: input)
-  })
-}
-
-test "--blame tells the clue that spoils a puzzle from one that doesn't" with scenarios {
-  input =
-    "board\n####\n####\n\npiece L x2\n##\n#.\n\npiece D\n##\n\nclue L\n##\n#.\n\nclue D\n..#\n..#\n"
-  stdout = """
-    The board has 8 squares, with 5 under clues.
-
-    piece  copies  squares  orientations
-    L           2        3             4
-    D           1        2             2
-
-    Impossible: piece L doesn't fit anywhere on the open squares.
-
-    Without clue L on line 12, it's still impossible.
-    Without clue D on line 16, there's a solution.
-
-    """
-
-  with_tool(() => {
-    expect run_command("--blame", input: input) == CommandResult { exit_code: 1, stdout }
-  })
-}
-
-test "--blame takes back one clue at a time, wherever it's drawn" with scenarios {
-  input = "// Each clue is fine alone.\nclue D\n##\n\nboard\n####\n####\n\npiece D x4\n##\n\nclue D\n..\n.##\n"
-  stdout = """
-    The board has 8 squares, with 4 under clues.
-
-    piece  copies  squares  orientations
-    D           4        2             2
-
-    Impossible: no remaining piece can cover the square in row 2, column 1.
-
-    Without clue D on line 2, there's a solution.
-    Without clue D on line 12, there's a solution.
-
-    """
-
-  with_tool(() => {
-    expect run_command("--blame --show 0", input: input) == CommandResult { exit_code: 1, stdout }
-  })
-}
-
-test "--blame may find that no one clue is at fault" with scenarios {
-  input = "board\n######\n\npiece D x3\n##\n\nclue D\n.##\n\nclue D\n...##\n"
-  stdout = """
-    The board has 6 squares, with 4 under clues.
-
-    piece  copies  squares  orientations
-    D           3        2             2
-
-    Impossible: piece D doesn't fit anywhere on the open squares.
-
-    Without clue D on line 7, it's still impossible.
-    Without clue D on line 10, it's still impossible.
-    Without any clues, there's a solution.
-
-    """
-
-  with_tool(() => {
-    expect run_command("--blame", input: input) == CommandResult { exit_code: 1, stdout }
-  })
-}
-
-test "with two mistakes, --blame says if the board and bag are fine, in the steps that are left"
-    with scenarios {
-  input = "board\n####\n####\n####\n####\npiece D x8\n##\nclue D\n.##\nclue D\n.\n#\n#\n"
-    + "clue D\n...\n...\n...\n.##\nclue D\n....\n...#\n...#\n"
-  (options, outcome) = each(
-    ("--blame", "there's a solution."),
-    ("--blame --steps 8", "there's a solution."),
-    ("--blame --steps 7", out_of_steps(7)),
-  )
-  stdout = """
-    The board has 16 squares, with 8 under clues.
-
-    piece  copies  squares  orientations
-    D           8        2             2
-
-    Impossible: no remaining piece can cover the square in row 1, column 1.
-
-    Without clue D on line 8, it's still impossible.
-    Without clue D on line 10, it's still impossible.
-    Without clue D on line 14, it's still impossible.
-    Without clue D on line 19, it's still impossible.
-    Without any clues, {outcome}
-
-    """
-
-  with_tool(() => {
-    expect run_command(options, input: input) == CommandResult { exit_code: 1, stdout }
-  })
-}
-
-test "--blame says if the board and bag are at fault, which a part shows in no steps"
-    with scenarios {
-  input = "board\n#####..#####\npiece D x3\n##\npiece I\n####\nclue D\n##\nclue D\n.......##\n"
-  stdout = """
-    The board has 10 squares, with 4 under clues.
-
-    piece  copies  squares  orientations
-    D           3        2             2
-    I           1        4             2
-
-    Impossible: piece I doesn't fit anywhere on the open squares.
-
-    Without clue D on line 7, it's still impossible.
-    Without clue D on line 9, it's still impossible.
-    Without any clues, it's still impossible.
-
-    """
-
-  with_tool(() => {
-    expect run_command("--blame --steps 0", input: input) == CommandResult { exit_code: 1, stdout }
-  })
-}
-
-test "--blame follows a search too, whatever --cards and --show say" with scenarios {
-  options = each("--blame", "--cards 2 --blame", "--blame --show 0")
-  stdout = "{bar_in_the_middle_report}\nWithout clue I on line 13, there's a solution.\n"
-  with_tool(() => {
-    expect run_command(options, input: bar_in_the_middle) == CommandResult { exit_code: 1, stdout }
-  })
-}
-
-test "a clue's line is incomplete if its search reaches the limit" with scenarios {
-  stdout = "{bar_in_the_middle_report}\nWithout clue I on line 13, {out_of_steps(1)}\n"
-  with_tool(() => {
-    expect run_command("--blame --steps 1", input: bar_in_the_middle)
-      == CommandResult { exit_code: 1, stdout }
-  })
-}
-
-test "the lines of --blame share one limit, and may use all of it" with scenarios {
-  input = "board\n####\n####\n####\n####\npiece D x8\n##\nclue D\n.##\nclue D\n.\n##\n"
-  (steps, outcome) = each((13, out_of_steps(13)), (14, "there's a solution."))
-  stdout = """
-    The board has 16 squares, with 4 under clues.
-
-    piece  copies  squares  orientations
-    D           8        2             2
-
-    Impossible: no remaining piece can cover the square in row 1, column 1.
-
-    Without clue D on line 8, there's a solution.
-    Without clue D on line 10, {outcome}
-
-    """
-
-  with_tool(() => {
-    expect run_command("--blame --steps {steps}", input: input)
-      == CommandResult { exit_code: 1, stdout }
-  })
-}
-
-test "--blame only gets the steps that the report's search left" with scenarios {
-  (steps, outcome) = each((4, out_of_steps(4)), (5, "there's a solution."))
-  stdout = "{bar_in_the_middle_report}\nWithout clue I on line 13, {outcome}\n"
-  with_tool(() => {
-    expect run_command("--blame --steps {steps}", input: bar_in_the_middle)
-      == CommandResult { exit_code: 1, stdout }
-  })
-}
-
-test "a simple reason settles a line of --blame when no steps are left" with scenarios {
-  input = "board\n####\n####\npiece L x2\n##\n#.\npiece D\n##\nclue D\n..#\n..#\nclue L\n##\n#.\n"
-  stdout = """
-    The board has 8 squares, with 5 under clues.
-
-    piece  copies  squares  orientations
-    L           2        3             4
-    D           1        2             2
-
-    Impossible: piece L doesn't fit anywhere on the open squares.
-
-    Without clue D on line 9, {out_of_steps(1)}
-    Without clue L on line 12, it's still impossible.
-
-    """
-
-  with_tool(() => {
-    expect run_command("--blame --steps 1", input: input) == CommandResult { exit_code: 1, stdout }
-  })
-}
-
-test "if the areas differ, no clue is at fault, however large the bag" with scenarios {
-  input = "{"\n".repeat(999)}clue A\n#\nboard\n##\npiece A x9223372036854775807\n#\n"
-  with_tool(() => {
-    expect run_command("--blame --steps 0", input: input).stdout
-      .ends_with(".\n\nWithout clue A on line 1000, it's still impossible.\n")
-  })
-}
-
-test "--blame adds nothing to a puzzle that's solved" with scenarios {
-  input = "board\n###\n###\n\npiece L x2\n##\n#.\n\nclue L\n##\n#.\n"
-  stdout = """
-    The board has 6 squares, with 3 under clues.
-
-    piece  copies  squares  orientations
-    L           2        3             4
-
-    Unique: 1 solution apart from turning or flipping the board, and 1 in all.
-    The search finished in 1 step.
-
-    Placements common to all solutions:
-    ┌───────┬───┐
-    │ L   L │ L │
-    │   ┌───┘   │
-    │ L │ L   L │
-    └───┴───────┘
-
-    """
-
-  with_tool(() => {
-    expect run_command("--blame --show 0", input: input) == CommandResult { stdout }
-  })
-}
-
-test "--blame adds nothing to a puzzle that has no clues" with scenarios {
-  input = "board\n###\n###\n###\n\npiece L x3\n##\n#.\n"
-  stdout = """
-    The board has 9 squares.
-
-    piece  copies  squares  orientations
-    L           3        3             4
-
-    Impossible: no arrangement of the pieces fills the board.
-    The search finished in 4 steps.
-
-    """
-
-  with_tool(() => {
-    expect run_command("--blame", input: input) == CommandResult { exit_code: 1, stdout }
-  })
-}
-
-test "--blame adds nothing to an incomplete answer, or to a bad clue's message" with scenarios {
-  (input, exit_code) = each((bar_in_the_middle, 3), ("{bar_in_the_middle}clue L\n##\n#.\n", 2))
-  with_tool(() => {
-    run = run_command("--blame --steps 0", input: input)
-    expect run.exit_code == exit_code and run == run_command("--steps 0", input: input)
   })
 }
 
