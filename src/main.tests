@@ -86,3 +86,58 @@ test "a negative option is refused" with scenarios {
     ).exit_code == 2
   })
 }
+
+test "the five tetrominoes are ruled out by the coloring, with no search" with scenarios {
+  input = "board\n#####\n#####\n#####\n#####\n\npiece I\n####\n\npiece O\n##\n##\n\n"
+    + "piece L\n###\n#..\n\npiece S\n.##\n##.\n\npiece T\n###\n.#.\n"
+  stdout = """
+    The board has 20 squares.
+
+    piece  copies  squares  orientations
+    I           1        4             2
+    O           1        4             1
+    L           1        4             8
+    S           1        4             4
+    T           1        4             4
+
+    Impossible: colored like a checkerboard, the board's squares are 10 dark and 10 light.
+    However the pieces lie, the dark squares under them come to at most 9 or at least 11.
+
+    """
+
+  with_tool(() => {
+    expect run_command("", input: input) == CommandResult { exit_code: 1, stdout }
+  })
+}
+
+test "a stopped search shows what it found so far, and marks it incomplete" with scenarios {
+  input = "board\n##\n##\n\npiece D x2\n##\n"
+  stdout = """
+    The board has 4 squares.
+
+    piece  copies  squares  orientations
+    D           2        2             2
+
+    Solution 1:
+    ┌───┬───┐
+    │ D │ D │
+    │   │   │
+    │ D │ D │
+    └───┴───┘
+
+    Incomplete: the search stopped at its limit of 3 steps. To go further, raise --steps.
+    There is at least 1 solution apart from turning or flipping the board, and at least 1 in all.
+
+    Placements common to the solutions found so far (incomplete):
+    ┌───┬───┐
+    │ D │ D │
+    │   │   │
+    │ D │ D │
+    └───┴───┘
+
+    """
+
+  with_tool(() => {
+    expect run_command("--steps 3", input: input) == CommandResult { exit_code: 3, stdout }
+  })
+}

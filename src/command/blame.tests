@@ -246,3 +246,28 @@ test "--blame adds nothing to an incomplete answer, or to a bad clue's message" 
     expect run.exit_code == exit_code and run == run_command("--steps 0", input: input)
   })
 }
+
+test "the line about no clues may run out of steps, with clues drawn above the board"
+    with scenarios {
+  input = "clue D\n.##\nclue D\n.\n#\n#\n\nboard\n####\n####\n####\n####\n\npiece D x8\n##\n"
+    + "clue D\n...\n...\n...\n.##\nclue D\n....\n...#\n...#\n"
+  stdout = """
+    The board has 16 squares, with 8 under clues.
+
+    piece  copies  squares  orientations
+    D           8        2             2
+
+    Impossible: no remaining piece can cover the square in row 1, column 1.
+
+    Without clue D on line 1, it's still impossible.
+    Without clue D on line 3, it's still impossible.
+    Without clue D on line 16, it's still impossible.
+    Without clue D on line 21, it's still impossible.
+    Without any clues, the answer is incomplete: the search stopped at its limit of 7 steps. To go further, raise --steps.
+
+    """
+
+  with_tool(() => {
+    expect run_command("--blame --steps 7", input: input) == CommandResult { exit_code: 1, stdout }
+  })
+}

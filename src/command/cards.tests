@@ -159,3 +159,98 @@ test "an impossible puzzle says nothing of cards" with scenarios {
     expect run.exit_code == 1 and run == run_command("", input: input)
   })
 }
+
+test "a puzzle in a file that's ruled out by its area gets no cards" with scenarios {
+  stdout = """
+    The board has 1 square.
+
+    piece  copies  squares  orientations
+    D           3        2             2
+
+    Impossible: the board has 1 square, but the pieces have 6.
+
+    """
+
+  with_tool(() => {
+    scenarios.write_file("tray.txt", "board\n#\n\npiece D x3\n##\n")
+    expect run_command("tray.txt --cards 1") == CommandResult { exit_code: 1, stdout }
+  })
+}
+
+test "if the tries run out after a finished search, the cards so far are printed" with scenarios {
+  input = "board\n#####\n#####\n\npiece D x5\n##\n"
+  stdout = """
+    The board has 10 squares.
+
+    piece  copies  squares  orientations
+    D           5        2             2
+
+    Solved: 5 solutions apart from turning or flipping the board, and 8 in all.
+    The search finished in 26 steps.
+
+    No placement is common to all solutions, counting turned and flipped ones.
+
+    Card 1 adds 2 clues:
+    ┌───────┬───────┬───┐
+    │ D   D │ D   D │ . │
+    ├───────┴───────┘   │
+    │ .   .   .   .   . │
+    └───────────────────┘
+    clue D
+    ##
+    clue D
+    ..##
+
+    Its solution:
+    ┌───────┬───────┬───┐
+    │ D   D │ D   D │ D │
+    ├───────┼───────┤   │
+    │ D   D │ D   D │ D │
+    └───────┴───────┴───┘
+
+    Card 2 adds 2 clues:
+    ┌───────┬───┬───────┐
+    │ D   D │ . │ D   D │
+    ├───────┘   └───────┤
+    │ .   .   .   .   . │
+    └───────────────────┘
+    clue D
+    ##
+    clue D
+    ...##
+
+    Its solution:
+    ┌───────┬───┬───────┐
+    │ D   D │ D │ D   D │
+    ├───────┤   ├───────┤
+    │ D   D │ D │ D   D │
+    └───────┴───┴───────┘
+
+    Card 3 adds 2 clues:
+    ┌───────┬───┬───┬───┐
+    │ D   D │ . │ D │ . │
+    ├───────┘   │   │   │
+    │ .   .   . │ D │ . │
+    └───────────┴───┴───┘
+    clue D
+    ##
+    clue D
+    ...#
+    ...#
+
+    Its solution:
+    ┌───────┬───┬───┬───┐
+    │ D   D │ D │ D │ D │
+    ├───────┤   │   │   │
+    │ D   D │ D │ D │ D │
+    └───────┴───┴───┴───┘
+
+    The cards are incomplete. To go further, raise --steps.
+
+    """
+
+  with_tool(() => {
+    expect run_command("--show 0 --cards 9 --steps 26", input: input)
+      == CommandResult { exit_code: 3, stdout }
+  })
+}

@@ -113,3 +113,46 @@ test "a clue that overlaps an earlier one is bad input" with scenarios {
     }
   })
 }
+
+test "clues that fill the board are its one solution, even with no steps" with scenarios {
+  input = "board\n##\n##\n\npiece D x2\n##\nclue D\n##\nclue D\n..\n##\n"
+  stdout = """
+    The board has 4 squares, with 4 under clues.
+
+    piece  copies  squares  orientations
+    D           2        2             2
+
+    Solution 1:
+    ┌───────┐
+    │ D   D │
+    ├───────┤
+    │ D   D │
+    └───────┘
+
+    Unique: 1 solution apart from turning or flipping the board, and 1 in all.
+    The search finished in 0 steps.
+
+    Placements common to all solutions:
+    ┌───────┐
+    │ D   D │
+    ├───────┤
+    │ D   D │
+    └───────┘
+
+    """
+
+  with_tool(() => {
+    expect run_command("--steps 0", input: input) == CommandResult { stdout }
+  })
+}
+
+test "a clue that isn't indented as the board is gets refused, even above it" with scenarios {
+  input = "// A tray.\nclue D\n##\n\nboard\n  ##\n  ##\n\npiece D x2\n##\n"
+  with_tool(() => {
+    expect run_command("", input: input) == CommandResult {
+      exit_code: 2,
+      stderr: "squarefit: line 2: this clue isn't indented as the board is: draw its leading gaps "
+        + "with dots\n",
+    }
+  })
+}

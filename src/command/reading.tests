@@ -102,3 +102,33 @@ test "the coloring begins with a dark square in my drawing's row 1, column 1" wi
       == CommandResult { exit_code: 1, stdout }
   })
 }
+
+test "Windows line ends are read, and a name may have - and _" with scenarios {
+  input =
+    "board\r\n####\r\n\r\npiece bar\r\n##\r\n\r\npiece dot-1\r\n#\r\n\r\n" + "piece dot_2\r\n#\r\n"
+  stdout = """
+    The board has 4 squares.
+
+    piece  copies  squares  orientations
+    bar         1        2             2
+    dot-1       1        1             1
+    dot_2       1        1             1
+
+    Solution 1:
+    ┌───────┬───────────────┬───────┐
+    │ dot-1 │ bar     bar   │ dot_2 │
+    └───────┴───────────────┴───────┘
+
+    There are more solutions than these. To see more, raise --show.
+
+    Solved: 2 solutions apart from turning or flipping the board, and 3 in all.
+    The search finished in 8 steps.
+
+    No placement is common to all solutions, counting turned and flipped ones.
+
+    """
+
+  with_tool(() => {
+    expect run_command("--show 1", input: input) == CommandResult { stdout }
+  })
+}
