@@ -7,7 +7,7 @@ import ./puzzle { Piece, Placed, Puzzle, is_drawing }
 import ./regions { Pose, Region, no_turn, region_of }
 import ./tilings { copies_of, is_tiled_by }
 
-part proofs/cover, proofs/reasons, proofs/solutions
+part proofs/cover, proofs/no_placement, proofs/solutions
 
 // All the pieces that have one shape, with a name for each copy. A solution only says where each
 // kind goes, so swapping identical pieces can't make another.

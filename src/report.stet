@@ -3,10 +3,11 @@ import bitset { BitSet }
 import unicode
 import ./cards { Card }
 import ./coloring
+import ./geometry { Square }
 import ./picture
 import ./puzzle { Puzzle, clue_text }
-import ./solver { Answer, Findings, Reason, Solvability, TakenBack, Verdict }
-import ./geometry { Square }
+import ./reasons { Reason }
+import ./solver { Answer, Findings, Solvability, TakenBack, Verdict }
 
 pub fn describe(puzzle: Puzzle, answer: Answer) -> Text {
   var sections: List<Text> = [summary(puzzle)]

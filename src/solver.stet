@@ -1,14 +1,10 @@
 // Tries the simple arguments, and then the search, and decides what may be said of the puzzle.
-import ./area
 import ./cards { Card, Deck }
-import ./clues
-import ./coloring
 import ./common { Common }
 import ./cover { Problem }
 import ./cuts { Cut, are_alike, count_distinct, times_among }
-import ./geometry { Square }
-import ./parts
 import ./puzzle { Placed, Puzzle }
+import ./reasons { Reason, try_reasons }
 import ./regions { Region, region_of }
 import ./roster { Roster }
 import ./search { Progress, Search, StepLimit }
@@ -24,14 +20,6 @@ import ./subsets
 part proofs/decks, proofs/solver
 
 pub type Answer = ruled_out(Reason) | searched(Findings)
-
-// Why a puzzle is impossible, found without a search.
-pub type Reason =
-  | area(area.Mismatch)
-  | coloring(coloring.Mismatch)
-  | unplaceable_piece(name: Text)
-  | unreachable_square(Square)
-  | unfillable_part(parts.Mismatch)
 
 // If the search didn't finish, these only cover the solutions that it found. They leave out the
 // clues, which every solution has.
@@ -267,38 +255,6 @@ pub fn solvability_without(
   }
 
   solvability(Puzzle { board: puzzle.board, pieces: puzzle.pieces, clues: others }, edit steps_left)
-}
-
-// `problem` is that of `rest`, which is what the clues leave.
-type Screening = ruled_out(Reason) | needs_search(rest: Puzzle, problem: Problem)
-
-fn try_reasons(puzzle: Puzzle) -> Screening {
-  proved require puzzle.is_well_drawn()
-  claim match result {
-    :ruled_out(_) => not has_solution(puzzle)
-    :needs_search(rest, problem) => problem.models(rest) and is_remainder_of(rest, puzzle)
-  }
-
-  if area.mismatch(puzzle) is some(mismatch) { return :ruled_out(:area(mismatch)) }
-
-  rest = clues.remainder(puzzle)
-  proof tilings.completions_tile_the_rest(puzzle, rest)
-  if coloring.mismatch(rest) is some(mismatch) { return :ruled_out(:coloring(mismatch)) }
-
-  problem = Problem.of(rest)
-  if problem.unplaceable_kind() is some(kind) {
-    proof cover.unplaceable_kind_rules_out(problem, rest, kind)
-    return :ruled_out(:unplaceable_piece(problem.kinds[kind].names[0]))
-  }
-
-  if problem.unreachable_square() is some(square) {
-    proof cover.unreachable_square_rules_out(problem, rest, square)
-    return :ruled_out(:unreachable_square(rest.board[square]))
-  }
-
-  if parts.mismatch(rest) is some(mismatch) { return :ruled_out(:unfillable_part(mismatch)) }
-
-  :needs_search(rest, problem)
 }
 
 fn search_for_solutions(
