@@ -3,7 +3,8 @@
 // Reads a puzzle, and prints what can be said about its solutions.
 import cli
 import io
-import ./puzzle { Puzzle }
+import ./blame
+import ./puzzle
 import ./report
 import ./search { StepLimit }
 import ./solver { Verdict }
@@ -39,7 +40,7 @@ fn main() -> u8 {
   }
 
   // A line of --blame gives the user's limit, and only gives up once that many have been laid.
-  claim before report.blame_line(_, _, solvability, limit) {
+  claim before blame.line_for(_, _, solvability, limit) {
     any cli.read<Options>(_, _, _, _, _) returned options {
       limit == options.steps
         and (solvability != :incomplete or search.Position.lay.calls.size == limit)
@@ -62,9 +63,9 @@ fn main() -> u8 {
 
   answer = solver.solve(parsed, options.steps, options.show, options.cards)
   {
-    print("{report.describe(parsed, answer).trim_end()}\n")
+    report.print("{report.describe(parsed, answer).trim_end()}\n")
     if options.blame and answer.verdict() == :impossible {
-      print_blame(parsed, options.steps, answer.steps())
+      blame.print_lines(parsed, options.steps, answer.steps())
     }
   } catch e {
     return io.report(lost_output, "squarefit: the report couldn't be written: {e}")
@@ -76,32 +77,3 @@ fn main() -> u8 {
 
   exit_code(answer.verdict())
 }
-
-// Each clue may need a long search, so its line is printed as soon as it's known. The searches
-// share what the report's search left of the limit.
-fn print_blame(parsed: Puzzle, step_limit: StepLimit, steps_taken: Int) {
-  proved require parsed.is_well_drawn()
-
-  // Each line is true of the puzzle with just the clues that it names deleted.
-  claim before report.blame_line(named, taken_back, solvability, _) {
-    named == parsed and solvability.is_true_of(solver.without(taken_back, parsed))
-  }
-
-  if not parsed.clues.is_empty() { print("\n") }
-  var steps_left: StepLimit = step_limit - steps_taken, are_all_impossible = true
-  for index in 0..parsed.clues.size {
-    invariant search.Position.lay.calls.size == step_limit - steps_taken - steps_left
-
-    solvability = solver.solvability_without(parsed, :one_clue(index), edit steps_left)
-    print(report.blame_line(parsed, :one_clue(index), solvability, step_limit))
-    if solvability != :impossible { are_all_impossible = false }
-  }
-
-  // Those lines alone can't tell several bad clues from a bad board or bag.
-  if parsed.clues.size >= 2 and are_all_impossible {
-    solvability = solver.solvability_without(parsed, :all_clues, edit steps_left)
-    print(report.blame_line(parsed, :all_clues, solvability, step_limit))
-  }
-}
-
-fn print(text: Str) { io.with_stdout(add => add(text)) }

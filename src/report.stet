@@ -1,5 +1,6 @@
-// The words that the command prints.
+// The words of the report, which is all that the command prints before the lines of --blame.
 import bitset { BitSet }
+import io
 import unicode
 import ./cards { Card }
 import ./coloring
@@ -7,7 +8,9 @@ import ./geometry { Square }
 import ./picture
 import ./puzzle { Puzzle, clue_text }
 import ./reasons { Reason }
-import ./solver { Answer, Findings, Solvability, TakenBack, Verdict }
+import ./solver { Answer, Findings, Verdict }
+
+pub fn print(text: Str) { io.with_stdout(add => add(text)) }
 
 pub fn describe(puzzle: Puzzle, answer: Answer) -> Text {
   var sections: List<Text> = [summary(puzzle)]
@@ -137,7 +140,7 @@ fn stopped_search(findings: Findings) -> Text {
   "{stopped_at(findings.progress.steps)}\n{found}"
 }
 
-fn stopped_at(step_limit: Int) -> Text {
+pub fn stopped_at(step_limit: Int) -> Text {
   "the search stopped at its limit of {steps(step_limit)}. To go further, raise --steps."
 }
 
@@ -178,27 +181,6 @@ fn card_text(puzzle: Puzzle, findings: Findings, card: Card) -> Text {
   solution = card.clues + common_first(others, findings)
   "adds {added.size.with_noun("clue", "clues")}:\n{picture_of(puzzle, findings, card.clues)}"
     + "{to_paste}\nIts solution:\n{picture_of(puzzle, findings, solution)}"
-}
-
-// Says what became of the puzzle without these clues.
-pub fn blame_line(
-  puzzle: Puzzle,
-  taken_back: TakenBack,
-  solvability: Solvability,
-  step_limit: Int,
-) -> Text {
-  clues = match taken_back {
-    :one_clue(index) => "clue {puzzle.clues[index].name} on line {puzzle.clue_lines[index]}"
-    :all_clues => "any clues"
-  }
-
-  outcome = match solvability {
-    :solvable => "there's a solution."
-    :impossible => "it's still impossible."
-    :incomplete => "the answer is incomplete: {stopped_at(step_limit)}"
-  }
-
-  "Without {clues}, {outcome}\n"
 }
 
 fn squares(count: Int) -> Text { count.with_noun("square", "squares") }

@@ -3,7 +3,7 @@ import ./cards { Card, Deck }
 import ./common { Common }
 import ./cover { Problem }
 import ./cuts { Cut, are_alike, count_distinct, times_among }
-import ./puzzle { Placed, Puzzle }
+import ./puzzle { Puzzle }
 import ./reasons { Reason, try_reasons }
 import ./regions { Region, region_of }
 import ./roster { Roster }
@@ -218,43 +218,6 @@ pub fn solvability(puzzle: Puzzle, edit steps_left: StepLimit) -> Solvability {
   }
 
   :solvable
-}
-
-// Which of a puzzle's clues are taken back.
-pub type TakenBack = one_clue(index: Size) | all_clues
-
-// The same board and bag, with every other clue where it was drawn.
-pub spec fn without(taken_back: TakenBack, puzzle: Puzzle) -> Puzzle {
-  clues = match taken_back {
-    :one_clue(index) if index < puzzle.clues.size => puzzle.clues.without(index)
-    :one_clue(_) => puzzle.clues
-    :all_clues => []
-  }
-
-  Puzzle { board: puzzle.board, pieces: puzzle.pieces, clues }
-}
-
-// Says whether there's any solution once these clues have been taken back.
-pub fn solvability_without(
-  puzzle: Puzzle,
-  taken_back: TakenBack,
-  edit steps_left: StepLimit,
-) -> Solvability {
-  proved require puzzle.is_well_drawn(),
-    if taken_back is :one_clue(index) { index < puzzle.clues.size }
-  claim result.is_true_of(without(taken_back, puzzle))
-
-  // Each piece that it lays uses up a step, and it only gives up once none are left.
-  claim search.Position.lay.calls.size <= old steps_left
-  claim search.Position.lay.calls.size == old steps_left - steps_left
-  claim if result == :incomplete { steps_left == 0 }
-
-  others: List<Placed> = match taken_back {
-    :one_clue(index) => puzzle.clues[..index] + puzzle.clues[index + 1..]
-    :all_clues => []
-  }
-
-  solvability(Puzzle { board: puzzle.board, pieces: puzzle.pieces, clues: others }, edit steps_left)
 }
 
 fn search_for_solutions(
