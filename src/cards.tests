@@ -1,9 +1,9 @@
 import random
 import ./drawings { puzzle_of }
+import ./findings { Findings }
 import ./model
 import ./puzzle { Puzzle }
 import ./samples
-import ./solver { Findings }
 import ./solving { findings_of, no_limit, regions_and_clues, regions_of }
 
 fn cards_of(puzzle: Puzzle, findings: Findings) -> List<model.Card> {

@@ -4,11 +4,12 @@ import io
 import unicode
 import ./cards { Card }
 import ./coloring
+import ./findings { Findings }
 import ./geometry { Square }
 import ./picture
 import ./puzzle { Puzzle, clue_text }
 import ./reasons { Reason }
-import ./solver { Answer, Findings, Verdict }
+import ./solver { Answer, Verdict }
 
 pub fn print(text: Str) { io.with_stdout(add => add(text)) }
 

@@ -1,7 +1,8 @@
 // Runs the real solver for the tests, and puts what it found in the model's terms.
+import ./findings { Findings }
 import ./model { Region }
 import ./puzzle { Puzzle }
-import ./solver { Findings }
+import ./solver
 
 // More steps, examples or cards than any puzzle here can use.
 pub const no_limit = Int.max_value()

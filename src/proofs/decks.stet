@@ -1,5 +1,5 @@
 // Why a card that singles out one of the search's solutions does so among all of the puzzle's.
-part of solver
+part of findings
 
 import ../cards { Clues, has_each, is_card_among, is_card_for, singles_out }
 import ../tilings { is_only_solution_with }

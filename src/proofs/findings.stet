@@ -1,7 +1,7 @@
 // Puts what the search, the tally and the common placements say in terms of the drawings.
-part of solver
+part of findings
 
-proof fn search_lists_tilings(searcher: Search, puzzle: Puzzle, rest: Puzzle) {
+pub proof fn search_lists_tilings(searcher: Search, puzzle: Puzzle, rest: Puzzle) {
   spec problem = searcher.problem()
   spec found = problem.cuts_by(searcher.found, rest.board)
 
@@ -105,7 +105,7 @@ proof fn tiling_is_like_the_first(found: [Cut], puzzle: Puzzle, cut: Cut) {
   }
 }
 
-proof fn count_decides_verdict(found: [Cut], puzzle: Puzzle) {
+pub proof fn count_decides_verdict(found: [Cut], puzzle: Puzzle) {
   spec frame = frame_of(puzzle)
 
   require are_tilings(found, puzzle, true)
