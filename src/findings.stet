@@ -1,8 +1,9 @@
 // Runs the search to its end or its limit, and sums up the solutions that it finds.
-import ./cards { Card, Deck }
+import ./cards { Deck }
 import ./common { Common }
 import ./cover { Problem }
 import ./cuts { Cut, are_alike, count_distinct, times_among }
+import ./decks { are_enough_cards, are_fair_cards, deck_for }
 import ./puzzle { Puzzle }
 import ./regions { Region }
 import ./roster { Roster }
@@ -11,11 +12,11 @@ import ./subsets
 import ./symmetry { Symmetries }
 import ./tally { Tally, are_examples }
 import ./tilings {
-  frame_of, has_different_solutions, has_solution, is_completed_by, is_fair_card, is_remainder_of,
+  are_tilings, frame_of, has_different_solutions, has_solution, is_completed_by, is_remainder_of,
   is_tiled_by,
 }
 
-part proofs/decks, proofs/findings
+part proofs/findings
 
 // If the search didn't finish, these only cover the solutions that it found. They leave out the
 // clues, which every solution has.
@@ -35,12 +36,6 @@ pub data Findings {
 // them all.
 pub spec fn Findings.lists_tilings_of(self, puzzle: Puzzle) -> Bool {
   @total == @found.size and are_tilings(@found, puzzle, @progress.is_finished)
-}
-
-pub spec fn are_tilings(found: [Cut], puzzle: Puzzle, is_complete: Bool) -> Bool {
-  (every cut in found { is_completed_by(puzzle, cut) }) and every cut: Cut {
-    if is_completed_by(puzzle, cut) { Int(is_complete) <= times_among(cut, found) <= 1 }
-  }
 }
 
 // The count apart from symmetry is that of `found`, or a lower bound if the search didn't finish.
@@ -67,18 +62,11 @@ pub spec fn is_shared_by(common: Cut, found: [Cut]) -> Bool {
 }
 
 pub spec fn Findings.has_fair_cards(self, puzzle: Puzzle) -> Bool {
-  every card in @deck.cards {
-    is_fair_card(
-      @problem.cut_by(card.clues, @rest.board),
-      @problem.cut_by(card.solution, @rest.board),
-      puzzle,
-    )
-  }
+  are_fair_cards(@deck.cards, @problem, @rest, puzzle)
 }
 
-// Cards need a finished search, and one card for each distinct solution is enough.
 pub spec fn Findings.has_enough_cards(self, limit: Int) -> Bool {
-  limit <= 0 or (@progress.is_finished and @deck.cards.size >= min(limit, @distinct))
+  are_enough_cards(@deck.cards, limit, @progress, @distinct)
 }
 
 pub fn search_for_solutions(
@@ -121,32 +109,18 @@ pub fn search_for_solutions(
     if max_cards > 0 { roster.add(laid) }
   }
 
+  progress = searcher.progress()
   proof {
     search_lists_tilings(searcher, puzzle, rest)
-    tally_has_each_once(tally, puzzle, searcher.progress().is_finished)
+    tally_has_each_once(tally, puzzle, progress.is_finished)
     common_placements_are_shared_regions(problem, rest, common)
   }
 
-  deck = if max_cards > 0 and searcher.progress().is_finished {
-    cards.choose(roster, problem, tally.symmetries, min(max_cards, tally.distinct()), step_limit)
-  } else {
-    Deck { is_complete: max_cards <= 0 }
-  }
-
-  prove every card in deck.cards {
-    is_fair_card(
-      problem.cut_by(card.clues, rest.board),
-      problem.cut_by(card.solution, rest.board),
-      puzzle,
-    )
-  } by {
-    card_is_fair(card, searcher.found, problem, puzzle, rest)
-  }
-
+  deck = deck_for(proof_only(puzzle), problem, roster, tally, progress, max_cards, step_limit)
   Findings {
     rest,
     problem,
-    progress: searcher.progress(),
+    progress,
     found: proof_only(problem.cuts_by(searcher.found, rest.board)),
     total: tally.total,
     distinct: tally.distinct(),

@@ -1,6 +1,6 @@
 // What it means to solve a puzzle, in terms of the drawings alone. Only claims use this module, and
 // it calls none of the solver's code.
-import ./cuts { Cut, Frame, are_alike }
+import ./cuts { Cut, Frame, are_alike, times_among }
 import ./geometry { Square, Turn }
 import ./puzzle { Piece, Placed, Puzzle }
 import ./regions { Pose, Spot, Region, landing, region_of, spot_of }
@@ -36,6 +36,14 @@ pub spec fn cut_under(clues: [Placed]) -> Cut {
 pub spec fn is_completed_by(puzzle: Puzzle, cut: Cut) -> Bool {
   opaque
   is_tiled_by(puzzle, cut_under(puzzle.clues).plus(cut))
+}
+
+// `found` has only ways to complete the clues, and has none twice. If it's complete, it has them
+// all.
+pub spec fn are_tilings(found: [Cut], puzzle: Puzzle, is_complete: Bool) -> Bool {
+  (every cut in found { is_completed_by(puzzle, cut) }) and every cut: Cut {
+    if is_completed_by(puzzle, cut) { Int(is_complete) <= times_among(cut, found) <= 1 }
+  }
 }
 
 // With these clues added to the puzzle's own, this solution is left and no other is.

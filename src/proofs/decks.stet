@@ -1,9 +1,10 @@
 // Why a card that singles out one of the search's solutions does so among all of the puzzle's.
-part of findings
+part of decks
 
 import ../cards { Clues, has_each, is_card_among, is_card_for, singles_out }
-import ../tilings { is_only_solution_with }
+import ../cuts { Cut }
 import ../lists
+import ../tilings { is_completed_by, is_only_solution_with }
 
 proof fn only_solution_is_only_one_found(
   found: [Cut],
