@@ -58,7 +58,6 @@ fn solvability_without(
   claim result.is_true_of(without(taken_back, puzzle))
 
   // Each piece that it lays uses up a step, and it only gives up once none are left.
-  claim search.Position.lay.calls.size <= old steps_left
   claim search.Position.lay.calls.size == old steps_left - steps_left
   claim if result == :incomplete { steps_left == 0 }
 

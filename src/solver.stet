@@ -99,6 +99,9 @@ pub fn solve(
 
   // The steps that it reports are the pieces that it laid.
   claim search.Position.lay.calls.size == result.steps()
+
+  // That says nothing until there's a result. This holds as each piece is laid, even in a run that
+  // then panics, which main's claim about a whole run needs.
   claim search.Position.lay.calls.size <= step_limit
 
   (rest, problem) = match take try_reasons(puzzle) {
@@ -125,9 +128,13 @@ pub spec fn Solvability.is_true_of(self, puzzle: Puzzle) -> Bool {
 pub fn solvability(puzzle: Puzzle, edit steps_left: StepLimit) -> Solvability {
   proved require puzzle.is_well_drawn()
   claim result.is_true_of(puzzle)
-  claim search.Position.lay.calls.size <= old steps_left
+
+  // Each piece that it lays uses up a step, and it only gives up once none are left.
   claim search.Position.lay.calls.size == old steps_left - steps_left
   claim if result == :incomplete { steps_left == 0 }
+
+  // As in `solve`, only this one holds before the call returns, and main's claim needs that.
+  claim search.Position.lay.calls.size <= old steps_left
 
   :needs_search(rest, problem) = try_reasons(puzzle) else return :impossible
   proof cover.model_is_well_formed(problem, rest)
