@@ -1,6 +1,7 @@
 // Lays a puzzle's clues, and works out the smaller puzzle that they leave.
 import ./geometry { Square }
-import ./puzzle { Mistake, Piece, Placed, Puzzle, is_drawing }
+import ./parser { Mistake }
+import ./puzzle { Piece, Placed, Puzzle, is_drawing }
 import ./regions { Region, region_of }
 import ./tilings { copies_of, cut_under, is_remainder_of }
 

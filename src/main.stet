@@ -4,7 +4,7 @@
 import cli
 import io
 import ./blame
-import ./puzzle
+import ./parser
 import ./report
 import ./search { StepLimit }
 import ./solver { Verdict }
@@ -53,7 +53,7 @@ fn main() -> u8 {
   }
 
   // Only a comment can have bytes that aren't ASCII, so its encoding doesn't matter.
-  parsed = puzzle.parse(input.utf8_lossy()) catch e {
+  puzzle = parser.parse(input.utf8_lossy()) catch e {
     return io.report(bad_input, match e {
       :no_board => "squarefit: there's no board: draw one below a line that says `board`"
       :no_pieces => "squarefit: there are no pieces: draw each below a line that says `piece NAME`"
@@ -61,11 +61,11 @@ fn main() -> u8 {
     })
   }
 
-  answer = solver.solve(parsed, options.steps, options.show, options.cards)
+  answer = solver.solve(puzzle, options.steps, options.show, options.cards)
   {
-    report.print("{report.describe(parsed, answer).trim_end()}\n")
+    report.print("{report.describe(puzzle, answer).trim_end()}\n")
     if options.blame and answer.verdict() == :impossible {
-      blame.print_lines(parsed, options.steps, answer.steps())
+      blame.print_lines(puzzle, options.steps, answer.steps())
     }
   } catch e {
     return io.report(lost_output, "squarefit: the report couldn't be written: {e}")

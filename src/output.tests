@@ -2,6 +2,7 @@
 // by the solver. The lines of --blame go by plain runs on an edited text, which the model checks.
 import server/scenarios { CommandResult, run_command }
 import ./model { Region, Tiling }
+import ./parser
 import ./printed { Patch }
 import ./puzzle { Placed, Puzzle }
 
@@ -279,7 +280,7 @@ pub fn out_of_steps(limit: Int) -> Text {
 // What a line has to end with, going by plain runs on the puzzle without the clues that it names.
 // It uses up the fewest steps that settle such a run. Returns none if those that are left don't.
 fn outcome_by_hand(input: Str, edit steps_left: Int) -> Text? {
-  is_solvable = not model.tilings_in_order(puzzle.parse(input)).is_empty()
+  is_solvable = not model.tilings_in_order(parser.parse(input)).is_empty()
   for steps in 0..=steps_left {
     run = run_command("--steps {steps} --show 1", input: input)
     has_solution = run.stdout.contains("Solution 1:")

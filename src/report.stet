@@ -7,7 +7,7 @@ import ./coloring
 import ./findings { Findings }
 import ./geometry { Square }
 import ./picture
-import ./puzzle { Puzzle, clue_text }
+import ./puzzle { Placed, Puzzle }
 import ./reasons { Reason }
 import ./solver { Answer, Verdict }
 
@@ -182,6 +182,22 @@ fn card_text(puzzle: Puzzle, findings: Findings, card: Card) -> Text {
   solution = card.clues + common_first(others, findings)
   "adds {added.size.with_noun("clue", "clues")}:\n{picture_of(puzzle, findings, card.clues)}"
     + "{to_paste}\nIts solution:\n{picture_of(puzzle, findings, solution)}"
+}
+
+// Writes a clue so that it can be pasted into a puzzle whose board has this indent.
+fn clue_text(clue: Placed, indent: Size) -> Text {
+  (last, squares) = (geometry.far_corner(clue.squares), Set.of(clue.squares))
+  var text = "clue {clue.name}\n"
+  for row in 0..=last.row {
+    text.add(" ".repeat(indent))
+    for column in 0..=last.column {
+      text.push(if squares.has(Square { row, column }) { '#' } else { '.' })
+    }
+
+    text.push('\n')
+  }
+
+  text
 }
 
 fn squares(count: Int) -> Text { count.with_noun("square", "squares") }
