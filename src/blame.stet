@@ -1,6 +1,6 @@
 // All of --blame: it takes back an impossible puzzle's clues, one at a time and then perhaps all at
 // once, and says each time whether there's a solution.
-import ./puzzle { Placed, Puzzle }
+import ./puzzle { Clue, Puzzle }
 import ./report { print }
 import ./search { StepLimit }
 import ./solver { Solvability }
@@ -61,7 +61,7 @@ fn solvability_without(
   claim search.Position.lay.calls.size == old steps_left - steps_left
   claim if result == :incomplete { steps_left == 0 }
 
-  others: List<Placed> = match taken_back {
+  others: List<Clue> = match taken_back {
     :one_clue(index) => puzzle.clues[..index] + puzzle.clues[index + 1..]
     :all_clues => []
   }
@@ -80,7 +80,7 @@ fn line_for(
   step_limit: Int,
 ) -> Text {
   clues = match taken_back {
-    :one_clue(index) => "clue {puzzle.clues[index].name} on line {puzzle.clue_lines[index]}"
+    :one_clue(index) => "clue {puzzle.clues[index].name} on line {puzzle.clues[index].line_number}"
     :all_clues => "any clues"
   }
 

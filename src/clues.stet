@@ -1,7 +1,7 @@
 // Lays a puzzle's clues, and works out the smaller puzzle that they leave.
 import ./geometry { Square }
 import ./parser { Mistake }
-import ./puzzle { Piece, Placed, Puzzle, is_drawing }
+import ./puzzle { Clue, Piece, Puzzle, is_drawing }
 import ./regions { Region, region_of }
 import ./tilings { copies_of, cut_under, is_remainder_of }
 
@@ -15,7 +15,7 @@ pub type Setup {
   stocks: List<Stock>,
   stock_indexes: Map<Text, Size>,
   puzzle: ProofOnly<Puzzle>,
-  laid: ProofOnly<List<Placed>> = proof_only([]),
+  laid: ProofOnly<List<Clue>> = proof_only([]),
 }
   claim are_squares_left(@is_open, @puzzle.board, squares_under(@laid))
   claim are_copies_left(@stocks, @puzzle.pieces, @laid)
@@ -36,7 +36,7 @@ pub fn Setup.new(puzzle: Puzzle) -> Setup {
   }
 }
 
-pub fn Setup.lay(edit self, clue: Placed) {
+pub fn Setup.lay(edit self, clue: Clue) {
   proved require is_drawing(clue.squares)
   claim @puzzle == old @puzzle and if succeeds { @laid == old @laid + [clue] }
 

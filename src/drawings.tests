@@ -1,6 +1,6 @@
 // Shapes for the tests to share.
 import ./geometry { Square }
-import ./puzzle { Count, Piece, Placed, Puzzle }
+import ./puzzle { Clue, Count, Piece, Puzzle }
 
 // Reads a drawing that's on one line, with a slash after each row, such as "##/#.".
 pub fn drawn(drawing: Str) -> List<Square> {
@@ -40,12 +40,14 @@ pub fn puzzle_of(board: Str, bag: [(Str, Count)]) -> Puzzle {
   Puzzle { board: drawn(board), pieces }
 }
 
+// A clue that wasn't read from any text, and so is on no line.
+pub fn unnumbered_clue(name: Str, squares: [Square]) -> Clue {
+  Clue { name, squares, line_number: 0 }
+}
+
 // Gives a puzzle clues, each from a piece's name and a drawing.
 pub fn with_clues(puzzle: Puzzle, clues: [(Str, Str)]) -> Puzzle {
-  Puzzle {
-    ..puzzle,
-    clues: clues.map(((name, drawing)) => Placed { name, squares: drawn(drawing) }),
-  }
+  Puzzle { ..puzzle, clues: clues.map(((name, drawing)) => unnumbered_clue(name, drawn(drawing))) }
 }
 
 pub fn pentomino_puzzle(board: Str) -> Puzzle {

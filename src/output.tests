@@ -1,10 +1,11 @@
 // Says what the command has to print for a puzzle. The report and the cards go by the model and not
 // by the solver. The lines of --blame go by plain runs on an edited text, which the model checks.
 import server/scenarios { CommandResult, run_command }
+import ./drawings { unnumbered_clue }
 import ./model { Region, Tiling }
 import ./parser
 import ./printed { Patch }
-import ./puzzle { Placed, Puzzle }
+import ./puzzle { Puzzle }
 
 // What's left to read of the output.
 type Output { puzzle: Puzzle, sections: Deque<Text> }
@@ -219,7 +220,7 @@ fn expect_card(
   var pasted = copy puzzle, lines = List<Text>()
   for region in card.added {
     name = model.names_left(pasted, region)[0]
-    pasted.clues.push(Placed { name, squares: model.squares_of(region) })
+    pasted.clues.push(unnumbered_clue(name, model.squares_of(region)))
     lines.append(["clue {name}"] + rows_of(region))
   }
 

@@ -2,7 +2,7 @@
 import ./clues { Setup }
 import ./geometry { Square }
 import ./lists { has_no_repeats }
-import ./puzzle { Count, Piece, Placed, Puzzle, are_joined, is_drawing }
+import ./puzzle { Clue, Count, Piece, Puzzle, are_joined, is_drawing }
 
 pub type ParseError = no_board | no_pieces | on_line(Int, Mistake)
 
@@ -30,24 +30,23 @@ type Heading = board | piece(name: Text, count: Count) | clue(name: Text)
 // A heading, and the rows that are drawn below it.
 type Section { line_number: Int, heading: Heading, rows: List<Text> = [] }
 
-// A clue may come before the board or its piece, so it's only checked at the end.
-type DrawnClue { line_number: Int, indent: Size, clue: Placed }
+// A clue may come before the board or its piece, so it's only checked at the end. Its indent is
+// kept until then.
+type UncheckedClue { clue: Clue, indent: Size }
 
 const drawing_symbols = ascii_set("#. ")
 const name_symbols = ascii_set_where(c => c.is_letter() or c.is_digit() or c == '-' or c == '_')
 
 // Squares come back in reading order, with the rows and columns that they have in their drawings.
 pub fn parse(text: Str) -> Puzzle {
-  claim if succeeds {
-    result.is_well_drawn() and result.clue_lines.size == result.clues.size
-  }
+  claim if succeeds { result.is_well_drawn() }
 
   var board: List<Square>? = none, pieces = List<Piece>(), names = Set<Text>()
-  var indent: Size = 0, drawn_clues = List<DrawnClue>()
+  var indent: Size = 0, unchecked = List<UncheckedClue>()
   for section in split_sections(text) {
     invariant if board is some(drawn) { is_drawing(drawn) }
     invariant are_joined(pieces) and every piece in pieces { is_drawing(piece.squares) }
-    invariant every drawn in drawn_clues { is_drawing(drawn.clue.squares) }
+    invariant every drawn in unchecked { is_drawing(drawn.clue.squares) }
 
     at = section.line_number
     squares = drawn_squares(section.rows)
@@ -64,28 +63,22 @@ pub fn parse(text: Str) -> Puzzle {
         if not geometry.is_joined(squares) { fail ParseError.on_line(at, :not_joined) }
         pieces.push(Piece { name, count, squares })
       }
-      :clue(name) => drawn_clues.push(DrawnClue {
-        line_number: at,
+      :clue(name) => unchecked.push(UncheckedClue {
+        clue: Clue { name, squares, line_number: at },
         indent: shared_indent(section.rows),
-        clue: Placed { name, squares },
       })
     }
   }
 
   squares = board else fail ParseError.no_board
   if pieces.is_empty() { fail ParseError.no_pieces }
-  puzzle = Puzzle {
-    board: squares,
-    pieces,
-    clues: drawn_clues.map(drawn => drawn.clue),
-    clue_lines: drawn_clues.map(drawn => drawn.line_number),
-    indent,
-  }
+  puzzle = Puzzle { board: squares, pieces, clues: unchecked.map(drawn => drawn.clue), indent }
 
   var setup = Setup(puzzle)
-  for drawn in drawn_clues {
-    if drawn.indent != indent { fail ParseError.on_line(drawn.line_number, :wrong_indent) }
-    setup.lay(drawn.clue) catch mistake { fail ParseError.on_line(drawn.line_number, mistake) }
+  for drawn in unchecked {
+    at = drawn.clue.line_number
+    if drawn.indent != indent { fail ParseError.on_line(at, :wrong_indent) }
+    setup.lay(drawn.clue) catch mistake { fail ParseError.on_line(at, mistake) }
   }
 
   puzzle

@@ -59,12 +59,13 @@ test "each mistake is reported with its line" {
 
 test "a clue may come before its piece and the board, and is numbered as the board is" {
   expect parse("clue a\n  .\n   ##\npiece a x2\n#\n#\nboard\n  .##\n   ##").clues
-    == [Placed { name: "a", squares: drawn("/.##") }]
+    == [Clue { name: "a", squares: drawn("/.##"), line_number: 1 }]
 }
 
 test "each clue has its heading's line number, counting blank and comment lines" {
   text = "// A note.\nclue a\n#\n\nboard\n##\npiece a x2\n#\n\n\nclue a\n// Another.\n.#"
-  expect parse(text.replace("\n", each("\n", "\r\n"))).clue_lines == [2, 11]
+  clues = parse(text.replace("\n", each("\n", "\r\n"))).clues
+  expect clues.map(clue => clue.line_number) == [2, 11]
 }
 
 test "commenting out a clue's first row is deleting it, which moves the clue up" {
@@ -113,9 +114,12 @@ test "lines put into a puzzle leave it as it was, or the row they cut off is ref
       row_number = at + added.size + 1
       expect parse(text) fails :on_line(number, :stray_row) and number == row_number
     } else {
-      moved =
-        before.clue_lines.map(number => if number > at { number + added.size } else { number })
-      expect parse(text) == Puzzle { ..before, clue_lines: moved }
+      var moved = copy before
+      for edit clue in moved.clues {
+        if clue.line_number > at { clue.line_number += added.size }
+      }
+
+      expect parse(text) == moved
     }
   }
 }

@@ -11,12 +11,16 @@ pub type Count = Int where it >= 1
 // One copy of a piece, lying on these board squares.
 pub data Placed { name: Text, squares: List<Square> }
 
+// A copy that's fixed in place, and the line of its heading.
+pub data Clue { name: Text, squares: List<Square>, line_number: Int }
+
+pub fn Clue.placed(self) -> Placed { Placed { name: @name, squares: @squares } }
+
 pub data Puzzle {
   board: List<Square>,
   pieces: List<Piece>,
-  clues: List<Placed> = [],
-  clue_lines: List<Int> = [],  // The line number of each clue's heading.
-  indent: Size = 0,            // That of the board's drawing, which a clue's has to match.
+  clues: List<Clue> = [],
+  indent: Size = 0,  // That of the board's drawing, which a clue's has to match.
 }
 
 pub spec fn Puzzle.is_well_drawn(self) -> Bool {

@@ -61,7 +61,8 @@ fn common_first(laid: [Size], findings: Findings) -> List<Size> {
 
 // Draws the clues, and these placements.
 fn picture_of(puzzle: Puzzle, findings: Findings, laid: [Size]) -> Text {
-  picture.draw(puzzle.board, puzzle.clues + findings.problem.placed(laid, findings.rest.board))
+  clues = puzzle.clues.map(clue => clue.placed())
+  picture.draw(puzzle.board, clues + findings.problem.placed(laid, findings.rest.board))
 }
 
 table verdict_word(verdict: Verdict) -> Str {

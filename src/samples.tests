@@ -1,9 +1,9 @@
 // Draws random puzzles for the tests.
 import random
-import ./drawings { drawn, puzzle_of }
+import ./drawings { drawn, puzzle_of, unnumbered_clue }
 import ./geometry { Square }
 import ./model { Cell, Region, squares_of }
-import ./puzzle { Count, Piece, Placed, Puzzle }
+import ./puzzle { Count, Piece, Puzzle }
 
 // Some shapes are here twice, turned or flipped, so that identical pieces get different names.
 const shapes: List<Text> = [
@@ -127,7 +127,7 @@ pub fn with_random_clues(
     is_open = not model.clue_regions(puzzle).flatten().any(cell => region.has(cell))
     name = rng.choice(model.names_left(puzzle, region)) else continue
     if is_open and puzzle.clues.size < wanted {
-      puzzle.clues.push(Placed { name, squares: squares_of(region) })
+      puzzle.clues.push(unnumbered_clue(name, squares_of(region)))
     }
   }
 

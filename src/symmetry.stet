@@ -4,7 +4,7 @@ import bitset { BitSet }
 import ./cover { Problem }
 import ./cuts { Cut, Frame, are_alike, are_symmetries, is_symmetry, ways_between }
 import ./geometry { Move, Square, Turn, all_turns, are_indexes }
-import ./puzzle { Placed, Puzzle }
+import ./puzzle { Clue, Puzzle }
 import ./regions { Pose, Region, no_turn, region_of }
 import ./tilings { cut_under, frame_of, is_remainder_of }
 
@@ -70,7 +70,7 @@ fn indexes_by_squares(problem: Problem) -> Map<List<Size>, Size> {
 }
 
 // Says whether the move takes every clue onto a clue, whatever their names.
-fn keeps_clues(clues: [Placed], move: Move) -> Bool {
+fn keeps_clues(clues: [Clue], move: Move) -> Bool {
   claim result == cut_under(clues).moved(move.pose()).is_same(cut_under(clues))
 
   var before = List<List<Square>>(), after = List<List<Square>>()

@@ -2,7 +2,7 @@
 // it calls none of the solver's code.
 import ./cuts { Cut, Frame, are_alike, times_among }
 import ./geometry { Square, Turn }
-import ./puzzle { Piece, Placed, Puzzle }
+import ./puzzle { Clue, Piece, Puzzle }
 import ./regions { Pose, Spot, Region, landing, region_of, spot_of }
 
 part proofs/remainders, proofs/tilings
@@ -28,7 +28,7 @@ pub spec fn frame_of(puzzle: Puzzle) -> Frame {
   Frame { board: region_of(puzzle.board), clues: cut_under(puzzle.clues) }
 }
 
-pub spec fn cut_under(clues: [Placed]) -> Cut {
+pub spec fn cut_under(clues: [Clue]) -> Cut {
   Cut { regions: clues.map(clue => region_of(clue.squares)) }
 }
 

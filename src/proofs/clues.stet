@@ -4,7 +4,7 @@ part of clues
 import ../lists { has_all, has_no_repeats, others_in }
 import ../regions { Spot, spot_of }
 
-spec fn squares_under(clues: [Placed]) -> [Square] {
+spec fn squares_under(clues: [Clue]) -> [Square] {
   last = clues.last() else return []
   squares_under(clues[..clues.size - 1]) + last.squares
 }
@@ -47,7 +47,7 @@ spec fn is_from_stock(piece: Piece, stocks: [Stock]) -> Bool {
   }
 }
 
-spec fn are_copies_left(stocks: [Stock], pieces: [Piece], clues: [Placed]) -> Bool {
+spec fn are_copies_left(stocks: [Stock], pieces: [Piece], clues: [Clue]) -> Bool {
   (every stock in stocks {
     stock.copies_left >= 0 and is_drawing(stock.piece.squares) and pieces.has(stock.piece)
   })
@@ -61,8 +61,8 @@ proof fn clue_takes_a_copy(
   before: [Stock],
   after: [Stock],
   pieces: [Piece],
-  clues: [Placed],
-  clue: Placed,
+  clues: [Clue],
+  clue: Clue,
   at: Int,
 ) {
   require are_copies_left(before, pieces, clues), 0 <= at < before.size, before[at].copies_left > 0
@@ -91,7 +91,7 @@ proof fn clue_takes_its_squares(
   claim are_squares_left(after, board, covered + squares)
 }
 
-proof fn clues_cover_their_squares(clues: [Placed], spot: Spot) {
+proof fn clues_cover_their_squares(clues: [Clue], spot: Spot) {
   claim cut_under(clues).times_covering(spot)
     == region_of(squares_under(clues)).spots.count_of(spot)
 
@@ -101,7 +101,7 @@ proof fn clues_cover_their_squares(clues: [Placed], spot: Spot) {
 proof fn open_squares_are_the_rest(
   is_open: Map<Square, Bool>,
   board: [Square],
-  clues: [Placed],
+  clues: [Clue],
   open: [Square],
 ) {
   require are_squares_left(is_open, board, squares_under(clues))
