@@ -14,17 +14,17 @@ pub data Mismatch {
 }
 
 // This takes time for each copy of a piece, so compare the areas first.
-pub fn mismatch(puzzle: Puzzle) -> Mismatch? {
+pub fn mismatch(rest: Puzzle) -> Mismatch? {
   claim every layout: Layout {
-    if is_tiling(puzzle, layout.poses) { result is none }
+    if is_tiling(rest, layout.poses) { result is none }
   } by {
-    tiling_covers_board_colors(puzzle, layout.poses)
+    tiling_covers_board_colors(rest, layout.poses)
   }
 
-  dark = dark_count(puzzle.board)
-  totals = coverable_totals(puzzle.pieces)
+  dark = dark_count(rest.board)
+  totals = coverable_totals(rest.pieces)
   if totals.has(dark) { return none }
-  Mismatch { dark, light: puzzle.board.size - dark, coverable: totals.keys().sorted() }
+  Mismatch { dark, light: rest.board.size - dark, coverable: totals.keys().sorted() }
 }
 
 // The square in row 0 and column 0 is dark.

@@ -1,5 +1,6 @@
-// A puzzle as an exact cover problem. From here on a square is its index in the puzzle's board, and
-// a solution is a list of indexes into the problem's placements.
+// What a puzzle's clues leave, as an exact cover problem. So a `board` here is always `rest.board`,
+// which has just the open squares. From here on a square is its index among those, and a solution
+// is a list of indexes into the problem's placements.
 import ./cuts { Cut }
 import ./geometry { Square, are_indexes, are_orientations }
 import ./lists { has_no_repeats }
@@ -21,17 +22,17 @@ pub data Problem { square_count: Size, kinds: List<Kind>, placements: List<Place
 
 // There's one kind for each shape in the bag, and one placement for each way to put it on the
 // board.
-pub spec fn Problem.models(self, puzzle: Puzzle) -> Bool {
+pub spec fn Problem.models(self, rest: Puzzle) -> Bool {
   opaque
-  puzzle.is_searchable()
-    and @square_count == puzzle.board.size
-    and are_kinds_of(@kinds, puzzle.pieces)
+  rest.is_searchable()
+    and @square_count == rest.board.size
+    and are_kinds_of(@kinds, rest.pieces)
     and (every placement in @placements {
-      @kinds.get(placement.kind) is some(kind) and placement.lies_as(kind.shape, puzzle.board)
+      @kinds.get(placement.kind) is some(kind) and placement.lies_as(kind.shape, rest.board)
     })
     and every region: Region {
-      times_listed(region, @placements, puzzle.board)
-        == if region.is_inside(region_of(puzzle.board)) {
+      times_listed(region, @placements, rest.board)
+        == if region.is_inside(region_of(rest.board)) {
           kinds_shaped_like(region, @kinds)
         } else {
           0
@@ -99,22 +100,22 @@ spec fn kinds_shaped_like(region: Region, kinds: [Kind]) -> Int {
 }
 
 // This takes memory for each copy of a piece, so compare the areas first.
-pub fn Problem.of(puzzle: Puzzle) -> Problem {
-  proved require puzzle.is_searchable()
-  claim result.models(puzzle)
+pub fn Problem.of(rest: Puzzle) -> Problem {
+  proved require rest.is_searchable()
+  claim result.models(rest)
 
-  indexes = geometry.indexes(puzzle.board)
-  groups = kinds_by_orientations(puzzle.pieces)
+  indexes = geometry.indexes(rest.board)
+  groups = kinds_by_orientations(rest.pieces)
   entries = groups.entry_list()
   kinds = entries.map(entry => entry.value)
-  proof groups_are_kinds(groups, kinds, puzzle.pieces)
+  proof groups_are_kinds(groups, kinds, rest.pieces)
 
   var placements = List<Placement>()
   for at, entry in entries {
-    placements.append(placements_of(at, entry.key, entry.value.shape, puzzle.board, indexes))
+    placements.append(placements_of(at, entry.key, entry.value.shape, rest.board, indexes))
   }
 
-  Problem { square_count: puzzle.board.size, kinds, placements }
+  Problem { square_count: rest.board.size, kinds, placements }
 }
 
 fn kinds_by_orientations(pieces: [Piece]) -> Map<List<List<Square>>, Kind> {

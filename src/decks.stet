@@ -36,7 +36,7 @@ pub fn deck_for(
   max_cards: Int,
   try_limit: StepLimit,
 ) -> Deck {
-  spec rest = tally.symmetries.puzzle
+  spec rest = tally.symmetries.rest
   proved require problem == tally.symmetries.problem, is_remainder_of(rest, puzzle)
   proved require are_tilings(tally.cuts(), puzzle, progress.is_finished),
     every laid in tally.solutions { problem.is_solved_by(laid) }

@@ -93,7 +93,7 @@ pub fn search_for_solutions(
   var searcher = Search(problem, step_limit)
   while searcher.find_next() {
     invariant searcher.problem() == problem and searcher.step_limit == step_limit
-    invariant tally.symmetries.problem == problem and tally.symmetries.puzzle == rest
+    invariant tally.symmetries.problem == problem and tally.symmetries.rest == rest
     invariant tally.symmetries.frame == frame_of(puzzle) and tally.max_examples == max_examples
     invariant search.Position.lay.calls.size == searcher.steps
     invariant tally.solutions == searcher.found and common.solutions == searcher.found

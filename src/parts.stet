@@ -11,17 +11,17 @@ part proofs/parts, proofs/totals
 pub data Mismatch { first: Square, size: Size }
 
 // Finds the smallest part that's at fault, and among equals the first on the board.
-pub fn mismatch(puzzle: Puzzle) -> Mismatch? {
-  proved require has_no_repeats(puzzle.board), are_joined(puzzle.pieces)
-  claim if result is some(fault) { has_unfillable_part(puzzle, fault.first, fault.size) }
+pub fn mismatch(rest: Puzzle) -> Mismatch? {
+  proved require has_no_repeats(rest.board), are_joined(rest.pieces)
+  claim if result is some(fault) { has_unfillable_part(rest, fault.first, fault.size) }
   claim every layout: Layout {
-    if is_tiling(puzzle, layout.poses) { result is none }
+    if is_tiling(rest, layout.poses) { result is none }
   }
 
-  is_total = totals_up_to(puzzle.board.size, puzzle.pieces)
-  at_fault = geometry.parts(puzzle.board).filter(part => not is_total[part.size])
+  is_total = totals_up_to(rest.board.size, rest.pieces)
+  at_fault = geometry.parts(rest.board).filter(part => not is_total[part.size])
   part = try at_fault.min_by(part => part.size)
-  proof unfillable_part_rules_out(puzzle, region_of(part), part[0])
+  proof unfillable_part_rules_out(rest, region_of(part), part[0])
   Mismatch { first: part[0], size: part.size }
 }
 

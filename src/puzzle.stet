@@ -16,6 +16,8 @@ pub data Clue { name: Text, squares: List<Square>, line_number: Int }
 
 pub fn Clue.placed(self) -> Placed { Placed { name: @name, squares: @squares } }
 
+// A value that's named `puzzle` is one as it was drawn. One that's named `rest` is what its clues
+// leave, which has just the open squares and the remaining pieces, and no clues.
 pub data Puzzle {
   board: List<Square>,
   pieces: List<Piece>,

@@ -44,20 +44,20 @@ pub fn solve(
 
   // The piece, the square or the part that a reason names really is at fault, given the clues.
   claim if result is :ruled_out(:unplaceable_piece(name)) {
-    any left: Puzzle {
-      is_remainder_of(left, puzzle) and has_piece_that_fits_nowhere(left, name)
+    any rest: Puzzle {
+      is_remainder_of(rest, puzzle) and has_piece_that_fits_nowhere(rest, name)
     }
   }
 
   claim if result is :ruled_out(:unreachable_square(square)) {
-    any left: Puzzle {
-      is_remainder_of(left, puzzle) and has_square_out_of_reach(left, square)
+    any rest: Puzzle {
+      is_remainder_of(rest, puzzle) and has_square_out_of_reach(rest, square)
     }
   }
 
   claim if result is :ruled_out(:unfillable_part(part)) {
-    any left: Puzzle {
-      is_remainder_of(left, puzzle) and has_unfillable_part(left, part.first, part.size)
+    any rest: Puzzle {
+      is_remainder_of(rest, puzzle) and has_unfillable_part(rest, part.first, part.size)
     }
   }
 

@@ -14,21 +14,21 @@ part proofs/symmetry
 // turn that does nothing, so there's always at least one.
 pub type Symmetries {
   images: List<List<Size>>,
-  pub readonly puzzle: ProofOnly<Puzzle>,
+  pub readonly rest: ProofOnly<Puzzle>,
   pub readonly problem: ProofOnly<Problem>,
   pub readonly frame: ProofOnly<Frame>,
   pub readonly poses: ProofOnly<List<Pose>>,
 }
-  claim @problem.models(@puzzle)
+  claim @problem.models(@rest)
   claim are_symmetries(@poses, @frame)
-  claim are_images(@images, @poses, @problem, @puzzle.board)
+  claim are_images(@images, @poses, @problem, @rest.board)
 
-pub spec fn Symmetries.cut_by(self, laid: [Size]) -> Cut { @problem.cut_by(laid, @puzzle.board) }
+pub spec fn Symmetries.cut_by(self, laid: [Size]) -> Cut { @problem.cut_by(laid, @rest.board) }
 
 // `problem` is that of `rest`, which is what the puzzle's clues leave.
 pub fn Symmetries.of(puzzle: Puzzle, rest: Puzzle, problem: Problem) -> Symmetries {
   proved require problem.models(rest), is_remainder_of(rest, puzzle), puzzle.board.size > 0
-  claim result.puzzle == rest and result.problem == problem and result.frame == frame_of(puzzle)
+  claim result.rest == rest and result.problem == problem and result.frame == frame_of(puzzle)
 
   proof cover.model_is_well_formed(problem, rest)
   square_indexes = geometry.indexes(rest.board)
@@ -54,7 +54,7 @@ pub fn Symmetries.of(puzzle: Puzzle, rest: Puzzle, problem: Problem) -> Symmetri
   proof all_symmetries_are_found(frame)
   Symmetries {
     images,
-    puzzle: proof_only(rest),
+    rest: proof_only(rest),
     problem: proof_only(problem),
     frame: proof_only(frame),
     poses: proof_only(poses),
@@ -107,22 +107,22 @@ fn in_reading_order(squares: [Square]) -> List<Square> {
   squares.sorted()
 }
 
-// Returns the square that each square becomes, or none if the move changes the board's outline.
-fn moved_squares(board: [Square], move: Move, square_indexes: Map<Square, Size>) -> List<Size>? {
+// Returns the square that each open square becomes, or none if the move changes their outline.
+fn moved_squares(open: [Square], move: Move, square_indexes: Map<Square, Size>) -> List<Size>? {
   spec pose = move.pose()
-  proved require lists.has_no_repeats(board), are_indexes(square_indexes, board)
-  claim (result is not none) == region_of(board).is_kept_by(pose)
-  claim if result is some(moved) { are_moved_squares(moved, board, pose) }
+  proved require lists.has_no_repeats(open), are_indexes(square_indexes, open)
+  claim (result is not none) == region_of(open).is_kept_by(pose)
+  claim if result is some(moved) { are_moved_squares(moved, open, pose) }
 
   var moved = List<Size>()
-  for at, square in board {
+  for at, square in open {
     invariant moved.size == at
-      and every done, index in moved { is_moved_square(done, index, board, pose) }
+      and every done, index in moved { is_moved_square(done, index, open, pose) }
 
     moved.push(try square_indexes.get(square.moved(move)))
   }
 
-  proof staying_on_board_is_symmetry(moved, board, pose)
+  proof staying_on_board_is_symmetry(moved, open, pose)
   moved
 }
 

@@ -27,7 +27,7 @@ pub type Tally {
 pub spec fn Tally.cuts(self) -> [Cut] { cuts_of(@solutions, @symmetries) }
 
 spec fn cuts_of(solutions: [List<Size>], symmetries: Symmetries) -> [Cut] {
-  symmetries.problem.cuts_by(solutions, symmetries.puzzle.board)
+  symmetries.problem.cuts_by(solutions, symmetries.rest.board)
 }
 
 // No solution was added twice. If it's complete, each was added in all its turned and flipped

@@ -82,7 +82,7 @@ pub spec fn is_from_bag(piece: Piece, pieces: [Piece]) -> Bool {
 }
 
 // Says whether the pieces can be laid so that they fill the board, and cut it this way. This and
-// the terms below take no notice of clues.
+// the terms below take no notice of clues, so they suit a `rest` as well as a whole puzzle.
 pub spec fn is_tiled_by(puzzle: Puzzle, cut: Cut) -> Bool {
   opaque
   any layout: Layout {
@@ -124,16 +124,16 @@ pub spec fn fits(piece: Piece, pose: Pose, board: [Square]) -> Bool {
   region_of(piece.squares).moved(pose).is_inside(region_of(board))
 }
 
-pub spec fn has_piece_that_fits_nowhere(puzzle: Puzzle, name: Text) -> Bool {
-  any piece in puzzle.pieces {
-    piece.name == name and every pose: Pose { not fits(piece, pose, puzzle.board) }
+pub spec fn has_piece_that_fits_nowhere(rest: Puzzle, name: Text) -> Bool {
+  any piece in rest.pieces {
+    piece.name == name and every pose: Pose { not fits(piece, pose, rest.board) }
   }
 }
 
-pub spec fn has_square_out_of_reach(puzzle: Puzzle, square: Square) -> Bool {
-  puzzle.board.has(square) and every piece in puzzle.pieces {
+pub spec fn has_square_out_of_reach(rest: Puzzle, square: Square) -> Bool {
+  rest.board.has(square) and every piece in rest.pieces {
     every pose: Pose {
-      not (fits(piece, pose, puzzle.board)
+      not (fits(piece, pose, rest.board)
         and region_of(piece.squares).moved(pose).spots.has(spot_of(square)))
     }
   }
@@ -161,9 +161,9 @@ pub spec fn can_add_up_to(total: Int, pieces: [Piece]) -> Bool {
 }
 
 // The board has a part of this size with this square in it, which no choice of pieces adds up to.
-pub spec fn has_unfillable_part(puzzle: Puzzle, square: Square, size: Int) -> Bool {
-  not can_add_up_to(size, puzzle.pieces) and any part: Region {
-    part.is_part_of(region_of(puzzle.board))
+pub spec fn has_unfillable_part(rest: Puzzle, square: Square, size: Int) -> Bool {
+  not can_add_up_to(size, rest.pieces) and any part: Region {
+    part.is_part_of(region_of(rest.board))
       and part.spots.has(spot_of(square))
       and part.spots.size == size
   }

@@ -44,10 +44,10 @@ spec fn Progress.has_tried(self, chosen: [Size], candidates: [Size], more: Int) 
   }
 }
 
-// Any way that would has only clues from `rest`.
+// Any way that would has only clues from `later`.
 spec fn Progress.only_needs(
   self,
-  rest: [Size],
+  later: [Size],
   chosen: [Size],
   candidates: [Size],
   more: Int,
@@ -55,7 +55,7 @@ spec fn Progress.only_needs(
   opaque
   every goal: Goal {
     if goal.clues.size <= more and has_each(candidates, goal.clues) and @misses(goal, chosen) {
-      has_each(rest, goal.clues)
+      has_each(later, goal.clues)
     }
   }
 }

@@ -127,14 +127,14 @@ proof fn covers_count_placements(problem: Problem, laid: [Size], square: Size) {
 proof fn rest_fills_the_board(problem: Problem, laid: [Size], target: Target) {
   require is_start(problem, laid), target.goes_on_from(problem, laid)
 
-  spec rest = others_in(target.laid, laid)
-  claim are_candidates(problem, rest) and has_no_repeats(target.laid)
+  spec unlaid = others_in(target.laid, laid)
+  claim are_candidates(problem, unlaid) and has_no_repeats(target.laid)
   claim every square in 0..problem.square_count {
-    problem.times_covered(laid, square) + problem.times_covered(rest, square) == 1
+    problem.times_covered(laid, square) + problem.times_covered(unlaid, square) == 1
   }
 
   claim every kind in 0..problem.kinds.size {
-    problem.times_used(rest, kind) == unused_copies(problem, laid, kind)
+    problem.times_used(unlaid, kind) == unused_copies(problem, laid, kind)
   }
 
   cover.no_overlap_means_no_repeats(problem, laid)
@@ -149,12 +149,12 @@ proof fn rest_has_room(problem: Problem, laid: [Size], target: Target, index: Si
   claim can_lay(problem, laid, index) == (laid.count_of(index) == 0)
 
   placement = problem.placements[index]
-  rest = others_in(target.laid, laid)
+  unlaid = others_in(target.laid, laid)
   cover.laid_piece_covers(problem, laid, index, placement.squares[0])
   if laid.count_of(index) == 0 {
     rest_fills_the_board(problem, laid, target)
     prove every square in placement.squares { problem.times_covered(laid, square) == 0 } by {
-      cover.laid_piece_covers(problem, rest, index, square)
+      cover.laid_piece_covers(problem, unlaid, index, square)
     }
   }
 }
@@ -211,9 +211,9 @@ proof fn too_few_places_is_dead_end(problem: Problem, laid: [Size], fitting: [Si
   claim has_one_way_on(problem, laid, [])
 
   prove every target: Target { not target.goes_on_from(problem, laid) } by {
-    rest = others_in(target.laid, laid)
+    unlaid = others_in(target.laid, laid)
     rest_fills_the_board(problem, laid, target)
-    lists.part_and_others_are_whole(fitting, rest)
+    lists.part_and_others_are_whole(fitting, unlaid)
   }
 }
 
@@ -221,11 +221,11 @@ proof fn rest_meets_need_once(problem: Problem, laid: [Size], need: Need, target
   require is_start(problem, laid), is_unmet(problem, laid, need), target.goes_on_from(problem, laid)
   claim others_in(target.laid, laid).count(index => is_met_by(problem, index, need)) == 1
 
-  rest = others_in(target.laid, laid)
+  unlaid = others_in(target.laid, laid)
   rest_fills_the_board(problem, laid, target)
-  if need is :square(square) { covers_count_placements(problem, rest, square) }
+  if need is :square(square) { covers_count_placements(problem, unlaid, square) }
   if need is :last_copy(kind) {
-    prove rest.count(index => is_met_by(problem, index, need)) == problem.times_used(rest, kind)
+    prove unlaid.count(index => is_met_by(problem, index, need)) == problem.times_used(unlaid, kind)
   }
 }
 
@@ -248,7 +248,7 @@ proof fn target_has_one_option(
   require is_split_by(problem, need, pool, first), target.goes_on_from(problem, laid)
   claim options_in(target, pool[first..]) == 1
 
-  rest = others_in(target.laid, laid)
+  unlaid = others_in(target.laid, laid)
   rest_fills_the_board(problem, laid, target)
   rest_is_in_pool(problem, laid, pool, target)
   rest_meets_need_once(problem, laid, need, target)
@@ -256,7 +256,7 @@ proof fn target_has_one_option(
 
   // These are the same placements, picked out in two ways.
   taken = pool[first..].filter(option => target.laid.count_of(option) > 0)
-  meeting = rest.filter(index => is_met_by(problem, index, need))
+  meeting = unlaid.filter(index => is_met_by(problem, index, need))
 
   prove every index in taken { meeting.count_of(index) > 0 } by {
     rest_has_room(problem, laid, target, index)

@@ -54,9 +54,9 @@ proof fn colors_under_bag(pieces: [Piece], poses: [List<Pose>]) {
   }
 }
 
-proof fn tiling_covers_board_colors(puzzle: Puzzle, poses: [List<Pose>]) {
-  require is_tiling(puzzle, poses)
-  claim can_total(puzzle.pieces, dark_squares(puzzle.board))
+proof fn tiling_covers_board_colors(rest: Puzzle, poses: [List<Pose>]) {
+  require is_tiling(rest, poses)
+  claim can_total(rest.pieces, dark_squares(rest.board))
 
-  colors_under_bag(puzzle.pieces, poses)
+  colors_under_bag(rest.pieces, poses)
 }

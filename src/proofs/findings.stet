@@ -31,49 +31,48 @@ pub proof fn search_lists_tilings(searcher: Search, puzzle: Puzzle, rest: Puzzle
 
 proof fn finding_a_cut_is_finding_its_solution(
   problem: Problem,
-  puzzle: Puzzle,
+  rest: Puzzle,
   found: [List<Size>],
   cut: Cut,
   solution: [Size],
 ) {
-  require problem.models(puzzle), every laid in found { problem.has_placements(laid) }
-  require problem.has_placements(solution), problem.cut_by(solution, puzzle.board).is_same(cut)
-  claim times_among(cut, problem.cuts_by(found, puzzle.board))
-    == search.times_found(solution, found)
+  require problem.models(rest), every laid in found { problem.has_placements(laid) }
+  require problem.has_placements(solution), problem.cut_by(solution, rest.board).is_same(cut)
+  claim times_among(cut, problem.cuts_by(found, rest.board)) == search.times_found(solution, found)
 
   prove every laid in found {
-    cut.is_same(problem.cut_by(laid, puzzle.board)) == is_permutation(laid, solution)
+    cut.is_same(problem.cut_by(laid, rest.board)) == is_permutation(laid, solution)
   } by {
-    cover.cut_decides_placements(problem, puzzle, solution, laid)
+    cover.cut_decides_placements(problem, rest, solution, laid)
   }
 }
 
-proof fn common_placements_are_shared_regions(problem: Problem, puzzle: Puzzle, common: Common) {
-  require problem.models(puzzle), every laid in common.solutions { problem.has_placements(laid) }
+proof fn common_placements_are_shared_regions(problem: Problem, rest: Puzzle, common: Common) {
+  require problem.models(rest), every laid in common.solutions { problem.has_placements(laid) }
 
   spec shared = common.placements else []
-  spec found = problem.cuts_by(common.solutions, puzzle.board)
-  claim is_shared_by(problem.cut_by(shared, puzzle.board), found)
+  spec found = problem.cuts_by(common.solutions, rest.board)
+  claim is_shared_by(problem.cut_by(shared, rest.board), found)
 
   prove every index in shared { common.solutions[0].has(index) }
   prove every region: Region {
-    (problem.cut_by(shared, puzzle.board).times_has(region) > 0)
+    (problem.cut_by(shared, rest.board).times_has(region) > 0)
       == (found.size > 0 and every cut in found { cut.times_has(region) > 0 })
   } by {
-    index = problem.index_of(region, puzzle.board)
+    index = problem.index_of(region, rest.board)
     is_listed =
-      index < problem.placements.size and problem.region_under(index, puzzle.board).is_same(region)
-    cover.cut_has_listed_region(problem, puzzle, shared, region)
+      index < problem.placements.size and problem.region_under(index, rest.board).is_same(region)
+    cover.cut_has_listed_region(problem, rest, shared, region)
     prove every at, laid in common.solutions {
       (found[at].times_has(region) > 0) == (is_listed and laid.has(index))
     } by {
-      cover.cut_has_listed_region(problem, puzzle, laid, region)
+      cover.cut_has_listed_region(problem, rest, laid, region)
     }
   }
 }
 
 proof fn tally_has_each_once(tally: Tally, puzzle: Puzzle, is_complete: Bool) {
-  spec rest = tally.symmetries.puzzle
+  spec rest = tally.symmetries.rest
 
   require are_tilings(tally.cuts(), puzzle, is_complete)
   require is_remainder_of(rest, puzzle), tally.symmetries.frame == frame_of(puzzle)

@@ -105,30 +105,30 @@ proof fn board_has_the_part_once(part: Region, board: Region) {
   lists.same_members_are_permutation(board.spots.filter(spot => part.spots.has(spot)), part.spots)
 }
 
-proof fn tiling_fills_the_part(puzzle: Puzzle, poses: [List<Pose>], part: Region) {
-  require has_no_repeats(puzzle.board), are_joined(puzzle.pieces)
-  require is_tiling(puzzle, poses), part.is_part_of(region_of(puzzle.board))
-  claim can_add_up_to(part.spots.size, puzzle.pieces)
+proof fn tiling_fills_the_part(rest: Puzzle, poses: [List<Pose>], part: Region) {
+  require has_no_repeats(rest.board), are_joined(rest.pieces)
+  require is_tiling(rest, poses), part.is_part_of(region_of(rest.board))
+  claim can_add_up_to(part.spots.size, rest.pieces)
 
-  board = region_of(puzzle.board)
-  choice = Choice { sizes: sizes_in(part, puzzle.pieces, poses) }
+  board = region_of(rest.board)
+  choice = Choice { sizes: sizes_in(part, rest.pieces, poses) }
   prove every size in choice.sizes {
-    choice.sizes.count_of(size) <= copies_sized(size, puzzle.pieces)
+    choice.sizes.count_of(size) <= copies_sized(size, rest.pieces)
   } by {
-    bag_has_the_copies(part, puzzle.pieces, poses, size)
+    bag_has_the_copies(part, rest.pieces, poses, size)
   }
 
-  geometry.spots_repeat_alike(puzzle.board)
-  bag_adds_up(part, board, puzzle.pieces, poses)
+  geometry.spots_repeat_alike(rest.board)
+  bag_adds_up(part, board, rest.pieces, poses)
   board_has_the_part_once(part, board)
 }
 
-proof fn unfillable_part_rules_out(puzzle: Puzzle, part: Region, square: Square) {
-  require has_no_repeats(puzzle.board), are_joined(puzzle.pieces)
-  require part.is_part_of(region_of(puzzle.board)), part.spots.has(spot_of(square))
-  require not can_add_up_to(part.spots.size, puzzle.pieces)
-  claim has_unfillable_part(puzzle, square, part.spots.size)
-  claim every layout: Layout { not is_tiling(puzzle, layout.poses) } by {
-    if is_tiling(puzzle, layout.poses) { tiling_fills_the_part(puzzle, layout.poses, part) }
+proof fn unfillable_part_rules_out(rest: Puzzle, part: Region, square: Square) {
+  require has_no_repeats(rest.board), are_joined(rest.pieces)
+  require part.is_part_of(region_of(rest.board)), part.spots.has(spot_of(square))
+  require not can_add_up_to(part.spots.size, rest.pieces)
+  claim has_unfillable_part(rest, square, part.spots.size)
+  claim every layout: Layout { not is_tiling(rest, layout.poses) } by {
+    if is_tiling(rest, layout.poses) { tiling_fills_the_part(rest, layout.poses, part) }
   }
 }

@@ -178,28 +178,21 @@ proof fn images_make_moved_cut(symmetries: Symmetries, at: Int, laid: [Size], ot
   claim moved.is_same(symmetries.cut_by(other)) == is_permutation(images, other)
 
   cuts.matching_regions_make_same_cut(moved, symmetries.cut_by(images))
-  cover.cut_decides_placements(symmetries.problem, symmetries.puzzle, images, other)
+  cover.cut_decides_placements(symmetries.problem, symmetries.rest, images, other)
 }
 
-proof fn images_differ(
-  problem: Problem,
-  puzzle: Puzzle,
-  pose: Pose,
-  a: Size,
-  b: Size,
-  image: Size,
-) {
-  require problem.models(puzzle), a < problem.placements.size, b < problem.placements.size
-  require is_moved_placement(a, image, pose, problem, puzzle.board),
-    is_moved_placement(b, image, pose, problem, puzzle.board)
+proof fn images_differ(problem: Problem, rest: Puzzle, pose: Pose, a: Size, b: Size, image: Size) {
+  require problem.models(rest), a < problem.placements.size, b < problem.placements.size
+  require is_moved_placement(a, image, pose, problem, rest.board),
+    is_moved_placement(b, image, pose, problem, rest.board)
   claim a == b
 
   regions.moves_keep_sameness(
-    problem.region_under(a, puzzle.board),
-    problem.region_under(b, puzzle.board),
+    problem.region_under(a, rest.board),
+    problem.region_under(b, rest.board),
     pose,
   )
-  cover.placements_differ(problem, puzzle, a, b)
+  cover.placements_differ(problem, rest, a, b)
 }
 
 proof fn kept_solution_has_its_images(symmetries: Symmetries, at: Int, laid: [Size]) {
@@ -209,16 +202,16 @@ proof fn kept_solution_has_its_images(symmetries: Symmetries, at: Int, laid: [Si
   claim cut.moved(symmetries.poses[at]).is_same(cut)
     == every index in laid { laid.has(symmetries.images[at][index]) }
 
-  (problem, puzzle) = (symmetries.problem, symmetries.puzzle)
+  (problem, rest) = (symmetries.problem, symmetries.rest)
   images = images_of(laid, symmetries.images[at])
   images_make_moved_cut(symmetries, at, laid, laid)
-  cover.model_is_well_formed(problem, puzzle)
+  cover.model_is_well_formed(problem, rest)
   cover.no_overlap_means_no_repeats(problem, laid)
   lists.no_repeats_by_position(laid)
   prove every later in 0..laid.size {
     every earlier in 0..later { images[earlier] != images[later] }
   } by {
-    images_differ(problem, puzzle, symmetries.poses[at], laid[earlier], laid[later], images[later])
+    images_differ(problem, rest, symmetries.poses[at], laid[earlier], laid[later], images[later])
   }
 
   prove every place, index in laid { images[place] == symmetries.images[at][index] }

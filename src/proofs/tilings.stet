@@ -115,10 +115,10 @@ proof fn shapes_can_be_laid_out(pieces: [Piece], cut: Cut) {
   piece = region_of(pieces[pieces.size - 1].squares)
   regions.same_keeps_shape(piece, piece)
   if cut.regions.find_where(region => region.has_shape_of(piece)) is some(at) {
-    rest_has_other_shapes(pieces, cut, at)
+    others_have_their_shapes(pieces, cut, at)
     shapes_can_be_laid_out(one_fewer(pieces), cut.without(at))
-    prove every rest: Layout {
-      if lays_out(one_fewer(pieces), rest.poses, cut.without(at)) {
+    prove every others: Layout {
+      if lays_out(one_fewer(pieces), others.poses, cut.without(at)) {
         any layout: Layout { lays_out(pieces, layout.poses, cut) }
       }
     } by {
@@ -127,7 +127,7 @@ proof fn shapes_can_be_laid_out(pieces: [Piece], cut: Cut) {
           any layout: Layout { lays_out(pieces, layout.poses, cut) }
         }
       } by {
-        one_more_is_laid(pieces, rest.poses, pose, cut, at)
+        one_more_is_laid(pieces, others.poses, pose, cut, at)
       }
     }
   }
@@ -138,7 +138,7 @@ proof fn is_laid_out(pieces: [Piece], found: Layout, cut: Cut) {
   claim any layout: Layout { lays_out(pieces, layout.poses, cut) }
 }
 
-proof fn rest_has_other_shapes(pieces: [Piece], cut: Cut, at: Int) {
+proof fn others_have_their_shapes(pieces: [Piece], cut: Cut, at: Int) {
   require has_shapes_of(cut, pieces), pieces.size > 0, 0 <= at < cut.regions.size
   require cut.regions[at].has_shape_of(region_of(pieces[pieces.size - 1].squares))
   claim has_shapes_of(cut.without(at), one_fewer(pieces))
@@ -151,37 +151,37 @@ proof fn rest_has_other_shapes(pieces: [Piece], cut: Cut, at: Int) {
   }
 }
 
-proof fn one_more_is_laid(pieces: [Piece], rest: [List<Pose>], pose: Pose, cut: Cut, at: Int) {
+proof fn one_more_is_laid(pieces: [Piece], others: [List<Pose>], pose: Pose, cut: Cut, at: Int) {
   require pieces.size > 0, 0 <= at < cut.regions.size
-  require lays_out(one_fewer(pieces), rest, cut.without(at))
+  require lays_out(one_fewer(pieces), others, cut.without(at))
   require region_of(pieces[pieces.size - 1].squares).moved(pose).is_same(cut.regions[at])
   claim any layout: Layout { lays_out(pieces, layout.poses, cut) }
 
   last = pieces.size - 1
   region = region_of(pieces[last].squares).moved(pose)
-  its_poses = (rest.get(last) else []) + [pose]
-  poses = rest[..last] + [its_poses]
+  its_poses = (others.get(last) else []) + [pose]
+  poses = others[..last] + [its_poses]
 
   cuts.region_is_taken_out(cut, at, region)
   prove every other: Region {
     cut_of(pieces, poses).times_has(other) == cut.times_has(other)
   } by {
-    prove cut_of(one_fewer(pieces), rest).times_has(other) == cut.without(at).times_has(other)
+    prove cut_of(one_fewer(pieces), others).times_has(other) == cut.without(at).times_has(other)
   }
 
   is_laid_out(pieces, Layout { poses }, cut)
 }
 
 // A solution is still one after the board is turned or flipped.
-pub proof fn symmetry_keeps_tilings(puzzle: Puzzle, cut: Cut, pose: Pose) {
-  spec board = region_of(puzzle.board)
+pub proof fn symmetry_keeps_tilings(rest: Puzzle, cut: Cut, pose: Pose) {
+  spec board = region_of(rest.board)
 
-  require is_tiled_by(puzzle, cut), board.is_kept_by(pose)
+  require is_tiled_by(rest, cut), board.is_kept_by(pose)
 
-  claim is_tiled_by(puzzle, cut.moved(pose))
+  claim is_tiled_by(rest, cut.moved(pose))
 
-  tilings_are_exact_covers(puzzle, cut)
-  tilings_are_exact_covers(puzzle, cut.moved(pose))
+  tilings_are_exact_covers(rest, cut)
+  tilings_are_exact_covers(rest, cut.moved(pose))
   prove every shape: Region {
     cut.moved(pose).count_shaped_like(shape) == cut.count_shaped_like(shape)
   } by {
