@@ -77,21 +77,21 @@ pub fn choose(
   }
 
   if roster.count == 1 { chooser.settle(0, []) }
-  proof no_clues_leave_every_solution(chooser.progress())
+  proof no_clues_leave_every_solution(chooser.stage())
 
   all = Subset.below(roster.count)
   placements = List.filled_by(problem.placements.size, index => Size(index))
   candidates = chooser.useful(placements, proof_only([]), all)
     .sorted_by(index => problem.placements[index].squares[..])
-  spec start = chooser.progress()
+  spec start = chooser.stage()
   for size in 1..candidates.size + 1 {
-    invariant chooser.progress().follows(start) and chooser.wanted == wanted
+    invariant chooser.stage().follows(start) and chooser.wanted == wanted
 
     // The earlier rounds have settled every solution that fewer clues single out.
-    invariant chooser.progress().has_settled_below(size)
+    invariant chooser.stage().has_settled_below(size)
 
     if chooser.has_enough() or not chooser.try_sets([], all, candidates, size) { break }
-    proof round_settles_its_size(start, chooser.progress(), placements, candidates, size)
+    proof round_settles_its_size(start, chooser.stage(), placements, candidates, size)
   }
 
   Deck { is_complete: chooser.has_enough(), cards: chooser.cards }
@@ -111,28 +111,28 @@ fn Chooser.try_sets(
   more: Int,
 ) -> Bool {
   proved require more >= 1, is_left_by(left, chosen, @roster.solutions)
-  proved require @progress().has_settled_below(chosen.size + more)
-  claim @progress().follows((old self).progress()) and @wanted == old @wanted
-  claim if result { @progress().has_tried(chosen, candidates, more) }
+  proved require @stage().has_settled_below(chosen.size + more)
+  claim @stage().follows((old self).stage()) and @wanted == old @wanted
+  claim if result { @stage().has_tried(chosen, candidates, more) }
   claim Subset.only_one_in.calls.size == old @tries_left - @tries_left
 
   if more == 1 { return @try_last_clues(chosen, left, candidates) }
 
-  spec start = @progress()
+  spec start = @stage()
   useful = @useful(candidates, proof_only(chosen), left)
   for at, index in useful {
     // No set that has one of the clues before this one can settle anything more.
-    invariant @progress().only_needs(useful[at..], chosen, useful, more)
+    invariant @stage().only_needs(useful[at..], chosen, useful, more)
 
-    spec before = @progress()
+    spec before = @stage()
     fewer = left.narrowed(@roster.holders[index])
     if not @try_sets(chosen + [index], fewer, useful[at + 1..], more - 1) { return false }
-    proof one_clue_is_done_with(before, @progress(), chosen, useful, at, more)
+    proof one_clue_is_done_with(before, @stage(), chosen, useful, at, more)
   }
 
   proof {
-    no_clue_is_left(@progress(), chosen, useful, more)
-    useful_clues_are_enough(start, @progress(), chosen, candidates, useful, more)
+    no_clue_is_left(@stage(), chosen, useful, more)
+    useful_clues_are_enough(start, @stage(), chosen, candidates, useful, more)
   }
 
   true
@@ -140,9 +140,9 @@ fn Chooser.try_sets(
 
 fn Chooser.try_last_clues(edit self, chosen: [Size], left: Subset, candidates: [Size]) -> Bool {
   proved require is_left_by(left, chosen, @roster.solutions)
-  proved require @progress().has_settled_below(chosen.size + 1)
-  claim @progress().follows((old self).progress()) and @wanted == old @wanted
-  claim if result { @progress().has_tried(chosen, candidates, 1) }
+  proved require @stage().has_settled_below(chosen.size + 1)
+  claim @stage().follows((old self).stage()) and @wanted == old @wanted
+  claim if result { @stage().has_tried(chosen, candidates, 1) }
   claim Subset.only_one_in.calls.size == old @tries_left - @tries_left
 
   for index in candidates {
@@ -154,7 +154,7 @@ fn Chooser.try_last_clues(edit self, chosen: [Size], left: Subset, candidates: [
     if @has_enough() { return false }
   }
 
-  proof each_last_clue_is_tried(@progress(), chosen, candidates)
+  proof each_last_clue_is_tried(@stage(), chosen, candidates)
   true
 }
 
@@ -166,7 +166,7 @@ fn Chooser.useful(
   left: Subset,
 ) -> List<Size> {
   proved require is_left_by(left, chosen, @roster.solutions)
-  claim are_useful_ones(@progress(), chosen, candidates, result)
+  claim are_useful_ones(@stage(), chosen, candidates, result)
 
   candidates.filter(index => {
     holders = @roster.holders[index]
@@ -177,8 +177,8 @@ fn Chooser.useful(
 // Makes a card of clues that single out a solution, unless it counts as one with an earlier card's.
 fn Chooser.settle(edit self, number: Size, clues: [Size]) {
   proved require singles_out(clues, number, @roster.solutions),
-    @progress().has_settled_below(clues.size)
-  claim @progress().follows((old self).progress()) and not @unsettled.has(number)
+    @stage().has_settled_below(clues.size)
+  claim @stage().follows((old self).stage()) and not @unsettled.has(number)
   claim @wanted == old @wanted and @tries_left == old @tries_left
 
   if not @unsettled.has(number) { return }

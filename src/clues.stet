@@ -17,7 +17,7 @@ pub type Setup {
   puzzle: ProofOnly<Puzzle>,
   laid: ProofOnly<List<Clue>> = proof_only([]),
 }
-  claim are_squares_left(@is_open, @puzzle.board, squares_under(@laid))
+  claim are_squares_left(@is_open, @puzzle.board, clue_squares(@laid))
   claim are_copies_left(@stocks, @puzzle.pieces, @laid)
 
 // Begins with none of the puzzle's clues.
@@ -51,7 +51,7 @@ pub fn Setup.lay(edit self, clue: Clue) {
   cover_each(edit @is_open, clue.squares)
   proof {
     clue_takes_a_copy(stocks, @stocks, @puzzle.pieces, @laid, clue, at)
-    clue_takes_its_squares(is_open, @is_open, @puzzle.board, squares_under(@laid), clue.squares)
+    clue_takes_its_squares(is_open, @is_open, @puzzle.board, clue_squares(@laid), clue.squares)
   }
 
   @laid = proof_only(@laid + [clue])

@@ -45,14 +45,14 @@ fn coverable_totals(pieces: [Piece]) -> Set<Int> {
       if can_total(pieces[..at], total) { totals.has(total) }
     }
 
-    totals = with_copies(totals, piece)
+    totals = dark_totals_with(totals, piece)
   }
 
   totals
 }
 
 // Returns the totals that can be reached by adding all the copies of a piece to one of `totals`.
-fn with_copies(totals: Set<Int>, piece: Piece) -> Set<Int> {
+fn dark_totals_with(totals: Set<Int>, piece: Piece) -> Set<Int> {
   claim every total in totals {
     every swapped in 0..=piece.count { result.has(total + dark_under(piece, piece.count, swapped)) }
   }

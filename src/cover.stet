@@ -206,7 +206,7 @@ fn slides_of(
         == board[..at].count(other => is_anchored(region, shape, other, board))
     }
 
-    under = squares_under(shape, anchor, proof_only(board), indexes)
+    under = anchored_squares(shape, anchor, proof_only(board), indexes)
     prove every region: Region {
       is_anchored(region, shape, anchor, board)
         == (under is some(squares) and region_at(squares, board).is_same(region))
@@ -220,7 +220,7 @@ fn slides_of(
 }
 
 // Lays a shape's first square on `anchor`. Returns none if part of it is then off the board.
-fn squares_under(
+fn anchored_squares(
   shape: [Square],
   anchor: Square,
   board: ProofOnly<List<Square>>,

@@ -17,8 +17,8 @@ pub spec fn Cut.is_same(self, other: Cut) -> Bool {
   every region: Region { @times_has(region) == other.times_has(region) }
 }
 
-pub spec fn Cut.has_all(self, part: Cut) -> Bool {
-  every region in part.regions { @times_has(region) > 0 }
+pub spec fn Cut.has_all(self, other: Cut) -> Bool {
+  every region in other.regions { @times_has(region) > 0 }
 }
 
 pub spec fn times_among(cut: Cut, cuts: [Cut]) -> Int { cuts.count(other => cut.is_same(other)) }

@@ -23,8 +23,8 @@ pub proof fn two_that_pass<T: Exact>(items: [T], a: Int, b: Int, passes: fn(T) -
   claim if a != b and passes(items[a]) and passes(items[b]) { items.count(passes) >= 2 }
 }
 
-pub spec fn has_all<T: Exact>(items: [T], part: [T]) -> Bool {
-  every item in part { items.count_of(item) > 0 }
+pub spec fn has_all<T: Exact>(items: [T], picked: [T]) -> Bool {
+  every item in picked { items.count_of(item) > 0 }
 }
 
 pub proof fn same_members_are_permutation<T: Exact>(a: [T], b: [T]) {
@@ -32,18 +32,21 @@ pub proof fn same_members_are_permutation<T: Exact>(a: [T], b: [T]) {
   claim is_permutation(a, b)
 }
 
-pub spec fn others_in<T: Exact>(items: [T], part: [T]) -> [T] {
-  items.filter(item => part.count_of(item) == 0)
+pub spec fn others_in<T: Exact>(items: [T], picked: [T]) -> [T] {
+  items.filter(item => picked.count_of(item) == 0)
 }
 
-pub proof fn part_and_others_are_whole<T: Exact>(items: [T], part: [T]) {
-  require has_no_repeats(items), has_no_repeats(part), has_all(items, part)
-  claim is_permutation(part + others_in(items, part), items)
+pub proof fn picked_and_others_are_whole<T: Exact>(items: [T], picked: [T]) {
+  require has_no_repeats(items), has_no_repeats(picked), has_all(items, picked)
+  claim is_permutation(picked + others_in(items, picked), items)
 }
 
-pub proof fn part_of_full_size_is_whole<T: Exact>(items: [T], part: [T]) {
-  require has_no_repeats(items), has_no_repeats(part), has_all(items, part), part.size == items.size
-  claim is_permutation(part, items)
+pub proof fn full_size_pick_is_whole<T: Exact>(items: [T], picked: [T]) {
+  require has_no_repeats(items),
+    has_no_repeats(picked),
+    has_all(items, picked),
+    picked.size == items.size
+  claim is_permutation(picked, items)
 
-  part_and_others_are_whole(items, part)
+  picked_and_others_are_whole(items, picked)
 }

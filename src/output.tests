@@ -47,11 +47,11 @@ pub fn expect_report(as_drawn: Puzzle, stdout: Str, steps: Int, show: Int) -> In
 // A section begins with a word, after an empty line. A picture may have empty lines of its own.
 fn sections_of(stdout: Str) -> Deque<Text> {
   var sections = Deque<Text>()
-  for part in stdout.trim_end().split_text("\n\n") {
-    if part.get(0) is some(first) and first.is_letter() {
-      sections.push_back(part)
+  for paragraph in stdout.trim_end().split_text("\n\n") {
+    if paragraph.get(0) is some(first) and first.is_letter() {
+      sections.push_back(paragraph)
     } else {
-      sections[sections.size - 1].add("\n\n{part}")
+      sections[sections.size - 1].add("\n\n{paragraph}")
     }
   }
 

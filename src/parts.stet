@@ -38,7 +38,7 @@ fn totals_up_to(most: Size, pieces: [Piece]) -> List<Bool> {
 
     copies = pieces.sum(piece => if piece.squares.size == size { piece.count } else { 0 })
     spec before = is_total
-    is_total = with_copies(is_total, size, copies)
+    is_total = marks_with_size(is_total, size, copies)
     proof one_more_size(before, is_total, pieces, sizes[..at], size)
   }
 
@@ -47,7 +47,7 @@ fn totals_up_to(most: Size, pieces: [Piece]) -> List<Bool> {
 }
 
 // Marks each total that adds up to this many pieces of one size to a total that's marked already.
-fn with_copies(is_total: [Bool], size: Size, copies: Int) -> List<Bool> {
+fn marks_with_size(is_total: [Bool], size: Size, copies: Int) -> List<Bool> {
   proved require copies >= 0
   claim adds_copies(is_total, result, size, copies)
 

@@ -145,9 +145,9 @@ pub spec fn copies_of(shape: Region, pieces: [Piece]) -> Int {
 }
 
 // Some pieces, of which only the sizes count.
-pub spec data Choice { sizes: List<Int> }
+pub spec data PieceChoice { sizes: List<Int> }
 
-pub spec fn Choice.is_from(self, pieces: [Piece]) -> Bool {
+pub spec fn PieceChoice.is_from(self, pieces: [Piece]) -> Bool {
   every size in @sizes { @sizes.count_of(size) <= copies_sized(size, pieces) }
 }
 
@@ -157,7 +157,7 @@ pub spec fn copies_sized(size: Int, pieces: [Piece]) -> Int {
 
 // Says whether some choice of the pieces has exactly this many squares.
 pub spec fn can_add_up_to(total: Int, pieces: [Piece]) -> Bool {
-  any choice: Choice { choice.is_from(pieces) and choice.sizes.sum() == total }
+  any choice: PieceChoice { choice.is_from(pieces) and choice.sizes.sum() == total }
 }
 
 // The board has a part of this size with this square in it, which no choice of pieces adds up to.

@@ -35,7 +35,7 @@ proof fn one_symmetry_reorders_the_rest(first: Pose, poses: [Pose], frame: Frame
   }
 
   lists.no_repeats_by_position(poses)
-  lists.part_of_full_size_is_whole(poses, chained)
+  lists.full_size_pick_is_whole(poses, chained)
 }
 
 // There are as many ways to get to a like cut as there are to keep it.

@@ -2,13 +2,13 @@
 part of cards
 
 // How far the choosing has got.
-spec data Progress { solutions: List<List<Size>>, unsettled: Marks }
+spec data Stage { solutions: List<List<Size>>, unsettled: Marks }
 
-spec fn Chooser.progress(self) -> Progress {
-  Progress { solutions: @roster.solutions, unsettled: @unsettled }
+spec fn Chooser.stage(self) -> Stage {
+  Stage { solutions: @roster.solutions, unsettled: @unsettled }
 }
 
-spec fn Progress.follows(self, earlier: Progress) -> Bool {
+spec fn Stage.follows(self, earlier: Stage) -> Bool {
   @solutions == earlier.solutions and every number: Size {
     if @unsettled.has(number) { earlier.unsettled.has(number) }
   }
@@ -18,17 +18,17 @@ spec fn Progress.follows(self, earlier: Progress) -> Bool {
 spec data Goal { clues: List<Size>, number: Size }
 
 // The goal's clues and the chosen ones single out its solution, which is still unsettled.
-spec fn Progress.misses(self, goal: Goal, chosen: [Size]) -> Bool {
+spec fn Stage.misses(self, goal: Goal, chosen: [Size]) -> Bool {
   singles_out(chosen + goal.clues, goal.number, @solutions) and @unsettled.has(goal.number)
 }
 
-spec fn Progress.has_settled(self, clues: [Size]) -> Bool {
+spec fn Stage.has_settled(self, clues: [Size]) -> Bool {
   every number: Size {
     if singles_out(clues, number, @solutions) { not @unsettled.has(number) }
   }
 }
 
-spec fn Progress.has_settled_below(self, size: Int) -> Bool {
+spec fn Stage.has_settled_below(self, size: Int) -> Bool {
   every goal: Goal {
     if goal.clues.size < size and singles_out(goal.clues, goal.number, @solutions) {
       not @unsettled.has(goal.number)
@@ -37,7 +37,7 @@ spec fn Progress.has_settled_below(self, size: Int) -> Bool {
 }
 
 // No way to add up to `more` of the candidates would settle another solution.
-spec fn Progress.has_tried(self, chosen: [Size], candidates: [Size], more: Int) -> Bool {
+spec fn Stage.has_tried(self, chosen: [Size], candidates: [Size], more: Int) -> Bool {
   opaque
   every goal: Goal {
     if goal.clues.size <= more and has_each(candidates, goal.clues) { not @misses(goal, chosen) }
@@ -45,7 +45,7 @@ spec fn Progress.has_tried(self, chosen: [Size], candidates: [Size], more: Int) 
 }
 
 // Any way that would has only clues from `later`.
-spec fn Progress.only_needs(
+spec fn Stage.only_needs(
   self,
   later: [Size],
   chosen: [Size],
@@ -72,7 +72,7 @@ spec fn rules_out_none(index: Size, chosen: [Size], solutions: [List<Size>]) -> 
   }
 }
 
-spec fn Progress.leaves_none_unsettled(self, index: Size, chosen: [Size]) -> Bool {
+spec fn Stage.leaves_none_unsettled(self, index: Size, chosen: [Size]) -> Bool {
   every number: Size {
     if number < @solutions.size
         and has_each(@solutions[number], chosen)
@@ -82,16 +82,11 @@ spec fn Progress.leaves_none_unsettled(self, index: Size, chosen: [Size]) -> Boo
   }
 }
 
-spec fn are_useful_ones(
-  progress: Progress,
-  chosen: [Size],
-  candidates: [Size],
-  useful: [Size],
-) -> Bool {
+spec fn are_useful_ones(stage: Stage, chosen: [Size], candidates: [Size], useful: [Size]) -> Bool {
   every index in candidates {
     useful.has(index)
-      or rules_out_none(index, chosen, progress.solutions)
-      or progress.leaves_none_unsettled(index, chosen)
+      or rules_out_none(index, chosen, stage.solutions)
+      or stage.leaves_none_unsettled(index, chosen)
   }
 }
 
@@ -104,14 +99,14 @@ spec fn Goal.without(self, index: Size) -> Goal {
   Goal { clues: @clues.filter(other => other != index), number: @number }
 }
 
-proof fn fewer_clues_miss_nothing(progress: Progress, chosen: [Size], goal: Goal, size: Int) {
-  require progress.has_settled_below(size), chosen.size + goal.clues.size < size
-  claim not progress.misses(goal, chosen)
+proof fn fewer_clues_miss_nothing(stage: Stage, chosen: [Size], goal: Goal, size: Int) {
+  require stage.has_settled_below(size), chosen.size + goal.clues.size < size
+  claim not stage.misses(goal, chosen)
 }
 
-proof fn no_clues_leave_every_solution(progress: Progress) {
-  require progress.solutions.size != 1 or not progress.unsettled.has(0)
-  claim progress.has_settled_below(1)
+proof fn no_clues_leave_every_solution(stage: Stage) {
+  require stage.solutions.size != 1 or not stage.unsettled.has(0)
+  claim stage.has_settled_below(1)
 }
 
 proof fn last_clue_singles_out(roster: Roster, left: Subset, chosen: [Size], index: Size) {
@@ -130,15 +125,15 @@ proof fn last_clue_singles_out(roster: Roster, left: Subset, chosen: [Size], ind
   }
 }
 
-proof fn each_last_clue_is_tried(progress: Progress, chosen: [Size], candidates: [Size]) {
-  require progress.has_settled_below(chosen.size + 1)
-  require every index in candidates { progress.has_settled(chosen + [index]) }
-  claim progress.has_tried(chosen, candidates, 1)
+proof fn each_last_clue_is_tried(stage: Stage, chosen: [Size], candidates: [Size]) {
+  require stage.has_settled_below(chosen.size + 1)
+  require every index in candidates { stage.has_settled(chosen + [index]) }
+  claim stage.has_tried(chosen, candidates, 1)
 }
 
 proof fn one_clue_is_done_with(
-  before: Progress,
-  after: Progress,
+  before: Stage,
+  after: Stage,
   chosen: [Size],
   useful: [Size],
   at: Int,
@@ -165,17 +160,17 @@ proof fn one_clue_is_done_with(
   }
 }
 
-proof fn no_clue_is_left(progress: Progress, chosen: [Size], useful: [Size], more: Int) {
+proof fn no_clue_is_left(stage: Stage, chosen: [Size], useful: [Size], more: Int) {
   require more >= 1,
-    progress.has_settled_below(chosen.size + more),
-    progress.only_needs([], chosen, useful, more)
-  claim progress.has_tried(chosen, useful, more)
+    stage.has_settled_below(chosen.size + more),
+    stage.only_needs([], chosen, useful, more)
+  claim stage.has_tried(chosen, useful, more)
 }
 
 // A set that had a useless clue would single out a solution that's settled, or do so without it.
 proof fn useful_clues_are_enough(
-  start: Progress,
-  now: Progress,
+  start: Stage,
+  now: Stage,
   chosen: [Size],
   candidates: [Size],
   useful: [Size],
@@ -198,8 +193,8 @@ proof fn useful_clues_are_enough(
 }
 
 proof fn round_settles_its_size(
-  start: Progress,
-  now: Progress,
+  start: Stage,
+  now: Stage,
   placements: [Size],
   useful: [Size],
   size: Int,

@@ -4,9 +4,9 @@ part of clues
 import ../lists { has_all, has_no_repeats, others_in }
 import ../regions { Spot, spot_of }
 
-spec fn squares_under(clues: [Clue]) -> [Square] {
+spec fn clue_squares(clues: [Clue]) -> [Square] {
   last = clues.last() else return []
-  squares_under(clues[..clues.size - 1]) + last.squares
+  clue_squares(clues[..clues.size - 1]) + last.squares
 }
 
 spec fn are_squares_left(is_open: Map<Square, Bool>, board: [Square], covered: [Square]) -> Bool {
@@ -92,8 +92,7 @@ proof fn clue_takes_its_squares(
 }
 
 proof fn clues_cover_their_squares(clues: [Clue], spot: Spot) {
-  claim cut_under(clues).times_covering(spot)
-    == region_of(squares_under(clues)).spots.count_of(spot)
+  claim cut_under(clues).times_covering(spot) == region_of(clue_squares(clues)).spots.count_of(spot)
 
   if clues.size > 0 { clues_cover_their_squares(clues[..clues.size - 1], spot) }
 }
@@ -104,16 +103,16 @@ proof fn open_squares_are_the_rest(
   clues: [Clue],
   open: [Square],
 ) {
-  require are_squares_left(is_open, board, squares_under(clues))
+  require are_squares_left(is_open, board, clue_squares(clues))
   require open == board.filter(square => is_open.get(square) == true)
   claim has_no_repeats(open)
   claim every spot: Spot {
     region_of(board).spots.count_of(spot)
       == cut_under(clues).times_covering(spot) + region_of(open).spots.count_of(spot)
   } by {
-    covered = squares_under(clues)
+    covered = clue_squares(clues)
     prove open == others_in(board, covered)
-    lists.part_and_others_are_whole(board, covered)
+    lists.picked_and_others_are_whole(board, covered)
     geometry.same_squares_are_same_region(covered + open, board)
     prove region_of(covered + open).spots == region_of(covered).spots + region_of(open).spots
     clues_cover_their_squares(clues, spot)

@@ -111,7 +111,7 @@ proof fn tiling_fills_the_part(rest: Puzzle, poses: [List<Pose>], part: Region) 
   claim can_add_up_to(part.spots.size, rest.pieces)
 
   board = region_of(rest.board)
-  choice = Choice { sizes: sizes_in(part, rest.pieces, poses) }
+  choice = PieceChoice { sizes: sizes_in(part, rest.pieces, poses) }
   prove every size in choice.sizes {
     choice.sizes.count_of(size) <= copies_sized(size, rest.pieces)
   } by {

@@ -118,7 +118,7 @@ proof fn staying_on_board_is_symmetry(moved: [Size], board: [Square], pose: Pose
   region = region_of(board)
   geometry.spots_repeat_alike(board)
   regions.moves_keep_repeats(region, pose)
-  lists.part_of_full_size_is_whole(region.spots, region.moved(pose).spots)
+  lists.full_size_pick_is_whole(region.spots, region.moved(pose).spots)
 }
 
 spec fn are_placement_indexes(indexes: Map<List<Size>, Size>, problem: Problem) -> Bool {
@@ -215,7 +215,7 @@ proof fn kept_solution_has_its_images(symmetries: Symmetries, at: Int, laid: [Si
   }
 
   prove every place, index in laid { images[place] == symmetries.images[at][index] }
-  if has_all(laid, images) { lists.part_of_full_size_is_whole(laid, images) }
+  if has_all(laid, images) { lists.full_size_pick_is_whole(laid, images) }
 }
 
 proof fn least_view_is_key(

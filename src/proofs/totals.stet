@@ -1,7 +1,7 @@
 // Why adding the pieces a size at a time reaches the total of every choice.
 part of parts
 
-import ../tilings { Choice, copies_sized }
+import ../tilings { PieceChoice, copies_sized }
 
 // The total is marked, or it's too large for the list.
 spec fn is_marked_in(is_total: [Bool], total: Int) -> Bool {
@@ -61,7 +61,7 @@ proof fn spare_copies_mark_totals(
   }
 }
 
-spec fn is_made_of(choice: Choice, pieces: [Piece], sizes: [Size]) -> Bool {
+spec fn is_made_of(choice: PieceChoice, pieces: [Piece], sizes: [Size]) -> Bool {
   choice.is_from(pieces) and every size in choice.sizes {
     any known in sizes { known == size }
   }
@@ -69,7 +69,7 @@ spec fn is_made_of(choice: Choice, pieces: [Piece], sizes: [Size]) -> Bool {
 
 // The total is marked for every choice that has only these sizes.
 spec fn marks_choices(is_total: [Bool], pieces: [Piece], sizes: [Size]) -> Bool {
-  every choice: Choice {
+  every choice: PieceChoice {
     if is_made_of(choice, pieces, sizes) { is_marked_in(is_total, choice.sizes.sum()) }
   }
 }
@@ -97,10 +97,10 @@ proof fn one_more_size(before: [Bool], after: [Bool], pieces: [Piece], sizes: [S
     adds_copies(before, after, size, copies_sized(size, pieces))
   claim marks_choices(after, pieces, sizes + [size])
 
-  prove every choice: Choice {
+  prove every choice: PieceChoice {
     if is_made_of(choice, pieces, sizes + [size]) { is_marked_in(after, choice.sizes.sum()) }
   } by {
-    others = Choice { sizes: choice.sizes.filter(other => other != size) }
+    others = PieceChoice { sizes: choice.sizes.filter(other => other != size) }
     size_is_taken_out(choice.sizes, size)
     prove is_made_of(others, pieces, sizes)
     copies_are_added(
