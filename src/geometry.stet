@@ -1,7 +1,7 @@
 // Squares on a grid, and the ways to turn and flip a set of them.
 import ./regions { Pose, Region, no_turn, region_of }
 
-part proofs/geometry, proofs/spreading
+part proofs/geometry
 
 // Rows count down from the top, and columns from the left. Squares sort in reading order.
 pub data Square { row: Int, column: Int }
@@ -144,75 +144,4 @@ pub fn indexes(squares: [Square]) -> Map<Square, Size> {
 pub spec fn are_indexes(positions: Map<Square, Size>, squares: [Square]) -> Bool {
   (every square in squares { positions.has(square) })
     and every square, at in positions { squares.get(at) == square }
-}
-
-// Says whether the squares hold together edge to edge. Touching at a corner isn't enough.
-pub fn is_joined(squares: [Square]) -> Bool {
-  claim if result { region_of(squares).is_joined() }
-
-  parts(squares).size <= 1
-}
-
-// Splits the squares into whole groups that are joined edge to edge. Each begins with the square
-// that it has earliest in the list, and they come in the order of those.
-pub fn parts(squares: [Square]) -> List<List<Square>> {
-  claim every part in result {
-    part.size > 0 and region_of(part).is_part_of(region_of(squares))
-  }
-
-  claim every square in squares {
-    any part in result { part.has(square) }
-  }
-
-  var unreached = Set.of(squares), found = List<List<Square>>()
-  for at, square in squares {
-    invariant are_unreached(unreached, squares)
-    invariant every done in squares[..at] { not unreached.has(done) }
-    invariant every other in squares {
-      unreached.has(other) or any part in found { part.has(other) }
-    }
-
-    spec before = unreached
-    if not unreached.swap_remove(square) { continue }
-    part = spread_from(square, edit unreached)
-    proof spreading_finds_a_part(squares, before, unreached, part)
-    found.push(part)
-  }
-
-  found
-}
-
-// Returns `first` and the unreached squares that are joined to it, which it takes out of the set.
-fn spread_from(first: Square, edit unreached: Set<Square>) -> List<Square> {
-  proved require not unreached.has(first)
-  claim is_spread(result, first, old unreached, unreached) and touches_none(result, unreached)
-
-  var part: List<Square> = [first], visited: Size = 0
-  while visited < part.size {
-    invariant is_spread(part, first, old unreached, unreached)
-    invariant visited <= part.size and touches_none(part[..visited], unreached)
-
-    square = part[visited]
-    neighbors = square.neighbors()
-    for at, neighbor in neighbors {
-      invariant is_spread(part, first, old unreached, unreached)
-      invariant visited < part.size
-        and part[visited] == square
-        and touches_none(part[..visited], unreached)
-      invariant every done in 0..at { not unreached.has(neighbors[done]) }
-
-      proof neighbor_extends_chain(part, visited, neighbor)
-      if unreached.swap_remove(neighbor) { part.push(neighbor) }
-    }
-
-    visited += 1
-  }
-
-  part
-}
-
-fn Square.neighbors(self) -> [Square; 4] {
-  claim every other: Square { result.has(other) == touch(self, other) }
-
-  [@shifted(-1, 0), @shifted(1, 0), @shifted(0, -1), @shifted(0, 1)]
 }

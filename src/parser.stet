@@ -1,4 +1,5 @@
 // Reads a puzzle from text, or says which line is wrong.
+import ./adjacency
 import ./clues { Setup }
 import ./geometry { Square }
 import ./lists { has_no_repeats }
@@ -60,7 +61,7 @@ pub fn parse(text: Str) -> Puzzle {
       }
       :piece(name, count) => {
         if not names.add(name) { fail ParseError.on_line(at, :repeated_name) }
-        if not geometry.is_joined(squares) { fail ParseError.on_line(at, :not_joined) }
+        if not adjacency.is_joined(squares) { fail ParseError.on_line(at, :not_joined) }
         pieces.push(Piece { name, count, squares })
       }
       :clue(name) => unchecked.push(UncheckedClue {

@@ -1,5 +1,6 @@
 // The argument about parts. No piece can lie in two separate parts of the board, so some choice of
 // the pieces has to have just as many squares as each part.
+import ./adjacency
 import ./geometry { Square }
 import ./lists { has_no_repeats }
 import ./puzzle { Piece, Puzzle, are_joined }
@@ -19,7 +20,7 @@ pub fn mismatch(rest: Puzzle) -> Mismatch? {
   }
 
   is_total = totals_up_to(rest.board.size, rest.pieces)
-  at_fault = geometry.parts(rest.board).filter(part => not is_total[part.size])
+  at_fault = adjacency.parts(rest.board).filter(part => not is_total[part.size])
   part = try at_fault.min_by(part => part.size)
   proof unfillable_part_rules_out(rest, region_of(part), part[0])
   Mismatch { first: part[0], size: part.size }

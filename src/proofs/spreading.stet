@@ -1,5 +1,8 @@
 // Why spreading from a square to its neighbors finds a whole part.
-part of geometry
+part of adjacency
+
+import ../lists { has_no_repeats }
+import ../regions { spot_of }
 
 spec fn touch(a: Square, b: Square) -> Bool { spot_of(a).touches(spot_of(b)) }
 
@@ -55,6 +58,6 @@ proof fn spreading_finds_a_part(
 
   claim are_unreached(after, squares) and region_of(part).is_part_of(region_of(squares))
 
-  spots_repeat_alike(part)
+  geometry.spots_repeat_alike(part)
   regions.chain_is_joined(region_of(part))
 }
