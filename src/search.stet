@@ -150,7 +150,7 @@ pub fn Search.find_next(edit self) -> Bool {
       return true
     }
 
-    proof prefix_keeps_candidates(problem, candidates, choice.first)
+    proof split_keeps_candidates(problem, candidates, choice.first)
     deeper = @position.choose(edit @candidates[..choice.first])
     proof going_deeper_loses_nothing(
       problem, @found, choices, laid, candidates, deeper, @candidates,

@@ -164,7 +164,7 @@ proof fn order_keeps_candidates(problem: Problem, before: [Size], after: [Size])
   claim are_candidates(problem, after)
 }
 
-proof fn prefix_keeps_candidates(problem: Problem, candidates: [Size], end: Int) {
+proof fn split_keeps_candidates(problem: Problem, candidates: [Size], end: Int) {
   require are_candidates(problem, candidates), 0 <= end <= candidates.size
   claim are_candidates(problem, candidates[..end]) and are_candidates(problem, candidates[end..])
 }
@@ -189,7 +189,7 @@ proof fn fitting_candidates_are_enough(
   require every at, index in after { can_lay(problem, laid, index) == (at < end) }
   claim is_pool_of_fits(problem, laid, after[..end])
 
-  prefix_keeps_candidates(problem, after, end)
+  split_keeps_candidates(problem, after, end)
   prove every target: Target {
     if target.goes_on_from(problem, laid) { has_all(laid + after[..end], target.laid) }
   } by {
@@ -252,7 +252,7 @@ proof fn target_has_one_option(
   rest_fills_the_board(problem, laid, target)
   rest_is_in_pool(problem, laid, pool, target)
   rest_meets_need_once(problem, laid, need, target)
-  prefix_keeps_candidates(problem, pool, first)
+  split_keeps_candidates(problem, pool, first)
 
   // These are the same placements, picked out in two ways.
   taken = pool[first..].filter(option => target.laid.count_of(option) > 0)
