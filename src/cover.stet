@@ -158,7 +158,6 @@ fn placements_of(
     geometry.one_orientation_slides(orientations, piece, region)
   }
 
-  proof geometry.orientations_have_its_shape(orientations, piece)
   var placements = List<Placement>()
   for at, shape in orientations {
     invariant every region: Region {

@@ -139,8 +139,6 @@ fn drawn_squares(rows: [Text]) -> List<Square> {
   indent = shared_indent(rows)
   var squares = List<Square>()
   for row, line in rows {
-    invariant has_no_repeats(squares) and every square in squares { square.row < row }
-
     for column, symbol in line.bytes[indent..] {
       invariant every square: Square {
         squares.has(square)

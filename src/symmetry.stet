@@ -115,12 +115,7 @@ fn moved_squares(open: [Square], move: Move, square_indexes: Map<Square, Size>) 
   claim if result is some(moved) { are_moved_squares(moved, open, pose) }
 
   var moved = List<Size>()
-  for at, square in open {
-    invariant moved.size == at
-      and every done, index in moved { is_moved_square(done, index, open, pose) }
-
-    moved.push(try square_indexes.get(square.moved(move)))
-  }
+  for square in open { moved.push(try square_indexes.get(square.moved(move))) }
 
   proof staying_on_board_is_symmetry(moved, open, pose)
   moved

@@ -159,11 +159,6 @@ proof fn rest_has_room(problem: Problem, laid: [Size], target: Target, index: Si
   }
 }
 
-proof fn order_keeps_candidates(problem: Problem, before: [Size], after: [Size]) {
-  require are_candidates(problem, before), is_permutation(after, before)
-  claim are_candidates(problem, after)
-}
-
 proof fn split_keeps_candidates(problem: Problem, candidates: [Size], end: Int) {
   require are_candidates(problem, candidates), 0 <= end <= candidates.size
   claim are_candidates(problem, candidates[..end]) and are_candidates(problem, candidates[end..])
@@ -270,7 +265,6 @@ proof fn option_leaves_enough(problem: Problem, laid: [Size], pool: [Size], firs
   require has_one_way_on(problem, laid, pool[first..])
   claim can_finish(problem, laid + [pool[at]], pool[..first])
 
-  unfold can_finish(problem, laid, pool)
   unfold has_one_way_on(problem, laid, pool[first..])
   longer = laid + [pool[at]]
   prove every target: Target {
@@ -307,7 +301,6 @@ proof fn need_gives_options(
   claim are_options(problem, laid, pool[first..], pool[..first])
     and has_one_way_on(problem, laid, pool[first..])
 
-  order_keeps_candidates(problem, fitting, pool)
   prove every target: Target {
     if target.goes_on_from(problem, laid) { options_in(target, pool[first..]) == 1 }
   } by {

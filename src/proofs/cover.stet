@@ -93,10 +93,7 @@ proof fn one_anchor_fits(shape: [Square], board: [Square], region: Region) {
       if is_anchored(region, shape, anchor, board) { at == found }
     } by {
       regions.place_decides_pose(region_of(shape), pose, slide_to(shape, anchor))
-      prove anchor == board[found]
     }
-
-    lists.only_one_passes(board, found, anchor => is_anchored(region, shape, anchor, board))
   } else if region.is_inside(region_of(board)) {
     prove every pose: Pose {
       not (pose.turn == no_turn and region_of(shape).moved(pose).is_same(region))

@@ -86,7 +86,6 @@ proof fn card_is_fair(
     prove found[number].is_same(solution)
     tilings.completions_tile_the_rest(puzzle, rest)
     prove is_completed_by(puzzle, found[number])
-    prove is_completed_by(puzzle, solution)
 
     prove every at, cut in found { cut.has_all(added) == (at == number) } by {
       cut_has_what_it_was_made_of(problem, rest, solutions[at], card.clues)

@@ -96,10 +96,7 @@ proof fn tiling_is_like_the_first(found: [Cut], puzzle: Puzzle, cut: Cut) {
 
   claim found.size > 0 and are_alike(found[0], cut, frame) and are_alike(cut, found[0], frame)
 
-  prove times_among(cut, found) == 1
   if found.find_where(other => cut.is_same(other)) is some(at) {
-    cuts.same_cuts_are_alike(cut, found[at], frame)
-    cuts.likeness_passes_on(found[0], found[at], cut, frame)
     cuts.likeness_is_mutual(found[0], cut, frame)
   }
 }

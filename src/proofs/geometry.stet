@@ -7,7 +7,6 @@ import ../regions { Spot, spot_of }
 pub proof fn same_squares_are_same_region(a: [Square], b: [Square]) {
   claim is_permutation(a, b) == region_of(a).is_same(region_of(b))
 
-  permutation_map(a, b, square => spot_of(square))
   prove every square in a + b {
     a.count_of(square) == region_of(a).spots.count_of(spot_of(square))
       and b.count_of(square) == region_of(b).spots.count_of(spot_of(square))
@@ -55,13 +54,6 @@ proof fn views_are_orientations(piece: Region, views: [List<Square>], shapes: [L
 proof fn dedup_leaves_no_repeats(in_order: [List<Square>], shapes: [List<Square>]) {
   require in_order.sorted((a, b) => a < b), shapes == in_order.deduped()
   claim shapes.strictly_sorted((a, b) => a < b)
-
-  prove every later in 0..shapes.size {
-    every at in 0..later { shapes[at] < shapes[later] }
-  } by {
-    prove shapes[later - 1] < shapes[later]
-    prove not (shapes[later - 1] < shapes[at])
-  }
 }
 
 // A shape that's in the corner and in reading order has just one way to be written.
@@ -88,12 +80,6 @@ proof fn tidy_slides_are_equal(a: [Square], b: [Square]) {
     regions.corner_decides_pose(region_of(b), pose, regions.unmoved())
     same_squares_are_same_region(a, b)
   }
-}
-
-pub proof fn orientations_have_its_shape(shapes: [List<Square>], piece: Region) {
-  require are_orientations(shapes, piece)
-  claim shapes.size > 0 and piece.spots.size > 0
-  claim every shape in shapes { shape.size > 0 and region_of(shape).has_shape_of(piece) }
 }
 
 proof fn orientations_are_tidy(shapes: [List<Square>], piece: Region) {

@@ -28,8 +28,6 @@ pub proof fn unplaceable_kind_rules_out(problem: Problem, rest: Puzzle, kind: Si
   claim problem.kinds[kind].names.first() is some(name) and has_piece_that_fits_nowhere(rest, name)
   claim every layout: Layout { not is_tiling(rest, layout.poses) }
 
-  prove are_kinds_of(problem.kinds, rest.pieces) by { unfold problem.models(rest) }
-
   piece = piece_of(problem.kinds[kind], rest.pieces)
   kind_has_a_piece(problem.kinds[kind], rest.pieces)
   prove every pose: Pose { not fits(piece, pose, rest.board) } by {
@@ -61,7 +59,6 @@ pub proof fn unreachable_square_rules_out(problem: Problem, rest: Puzzle, square
     index = problem.index_of(region_of(piece.squares).moved(pose), rest.board)
     fitting_piece_is_listed(problem, rest, piece, pose)
     region_covers_its_squares(problem.placements[index].squares, rest.board, square)
-    prove problem.region_under(index, rest.board).spots.count_of(spot) == 0
   }
 
   prove every layout: Layout { not is_tiling(rest, layout.poses) } by {

@@ -123,30 +123,12 @@ pub proof fn shapes_agree(a: Region, b: Region, other: Region) {
   claim a.has_shape_of(other) == other.has_shape_of(a)
 
   shape_is_mutual(a, b)
-  if a.has_shape_of(other) {
-    shape_passes_on(b, a, other)
-    shape_is_mutual(a, other)
-  }
-
-  if b.has_shape_of(other) { shape_passes_on(a, b, other) }
-  if other.has_shape_of(a) {
-    shape_passes_on(other, a, b)
-    shape_is_mutual(other, a)
-  }
-
-  if other.has_shape_of(b) { shape_passes_on(other, b, a) }
+  if a.has_shape_of(other) { shape_passes_on(b, a, other) }
 }
 
 pub proof fn corner_pose_reaches_corner(region: Region, turn: Turn) {
   require region.spots.size > 0
   claim region.moved(region.corner_pose(turn)).is_in_corner()
-
-  pose = region.corner_pose(turn)
-  spots = region.moved(Pose { turn, rows: 0, columns: 0 }).spots
-  (rows, columns) = (spots.map(spot => spot.row), spots.map(spot => spot.column))
-  prove every at, spot in region.moved(pose).spots {
-    spot.row == rows[at] - least(rows) and spot.column == columns[at] - least(columns)
-  }
 }
 
 // For each turn, only one pose puts a region in the corner.

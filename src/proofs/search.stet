@@ -126,8 +126,6 @@ proof fn next_option_is_one_way(
   claim ways_ahead(target, choices, laid, candidates)
     == ways_ahead(target, advanced(choices), laid, candidates)
       + Int(has_all(target.laid, with_next_option(choices, laid, candidates)))
-
-  unfold ways_ahead(target, advanced(choices), laid, candidates)
 }
 
 proof fn full_board_is_its_only_solution(problem: Problem, laid: [Size], target: Target) {

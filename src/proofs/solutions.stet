@@ -72,7 +72,6 @@ proof fn fitting_region_is_listed(problem: Problem, rest: Puzzle, region: Region
   if problem.kinds.find_where(kind => region_of(piece.squares).has_shape_of(kind.shape))
       is some(at) {
     regions.shapes_agree(region, region_of(piece.squares), problem.kinds[at].shape)
-    one_kind_has_the_shape(problem.kinds, rest.pieces, at, region)
   }
 }
 

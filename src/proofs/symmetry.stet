@@ -163,8 +163,6 @@ proof fn moving_squares_moves_region(
   require is_permutation(images_of(before, moved), after)
   claim region_at(before, board).moved(pose).is_same(region_at(after, board))
 
-  prove region_at(before, board).moved(pose) == region_at(images_of(before, moved), board)
-
   cover.order_keeps_region(images_of(before, moved), after, board)
 }
 
@@ -264,19 +262,16 @@ pub proof fn keys_tell_solutions_apart(
   claim (key_a == key_b) == are_alike(a, b, symmetries.frame)
 
   frame = symmetries.frame
-  unfold symmetries.is_key_of(key_a, a)
-  unfold symmetries.is_key_of(key_b, b)
   if key_a == key_b {
     cuts.likeness_is_mutual(b, symmetries.cut_by(key_b), frame)
     cuts.likeness_passes_on(a, symmetries.cut_by(key_b), b, frame)
   }
 
   if are_alike(a, b, frame) {
-    cuts.likeness_is_mutual(a, b, frame)
-    cuts.likeness_passes_on(a, b, symmetries.cut_by(key_b), frame)
     cuts.likeness_passes_on(b, a, symmetries.cut_by(key_a), frame)
+
+    // Each key is a view of the other's cut too, so neither can be less than the other.
     prove symmetries.is_view_of(key_b, a) and symmetries.is_view_of(key_a, b)
-    prove not (key_a < key_b) and not (key_b < key_a)
   }
 }
 

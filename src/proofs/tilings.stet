@@ -133,11 +133,6 @@ proof fn shapes_can_be_laid_out(pieces: [Piece], cut: Cut) {
   }
 }
 
-proof fn is_laid_out(pieces: [Piece], found: Layout, cut: Cut) {
-  require lays_out(pieces, found.poses, cut)
-  claim any layout: Layout { lays_out(pieces, layout.poses, cut) }
-}
-
 proof fn others_have_their_shapes(pieces: [Piece], cut: Cut, at: Int) {
   require has_shapes_of(cut, pieces), pieces.size > 0, 0 <= at < cut.regions.size
   require cut.regions[at].has_shape_of(region_of(pieces[pieces.size - 1].squares))
@@ -158,18 +153,14 @@ proof fn one_more_is_laid(pieces: [Piece], others: [List<Pose>], pose: Pose, cut
   claim any layout: Layout { lays_out(pieces, layout.poses, cut) }
 
   last = pieces.size - 1
-  region = region_of(pieces[last].squares).moved(pose)
   its_poses = (others.get(last) else []) + [pose]
   poses = others[..last] + [its_poses]
 
-  cuts.region_is_taken_out(cut, at, region)
   prove every other: Region {
     cut_of(pieces, poses).times_has(other) == cut.times_has(other)
   } by {
     prove cut_of(one_fewer(pieces), others).times_has(other) == cut.without(at).times_has(other)
   }
-
-  is_laid_out(pieces, Layout { poses }, cut)
 }
 
 // A solution is still one after the board is turned or flipped.
@@ -199,6 +190,5 @@ pub proof fn symmetry_keeps_tilings(rest: Puzzle, cut: Cut, pose: Pose) {
     source = spot.moved(pose.undone())
     regions.moved_region_has_moved_spots(board, pose, source)
     cuts.moved_cut_covers_moved_spots(cut, pose, source)
-    prove cut.moved(pose).times_covering(spot) == cut.times_covering(source)
   }
 }
