@@ -124,7 +124,7 @@ proof fn covers_count_placements(problem: Problem, laid: [Size], square: Size) {
 }
 
 // What's left of a solution covers the open squares, with the unused pieces.
-proof fn rest_fills_the_board(problem: Problem, laid: [Size], target: Target) {
+proof fn unlaid_fills_the_board(problem: Problem, laid: [Size], target: Target) {
   require is_start(problem, laid), target.goes_on_from(problem, laid)
 
   spec unlaid = others_in(target.laid, laid)
@@ -142,7 +142,7 @@ proof fn rest_fills_the_board(problem: Problem, laid: [Size], target: Target) {
 }
 
 // A solution's placement is on the board already, or else there's room for it, but not both.
-proof fn rest_has_room(problem: Problem, laid: [Size], target: Target, index: Size) {
+proof fn unlaid_has_room(problem: Problem, laid: [Size], target: Target, index: Size) {
   require is_start(problem, laid),
     target.goes_on_from(problem, laid),
     target.laid.count_of(index) > 0
@@ -152,7 +152,7 @@ proof fn rest_has_room(problem: Problem, laid: [Size], target: Target, index: Si
   unlaid = others_in(target.laid, laid)
   cover.laid_piece_covers(problem, laid, index, placement.squares[0])
   if laid.count_of(index) == 0 {
-    rest_fills_the_board(problem, laid, target)
+    unlaid_fills_the_board(problem, laid, target)
     prove every square in placement.squares { problem.times_covered(laid, square) == 0 } by {
       cover.laid_piece_covers(problem, unlaid, index, square)
     }
@@ -189,12 +189,12 @@ proof fn fitting_candidates_are_enough(
     if target.goes_on_from(problem, laid) { has_all(laid + after[..end], target.laid) }
   } by {
     prove every index in target.laid { (laid + after[..end]).count_of(index) > 0 } by {
-      rest_has_room(problem, laid, target, index)
+      unlaid_has_room(problem, laid, target, index)
     }
   }
 }
 
-proof fn rest_is_in_pool(problem: Problem, laid: [Size], pool: [Size], target: Target) {
+proof fn unlaid_is_in_pool(problem: Problem, laid: [Size], pool: [Size], target: Target) {
   require can_finish(problem, laid, pool), target.goes_on_from(problem, laid)
   claim has_all(pool, others_in(target.laid, laid))
 }
@@ -207,17 +207,17 @@ proof fn too_few_places_is_dead_end(problem: Problem, laid: [Size], fitting: [Si
 
   prove every target: Target { not target.goes_on_from(problem, laid) } by {
     unlaid = others_in(target.laid, laid)
-    rest_fills_the_board(problem, laid, target)
+    unlaid_fills_the_board(problem, laid, target)
     lists.picked_and_others_are_whole(fitting, unlaid)
   }
 }
 
-proof fn rest_meets_need_once(problem: Problem, laid: [Size], need: Need, target: Target) {
+proof fn unlaid_meets_need_once(problem: Problem, laid: [Size], need: Need, target: Target) {
   require is_start(problem, laid), is_unmet(problem, laid, need), target.goes_on_from(problem, laid)
   claim others_in(target.laid, laid).count(index => is_met_by(problem, index, need)) == 1
 
   unlaid = others_in(target.laid, laid)
-  rest_fills_the_board(problem, laid, target)
+  unlaid_fills_the_board(problem, laid, target)
   if need is :square(square) { covers_count_placements(problem, unlaid, square) }
   if need is :last_copy(kind) {
     prove unlaid.count(index => is_met_by(problem, index, need)) == problem.times_used(unlaid, kind)
@@ -244,9 +244,9 @@ proof fn target_has_one_option(
   claim options_in(target, pool[first..]) == 1
 
   unlaid = others_in(target.laid, laid)
-  rest_fills_the_board(problem, laid, target)
-  rest_is_in_pool(problem, laid, pool, target)
-  rest_meets_need_once(problem, laid, need, target)
+  unlaid_fills_the_board(problem, laid, target)
+  unlaid_is_in_pool(problem, laid, pool, target)
+  unlaid_meets_need_once(problem, laid, need, target)
   split_keeps_candidates(problem, pool, first)
 
   // These are the same placements, picked out in two ways.
@@ -254,7 +254,7 @@ proof fn target_has_one_option(
   meeting = unlaid.filter(index => is_met_by(problem, index, need))
 
   prove every index in taken { meeting.count_of(index) > 0 } by {
-    rest_has_room(problem, laid, target, index)
+    unlaid_has_room(problem, laid, target, index)
   }
 
   lists.same_members_are_permutation(taken, meeting)

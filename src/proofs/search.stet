@@ -138,7 +138,7 @@ proof fn full_board_is_its_only_solution(problem: Problem, laid: [Size], target:
     cover.no_overlap_means_no_repeats(problem, laid)
     cover.no_overlap_means_no_repeats(problem, target.laid)
     prove every index in target.laid { laid.count_of(index) > 0 } by {
-      rest_has_room(problem, laid, target, index)
+      unlaid_has_room(problem, laid, target, index)
     }
   }
 }
