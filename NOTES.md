@@ -39,8 +39,6 @@ None.
   the board, and an overlap.
 - A board may have holes, or be in several parts. Only turning or flipping the whole drawing counts
   as a symmetry, so moving one part's pieces to another part can make a different solution.
-- Only the first reason that applies is given. The order is area, coloring, a piece that fits
-  nowhere, a square that nothing can cover, and a part that no choice of pieces adds up to.
 - The reasons about coloring, a piece and a square are tried on all the open squares at once, and
   not on each of their parts.
 - The same puzzle and options always give the same answer.
@@ -52,9 +50,6 @@ None.
   there are clues, and otherwise of "the pieces" and "the board".
 - A stopped search's count apart from symmetry may be less than the number of different solutions
   that it passed, since it only keeps those that it prints.
-- Common placements count turned and flipped solutions. A placement is reported only if every
-  solution has that shape on those very squares, so it's safe to give as a hint. A symmetric board
-  therefore often has none, even when its solution is unique.
 - Pieces that have one shape but different names share their places. In pictures, a clue keeps its
   name, and the names that are left go to the common placements first. That goes for a card's added
   clues too, so a common placement may have another name in its solution. Pasting the card may swap
